@@ -1,0 +1,71 @@
+// Reads a run from a CSV file that has the columns `time` and `distance`.
+import csv
+import time
+import ./run { Centimeters, PauseGap, Reading, Run }
+
+pub table Problem | message: Str {
+  no_columns      | "the first line has to name the columns time and distance"
+  bad_time        | "the time has to be in seconds, or a timestamp such as 2027-01-07T18:30:00Z"
+  mixed_times     | "the times have to be all seconds or all timestamps"
+  time_not_later  | "the time has to be in a later second than the one before it"
+  bad_distance    | "the distance has to be in meters, from 0 to 10000000"
+  distance_fell   | "the distance is less than the one before it, but has to be the total so far"
+  too_short       | "a run needs at least two readings"
+}
+
+pub data BadRun { line: Size, problem: Problem }
+
+BadRun is Shown {
+  fn text(self) -> Text { "line {@line}: {@problem.message}" }
+}
+
+// The end of the year 9999 in Unix time, so that seconds reach as far as timestamps do.
+const last_second = 253_402_300_799
+
+data Stamp { second: Int, is_timestamp: Bool }
+
+fn parse_stamp(cell: Str) -> Stamp? {
+  if time.parse(cell) is some(moment) {
+    return Stamp { second: moment.seconds(), is_timestamp: true }
+  }
+
+  seconds = try cell.to_float()
+  Stamp { second: try seconds.floor().to_int(0, last_second), is_timestamp: false }
+}
+
+fn parse_distance(cell: Str) -> Centimeters? {
+  meters = try cell.to_float()
+  Centimeters.of(try (meters * 100.0).round().to_int())
+}
+
+pub fn parse(text: Str, pause_gap: PauseGap) -> Run {
+  var rows = csv.named_reader(text, ',')
+  rows.rename_columns(name => name.trim().lower_ascii())
+  (some(time_column), some(distance_column)) = (
+    rows.names.find("time"),
+    rows.names.find("distance"),
+  ) else fail BadRun { line: 1, problem: :no_columns }
+
+  var readings = List<Reading>(), first: Stamp? = none
+  while rows.next() {
+    line = rows.line
+    stamp = parse_stamp(rows.row[time_column].trim()) else fail BadRun { line, problem: :bad_time }
+    distance = parse_distance(rows.row[distance_column].trim())
+      else fail BadRun { line, problem: :bad_distance }
+
+    origin = first else stamp
+    first = origin
+    if stamp.is_timestamp != origin.is_timestamp { fail BadRun { line, problem: :mixed_times } }
+
+    second = stamp.second - origin.second
+    if readings.last() is some(previous) {
+      if second <= previous.second { fail BadRun { line, problem: :time_not_later } }
+      if distance < previous.distance { fail BadRun { line, problem: :distance_fell } }
+    }
+
+    readings.push(Reading { second, distance })
+  }
+
+  if readings.size < 2 { fail BadRun { line: rows.line, problem: :too_short } }
+  Run.of(readings, pause_gap) else panic("the readings were checked as they were read")
+}
