@@ -10,6 +10,25 @@ fn refusal(message: Str) -> CommandResult {
   CommandResult { exit_code: 2, stderr: "intervals: {message}\n" }
 }
 
+test "each stretch and pause is listed with its pace" with scenarios {
+  expected = """
+    Run: 56 m in 1:15, with 1 pause
+
+    From    To  Time  Distance     Pace
+    0:00  0:05  0:05      15 m  5:33/km
+    0:05  0:10  0:05      25 m  3:20/km
+    0:10  1:10  1:00       1 m   paused
+    1:10  1:15  0:05      15 m  5:33/km
+
+    """
+
+  with_tool(() => {
+    expect run_command("run.csv --penalty 9.9999") == CommandResult { stdout: expected }
+    expect run_command("run.csv").stdout.contains("0:00  0:10  0:10      40 m  4:10/km")
+    expect run_command("run.csv --penalty=-1").exit_code == 2
+  })
+}
+
 test "--pause chooses which gaps are pauses" with scenarios {
   with_tool(() => {
     expect run_command("run.csv").stdout.starts_with("Run: 56 m in 1:15, with 1 pause\n")

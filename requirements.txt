@@ -1,0 +1,2 @@
+# The old module needs no packages.
+# files: python/steady.py

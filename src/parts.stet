@@ -1,0 +1,24 @@
+// The stretches and pauses that a run is divided into.
+import ./old_module { Penalty, Score }
+
+// The seconds from `start` up to, but not including, `end`. A pause scores 0.
+pub data Part { start: Size, end: Size, score: Score, is_paused: Bool = false } where start < end
+
+pub fn Part.seconds(self) -> Size { @end - @start }
+
+// Whether the parts follow one another from `start` to `end`, with no gap and no overlap.
+pub spec fn covers(parts: [Part], start: Int, end: Int) -> Bool {
+  if parts.size == 0 { return start == end }
+
+  parts[0].start == start
+    and parts[parts.size - 1].end == end
+    and every at in 1..parts.size { parts[at - 1].end == parts[at].start }
+}
+
+pub spec fn has_no_pause(parts: [Part]) -> Bool {
+  every part in parts { not part.is_paused }
+}
+
+// This charges for every part, and not only for the extra ones. That adds the same amount to every
+// division of a run, so it ranks them as their scores do.
+pub spec fn cost(parts: [Part], penalty: Penalty) -> Int { parts.sum(part => part.score + penalty) }

@@ -1,0 +1,24 @@
+// Builds runs for the other tests.
+import ./run { Reading, Run }
+
+// Seconds at a speed in cm/s, or seconds with the watch stopped.
+pub type Leg = go(Size, Size) | stop(Size)
+
+pub fn recorded(legs: [Leg]) -> Run {
+  var readings: List<Reading> = [Reading { second: 0, distance: 0 }], second = 0, distance = 0
+  for leg in legs {
+    match leg {
+      :go(seconds, speed) => for _ in 0..seconds {
+        second += 1
+        distance += speed
+        readings.push(Reading { second, distance })
+      }
+      :stop(seconds) => {
+        second += seconds
+        readings.push(Reading { second, distance })
+      }
+    }
+  }
+
+  Run.of(readings, 10) else panic("each leg takes some time")
+}
