@@ -1,6 +1,7 @@
 // Divides a whole run. The running between each two pauses is divided by itself.
 import ./halving
 import ./old_module { Penalty, Scorer }
+import ./optimal
 import ./parts { Part }
 import ./run { Run }
 
@@ -21,19 +22,29 @@ fn shifted(parts: [Part], offset: Size) -> List<Part> {
   parts.map(part => Part { ..part, start: part.start + offset, end: part.end + offset })
 }
 
-pub fn halve(run: Run, penalty: Penalty) -> Division {
+pub data Comparison { halved: Division, optimal: Division }
+
+pub fn compare(run: Run, penalty: Penalty) -> Comparison {
   sections = run.sections()
-  var halved = List<Part>()
+  var halved = List<Part>(), best = List<Part>()
   for section in sections {
     if section.is_paused {
-      halved.push(Part { start: section.start, end: section.end, score: 0, is_paused: true })
+      pause = Part { start: section.start, end: section.end, score: 0, is_paused: true }
+      halved.push(pause)
+      best.push(pause)
       continue
     }
 
+    seconds = section.end - section.start
     scorer = Scorer.of(run.speeds(section.start, section.end))
-    old_way = halving.divide(scorer, section.end - section.start, penalty)
+    old_way = halving.divide(scorer, seconds, penalty)
+    new_way = optimal.divide(scorer, seconds, penalty, old_way)
     halved.append(shifted(old_way, section.start))
+    best.append(shifted(new_way, section.start))
   }
 
-  scored(halved, sections.size, penalty)
+  Comparison {
+    halved: scored(halved, sections.size, penalty),
+    optimal: scored(best, sections.size, penalty),
+  }
 }

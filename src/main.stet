@@ -37,14 +37,14 @@ fn analyze(options: Options) -> Text {
     fail Failure.bad_input("{options.run}: {e}")
   }
 
-  halved = division.halve(run, options.penalty.units) catch e {
+  comparison = division.compare(run, options.penalty.units) catch e {
     fail Failure.python_failed(match e {
       glue.LibraryError(error) => "the Python module failed: {error}"
       WrongAnswer(wrong) => "the Python module's answer is wrong: {wrong.message}"
     })
   }
 
-  [report.summary(run), report.stretches(run, halved.parts)].join("\n")
+  [report.summary(run), report.stretches(run, comparison.optimal.parts)].join("\n")
 }
 
 fn print_analysis(options: Options) {

@@ -1,0 +1,72 @@
+import random
+import ./halving
+import ./old_module { OldModule }
+
+// The score as the old module describes it, worked out with no help from Python.
+fn plain_score(speeds: [Int]) -> Int {
+  count = speeds.size
+  total = speeds.sum()
+  speeds.sum(speed => (speed * count - total).pow(2)) / (count * count)
+}
+
+// Returns the cost of the division that the search finds, after checking each stretch's score.
+fn found_cost(speeds: [Int], penalty: Penalty) -> Int {
+  scorer = Scorer.of(speeds)
+  stretches = divide(scorer, speeds.size, penalty, halving.divide(scorer, speeds.size, penalty))
+  expect stretches.flat_map(part => speeds[part.start..part.end]) == speeds
+  for part in stretches {
+    expect part.score == plain_score(speeds[part.start..part.end])
+  }
+
+  stretches.sum(part => part.score + penalty)
+}
+
+fn lowest_cost_of_all(speeds: [Int], penalty: Int) -> Int {
+  var lowest = plain_score(speeds) + penalty
+  for cut in 1..speeds.size {
+    rest = lowest_cost_of_all(speeds[cut..], penalty)
+    lowest = min(lowest, plain_score(speeds[..cut]) + penalty + rest)
+  }
+
+  lowest
+}
+
+// With so few speeds, divisions often tie.
+type Crawl = Int where 0 <= it <= 12
+type ShortRun = List<Crawl> where 1 <= it.size <= 10
+
+test "no division of a short run is better" (crawl: ShortRun, penalty: u8) {
+  speeds = crawl.map(speed => Int(speed))
+  expect found_cost(speeds, penalty) == lowest_cost_of_all(speeds, penalty)
+}
+
+test "passing over starts loses nothing on a longer, noisy run" {
+  var rng = random.new(each(0..8)), speeds = List<Int>(), pace = 300
+  for _ in 0..200 {
+    if rng.below(25) == 0 { pace = 200 + rng.below(300) }
+    speeds.push(pace + rng.below(80))
+  }
+
+  penalty = each(0, 1000, 10_000, 100_000)
+  var costs: List<Int> = [0]
+  for end in 1..=speeds.size {
+    choices = List.filled_by(end, start => costs[start] + plain_score(speeds[start..end]) + penalty)
+    costs.push(choices.min() else panic("there's a start before each end"))
+  }
+
+  expect found_cost(speeds, penalty) == costs[speeds.size]
+}
+
+test "it finds an effort that halving misses" {
+  scorer = Scorer.of(List.filled(100, 300) + List.filled(30, 400) + List.filled(100, 300))
+  halved = halving.divide(scorer, 230, 100_000)
+  expect halved.size == 1
+  expect divide(scorer, 230, 100_000, halved).map(part => Int(part.end)) == [100, 130, 230]
+}
+
+test "a score that falls as its stretch grows is refused" {
+  scorer = Scorer.of([300, 300])
+  OldModule.scores.answer_next([50])  // The guess for the first second.
+  OldModule.scores.answer_next([50])  // The same stretch, as a contender.
+  expect divide(scorer, 2, 0, [Part { start: 0, end: 2, score: 60 }]) fails WrongAnswer.score_fell
+}
