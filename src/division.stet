@@ -2,8 +2,8 @@
 import ./halving
 import ./old_module { Penalty, Scorer }
 import ./optimal
-import ./parts { Part }
-import ./run { Run }
+import ./parts { Part, cost, covers }
+import ./run { Run, avoids_pauses, is_pause }
 
 pub data Division {
   parts: List<Part>,
@@ -13,6 +13,9 @@ pub data Division {
 }
 
 fn scored(take parts: List<Part>, section_count: Size, penalty: Penalty) -> Division {
+  claim result.parts == old parts
+  claim result.score == cost(result.parts, penalty) - section_count * penalty
+
   unsteadiness = parts.sum(part => Int(part.score))
   extra_stretches = parts.size - section_count
   Division { parts, unsteadiness, extra_stretches, score: unsteadiness + extra_stretches * penalty }
@@ -22,12 +25,39 @@ fn shifted(parts: [Part], offset: Size) -> List<Part> {
   parts.map(part => Part { ..part, start: part.start + offset, end: part.end + offset })
 }
 
+// Whether the pauses among the parts are real ones, and no stretch spans a pause.
+pub spec fn respects_pauses(parts: [Part], run: Run) -> Bool {
+  every part in parts {
+    if part.is_paused {
+      is_pause(run, part.start, part.end)
+    } else {
+      avoids_pauses(run, part.start, part.end)
+    }
+  }
+}
+
 pub data Comparison { halved: Division, optimal: Division }
 
 pub fn compare(run: Run, penalty: Penalty) -> Comparison {
+  // The stretches and pauses cover every recorded second exactly once.
+  claim if succeeds { covers(result.optimal.parts, 0, run.seconds()) }
+  claim if succeeds { covers(result.halved.parts, 0, run.seconds()) }
+
+  // No stretch spans a pause.
+  claim if succeeds { respects_pauses(result.optimal.parts, run) }
+  claim if succeeds { respects_pauses(result.halved.parts, run) }
+
+  // The new division never scores worse.
+  claim if succeeds { result.optimal.score <= result.halved.score }
+
   sections = run.sections()
   var halved = List<Part>(), best = List<Part>()
-  for section in sections {
+  for at, section in sections {
+    invariant covers(halved, 0, if at == 0 { 0 } else { sections[at - 1].end })
+    invariant covers(best, 0, if at == 0 { 0 } else { sections[at - 1].end })
+    invariant respects_pauses(halved, run) and respects_pauses(best, run)
+    invariant cost(best, penalty) <= cost(halved, penalty)
+
     if section.is_paused {
       pause = Part { start: section.start, end: section.end, score: 0, is_paused: true }
       halved.push(pause)

@@ -7,6 +7,8 @@ pub fn divide(scorer: Scorer, seconds: Size, penalty: Penalty) -> List<Part> {
 
   var stretches = List<Part>(), start: Size = 0
   for end in scorer.halve(penalty) {
+    invariant covers(stretches, 0, start) and has_no_pause(stretches)
+
     if end <= start or end > seconds { fail WrongAnswer.bad_division }
     stretches.push(Part { start, end, score: scorer.score(start, end) })
     start = end

@@ -22,3 +22,15 @@ pub spec fn has_no_pause(parts: [Part]) -> Bool {
 // This charges for every part, and not only for the extra ones. That adds the same amount to every
 // division of a run, so it ranks them as their scores do.
 pub spec fn cost(parts: [Part], penalty: Penalty) -> Int { parts.sum(part => part.score + penalty) }
+
+// This says what `covers` is for, without its talk of neighbors.
+pub proof fn each_second_is_in_one_part(parts: [Part], end: Int, second: Int) {
+  require covers(parts, 0, end)
+  claim parts.count(part => part.start <= second < part.end)
+    == if 0 <= second < end { 1 } else { 0 }
+  claim end >= 0
+
+  if parts.last() is some(last) {
+    each_second_is_in_one_part(parts[..parts.size - 1], last.start, second)
+  }
+}
