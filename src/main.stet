@@ -8,9 +8,8 @@ import ./old_module { WrongAnswer }
 import ./report
 import ./run { PauseGap }
 import ./run_file
+import ./units { Points }
 
-// In (m/s)². With four places, its units are the (cm/s)² that the old module counts in.
-type Points = Decimal(4)
 type PenaltyPoints = Points where 0 <= it <= 1_000_000, "has to be from 0 to 1000000"
 
 // Divides a run into stretches of steady pace.
@@ -44,7 +43,13 @@ fn analyze(options: Options) -> Text {
     })
   }
 
-  [report.summary(run), report.stretches(run, comparison.optimal.parts)].join("\n")
+  blocks = [
+    report.summary(run),
+    report.scores(comparison, options.penalty.units),
+    report.stretches(run, comparison.optimal.parts),
+  ]
+
+  blocks.join("\n")
 }
 
 fn print_analysis(options: Options) {

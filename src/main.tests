@@ -1,5 +1,6 @@
 // These tests run the real main on a simulated machine.
 import server/scenarios { CommandResult, run_command, write_file }
+import ./old_module { OldModule }
 
 fn with_tool(scene: fn()) {
   run = "time,distance\n0,0\n5,15\n10,40\n70,41\n75,56\n"
@@ -14,6 +15,11 @@ test "each stretch and pause is listed with its pace" with scenarios {
   expected = """
     Run: 56 m in 1:15, with 1 pause
 
+    Division       Stretches  Unsteadiness  Penalties   Score
+    old (halving)          3        0.0000     9.9999  9.9999
+    new (optimal)          3        0.0000     9.9999  9.9999
+    Lower is better, and each extra stretch costs 9.9999. The divisions are the same.
+
     From    To  Time  Distance     Pace
     0:00  0:05  0:05      15 m  5:33/km
     0:05  0:10  0:05      25 m  3:20/km
@@ -26,6 +32,30 @@ test "each stretch and pause is listed with its pace" with scenarios {
     expect run_command("run.csv --penalty 9.9999") == CommandResult { stdout: expected }
     expect run_command("run.csv").stdout.contains("0:00  0:10  0:10      40 m  4:10/km")
     expect run_command("run.csv --penalty=-1").exit_code == 2
+  })
+}
+
+test "the report says where the divisions differ" with scenarios {
+  with_tool(() => {
+    // A 30-second effort at 4 m/s, in a run at 3 m/s. No single split is worth its penalty.
+    write_file("hidden.csv", "time,distance\n0,0\n100,300\n130,420\n230,720\n")
+    expect run_command("hidden.csv --pause 200").stdout.contains("""
+      Division       Stretches  Unsteadiness  Penalties    Score
+      old (halving)          1       26.0869     0.0000  26.0869
+      new (optimal)          3        0.0000    20.0000  20.0000
+      Lower is better, and each extra stretch costs 10. The new division scores better by 6.0869.
+      Only the new division splits at 1:40, 2:10.
+
+      """)
+  })
+}
+
+test "a failure in Python is reported, and no division is printed" with scenarios {
+  with_tool(() => {
+    OldModule.halve.answer_next([])
+    message = "the Python module's answer is wrong: its stretches don't cover the run exactly once"
+    expect run_command("run.csv")
+      == CommandResult { exit_code: 1, stderr: "intervals: {message}\n" }
   })
 }
 

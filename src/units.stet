@@ -1,4 +1,9 @@
-// Writes times, distances and paces as a runner reads them.
+// Writes scores, times, distances and paces as a runner reads them.
+
+// A score in (m/s)². With four places, its units are the (cm/s)² that the old module counts in.
+pub type Points = Decimal(4)
+
+pub fn points(score: Int) -> Text { Points.units(score).text().without_trailing_zeros() }
 
 pub const centimeters_per_km = 100_000
 
@@ -22,6 +27,7 @@ pub fn seconds_per_km(seconds: Size, centimeters: Int) -> Int {
   (seconds * centimeters_per_km + centimeters / 2) / centimeters
 }
 
+expect points(100_000) == "10" and points(1) == "0.0001" and points(0) == "0"
 expect pace(90, 40_000) == "3:45/km" and pace(2999, 1_000_000) == "5:00/km" and pace(9, 0) == "-"
 expect clock(0) == "0:00" and clock(3599) == "59:59" and clock(3690) == "1:01:30"
 expect meters(149) == "1 m" and meters(160_950) == "1,610 m"
