@@ -1,4 +1,5 @@
 // Builds runs for the other tests.
+import ./laps { Lap }
 import ./run { Reading, Run }
 
 // Seconds at a speed in cm/s, or seconds with the watch stopped.
@@ -22,3 +23,8 @@ pub fn recorded(legs: [Leg]) -> Run {
 
   Run.of(readings, 10) else panic("each leg takes some time")
 }
+
+// A stretch of so many seconds and meters.
+pub fn ran(seconds: Size, meters: Size) -> Lap { Lap { seconds, centimeters: meters * 100 } }
+
+pub fn paused(seconds: Size) -> Lap { Lap { seconds, is_paused: true } }

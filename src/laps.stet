@@ -1,0 +1,89 @@
+// Decides which running could be a planned repeat. A lap is a stretch or a pause, measured as the
+// lap button would have measured it.
+import ./parts { Part }
+import ./plan { Length, Pace, Repeat }
+import ./run { Run }
+import ./units { centimeters_per_km }
+
+// How much slower than its target pace a repeat may be, as a percentage.
+pub type Slack = Int where 0 <= it <= 100, "has to be from 0 to 100"
+
+pub data Lap { seconds: Size = 0, centimeters: Size = 0, is_paused: Bool = false }
+
+pub fn measure(run: Run, parts: [Part]) -> List<Lap> {
+  parts.map(part => Lap {
+    seconds: part.seconds(),
+    centimeters: run.distance(part.start, part.end),
+    is_paused: part.is_paused,
+  })
+}
+
+pub fn Lap.plus(self, other: Lap) -> Lap {
+  Lap { seconds: @seconds + other.seconds, centimeters: @centimeters + other.centimeters }
+}
+
+pub fn total(laps: [Lap]) -> Lap {
+  Lap { seconds: laps.sum(lap => lap.seconds), centimeters: laps.sum(lap => lap.centimeters) }
+}
+
+// Paces are worked out from this, so that a pause doesn't slow them.
+pub fn running_total(laps: [Lap]) -> Lap { total(laps.filter(lap => not lap.is_paused)) }
+
+pub fn Lap.is_fast(self, target: Pace, slack: Slack) -> Bool {
+  not @is_paused and @seconds * centimeters_per_km * 100 <= @centimeters * target * (100 + slack)
+}
+
+// Returns what was run and what was planned, in the plan's unit.
+fn Lap.against(self, length: Length) -> (Int, Int) {
+  match length {
+    :seconds(planned) => (@seconds, planned)
+    :centimeters(planned) => (@centimeters, planned)
+  }
+}
+
+// How far apart two amounts are, from 0 when they're equal to 1000 when just one is nothing.
+pub fn miss(a: F64, b: F64) -> Int {
+  if a == b { return 0 }
+  (1000.0 * (1.0 - min(a, b) / max(a, b))).round().to_int(0, 1000)
+    else panic("amounts aren't negative")
+}
+
+// Laps that could be a repeat: those from `first` up to, but not including, `end`.
+pub data Attempt { first: Size, end: Size, miss: Int } where first < end
+
+// Returns the closest fit to the repeat that begins with the lap `first`, if any is close enough.
+pub fn attempt_from(laps: [Lap], first: Size, repeat: Repeat, slack: Slack) -> Attempt? {
+  claim if result is some(attempt) {
+    attempt.first == first
+      and attempt.end <= laps.size
+      and laps[first].is_fast(repeat.pace, slack)
+      and laps[attempt.end - 1].is_fast(repeat.pace, slack)
+  }
+
+  if not laps[first].is_fast(repeat.pace, slack) { return none }
+
+  var closest: Attempt? = none, running = Lap {}, elapsed = 0, fast_seconds = 0
+  for at in first..laps.size {
+    lap = laps[at]
+    elapsed += lap.seconds
+    if not lap.is_paused { running = running.plus(lap) }
+
+    (ran, planned) = running.against(repeat.length)
+    if ran * 4 > planned * 5 { break }
+    if not lap.is_fast(repeat.pace, slack) { continue }
+
+    // A wait at a road doesn't spoil a repeat, but two efforts with a recovery between aren't one.
+    fast_seconds += lap.seconds
+    if ran * 4 < planned * 3 or fast_seconds * 4 < elapsed * 3 { continue }
+
+    // Twice the target speed is a jump in the GPS position, and not running.
+    pace = F64(running.seconds * centimeters_per_km) / F64(running.centimeters)
+    if pace * 2.0 <= F64(repeat.pace) { continue }
+
+    off_by = miss(F64(ran), F64(planned)) + miss(pace, F64(repeat.pace))
+    if closest is some(other) and other.miss <= off_by { continue }
+    closest = Attempt { first, end: at + 1, miss: off_by }
+  }
+
+  closest
+}
