@@ -1,0 +1,127 @@
+// Lines the laps up with the plan. It credits as many repeats as it can, in order, and of the ways
+// to do that it takes the closest in lengths, paces and recoveries. The recoveries are what tell
+// which of several equal repeats was skipped.
+import ./laps { Lap, Slack, attempt_from, miss }
+import ./plan { Length, Repeat }
+import ./units { centimeters_per_km }
+
+// The repeat at this position in the plan was run in the laps from `first` up to `end`.
+pub data Credit { repeat: Size, first: Size, end: Size } where first < end
+
+// The best lineup that ends with `credit`. `previous` is the position of the one that it extends.
+data Chain { credit: Credit, previous: Size? = none, count: Int = 1, miss: Int }
+
+fn Chain.beats(self, other: Chain) -> Bool {
+  @count > other.count or (@count == other.count and @miss < other.miss)
+}
+
+// Time and distance. What's planned may have some of each, as 90s and then 400m does.
+data Amounts { seconds: Int = 0, centimeters: Int = 0 }
+
+fn Amounts.minus(self, other: Amounts) -> Amounts {
+  Amounts { seconds: @seconds - other.seconds, centimeters: @centimeters - other.centimeters }
+}
+
+fn Amounts.plus(self, length: Length?) -> Amounts {
+  match length {
+    some(:seconds(seconds)) => Amounts { ..self, seconds: @seconds + seconds }
+    some(:centimeters(centimeters)) => Amounts { ..self, centimeters: @centimeters + centimeters }
+    none => self
+  }
+}
+
+// How far the gap between two efforts is from what was planned. A planned distance counts for as
+// long as it would take at the gap's own speed.
+fn gap_miss(gap: Amounts, planned: Amounts) -> Int {
+  var seconds = F64(planned.seconds)
+  if planned.centimeters > 0 {
+    if gap.centimeters == 0 { return 1000 }
+    seconds += F64(planned.centimeters) * F64(gap.seconds) / F64(gap.centimeters)
+  }
+
+  miss(F64(gap.seconds), seconds)
+}
+
+// Running totals, so that any gap can be judged in constant time.
+type Timetable {
+  lap_starts: List<Amounts>,
+  effort_starts: List<Amounts>,
+  effort_ends: List<Amounts>,
+}
+
+fn Timetable.new(laps: [Lap], repeats: [Repeat]) -> Timetable {
+  var timetable = Timetable { lap_starts: [], effort_starts: [], effort_ends: [] }
+  var run = Amounts {}, planned = Amounts {}
+  for lap in laps {
+    timetable.lap_starts.push(run)
+    run.seconds += lap.seconds
+    run.centimeters += lap.centimeters
+  }
+
+  for repeat in repeats {
+    timetable.effort_starts.push(planned)
+    planned.seconds += match repeat.length {
+      :seconds(seconds) => seconds
+      :centimeters(centimeters) => centimeters * repeat.pace / centimeters_per_km
+    }
+
+    timetable.effort_ends.push(planned)
+    planned = planned.plus(repeat.recovery)
+  }
+
+  timetable
+}
+
+// If she skipped repeats between these two, she may have jogged through their time, or taken just
+// the recovery after the one or before the other.
+fn Timetable.recovery_miss(self, earlier: Credit, later: Credit) -> Int {
+  gap = @lap_starts[later.first].minus(@lap_starts[earlier.end])
+  whole = @effort_starts[later.repeat].minus(@effort_ends[earlier.repeat])
+  after_earlier = @effort_starts[earlier.repeat + 1].minus(@effort_ends[earlier.repeat])
+  before_later = @effort_starts[later.repeat].minus(@effort_ends[later.repeat - 1])
+  min(gap_miss(gap, whole), min(gap_miss(gap, after_earlier), gap_miss(gap, before_later)))
+}
+
+fn can_follow(earlier: Credit, later: Credit, repeats: [Repeat]) -> Bool {
+  if earlier.repeat >= later.repeat or earlier.end > later.first { return false }
+
+  // One long effort isn't two repeats that were meant to have a recovery between them.
+  earlier.end < later.first or repeats[earlier.repeat].recovery is none
+}
+
+// A tie goes to the chain that was made first, so it's the later repeats that are called skipped.
+fn chains(laps: [Lap], repeats: [Repeat], slack: Slack) -> List<Chain> {
+  timetable = Timetable.new(laps, repeats)
+  var made = List<Chain>()
+  for index, repeat in repeats {
+    for first in 0..laps.size {
+      attempt = attempt_from(laps, first, repeat, slack) else continue
+      credit = Credit { repeat: index, first, end: attempt.end }
+      var best = Chain { credit, miss: attempt.miss }
+      for at, earlier in made {
+        if earlier.count + 1 < best.count or not can_follow(earlier.credit, credit, repeats) {
+          continue
+        }
+
+        off_by = earlier.miss + timetable.recovery_miss(earlier.credit, credit) + attempt.miss
+        longer = Chain { credit, previous: at, count: earlier.count + 1, miss: off_by }
+        if longer.beats(best) { best = longer }
+      }
+
+      made.push(best)
+    }
+  }
+
+  made
+}
+
+pub fn line_up(laps: [Lap], repeats: [Repeat], slack: Slack) -> List<Credit> {
+  made = chains(laps, repeats, slack)
+  var credits = List<Credit>(), next = made.find_min_by(chain => (-chain.count, chain.miss))
+  while next is some(at) {
+    credits.insert(0, made[at].credit)
+    next = made[at].previous
+  }
+
+  credits
+}

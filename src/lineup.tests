@@ -1,0 +1,92 @@
+import ./plan
+import ./workouts { paused, ran }
+
+const easy = ran(600, 1800)
+const quarter = ran(90, 400)
+const half = ran(180, 800)
+const jog = ran(90, 200)
+
+// Returns the numbers of the repeats that are credited, counting from 1.
+fn done(lines: Str, laps: [Lap]) -> List<Int> {
+  line_up(laps, plan.parse(lines), 15).map(credit => credit.repeat + 1)
+}
+
+test "a repeat that she jogged through is the one that's skipped" {
+  lines = "4 x 400m at 3:45 recovery {each("90s", "200m")}"
+  expect done(lines, [easy, quarter, ran(270, 600), quarter, jog, quarter, easy]) == [1, 3, 4]
+  expect done(lines, [easy, quarter, jog, quarter, ran(270, 600), quarter, easy]) == [1, 2, 4]
+}
+
+test "if she just did fewer, the last are skipped" {
+  rest = each(jog, ran(120, 200), paused(90))
+  lines = "5 x 400m at 3:45 recovery {each("90s", "200m")}"
+  expect done(lines, [easy, quarter, rest, quarter, rest, quarter, easy]) == [1, 2, 3]
+}
+
+test "a set that's cut short loses its last repeat, even one with a longer recovery" {
+  lines = "2 x 400m at 3:45 recovery 90s\n400m at 3:45 recovery 5min\n800m at 3:45"
+  expect done(lines, [quarter, jog, quarter, each(jog, ran(300, 700)), half]) == [1, 2, 4]
+}
+
+test "lengths tell which step of a pyramid was left out" {
+  lines = "400m at 3:45 recovery 90s\n800m at 3:45 recovery 90s\n400m at 3:45"
+  expect done(lines, [easy, half, jog, quarter]) == [2, 3]
+  expect done(lines, [easy, quarter, jog, quarter]) == [1, 3]
+}
+
+test "one effort is never two repeats, unless no recovery was planned" {
+  expect done("2 x 400m at 3:45 recovery 90s", [quarter, ran(95, 400)]) == [1]
+  expect done("2 x 400m at 3:45", [quarter, ran(95, 400)]) == [1, 2]
+}
+
+test "a brisk recovery isn't taken for a repeat" {
+  laps = [quarter, ran(100, 400), quarter, ran(100, 400), quarter]
+  credits = line_up(laps, plan.parse("4 x 400m at 3:45 recovery 400m"), 15)
+  expect credits.map(credit => Int(credit.first)) == [0, 2, 4]
+}
+
+test "extra efforts earn nothing, and nor does an easy run" {
+  lines = "2 x 400m at 3:45 recovery 90s"
+  expect done(lines, [quarter, jog, quarter, jog, quarter]) == [1, 2]
+  expect done(lines, [ran(130, 400), jog, ran(130, 400)]).is_empty()
+  expect done(lines, []).is_empty()
+}
+
+type AnyLap = short | long | brisk | slow | stop
+type FewLaps = List<AnyLap> where it.size <= 7
+type AnyRepeat = quarter_mile | half_mile | minute | unrested
+type FewRepeats = List<AnyRepeat> where it.size <= 4
+
+table lap_of(kind: AnyLap) -> Lap {
+  :short => quarter
+  :long  => half
+  :brisk => ran(50, 200)
+  :slow  => jog
+  :stop  => paused(20)
+}
+
+table line_of(kind: AnyRepeat) -> Str {
+  :quarter_mile => "400m at 3:45 recovery 90s"
+  :half_mile    => "800m at 3:45 recovery 200m"
+  :minute       => "1min at 4:00 recovery 1min"
+  :unrested     => "400m at 3:45"
+}
+
+// Tries every way to credit or skip each repeat, with the laps from `free` on.
+fn most_credits(laps: [Lap], free: Size, repeats: [Repeat]) -> Int {
+  repeat = repeats.first() else return 0
+  var most = most_credits(laps, free, repeats[1..])
+  for first in min(free, laps.size)..laps.size {
+    attempt = attempt_from(laps, first, repeat, 15) else continue
+    rested = attempt.end + if repeat.recovery is none { 0 } else { 1 }
+    most = max(most, 1 + most_credits(laps, rested, repeats[1..]))
+  }
+
+  most
+}
+
+test "no other lineup credits more repeats" (lap_kinds: FewLaps, repeat_kinds: FewRepeats) {
+  laps = lap_kinds.map(lap_of)
+  repeats = repeat_kinds.flat_map(kind => plan.parse(line_of(kind)))
+  expect line_up(laps, repeats, 15).size == most_credits(laps, 0, repeats)
+}
