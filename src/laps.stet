@@ -33,12 +33,22 @@ pub fn Lap.is_fast(self, target: Pace, slack: Slack) -> Bool {
   not @is_paused and @seconds * centimeters_per_km * 100 <= @centimeters * target * (100 + slack)
 }
 
+pub fn Lap.is_faster_than(self, other: Lap) -> Bool {
+  not @is_paused and i128(@centimeters) * other.seconds > i128(other.centimeters) * @seconds
+}
+
 // Returns what was run and what was planned, in the plan's unit.
 fn Lap.against(self, length: Length) -> (Int, Int) {
   match length {
     :seconds(planned) => (@seconds, planned)
     :centimeters(planned) => (@centimeters, planned)
   }
+}
+
+// Whether it's within a quarter of the length.
+pub fn Lap.is_about(self, length: Length) -> Bool {
+  (ran, planned) = @against(length)
+  (ran - planned).abs() * 4 <= planned
 }
 
 // How far apart two amounts are, from 0 when they're equal to 1000 when just one is nothing.
@@ -69,12 +79,12 @@ pub fn attempt_from(laps: [Lap], first: Size, repeat: Repeat, slack: Slack) -> A
     if not lap.is_paused { running = running.plus(lap) }
 
     (ran, planned) = running.against(repeat.length)
-    if ran * 4 > planned * 5 { break }
+    if ran > planned and not running.is_about(repeat.length) { break }
     if not lap.is_fast(repeat.pace, slack) { continue }
 
     // A wait at a road doesn't spoil a repeat, but two efforts with a recovery between aren't one.
     fast_seconds += lap.seconds
-    if ran * 4 < planned * 3 or fast_seconds * 4 < elapsed * 3 { continue }
+    if not running.is_about(repeat.length) or fast_seconds * 4 < elapsed * 3 { continue }
 
     // Twice the target speed is a jump in the GPS position, and not running.
     pace = F64(running.seconds * centimeters_per_km) / F64(running.centimeters)

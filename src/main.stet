@@ -1,26 +1,36 @@
-// intervals RUN
+// intervals RUN [PLAN]
 import cli
 import glue
 import io
 import system
-import ./division
-import ./old_module { WrongAnswer }
+import ./division { Comparison }
+import ./laps { Slack }
+import ./lineup
+import ./old_module { Penalty, WrongAnswer }
+import ./plan { Repeat }
 import ./report
-import ./run { PauseGap }
+import ./roles
+import ./run { PauseGap, Run }
 import ./run_file
 import ./units { Points }
 
 type PenaltyPoints = Points where 0 <= it <= 1_000_000, "has to be from 0 to 1000000"
 
-// Divides a run into stretches of steady pace.
+// Divides a run into stretches of steady pace, and lines them up with the planned workout.
 data Options {
   run: cli.File,                // a CSV file with the columns time and distance
+  plan: cli.File?,              // a text file with lines such as: 6 x 400m at 3:45 recovery 90s
   penalty: PenaltyPoints = 10,  // what each extra stretch adds to the score
   pause: PauseGap = 10,         // the shortest gap in the recording that's a pause
+  slack: Slack = 15,            // how much slower than its target pace a repeat may be
 }
 
 Options is cli.Cli {
-  run as "RUN", penalty as "--penalty POINTS", pause as "--pause SECONDS"
+  run as "RUN",
+  plan as "PLAN",
+  penalty as "--penalty POINTS",
+  pause as "--pause SECONDS",
+  slack as "--slack PERCENT"
 }
 
 // The ways that the command can fail. Each one holds the message for the user.
@@ -30,26 +40,37 @@ fn read_text(file: cli.File) -> Text {
   io.read_text(file.path()) catch e { fail Failure.bad_input("{e.unquoted()}") }
 }
 
-fn analyze(options: Options) -> Text {
-  run_text = read_text(options.run)
-  run = run_file.parse(run_text, options.pause) catch e {
-    fail Failure.bad_input("{options.run}: {e}")
-  }
+fn read_run(file: cli.File, pause_gap: PauseGap) -> Run {
+  text = read_text(file)
+  run_file.parse(text, pause_gap) catch e { fail Failure.bad_input("{file}: {e}") }
+}
 
-  comparison = division.compare(run, options.penalty.units) catch e {
+fn read_plan(file: cli.File) -> List<Repeat> {
+  text = read_text(file)
+  plan.parse(text) catch e { fail Failure.bad_input("{file}: {e}") }
+}
+
+fn divide(run: Run, penalty: Penalty) -> Comparison {
+  division.compare(run, penalty) catch e {
     fail Failure.python_failed(match e {
       glue.LibraryError(error) => "the Python module failed: {error}"
       WrongAnswer(wrong) => "the Python module's answer is wrong: {wrong.message}"
     })
   }
+}
 
-  blocks = [
-    report.summary(run),
-    report.scores(comparison, options.penalty.units),
-    report.stretches(run, comparison.optimal.parts),
-  ]
+fn analyze(options: Options) -> Text {
+  run = read_run(options.run, options.pause)
+  planned = if options.plan is some(file) { some(read_plan(file)) } else { none }
+  comparison = divide(run, options.penalty.units)
+  parts = comparison.optimal.parts
+  heading = "{report.summary(run)}\n{report.scores(comparison, options.penalty.units)}"
+  repeats = planned else return "{heading}\n{report.stretches(run, parts, [])}"
 
-  blocks.join("\n")
+  measured = laps.measure(run, parts)
+  credits = lineup.line_up(measured, repeats, options.slack)
+  assigned = roles.assign(measured, repeats, credits, options.slack)
+  "{heading}\n{report.stretches(run, parts, assigned)}\n{report.workout(measured, assigned, repeats)}"
 }
 
 fn print_analysis(options: Options) {

@@ -1,6 +1,7 @@
 // These tests run the real main on a simulated machine.
 import server/scenarios { CommandResult, run_command, write_file }
 import ./old_module { OldModule }
+import ./workouts
 
 fn with_tool(scene: fn()) {
   run = "time,distance\n0,0\n5,15\n10,40\n70,41\n75,56\n"
@@ -78,5 +79,56 @@ test "a run that can't be read is refused, with its name and line" with scenario
     write_file("torn.csv", "time,distance\n0,0\n1\n")
     expect run_command("torn.csv")
       == refusal("torn.csv: a row has a different number of cells than the header, on line 3")
+  })
+}
+
+test "a session is lined up with its plan, and the skipped repeat is named" with scenarios {
+  // She jogs through the second repeat's time, and stops her watch during the last.
+  run = workouts.recorded([
+    :go(100, 300),
+    :go(80, 500),
+    :go(200, 200),
+    :go(75, 520),
+    :go(60, 200),
+    :go(40, 480),
+    :stop(20),
+    :go(45, 480),
+    :go(100, 280),
+  ])
+
+  with_tool(() => {
+    write_file("session.csv", workouts.as_csv(run))
+    write_file("plan.txt", "4 x 400m at 3:20 recovery 1min")
+    result = run_command("session.csv plan.txt")
+    expect result.exit_code == 0 and result.stdout.ends_with("""
+       From     To  Time  Distance     Pace  Workout
+       0:00   1:40  1:40     300 m  5:33/km  warm-up
+       1:40   3:00  1:20     400 m  3:20/km  repeat 1
+       3:00   6:20  3:20     400 m  8:20/km  recovery 1
+       6:20   7:35  1:15     390 m  3:12/km  repeat 3
+       7:35   8:35  1:00     120 m  8:20/km  recovery 3
+       8:35   9:15  0:40     192 m  3:28/km  repeat 4
+       9:15   9:35  0:20       0 m   paused  repeat 4
+       9:35  10:20  0:45     216 m  3:28/km  repeat 4
+      10:20  12:00  1:40     280 m  5:57/km  cool-down
+
+      Repeat        Planned     Time  Distance     Pace  Off by  Recovery  Taken
+           1  400 m at 3:20     1:20     400 m  3:20/km     0 s      1:00  3:20, 400 m
+           2  400 m at 3:20  skipped
+           3  400 m at 3:20     1:15     390 m  3:12/km    -8 s      1:00  1:00, 120 m
+           4  400 m at 3:20     1:25     408 m  3:28/km    +8 s      1:00  -
+      Ran 3 of 4 repeats. Skipped: 2.
+
+      """)
+
+    expect run_command("session.csv plan.txt --slack 4").stdout.ends_with("Skipped: 2, 4.\n")
+  })
+}
+
+test "a plan that can't be read is refused" with scenarios {
+  with_tool(() => {
+    write_file("plan.txt", "# Tuesday\n6 x 400m")
+    expect run_command("run.csv plan.txt")
+      == refusal("plan.txt: line 2: expected a line such as: 6 x 400m at 3:45 recovery 90s")
   })
 }

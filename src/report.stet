@@ -1,9 +1,12 @@
 // Writes what the command prints.
 import unicode
 import ./division { Comparison, Division }
+import ./laps { Lap, running_total, total }
 import ./parts { Part }
+import ./plan { Repeat }
+import ./roles { Role, laps_for }
 import ./run { Run }
-import ./units { Points, clock, meters, pace, points }
+import ./units { Points, clock, meters, pace, points, seconds_per_km }
 
 pub fn summary(run: Run) -> Text {
   pauses = run.sections().count(section => section.is_paused)
@@ -48,7 +51,8 @@ pub fn scores(comparison: Comparison, penalty: Int) -> Text {
     + own_boundaries("new", comparison.optimal, comparison.halved)
 }
 
-pub fn stretches(run: Run, parts: [Part]) -> Text {
+// Without a plan there are no roles, and their column is left out.
+pub fn stretches(run: Run, parts: [Part], roles: [Role]) -> Text {
   var rows: List<List<Text>> = [["From", "To", "Time", "Distance", "Pace"]]
   for part in parts {
     distance = run.distance(part.start, part.end)
@@ -61,5 +65,50 @@ pub fn stretches(run: Run, parts: [Part]) -> Text {
     ])
   }
 
-  unicode.format_table(rows, [:right, :right, :right, :right, :right])
+  if not roles.is_empty() { rows[0].push("Workout") }
+  for at, role in roles { rows[at + 1].push("{role}") }
+
+  unicode.format_table(rows, [:right, :right, :right, :right, :right, :left])
+}
+
+fn effort_cells(effort: [Lap], repeat: Repeat) -> List<Text> {
+  ran = running_total(effort)
+  behind = seconds_per_km(ran.seconds, ran.centimeters) - repeat.pace
+  [
+    clock(ran.seconds),
+    meters(ran.centimeters),
+    pace(ran.seconds, ran.centimeters),
+    if behind > 0 { "+{behind} s" } else { "{behind} s" },
+  ]
+}
+
+fn recovery_cells(recovery: [Lap], repeat: Repeat) -> List<Text> {
+  planned = repeat.recovery else return []
+  if recovery.is_empty() { return ["{planned}", "-"] }
+
+  taken = total(recovery)
+  ["{planned}", "{clock(taken.seconds)}, {meters(taken.centimeters)}"]
+}
+
+pub fn workout(laps: [Lap], roles: [Role], repeats: [Repeat]) -> Text {
+  var rows: List<List<Text>> = [
+    ["Repeat", "Planned", "Time", "Distance", "Pace", "Off by", "Recovery", "Taken"],
+  ]
+
+  var skipped = List<Text>()
+  for index, repeat in repeats {
+    planned: List<Text> = ["{index + 1}", "{repeat.length} at {clock(repeat.pace)}"]
+    effort = laps_for(:effort(index), laps, roles)
+    if effort.is_empty() {
+      skipped.push("{index + 1}")
+      rows.push(planned + ["skipped"])
+    } else {
+      recovery = laps_for(:recovery(index), laps, roles)
+      rows.push(planned + effort_cells(effort, repeat) + recovery_cells(recovery, repeat))
+    }
+  }
+
+  unicode.format_table(rows, [:right, :right, :right, :right, :right, :right, :right, :left])
+    + "Ran {repeats.size - skipped.size} of {repeats.size.with_noun("repeat", "repeats")}."
+    + if skipped.is_empty() { "\n" } else { " Skipped: {skipped.join(", ")}.\n" }
 }

@@ -24,6 +24,11 @@ pub fn recorded(legs: [Leg]) -> Run {
   Run.of(readings, 10) else panic("each leg takes some time")
 }
 
+pub fn as_csv(run: Run) -> Text {
+  rows = run.readings.map(reading => "{reading.second},{F64(reading.distance) / 100.0}\n")
+  "time,distance\n{rows.join("")}"
+}
+
 // A stretch of so many seconds and meters.
 pub fn ran(seconds: Size, meters: Size) -> Lap { Lap { seconds, centimeters: meters * 100 } }
 

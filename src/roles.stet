@@ -1,0 +1,73 @@
+// Says what each lap was for, once the repeats have been credited.
+import ./laps { Lap, Slack }
+import ./lineup { Credit }
+import ./plan { Repeat }
+
+// An effort or a recovery has its repeat's position in the plan.
+pub type Role = warm_up | effort(Size) | recovery(Size) | extra_effort | easy | cool_down
+
+Role is Shown {
+  fn text(self) -> Text {
+    match self {
+      :warm_up => "warm-up"
+      :effort(repeat) => "repeat {repeat + 1}"
+      :recovery(repeat) => "recovery {repeat + 1}"
+      :extra_effort => "extra effort"
+      :easy => "easy"
+      :cool_down => "cool-down"
+    }
+  }
+}
+
+// A lap between two faster ones is a recovery, however brisk it is.
+fn is_dip(laps: [Lap], at: Size) -> Bool {
+  0 < at < laps.size - 1
+    and laps[at - 1].is_faster_than(laps[at])
+    and laps[at + 1].is_faster_than(laps[at])
+}
+
+// Returns where the recovery after a credited repeat ends.
+fn recovery_end(roles: [Role], laps: [Lap], credit: Credit, repeat: Repeat) -> Size {
+  planned = repeat.recovery else return credit.end
+  if roles[credit.end..].find_where(role => role != :easy) is some(easy_laps) {
+    return credit.end + easy_laps
+  }
+
+  // The last recovery usually runs into the cool-down, and only counts if it stands apart.
+  if laps.get(credit.end) is some(next) and next.is_about(planned) {
+    credit.end + 1
+  } else {
+    credit.end
+  }
+}
+
+pub fn assign(laps: [Lap], repeats: [Repeat], credits: [Credit], slack: Slack) -> List<Role> {
+  var roles = List.filled(laps.size, Role.easy)
+  for at, lap in laps {
+    if repeats.any(repeat => lap.is_fast(repeat.pace, slack)) and not is_dip(laps, at) {
+      roles[at] = :extra_effort
+    }
+  }
+
+  for credit in credits { roles[credit.first..credit.end].fill(:effort(credit.repeat)) }
+  for credit in credits {
+    end = recovery_end(roles, laps, credit, repeats[credit.repeat])
+    roles[credit.end..end].fill(:recovery(credit.repeat))
+  }
+
+  if roles.find_where(role => role != :easy) is some(first) { roles[..first].fill(:warm_up) }
+  if roles.find_last_where(role => role != :easy) is some(last) {
+    roles[last + 1..].fill(:cool_down)
+  }
+
+  roles
+}
+
+pub fn laps_for(wanted: Role, laps: [Lap], roles: [Role]) -> List<Lap> {
+  var found = List<Lap>()
+  for at, role in roles {
+    if role == wanted { found.push(laps[at]) }
+  }
+
+  found
+}
