@@ -8,11 +8,29 @@ import ./units { centimeters_per_km }
 // The repeat at this position in the plan was run in the laps from `first` up to `end`.
 pub data Credit { repeat: Size, first: Size, end: Size } where first < end
 
+// Whether the credit is for a repeat in the plan, and begins and ends at that repeat's pace.
+pub spec fn is_earned(credit: Credit, laps: [Lap], repeats: [Repeat], slack: Slack) -> Bool {
+  credit.repeat < repeats.size
+    and credit.end <= laps.size
+    and laps[credit.first].is_fast(repeats[credit.repeat].pace, slack)
+    and laps[credit.end - 1].is_fast(repeats[credit.repeat].pace, slack)
+}
+
+// Whether `earlier` comes before `later`, both in the plan and in the run.
+pub spec fn precedes(earlier: Credit, later: Credit) -> Bool {
+  earlier.repeat < later.repeat and earlier.end <= later.first
+}
+
 // The best lineup that ends with `credit`. `previous` is the position of the one that it extends.
 data Chain { credit: Credit, previous: Size? = none, count: Int = 1, miss: Int }
 
 fn Chain.beats(self, other: Chain) -> Bool {
   @count > other.count or (@count == other.count and @miss < other.miss)
+}
+
+spec fn is_linked(chain: Chain, made: [Chain]) -> Bool {
+  at = chain.previous else return true
+  at < made.size and precedes(made[at].credit, chain.credit)
 }
 
 // Time and distance. What's planned may have some of each, as 90s and then 400m does.
@@ -91,6 +109,10 @@ fn can_follow(earlier: Credit, later: Credit, repeats: [Repeat]) -> Bool {
 
 // A tie goes to the chain that was made first, so it's the later repeats that are called skipped.
 fn chains(laps: [Lap], repeats: [Repeat], slack: Slack) -> List<Chain> {
+  claim every chain in result {
+    is_earned(chain.credit, laps, repeats, slack) and is_linked(chain, result)
+  }
+
   timetable = Timetable.new(laps, repeats)
   var made = List<Chain>()
   for index, repeat in repeats {
@@ -99,6 +121,8 @@ fn chains(laps: [Lap], repeats: [Repeat], slack: Slack) -> List<Chain> {
       credit = Credit { repeat: index, first, end: attempt.end }
       var best = Chain { credit, miss: attempt.miss }
       for at, earlier in made {
+        invariant best.credit == credit and is_linked(best, made)
+
         if earlier.count + 1 < best.count or not can_follow(earlier.credit, credit, repeats) {
           continue
         }
@@ -116,9 +140,20 @@ fn chains(laps: [Lap], repeats: [Repeat], slack: Slack) -> List<Chain> {
 }
 
 pub fn line_up(laps: [Lap], repeats: [Repeat], slack: Slack) -> List<Credit> {
+  // No planned repeat is credited twice, and no lap is credited to two repeats.
+  claim every later in 0..result.size {
+    every earlier in 0..later { precedes(result[earlier], result[later]) }
+  }
+
+  claim every credit in result { is_earned(credit, laps, repeats, slack) }
+
   made = chains(laps, repeats, slack)
   var credits = List<Credit>(), next = made.find_min_by(chain => (-chain.count, chain.miss))
   while next is some(at) {
+    invariant if next is some(link) {
+      link < made.size and every credit in credits { precedes(made[link].credit, credit) }
+    }
+
     credits.insert(0, made[at].credit)
     next = made[at].previous
   }
