@@ -45,10 +45,12 @@ fn Lap.against(self, length: Length) -> (Int, Int) {
   }
 }
 
-// Whether it's within a quarter of the length.
+// Whether it's within a quarter of the length. A boundary can be a few seconds out however short
+// the effort is, so 5 seconds or 25 meters is always close enough.
 pub fn Lap.is_about(self, length: Length) -> Bool {
   (ran, planned) = @against(length)
-  (ran - planned).abs() * 4 <= planned
+  leeway = if length is :seconds(_) { 5 } else { 2500 }
+  (ran - planned).abs() <= max(planned / 4, leeway)
 }
 
 // How far apart two amounts are, from 0 when they're equal to 1000 when just one is nothing.

@@ -12,6 +12,12 @@ test "a repeat may be a quarter short or long" {
   expect fitted("1min at 4:00", [each(ran(44, 190), ran(76, 310))]) is none
 }
 
+test "a stride may be a few seconds short or long" {
+  expect fitted("15s at 3:30", [each(ran(10, 48), ran(20, 95))]) == 1
+  expect fitted("15s at 3:30", [each(ran(9, 43), ran(21, 100))]) is none
+  expect fitted("60m at 3:30", [ran(7, 35)]) == 1 and fitted("60m at 3:30", [ran(7, 34)]) is none
+}
+
 test "a repeat may be slow by the slack, and no more" {
   expect fitted("1km at 4:00", [ran(276, 1000)]) == 1
   expect fitted("1km at 4:00", [ran(277, 1000)]) is none
