@@ -53,6 +53,11 @@ pub fn Lap.is_about(self, length: Length) -> Bool {
   (ran - planned).abs() <= max(planned / 4, leeway)
 }
 
+pub fn Lap.overruns(self, length: Length) -> Bool {
+  (ran, planned) = @against(length)
+  ran > planned and not @is_about(length)
+}
+
 // How far apart two amounts are, from 0 when they're equal to 1000 when just one is nothing.
 pub fn miss(a: F64, b: F64) -> Int {
   if a == b { return 0 }
@@ -80,8 +85,7 @@ pub fn attempt_from(laps: [Lap], first: Size, repeat: Repeat, slack: Slack) -> A
     elapsed += lap.seconds
     if not lap.is_paused { running = running.plus(lap) }
 
-    (ran, planned) = running.against(repeat.length)
-    if ran > planned and not running.is_about(repeat.length) { break }
+    if running.overruns(repeat.length) { break }
     if not lap.is_fast(repeat.pace, slack) { continue }
 
     // A wait at a road doesn't spoil a repeat, but two efforts with a recovery between aren't one.
@@ -92,6 +96,7 @@ pub fn attempt_from(laps: [Lap], first: Size, repeat: Repeat, slack: Slack) -> A
     pace = F64(running.seconds * centimeters_per_km) / F64(running.centimeters)
     if pace * 2.0 <= F64(repeat.pace) { continue }
 
+    (ran, planned) = running.against(repeat.length)
     off_by = miss(F64(ran), F64(planned)) + miss(pace, F64(repeat.pace))
     if closest is some(other) and other.miss <= off_by { continue }
     closest = Attempt { first, end: at + 1, miss: off_by }

@@ -70,7 +70,8 @@ fn analyze(options: Options) -> Text {
   measured = laps.measure(run, parts)
   credits = lineup.line_up(measured, repeats, options.slack)
   assigned = roles.assign(measured, repeats, credits, options.slack)
-  "{heading}\n{report.stretches(run, parts, assigned)}\n{report.workout(measured, assigned, repeats)}"
+  workout = report.workout(measured, assigned, repeats, options.slack)
+  "{heading}\n{report.stretches(run, parts, assigned)}\n{workout}"
 }
 
 fn print_analysis(options: Options) {

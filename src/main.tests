@@ -132,3 +132,14 @@ test "a plan that can't be read is refused" with scenarios {
       == refusal("plan.txt: line 2: expected a line such as: 6 x 400m at 3:45 recovery 90s")
   })
 }
+
+test "a gentle repeat that's lost in the warm-up isn't called skipped without a warning"
+    with scenarios {
+  run = workouts.recorded([:go(600, 300), :go(60, 333), :go(60, 240)])
+  with_tool(() => {
+    write_file("gentle.csv", workouts.as_csv(run))
+    write_file("plan.txt", "1min at 5:00")
+    expect run_command("gentle.csv plan.txt").stdout.ends_with("Try a lower --penalty.\n")
+    expect run_command("gentle.csv plan.txt --penalty 3").stdout.ends_with("Ran 1 of 1 repeat.\n")
+  })
+}

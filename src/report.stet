@@ -1,10 +1,10 @@
 // Writes what the command prints.
 import unicode
 import ./division { Comparison, Division }
-import ./laps { Lap, running_total, total }
+import ./laps { Lap, Slack, running_total, total }
 import ./parts { Part }
 import ./plan { Repeat }
-import ./roles { Role, laps_for }
+import ./roles { Role, laps_for, may_hide }
 import ./run { Run }
 import ./units { Points, clock, meters, pace, points, seconds_per_km }
 
@@ -90,17 +90,20 @@ fn recovery_cells(recovery: [Lap], repeat: Repeat) -> List<Text> {
   ["{planned}", "{clock(taken.seconds)}, {meters(taken.centimeters)}"]
 }
 
-pub fn workout(laps: [Lap], roles: [Role], repeats: [Repeat]) -> Text {
+const doubt = "A longer stretch near the target pace may hide a repeat. Try a lower --penalty.\n"
+
+pub fn workout(laps: [Lap], roles: [Role], repeats: [Repeat], slack: Slack) -> Text {
   var rows: List<List<Text>> = [
     ["Repeat", "Planned", "Time", "Distance", "Pace", "Off by", "Recovery", "Taken"],
   ]
 
-  var skipped = List<Text>()
+  var skipped = List<Text>(), is_in_doubt = false
   for index, repeat in repeats {
     planned: List<Text> = ["{index + 1}", "{repeat.length} at {clock(repeat.pace)}"]
     effort = laps_for(:effort(index), laps, roles)
     if effort.is_empty() {
       skipped.push("{index + 1}")
+      if may_hide(repeat, laps, roles, slack) { is_in_doubt = true }
       rows.push(planned + ["skipped"])
     } else {
       recovery = laps_for(:recovery(index), laps, roles)
@@ -108,7 +111,10 @@ pub fn workout(laps: [Lap], roles: [Role], repeats: [Repeat]) -> Text {
     }
   }
 
-  unicode.format_table(rows, [:right, :right, :right, :right, :right, :right, :right, :left])
-    + "Ran {repeats.size - skipped.size} of {repeats.size.with_noun("repeat", "repeats")}."
-    + if skipped.is_empty() { "\n" } else { " Skipped: {skipped.join(", ")}.\n" }
+  var text =
+    unicode.format_table(rows, [:right, :right, :right, :right, :right, :right, :right, :left])
+  text += "Ran {repeats.size - skipped.size} of {repeats.size.with_noun("repeat", "repeats")}."
+  text += if skipped.is_empty() { "\n" } else { " Skipped: {skipped.join(", ")}.\n" }
+  if is_in_doubt { text += doubt }
+  text
 }

@@ -44,7 +44,8 @@ fn recovery_end(roles: [Role], laps: [Lap], credit: Credit, repeat: Repeat) -> S
 pub fn assign(laps: [Lap], repeats: [Repeat], credits: [Credit], slack: Slack) -> List<Role> {
   var roles = List.filled(laps.size, Role.easy)
   for at, lap in laps {
-    if repeats.any(repeat => lap.is_fast(repeat.pace, slack)) and not is_dip(laps, at) {
+    // With no planned length to go by, a lap has to be nearer the pace, or a warm-up might count.
+    if repeats.any(repeat => lap.is_fast(repeat.pace, slack / 2)) and not is_dip(laps, at) {
       roles[at] = :extra_effort
     }
   }
@@ -70,4 +71,15 @@ pub fn laps_for(wanted: Role, laps: [Lap], roles: [Role]) -> List<Lap> {
   }
 
   found
+}
+
+// Whether some uncredited lap is fast enough for the repeat, and too long. A gentle repeat can be
+// hidden that way, when the change of pace wasn't worth the penalty for a stretch of its own.
+pub fn may_hide(repeat: Repeat, laps: [Lap], roles: [Role], slack: Slack) -> Bool {
+  for at, lap in laps {
+    if roles[at] is :effort(_) { continue }
+    if lap.is_fast(repeat.pace, slack) and lap.overruns(repeat.length) { return true }
+  }
+
+  false
 }

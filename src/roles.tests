@@ -31,3 +31,7 @@ test "a brisk recovery is still a recovery" {
 }
 
 test "a run with no efforts has no warm-up" { expect named([easy, jog]) == "easy, easy" }
+
+test "a brisk warm-up isn't an extra effort" {
+  expect named([ran(600, 2400), jog, quarter]) == "warm-up, warm-up, repeat 1"
+}
