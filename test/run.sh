@@ -1,10 +1,10 @@
 #!/bin/sh
-# Runs the built program, $PROGRAM, on real files.
+# Checks that the built program, $PROGRAM, prints the example in README.md, and refuses a missing file.
 set -eu
+project=$(dirname "$0")/..
 
-printf 'time,distance\n0,0\n5,15\n65,15\n70,40\n' > run.csv
-"$PROGRAM" run.csv > out
-grep -qx 'Run: 40 m in 1:10, with 1 pause' out
+"$PROGRAM" "$project/example/run.csv" "$project/example/plan.txt" > out
+sed -n '/^Run: /,/^Ran /p' "$project/README.md" | diff - out
 
 code=0
 "$PROGRAM" missing.csv 2> err || code=$?
