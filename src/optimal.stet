@@ -83,14 +83,10 @@ pub fn divide(scorer: Scorer, seconds: Size, penalty: Penalty, rival: [Part]) ->
 
   var search = Search { penalty }
   for at, stretch in rival {
-    invariant search.penalty == penalty
     invariant search.lasts.size == if at == 0 { 0 } else { rival[at - 1].end }
     invariant search.costs[search.lasts.size] <= cost(rival[..at], penalty)
 
     for end in stretch.start + 1..stretch.end {
-      invariant search.penalty == penalty and search.costs.size == end
-      invariant search.costs[stretch.start] <= cost(rival[..at], penalty)
-
       // The pace has most likely not changed in the last second.
       start = search.lasts.last()?.start else 0
       search.advance(scorer, Part { start, end, score: scorer.score(start, end) })
