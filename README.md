@@ -60,7 +60,7 @@ Ran 5 of 6 repeats. Skipped: 4.
 | `--pause SECONDS` | 10 | The shortest gap between readings that's a pause. |
 | `--slack PERCENT` | 15 | How much slower than its target pace a repeat may be. |
 
-A stretch's unsteadiness is the sum, over its seconds, of the squared difference from its average speed in m/s. A division's score is its stretches' unsteadiness plus the penalties. You can change the score in python/steady.py, as long as it gives whole numbers that never fall when a stretch is made longer.
+A stretch's unsteadiness is the sum, over its seconds, of the squared difference from its average speed in m/s. A division's score is its stretches' unsteadiness plus the penalties. You can change the score in python/steady.py and build again, as long as it gives whole numbers that never fall when a stretch is made longer.
 
 The exit code is 1 if the Python module fails, 2 for bad input, and 3 if the output can't be written.
 
