@@ -1,7 +1,7 @@
 // These tests run the real main on a simulated machine.
 import server/scenarios { CommandResult, run_command, write_file }
 import ./old_module { OldModule }
-import ./workouts
+import ./workouts { Leg, on_and_off }
 
 fn with_tool(scene: fn()) {
   run = "time,distance\n0,0\n5,15\n10,40\n70,41\n75,56\n"
@@ -141,5 +141,70 @@ test "a gentle repeat that's lost in the warm-up isn't called skipped without a 
     write_file("plan.txt", "1min at 5:00")
     expect run_command("gentle.csv plan.txt").stdout.ends_with("Try a lower --penalty.\n")
     expect run_command("gentle.csv plan.txt --penalty 3").stdout.ends_with("Ran 1 of 1 repeat.\n")
+  })
+}
+
+// Writes session.csv, where the work comes between a warm-up and a cool-down, and plan.txt.
+fn write_session(plan: Str, warm_up: Leg, work: [Leg], cool_down: Leg) {
+  write_file("session.csv", workouts.as_csv(workouts.recorded([warm_up] + work + [cool_down])))
+  write_file("plan.txt", plan)
+}
+
+fn write_ten_gentle_repeats() {
+  work = on_and_off(10, 60, 333, 256)
+  write_session("10 x 1min at 5:00 recovery 1min", :go(300, 256), work, :go(180, 256))
+}
+
+test "ten gentle repeats that were run on pace are credited with no options" with scenarios {
+  expected = """
+    Run: 4,609 m in 27:00, with 0 pauses
+
+    Division       Stretches  Unsteadiness  Penalties     Score
+    old (halving)         21        0.0000   100.0000  100.0000
+    new (optimal)         21        0.0000   100.0000  100.0000
+    Lower is better, and each extra stretch costs 5. The divisions are the same.
+
+     From     To  Time  Distance     Pace  Workout
+     0:00   5:00  5:00     768 m  6:31/km  warm-up
+     5:00   6:00  1:00     200 m  5:00/km  repeat 1
+     6:00   7:00  1:00     154 m  6:31/km  recovery 1
+     7:00   8:00  1:00     200 m  5:00/km  repeat 2
+     8:00   9:00  1:00     154 m  6:31/km  recovery 2
+     9:00  10:00  1:00     200 m  5:00/km  repeat 3
+    10:00  11:00  1:00     154 m  6:31/km  recovery 3
+    11:00  12:00  1:00     200 m  5:00/km  repeat 4
+    12:00  13:00  1:00     154 m  6:31/km  recovery 4
+    13:00  14:00  1:00     200 m  5:00/km  repeat 5
+    14:00  15:00  1:00     154 m  6:31/km  recovery 5
+    15:00  16:00  1:00     200 m  5:00/km  repeat 6
+    16:00  17:00  1:00     154 m  6:31/km  recovery 6
+    17:00  18:00  1:00     200 m  5:00/km  repeat 7
+    18:00  19:00  1:00     154 m  6:31/km  recovery 7
+    19:00  20:00  1:00     200 m  5:00/km  repeat 8
+    20:00  21:00  1:00     154 m  6:31/km  recovery 8
+    21:00  22:00  1:00     200 m  5:00/km  repeat 9
+    22:00  23:00  1:00     154 m  6:31/km  recovery 9
+    23:00  24:00  1:00     200 m  5:00/km  repeat 10
+    24:00  27:00  3:00     461 m  6:31/km  cool-down
+
+    Repeat       Planned  Time  Distance     Pace  Off by  Recovery  Taken
+         1  1:00 at 5:00  1:00     200 m  5:00/km     0 s      1:00  1:00, 154 m
+         2  1:00 at 5:00  1:00     200 m  5:00/km     0 s      1:00  1:00, 154 m
+         3  1:00 at 5:00  1:00     200 m  5:00/km     0 s      1:00  1:00, 154 m
+         4  1:00 at 5:00  1:00     200 m  5:00/km     0 s      1:00  1:00, 154 m
+         5  1:00 at 5:00  1:00     200 m  5:00/km     0 s      1:00  1:00, 154 m
+         6  1:00 at 5:00  1:00     200 m  5:00/km     0 s      1:00  1:00, 154 m
+         7  1:00 at 5:00  1:00     200 m  5:00/km     0 s      1:00  1:00, 154 m
+         8  1:00 at 5:00  1:00     200 m  5:00/km     0 s      1:00  1:00, 154 m
+         9  1:00 at 5:00  1:00     200 m  5:00/km     0 s      1:00  1:00, 154 m
+        10  1:00 at 5:00  1:00     200 m  5:00/km     0 s      1:00  -
+    Ran 10 of 10 repeats.
+    The penalty was lowered to 5, because 10 finds 0 of the repeats.
+
+    """
+
+  with_tool(() => {
+    write_ten_gentle_repeats()
+    expect run_command("session.csv plan.txt") == CommandResult { stdout: expected }
   })
 }

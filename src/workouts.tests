@@ -24,6 +24,11 @@ pub fn recorded(legs: [Leg]) -> Run {
   Run.of(readings, 10) else panic("each leg takes some time")
 }
 
+// Equal efforts, with an equal jog between each two.
+pub fn on_and_off(count: Size, seconds: Size, effort: Size, jog: Size) -> List<Leg> {
+  List.filled_by(count * 2 - 1, at => Leg.go(seconds, if at % 2 == 0 { effort } else { jog }))
+}
+
 pub fn as_csv(run: Run) -> Text {
   rows = run.readings.map(reading => "{reading.second},{F64(reading.distance) / 100.0}\n")
   "time,distance\n{rows.join("")}"
