@@ -1,6 +1,8 @@
 // These tests run the real main on a simulated machine.
+import random
 import server/scenarios { CommandResult, run_command, write_file }
 import ./old_module { OldModule }
+import ./units { clock }
 import ./workouts { Leg, on_and_off }
 
 fn with_tool(scene: fn()) {
@@ -205,6 +207,82 @@ test "ten gentle repeats that were run on pace are credited with no options" wit
 
   with_tool(() => {
     write_ten_gentle_repeats()
+    expect run_command("session.csv plan.txt") == CommandResult { stdout: expected }
+  })
+}
+
+// Reads the number in "Ran 3 of 4 repeats."
+fn credited(report: Str) -> Int {
+  line = report.lines().first_where(line => line.starts_with("Ran ")) else panic("no verdict")
+  line.words().get(1)?.to_int() else panic("no count")
+}
+
+type WereRun = List<Bool> where 1 <= it.size <= 8
+type EffortSeconds = Int where 30 <= it <= 90
+type TargetPace = Int where 210 <= it <= 330
+type JogPercent = Int where 60 <= it <= 78
+
+test "an everyday session is credited with just the repeats that were run" (
+  were_run: WereRun,
+  seconds: EffortSeconds,
+  pace: TargetPace,
+  percent: JogPercent,
+) with scenarios {
+  effort = 100_000 / pace
+  jog = effort * percent / 100
+  var work = List<Leg>()
+  for was_run in were_run {
+    work += [:go(seconds, if was_run { effort } else { jog }), :go(seconds, jog)]
+  }
+
+  with_tool(() => {
+    plan = "{were_run.size} x {seconds}s at {clock(pace)} recovery {seconds}s"
+    write_session(plan, :go(120, jog), work, :go(60, jog))
+    expect credited(run_command("session.csv plan.txt").stdout)
+      == were_run.count(was_run => was_run)
+  })
+}
+
+// Gentle and sharp changes of pace, in no order, so that any of the penalties may do best.
+fn mixed_legs(seed: u64) -> List<Leg> {
+  var rng = random.new(seed), legs = List<Leg>()
+  for _ in 0..12 {
+    seconds = 15 + rng.below(30)
+    legs.push(if rng.below(10) == 0 { :stop(seconds) } else { :go(seconds, 230 + rng.below(170)) })
+  }
+
+  legs
+}
+
+type RepeatCount = Int where 1 <= it <= 6
+
+test "with no --penalty, the report is that of the highest of 10, 5 and 2 that credits most" (
+  seed: u64,
+  count: RepeatCount,
+) with scenarios {
+  with_tool(() => {
+    write_session(
+      "{count} x 30s at 4:40 recovery 30s",
+      :go(60, 280),
+      mixed_legs(seed),
+      :go(60, 280),
+    )
+    typed = [10, 5, 2].map(penalty => {
+      (penalty, run_command("session.csv plan.txt --penalty {penalty}").stdout)
+    })
+
+    (best, report) =
+      typed.max_by(((penalty, text)) => (credited(text), penalty)) else panic("three were typed")
+
+    var expected = ""
+    for line in report.lines() {
+      expected += "{line}\n"
+      if line.starts_with("Ran ") and best != 10 {
+        found = credited(typed[0].1)
+        expected += "The penalty was lowered to {best}, because 10 finds {found} of the repeats.\n"
+      }
+    }
+
     expect run_command("session.csv plan.txt") == CommandResult { stdout: expected }
   })
 }
