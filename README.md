@@ -56,15 +56,22 @@ Ran 5 of 6 repeats. Skipped: 4.
 
 | Option | Default | Meaning |
 |-|-|-|
-| `--penalty POINTS` | 10 | What each extra stretch adds to the score. Lower it to find gentler changes of pace, or raise it for a noisy recording. |
+| `--penalty POINTS` | 10, 5 or 2 | What each extra stretch adds to the score. Lower it to find gentler changes of pace, or raise it for a noisy recording. |
 | `--pause SECONDS` | 10 | The shortest gap between readings that's a pause. |
 | `--slack PERCENT` | 15 | How much slower than its target pace a repeat may be. |
+
+**The penalty** that you type is always used as it is. If you type none, it's 10 without a plan. With a plan, it's whichever of 10, 5 and 2 credits the most repeats, and a tie goes to the highest. The report is the one that typing that penalty gives, and if it isn't 10, one more line says so:
+
+    Ran 10 of 10 repeats.
+    The penalty was lowered to 5, because 10 finds 0 of the repeats.
+
+A very noisy recording can't settle whether a gentle repeat was run, and a low penalty may then take noise for one. So if the penalty was lowered, a repeat that you jogged through may have been credited, and `--penalty 10` shows the more cautious report. Noise can hide a gentle repeat too. Even in a clean recording, a very short and gentle one, such as 10 seconds at 4:40 between jogs at 6:00, needs a penalty below 2.
 
 A stretch's unsteadiness is the sum, over its seconds, of the squared difference from its average speed in m/s. A division's score is its stretches' unsteadiness plus the penalties. You can change the score in python/steady.py and build again, as long as it gives whole numbers that never fall when a stretch is made longer.
 
 The exit code is 1 if the Python module fails, 2 for bad input, and 3 if the output can't be written.
 
-An hour's session takes about 0.1 s, and a 24-hour run 10 to 25 s. A hundred repeats take a second or two, but 480 take three minutes.
+An hour's session takes about 0.1 s, and a 24-hour run 10 to 25 s. A hundred repeats take a second or two, but 480 take three minutes. If you type no penalty and 10 doesn't credit every repeat, the lower ones are tried too, which takes three or four times as long.
 
 ## How sure it is
 **Proved** of every division and lineup that's returned, whatever Python answers:

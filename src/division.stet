@@ -36,7 +36,7 @@ pub spec fn respects_pauses(parts: [Part], run: Run) -> Bool {
   }
 }
 
-pub data Comparison { halved: Division, optimal: Division }
+pub data Comparison { penalty: Penalty, halved: Division, optimal: Division }
 
 pub fn compare(run: Run, penalty: Penalty) -> Comparison {
   // The stretches and pauses cover every recorded second exactly once.
@@ -74,6 +74,7 @@ pub fn compare(run: Run, penalty: Penalty) -> Comparison {
   }
 
   Comparison {
+    penalty,
     halved: scored(halved, sections.size, penalty),
     optimal: scored(best, sections.size, penalty),
   }

@@ -3,10 +3,10 @@ import cli
 import glue
 import io
 import system
+import ./analysis { Choice, usual_penalty }
 import ./division { Comparison }
 import ./laps { Slack }
-import ./lineup
-import ./old_module { Penalty, WrongAnswer }
+import ./old_module { WrongAnswer }
 import ./plan { Repeat }
 import ./report
 import ./roles
@@ -18,11 +18,11 @@ type PenaltyPoints = Points where 0 <= it <= 1_000_000, "has to be from 0 to 100
 
 // Divides a run into stretches of steady pace, and lines them up with the planned workout.
 data Options {
-  run: cli.File,                // a CSV file with the columns time and distance
-  plan: cli.File?,              // a text file with lines such as: 6 x 400m at 3:45 recovery 90s
-  penalty: PenaltyPoints = 10,  // what each extra stretch adds to the score
-  pause: PauseGap = 10,         // the shortest gap in the recording that's a pause
-  slack: Slack = 15,            // how much slower than its target pace a repeat may be
+  run: cli.File,            // a CSV file with the columns time and distance
+  plan: cli.File?,          // a text file with lines such as: 6 x 400m at 3:45 recovery 90s
+  penalty: PenaltyPoints?,  // what each extra stretch adds to the score (10, 5 or 2 by default)
+  pause: PauseGap = 10,     // the shortest gap in the recording that's a pause
+  slack: Slack = 15,        // how much slower than its target pace a repeat may be
 }
 
 Options is cli.Cli {
@@ -50,28 +50,41 @@ fn read_plan(file: cli.File) -> List<Repeat> {
   plan.parse(text) catch e { fail Failure.bad_input("{file}: {e}") }
 }
 
-fn divide(run: Run, penalty: Penalty) -> Comparison {
-  division.compare(run, penalty) catch e {
-    fail Failure.python_failed(match e {
-      glue.LibraryError(error) => "the Python module failed: {error}"
-      WrongAnswer(wrong) => "the Python module's answer is wrong: {wrong.message}"
-    })
+fn heading(run: Run, comparison: Comparison) -> Text {
+  "{report.summary(run)}\n{report.scores(comparison)}"
+}
+
+fn report_without_plan(run: Run, options: Options) -> Text {
+  comparison = division.compare(run, options.penalty?.units else usual_penalty)
+  "{heading(run, comparison)}\n{report.stretches(run, comparison.optimal.parts, [])}"
+}
+
+fn report_with_plan(run: Run, repeats: [Repeat], options: Options) -> Text {
+  choice = if options.penalty is some(typed) {
+    Choice { analysis: analysis.with_penalty(run, repeats, options.slack, typed.units) }
+  } else {
+    analysis.choose(run, repeats, options.slack)
   }
+
+  chosen = choice.analysis
+  assigned = roles.assign(chosen.laps, repeats, chosen.credits, options.slack)
+  stretches = report.stretches(run, chosen.comparison.optimal.parts, assigned)
+  workout = report.workout(choice, assigned, repeats, options.slack)
+  "{heading(run, chosen.comparison)}\n{stretches}\n{workout}"
 }
 
 fn analyze(options: Options) -> Text {
   run = read_run(options.run, options.pause)
   planned = if options.plan is some(file) { some(read_plan(file)) } else { none }
-  comparison = divide(run, options.penalty.units)
-  parts = comparison.optimal.parts
-  heading = "{report.summary(run)}\n{report.scores(comparison, options.penalty.units)}"
-  repeats = planned else return "{heading}\n{report.stretches(run, parts, [])}"
-
-  measured = laps.measure(run, parts)
-  credits = lineup.line_up(measured, repeats, options.slack)
-  assigned = roles.assign(measured, repeats, credits, options.slack)
-  workout = report.workout(measured, assigned, repeats, options.slack)
-  "{heading}\n{report.stretches(run, parts, assigned)}\n{workout}"
+  match planned {
+    some(repeats) => report_with_plan(run, repeats, options)
+    none => report_without_plan(run, options)
+  } catch e {
+    fail Failure.python_failed(match e {
+      glue.LibraryError(error) => "the Python module failed: {error}"
+      WrongAnswer(wrong) => "the Python module's answer is wrong: {wrong.message}"
+    })
+  }
 }
 
 fn print_analysis(options: Options) {

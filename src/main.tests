@@ -141,7 +141,9 @@ test "a gentle repeat that's lost in the warm-up isn't called skipped without a 
   with_tool(() => {
     write_file("gentle.csv", workouts.as_csv(run))
     write_file("plan.txt", "1min at 5:00")
-    expect run_command("gentle.csv plan.txt").stdout.ends_with("Try a lower --penalty.\n")
+    expect run_command("gentle.csv plan.txt --penalty 10").stdout
+      .ends_with("Try a lower --penalty.\n")
+    expect credited(run_command("gentle.csv plan.txt").stdout) == 1
     expect run_command("gentle.csv plan.txt --penalty 3").stdout.ends_with("Ran 1 of 1 repeat.\n")
   })
 }

@@ -1,5 +1,6 @@
 // Writes what the command prints.
 import unicode
+import ./analysis { Choice, usual_penalty }
 import ./division { Comparison, Division }
 import ./laps { Lap, Slack, running_total, total }
 import ./parts { Part }
@@ -38,7 +39,7 @@ fn verdict(comparison: Comparison) -> Text {
   "The divisions differ, but score the same.\n"
 }
 
-pub fn scores(comparison: Comparison, penalty: Int) -> Text {
+pub fn scores(comparison: Comparison) -> Text {
   rows: List<List<Text>> = [
     ["Division", "Stretches", "Unsteadiness", "Penalties", "Score"],
     score_row("old (halving)", comparison.halved),
@@ -46,7 +47,8 @@ pub fn scores(comparison: Comparison, penalty: Int) -> Text {
   ]
 
   unicode.format_table(rows, [:left, :right, :right, :right, :right])
-    + "Lower is better, and each extra stretch costs {points(penalty)}. {verdict(comparison)}"
+    + "Lower is better, and each extra stretch costs {points(comparison.penalty)}. "
+    + verdict(comparison)
     + own_boundaries("old", comparison.halved, comparison.optimal)
     + own_boundaries("new", comparison.optimal, comparison.halved)
 }
@@ -90,9 +92,17 @@ fn recovery_cells(recovery: [Lap], repeat: Repeat) -> List<Text> {
   ["{planned}", "{clock(taken.seconds)}, {meters(taken.centimeters)}"]
 }
 
+// Says why the penalty was lowered, if it was.
+fn lowering(choice: Choice) -> Text {
+  found = choice.usual_count else return ""
+  "The penalty was lowered to {points(choice.analysis.comparison.penalty)}, "
+    + "because {points(usual_penalty)} finds {found} of the repeats.\n"
+}
+
 const doubt = "A longer stretch near the target pace may hide a repeat. Try a lower --penalty.\n"
 
-pub fn workout(laps: [Lap], roles: [Role], repeats: [Repeat], slack: Slack) -> Text {
+pub fn workout(choice: Choice, roles: [Role], repeats: [Repeat], slack: Slack) -> Text {
+  laps = choice.analysis.laps
   var rows: List<List<Text>> = [
     ["Repeat", "Planned", "Time", "Distance", "Pace", "Off by", "Recovery", "Taken"],
   ]
@@ -115,6 +125,7 @@ pub fn workout(laps: [Lap], roles: [Role], repeats: [Repeat], slack: Slack) -> T
     unicode.format_table(rows, [:right, :right, :right, :right, :right, :right, :right, :left])
   text += "Ran {repeats.size - skipped.size} of {repeats.size.with_noun("repeat", "repeats")}."
   text += if skipped.is_empty() { "\n" } else { " Skipped: {skipped.join(", ")}.\n" }
+  text += lowering(choice)
   if is_in_doubt { text += doubt }
   text
 }
