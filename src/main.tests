@@ -213,6 +213,149 @@ test "ten gentle repeats that were run on pace are credited with no options" wit
   })
 }
 
+// Returns the report's comparison of the divisions, and all from the line that begins "Ran".
+fn scores_and_verdict(arguments: Str) -> Text {
+  result = run_command(arguments)
+  expect result.exit_code == 0
+  [_, scores, _, workout] = result.stdout.split_text("\n\n").list() else panic("not a whole report")
+  verdict = workout.find_bytes("Ran ") else panic("no verdict")
+  "{scores}\n{workout[verdict..].trim_end()}"
+}
+
+test "a typed penalty is used as it is, even 10" with scenarios {
+  with_tool(() => {
+    write_ten_gentle_repeats()
+    expect scores_and_verdict("session.csv plan.txt --penalty 10") == """
+      Division       Stretches  Unsteadiness  Penalties     Score
+      old (halving)          3      168.5084    20.0000  188.5084
+      new (optimal)          3      168.5084    20.0000  188.5084
+      Lower is better, and each extra stretch costs 10. The divisions are the same.
+      Ran 0 of 10 repeats. Skipped: 1, 2, 3, 4, 5, 6, 7, 8, 9, 10.
+      A longer stretch near the target pace may hide a repeat. Try a lower --penalty.
+      """
+  })
+}
+
+test "without a plan, the penalty stays at 10" with scenarios {
+  expected = """
+    Run: 4,609 m in 27:00, with 0 pauses
+
+    Division       Stretches  Unsteadiness  Penalties     Score
+    old (halving)          3      168.5084    20.0000  188.5084
+    new (optimal)          3      168.5084    20.0000  188.5084
+    Lower is better, and each extra stretch costs 10. The divisions are the same.
+
+     From     To   Time  Distance     Pace
+     0:00   5:00   5:00     768 m  6:31/km
+     5:00  24:00  19:00   3,380 m  5:37/km
+    24:00  27:00   3:00     461 m  6:31/km
+
+    """
+
+  with_tool(() => {
+    write_ten_gentle_repeats()
+    expect run_command("session.csv") == CommandResult { stdout: expected }
+  })
+}
+
+test "30 seconds on and 30 off needs a penalty of 2" with scenarios {
+  with_tool(() => {
+    work = on_and_off(6, 30, 357, 280)
+    write_session("6 x 30s at 4:40 recovery 30s", :go(180, 280), work, :go(150, 280))
+    expect scores_and_verdict("session.csv plan.txt") == """
+      Division       Stretches  Unsteadiness  Penalties    Score
+      old (halving)         13        0.0000    24.0000  24.0000
+      new (optimal)         13        0.0000    24.0000  24.0000
+      Lower is better, and each extra stretch costs 2. The divisions are the same.
+      Ran 6 of 6 repeats.
+      The penalty was lowered to 2, because 10 finds 0 of the repeats.
+      """
+  })
+}
+
+test "a skipped repeat stays skipped, and a tie between 5 and 2 goes to 5" with scenarios {
+  with_tool(() => {
+    work = on_and_off(3, 60, 333, 272) + [Leg.go(180, 272)] + on_and_off(2, 60, 333, 272)
+    write_session("6 x 1min at 5:00 recovery 1min", :go(300, 272), work, :go(180, 272))
+    expect scores_and_verdict("session.csv plan.txt") == """
+      Division       Stretches  Unsteadiness  Penalties    Score
+      old (halving)          5       44.6520    20.0000  64.6520
+      new (optimal)         11        0.0000    50.0000  50.0000
+      Lower is better, and each extra stretch costs 5. The new division scores better by 14.652.
+      Only the new division splits at 7:00, 8:00, 9:00, 10:00, 13:00, 14:00.
+      Ran 5 of 6 repeats. Skipped: 4.
+      The penalty was lowered to 5, because 10 finds 0 of the repeats.
+      """
+  })
+}
+
+test "the penalty is lowered even if 10 finds some of the repeats" with scenarios {
+  with_tool(() => {
+    plan = "2 x 400m at 3:45 recovery 90s\n4 x 1min at 5:00 recovery 1min"
+    sharp: List<Leg> = [:go(90, 444), :stop(90), :go(90, 444), :go(90, 272)]
+    write_session(plan, :go(180, 272), sharp + on_and_off(4, 60, 333, 272), :go(180, 272))
+    expect scores_and_verdict("session.csv plan.txt") == """
+      Division       Stretches  Unsteadiness  Penalties    Score
+      old (halving)          6       38.2731    20.0000  58.2731
+      new (optimal)         12        0.0000    50.0000  50.0000
+      Lower is better, and each extra stretch costs 5. The new division scores better by 8.2731.
+      Only the new division splits at 10:00, 11:00, 12:00, 13:00, 14:00, 15:00.
+      Ran 6 of 6 repeats.
+      The penalty was lowered to 5, because 10 finds 2 of the repeats.
+      """
+  })
+}
+
+test "the line about a lowered penalty comes before any advice" with scenarios {
+  with_tool(() => {
+    work = on_and_off(3, 60, 333, 272) + [Leg.go(60, 272), Leg.go(180, 333)]
+    write_session("4 x 1min at 5:00 recovery 1min", :go(120, 272), work, :go(120, 272))
+    expect scores_and_verdict("session.csv plan.txt") == """
+      Division       Stretches  Unsteadiness  Penalties    Score
+      old (halving)          5       26.7912    20.0000  46.7912
+      new (optimal)          9        0.0000    40.0000  40.0000
+      Lower is better, and each extra stretch costs 5. The new division scores better by 6.7912.
+      Only the new division splits at 4:00, 5:00, 6:00, 7:00.
+      Ran 3 of 4 repeats. Skipped: 4.
+      The penalty was lowered to 5, because 10 finds 0 of the repeats.
+      A longer stretch near the target pace may hide a repeat. Try a lower --penalty.
+      """
+  })
+}
+
+test "the penalty stays at 10 if a lower one finds no more" with scenarios {
+  with_tool(() => {
+    work: List<Leg> = [:go(90, 444), :go(270, 240), :go(90, 444)]
+    write_session("3 x 400m at 3:45 recovery 90s", :go(180, 280), work, :go(180, 280))
+    expect scores_and_verdict("session.csv plan.txt") == """
+      Division       Stretches  Unsteadiness  Penalties    Score
+      old (halving)          5        0.0000    40.0000  40.0000
+      new (optimal)          5        0.0000    40.0000  40.0000
+      Lower is better, and each extra stretch costs 10. The divisions are the same.
+      Ran 2 of 3 repeats. Skipped: 2.
+      """
+  })
+}
+
+test "a failure in Python at a lower penalty is reported too" with scenarios {
+  with_tool(() => {
+    write_ten_gentle_repeats()
+    OldModule.halve.answer_next([300, 1440, 1620])  // Its real answer at 10.
+    OldModule.halve.answer_next([])
+    message = "the Python module's answer is wrong: its stretches don't cover the run exactly once"
+    expect run_command("session.csv plan.txt")
+      == CommandResult { exit_code: 1, stderr: "intervals: {message}\n" }
+  })
+}
+
+test "no lower penalty is tried once every repeat is credited" with scenarios {
+  with_tool(() => {
+    write_ten_gentle_repeats()
+    expect run_command("session.csv plan.txt").exit_code == 0
+    expect OldModule.halve.calls.map(call => Int(call.args.penalty)) == [100_000, 50_000]
+  })
+}
+
 // Reads the number in "Ran 3 of 4 repeats."
 fn credited(report: Str) -> Int {
   line = report.lines().first_where(line => line.starts_with("Ran ")) else panic("no verdict")

@@ -84,6 +84,13 @@ class Sessions(unittest.TestCase):
                     verdict = self.last_line(readings, f"6 x {plan}")
                     self.assertEqual(verdict, f"Ran 5 of 6 repeats. Skipped: {skipped}.")
 
+    def test_gentle_repeats_are_found_with_no_options(self):
+        for seed in range(5):
+            with self.subTest(seed=seed):
+                legs = [(600, 2.56)] + [(60, 3.33), (60, 2.56)] * 10 + [(300, 2.56)]
+                verdict = self.last_line(record(legs, seed), "10 x 1min at 5:00 recovery 1min")
+                self.assertEqual(verdict, "Ran 10 of 10 repeats.")
+
     def test_a_hundred_repeats(self):
         readings = record(intervals(100, (90, 4.45), (90, 2.4), skipped=57), seed=1)
         verdict = self.last_line(readings, "100 x 400m at 3:45 recovery 90s")
