@@ -77,14 +77,16 @@ An hour's session takes about 0.1 s, and a 24-hour run 10 to 25 s. A hundred rep
 **Proved** of every division and lineup that's returned, whatever Python answers:
 - The stretches and pauses cover every second from the first reading to the last exactly once.
 - No stretch spans a pause, and every pause is a real gap between two readings.
-- The new division never scores worse than the old one, with the same penalty.
+- Both divisions are made and scored with one penalty, and the new one never scores worse.
 - No planned repeat is credited twice, and no stretch is credited to two repeats. Repeats are credited in the plan's order.
+- When the penalty is chosen for you, each of 10, 5 and 2 is tried, unless every repeat is credited already. The divisions and the lineup come whole from one of those tries, and no try credits more repeats.
 
 **Checked on every run:** that the old module's division covers the run, and that the scores which the search compares don't fall as a stretch grows. If either check fails, there's no report.
 
 **Only tested:**
 - That no other division at all scores better. The tests try every division of short runs, and an unpruned search on longer ones.
 - That the repeats she ran are credited, that easy running isn't, and that the right one is called skipped.
+- That a tie goes to the highest penalty, that a typed one is used as it is, and that the report for a chosen penalty is the same as for that one typed.
 - The Python module, and that each stretch carries the score which it gave.
 - Reading the files, working out speeds and paces, and printing the report.
 

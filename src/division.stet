@@ -36,6 +36,10 @@ pub spec fn respects_pauses(parts: [Part], run: Run) -> Bool {
   }
 }
 
+spec fn is_scored_with(division: Division, penalty: Penalty) -> Bool {
+  division.score == division.unsteadiness + division.extra_stretches * penalty
+}
+
 pub data Comparison { penalty: Penalty, halved: Division, optimal: Division }
 
 pub fn compare(run: Run, penalty: Penalty) -> Comparison {
@@ -49,6 +53,13 @@ pub fn compare(run: Run, penalty: Penalty) -> Comparison {
 
   // The new division never scores worse.
   claim if succeeds { result.optimal.score <= result.halved.score }
+
+  // Both are made and scored with the one penalty that the comparison names.
+  claim if succeeds { result.penalty == penalty }
+  claim before Scorer.halve(_, used) { used == penalty }
+  claim before optimal.divide(_, _, used, _) { used == penalty }
+  claim if succeeds { is_scored_with(result.optimal, penalty) }
+  claim if succeeds { is_scored_with(result.halved, penalty) }
 
   sections = run.sections()
   var halved = List<Part>(), best = List<Part>()

@@ -146,6 +146,7 @@ pub fn line_up(laps: [Lap], repeats: [Repeat], slack: Slack) -> List<Credit> {
   }
 
   claim every credit in result { is_earned(credit, laps, repeats, slack) }
+  claim result.size <= repeats.size
 
   made = chains(laps, repeats, slack)
   var credits = List<Credit>(), next = made.find_min_by(chain => (-chain.count, chain.miss))
@@ -153,6 +154,9 @@ pub fn line_up(laps: [Lap], repeats: [Repeat], slack: Slack) -> List<Credit> {
     invariant if next is some(link) {
       link < made.size and every credit in credits { precedes(made[link].credit, credit) }
     }
+
+    invariant credits.size
+      <= repeats.size - if next is some(link) { made[link].credit.repeat + 1 } else { 0 }
 
     credits.insert(0, made[at].credit)
     next = made[at].previous
