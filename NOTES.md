@@ -8,7 +8,7 @@
 2. No stretch spans a pause.
 3. The new division never scores worse than my old module's, by the same score and the same penalty. Both divisions are made and scored with the one penalty that the report names.
 4. No planned repeat is credited twice, and no running is credited to two repeats.
-5. Stretches that I ran near a repeat's length and pace get their credit, and easy jogging gets none, as far as the recording can tell them apart. README.md gives that limit.
+5. Stretches that I ran near a repeat's length and pace get their credit, and easy jogging gets none, within the limits that README.md gives for gentle repeats.
 6. Leaving out `--penalty` never credits fewer repeats than typing 10, 5 or 2 would.
 7. A report that needs no lower penalty is exactly the one that `--penalty 10` gives.
 
