@@ -2,7 +2,7 @@
 import ./halving
 import ./old_module { Penalty, Scorer }
 import ./optimal
-import ./parts { Part, cost, covers }
+import ./parts { Part, cost, covers, parts_stay_within }
 import ./run { Run, avoids_pauses, is_pause }
 
 pub data Division {
@@ -80,6 +80,13 @@ pub fn compare(run: Run, penalty: Penalty) -> Comparison {
     scorer = Scorer.of(run.speeds(section.start, section.end))
     old_way = halving.divide(scorer, seconds, penalty)
     new_way = optimal.divide(scorer, seconds, penalty, old_way)
+
+    // The stretches stay inside their section, which has no pause.
+    proof parts_stay_within(old_way, seconds)
+    proof parts_stay_within(new_way, seconds)
+    prove respects_pauses(shifted(old_way, section.start), run)
+    prove respects_pauses(shifted(new_way, section.start), run)
+
     halved.append(shifted(old_way, section.start))
     best.append(shifted(new_way, section.start))
   }

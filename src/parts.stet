@@ -23,6 +23,13 @@ pub spec fn has_no_pause(parts: [Part]) -> Bool {
 // division of a run, so it ranks them as their scores do.
 pub spec fn cost(parts: [Part], penalty: Penalty) -> Int { parts.sum(part => part.score + penalty) }
 
+pub proof fn parts_stay_within(parts: [Part], end: Int) {
+  require covers(parts, 0, end)
+  claim every part in parts { part.end <= end }
+
+  if parts.last() is some(last) { parts_stay_within(parts[..parts.size - 1], last.start) }
+}
+
 // This says what `covers` is for, without its talk of neighbors.
 pub proof fn each_second_is_in_one_part(parts: [Part], end: Int, second: Int) {
   require covers(parts, 0, end)
