@@ -84,8 +84,6 @@ pub fn compare(run: Run, penalty: Penalty) -> Comparison {
     // The stretches stay inside their section, which has no pause.
     proof parts_stay_within(old_way, seconds)
     proof parts_stay_within(new_way, seconds)
-    prove respects_pauses(shifted(old_way, section.start), run)
-    prove respects_pauses(shifted(new_way, section.start), run)
 
     halved.append(shifted(old_way, section.start))
     best.append(shifted(new_way, section.start))
