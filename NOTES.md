@@ -23,6 +23,7 @@
 - A repeat has to begin and end within the slack of its pace. Pauses and slower stretches may take up to a quarter of its elapsed time. Twice the target speed or more is taken for a GPS error.
 - If a recovery was planned between two repeats, some stretch or pause has to lie between them.
 - As many repeats as possible are credited. Among equal repeats, an overlong recovery shows which was skipped. Without one, the last are called skipped.
+- A repeat ends where it fits its length and pace best, unless ending elsewhere credits more repeats.
 - Uncredited running within half the slack of a planned pace is an extra effort, unless it lies between two faster stretches.
 - A recovery lasts until the next effort. After the last effort, it's only told from the cool-down if it's a stretch or pause of about the planned length.
 - If the Python module fails at any penalty that's tried, there's no report.

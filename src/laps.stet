@@ -65,21 +65,28 @@ pub fn miss(a: F64, b: F64) -> Int {
     else panic("amounts aren't negative")
 }
 
+// How far the running is from the repeat, in length and in pace.
+fn Lap.miss_from(self, repeat: Repeat) -> Int {
+  (ran, planned) = @against(repeat.length)
+  pace = F64(@seconds * centimeters_per_km) / F64(@centimeters)
+  miss(F64(ran), F64(planned)) + miss(pace, F64(repeat.pace))
+}
+
 // Laps that could be a repeat: those from `first` up to, but not including, `end`.
 pub data Attempt { first: Size, end: Size, miss: Int } where first < end
 
-// Returns the closest fit to the repeat that begins with the lap `first`, if any is close enough.
-pub fn attempt_from(laps: [Lap], first: Size, repeat: Repeat, slack: Slack) -> Attempt? {
-  claim if result is some(attempt) {
+// Returns every way to run the repeat that begins with the lap `first`, shortest first.
+pub fn attempts_from(laps: [Lap], first: Size, repeat: Repeat, slack: Slack) -> List<Attempt> {
+  claim every attempt in result {
     attempt.first == first
       and attempt.end <= laps.size
       and laps[first].is_fast(repeat.pace, slack)
       and laps[attempt.end - 1].is_fast(repeat.pace, slack)
   }
 
-  if not laps[first].is_fast(repeat.pace, slack) { return none }
+  if not laps[first].is_fast(repeat.pace, slack) { return [] }
 
-  var closest: Attempt? = none, running = Lap {}, elapsed = 0, fast_seconds = 0
+  var attempts = List<Attempt>(), running = Lap {}, elapsed = 0, fast_seconds = 0
   for at in first..laps.size {
     lap = laps[at]
     elapsed += lap.seconds
@@ -93,14 +100,10 @@ pub fn attempt_from(laps: [Lap], first: Size, repeat: Repeat, slack: Slack) -> A
     if not running.is_about(repeat.length) or fast_seconds * 4 < elapsed * 3 { continue }
 
     // Twice the target speed is a jump in the GPS position, and not running.
-    pace = F64(running.seconds * centimeters_per_km) / F64(running.centimeters)
-    if pace * 2.0 <= F64(repeat.pace) { continue }
+    if running.seconds * centimeters_per_km * 2 <= running.centimeters * repeat.pace { continue }
 
-    (ran, planned) = running.against(repeat.length)
-    off_by = miss(F64(ran), F64(planned)) + miss(pace, F64(repeat.pace))
-    if closest is some(other) and other.miss <= off_by { continue }
-    closest = Attempt { first, end: at + 1, miss: off_by }
+    attempts.push(Attempt { first, end: at + 1, miss: running.miss_from(repeat) })
   }
 
-  closest
+  attempts
 }

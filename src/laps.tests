@@ -1,8 +1,10 @@
 import ./plan
 import ./workouts { paused, ran }
 
-// Returns how many of the laps make up the repeat that the line plans.
-fn fitted(line: Str, laps: [Lap]) -> Size? { attempt_from(laps, 0, plan.parse(line)[0], 15)?.end }
+// Returns how many of the laps fit best as the repeat that the line plans.
+fn fitted(line: Str, laps: [Lap]) -> Size? {
+  attempts_from(laps, 0, plan.parse(line)[0], 15).min_by(attempt => attempt.miss)?.end
+}
 
 test "a repeat may be a quarter short or long" {
   expect fitted("400m at 4:00", [ran(72, 300)]) == 1

@@ -1,7 +1,7 @@
 // Lines the laps up with the plan. It credits as many repeats as it can, in order, and of the ways
 // to do that it takes the closest in lengths, paces and recoveries. The recoveries are what tell
 // which of several equal repeats was skipped.
-import ./laps { Lap, Slack, attempt_from, miss }
+import ./laps { Lap, Slack, attempts_from, miss }
 import ./plan { Length, Repeat }
 import ./units { centimeters_per_km }
 
@@ -22,11 +22,17 @@ pub spec fn precedes(earlier: Credit, later: Credit) -> Bool {
 }
 
 // The best lineup that ends with `credit`. `previous` is the position of the one that it extends.
-data Chain { credit: Credit, previous: Size? = none, count: Int = 1, miss: Int }
-
-fn Chain.beats(self, other: Chain) -> Bool {
-  @count > other.count or (@count == other.count and @miss < other.miss)
+// A compromise is a credit that doesn't end where it would fit its repeat best.
+data Chain {
+  credit: Credit,
+  previous: Size? = none,
+  count: Int = 1,
+  compromises: Int = 0,
+  miss: Int = 0,
 }
+
+// Lower is better, so a compromise is only made to credit more repeats.
+fn Chain.rank(self) -> (Int, Int, Int) { (-@count, @compromises, @miss) }
 
 spec fn is_linked(chain: Chain, made: [Chain]) -> Bool {
   at = chain.previous else return true
@@ -107,7 +113,70 @@ fn can_follow(earlier: Credit, later: Credit, repeats: [Repeat]) -> Bool {
   earlier.end < later.first or repeats[earlier.repeat].recovery is none
 }
 
+// Returns the best of `made` that the credit can follow, with the credit added but not yet judged.
 // A tie goes to the chain that was made first, so it's the later repeats that are called skipped.
+fn best_lead(credit: Credit, made: [Chain], repeats: [Repeat], timetable: Timetable) -> Chain {
+  claim result.credit == credit and is_linked(result, made)
+
+  var best = Chain { credit }
+  for at, earlier in made {
+    invariant best.credit == credit and is_linked(best, made)
+
+    if earlier.count + 1 < best.count or not can_follow(earlier.credit, credit, repeats) {
+      continue
+    }
+
+    longer = Chain {
+      credit,
+      previous: at,
+      count: earlier.count + 1,
+      compromises: earlier.compromises,
+      miss: earlier.miss + timetable.recovery_miss(earlier.credit, credit),
+    }
+
+    if longer.rank() < best.rank() { best = longer }
+  }
+
+  best
+}
+
+// What can follow a chain depends only on its last repeat and where that ends. So of the chains
+// that end with the repeat at `index`, this keeps just the best for each end.
+fn chains_by_end(
+  index: Size,
+  made: [Chain],
+  laps: [Lap],
+  repeats: [Repeat],
+  slack: Slack,
+  timetable: Timetable,
+) -> List<Chain?> {
+  claim every slot in result {
+    if slot is some(chain) {
+      is_earned(chain.credit, laps, repeats, slack) and is_linked(chain, made)
+    }
+  }
+
+  var by_end: List<Chain?> = List.filled(laps.size + 1, none)
+  for first in 0..laps.size {
+    attempts = attempts_from(laps, first, repeats[index], slack)
+    closest = attempts.min_by(attempt => attempt.miss) else continue
+    lead = best_lead(Credit { repeat: index, first, end: closest.end }, made, repeats, timetable)
+    for attempt in attempts {
+      chain = Chain {
+        ..lead,
+        credit: Credit { repeat: index, first, end: attempt.end },
+        compromises: lead.compromises + if attempt == closest { 0 } else { 1 },
+        miss: lead.miss + attempt.miss,
+      }
+
+      if by_end[attempt.end] is some(kept) and kept.rank() <= chain.rank() { continue }
+      by_end[attempt.end] = chain
+    }
+  }
+
+  by_end
+}
+
 fn chains(laps: [Lap], repeats: [Repeat], slack: Slack) -> List<Chain> {
   claim every chain in result {
     is_earned(chain.credit, laps, repeats, slack) and is_linked(chain, result)
@@ -115,25 +184,10 @@ fn chains(laps: [Lap], repeats: [Repeat], slack: Slack) -> List<Chain> {
 
   timetable = Timetable.new(laps, repeats)
   var made = List<Chain>()
-  for index, repeat in repeats {
-    for first in 0..laps.size {
-      attempt = attempt_from(laps, first, repeat, slack) else continue
-      credit = Credit { repeat: index, first, end: attempt.end }
-      var best = Chain { credit, miss: attempt.miss }
-      for at, earlier in made {
-        invariant best.credit == credit and is_linked(best, made)
-
-        if earlier.count + 1 < best.count or not can_follow(earlier.credit, credit, repeats) {
-          continue
-        }
-
-        off_by = earlier.miss + timetable.recovery_miss(earlier.credit, credit) + attempt.miss
-        longer = Chain { credit, previous: at, count: earlier.count + 1, miss: off_by }
-        if longer.beats(best) { best = longer }
-      }
-
-      made.push(best)
-    }
+  for index in 0..repeats.size {
+    made.append(
+      chains_by_end(index, made, laps, repeats, slack, timetable).filter_map(slot => slot)
+    )
   }
 
   made
@@ -149,7 +203,7 @@ pub fn line_up(laps: [Lap], repeats: [Repeat], slack: Slack) -> List<Credit> {
   claim result.size <= repeats.size
 
   made = chains(laps, repeats, slack)
-  var credits = List<Credit>(), next = made.find_min_by(chain => (-chain.count, chain.miss))
+  var credits = List<Credit>(), next = made.find_min_by(chain => chain.rank())
   while next is some(at) {
     invariant if next is some(link) {
       link < made.size and every credit in credits { precedes(made[link].credit, credit) }

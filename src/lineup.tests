@@ -1,3 +1,4 @@
+import ./model
 import ./plan
 import ./workouts { paused, ran }
 
@@ -52,7 +53,25 @@ test "extra efforts earn nothing, and nor does an easy run" {
   expect done(lines, []).is_empty()
 }
 
-type AnyLap = short | long | brisk | slow | stop
+// Returns the first lap of each credit, and the lap after its last.
+fn spans(lines: Str, laps: [Lap]) -> List<(Int, Int)> {
+  line_up(laps, plan.parse(lines), 15).map(credit => (Int(credit.first), Int(credit.end)))
+}
+
+test "a repeat gives up its closest fit only to credit one more" {
+  lines = "2 x 400m at 3:45 recovery 20s"
+  expect spans(lines, [ran(70, 322), ran(22, 86), ran(70, 322)]) == [(0, 1), (2, 3)]
+  expect spans(lines, [ran(70, 322), ran(22, 86), ran(1, 2), quarter]) == [(0, 2), (3, 4)]
+}
+
+test "a repeat that gives up its closest fit ends where it and its recovery fit best" {
+  laps = [ran(70, 310), ran(10, 45), ran(10, 45), quarter]
+  expect spans("2 x 400m at 3:45 recovery 10s", laps) == [(0, 2), (3, 4)]
+  expect spans("2 x 400m at 3:45 recovery 20s", laps) == [(0, 1), (3, 4)]
+}
+
+// A repeat can end after several of these, so the closest fit isn't always the one to take.
+type AnyLap = short | long | brisk | scant | scrap | slow | stop | jump
 type FewLaps = List<AnyLap> where it.size <= 7
 type AnyRepeat = quarter_mile | half_mile | minute | unrested
 type FewRepeats = List<AnyRepeat> where it.size <= 4
@@ -61,8 +80,11 @@ table lap_of(kind: AnyLap) -> Lap {
   :short => quarter
   :long  => half
   :brisk => ran(50, 200)
+  :scant => ran(70, 322)
+  :scrap => ran(22, 86)
   :slow  => jog
   :stop  => paused(20)
+  :jump  => ran(1, 300)
 }
 
 table line_of(kind: AnyRepeat) -> Str {
@@ -72,21 +94,17 @@ table line_of(kind: AnyRepeat) -> Str {
   :unrested     => "400m at 3:45"
 }
 
-// Tries every way to credit or skip each repeat, with the laps from `free` on.
-fn most_credits(laps: [Lap], free: Size, repeats: [Repeat]) -> Int {
-  repeat = repeats.first() else return 0
-  var most = most_credits(laps, free, repeats[1..])
-  for first in min(free, laps.size)..laps.size {
-    attempt = attempt_from(laps, first, repeat, 15) else continue
-    rested = attempt.end + if repeat.recovery is none { 0 } else { 1 }
-    most = max(most, 1 + most_credits(laps, rested, repeats[1..]))
-  }
-
-  most
-}
-
 test "no other lineup credits more repeats" (lap_kinds: FewLaps, repeat_kinds: FewRepeats) {
   laps = lap_kinds.map(lap_of)
   repeats = repeat_kinds.flat_map(kind => plan.parse(line_of(kind)))
-  expect line_up(laps, repeats, 15).size == most_credits(laps, 0, repeats)
+  expect line_up(laps, repeats, 15).size == model.most_credits(laps, repeats, 15)
+}
+
+test "no other lineup credits more, in any session of four laps and three repeats" {
+  repeats = List.filled_by(3, _ => each(AnyRepeat.all)).flat_map(kind => plan.parse(line_of(kind)))
+  kinds = AnyLap.all.size
+  for number in 0..kinds.pow(4) {
+    laps = List.filled_by(4, place => lap_of(AnyLap.all[number / kinds.pow(place) % kinds]))
+    expect line_up(laps, repeats, 15).size == model.most_credits(laps, repeats, 15)
+  }
 }

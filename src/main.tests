@@ -127,6 +127,29 @@ test "a session is lined up with its plan, and the skipped repeat is named" with
   })
 }
 
+test "a brisk recovery isn't joined to a repeat if that would cost the next one its credit"
+    with scenarios {
+  with_tool(() => {
+    work: List<Leg> = [:go(70, 460), :go(22, 390), :go(70, 460)]
+    write_session("2 x 400m at 3:45 recovery 20s", :go(300, 300), work, :go(300, 300))
+    expect run_command("session.csv plan.txt").stdout.ends_with("""
+      From     To  Time  Distance     Pace  Workout
+      0:00   5:00  5:00     900 m  5:33/km  warm-up
+      5:00   6:10  1:10     322 m  3:37/km  repeat 1
+      6:10   6:32  0:22      86 m  4:16/km  recovery 1
+      6:32   7:42  1:10     322 m  3:37/km  repeat 2
+      7:42  12:42  5:00     900 m  5:33/km  cool-down
+
+      Repeat        Planned  Time  Distance     Pace  Off by  Recovery  Taken
+           1  400 m at 3:45  1:10     322 m  3:37/km    -8 s      0:20  0:22, 86 m
+           2  400 m at 3:45  1:10     322 m  3:37/km    -8 s      0:20  -
+      Ran 2 of 2 repeats.
+      The penalty was lowered to 2, because 10 finds 0 of the repeats.
+
+      """)
+  })
+}
+
 test "a plan that can't be read is refused" with scenarios {
   with_tool(() => {
     write_file("plan.txt", "# Tuesday\n6 x 400m")
