@@ -21,7 +21,7 @@
 - A repeat counts as run if it's near its target pace and near its planned length.
 - A repeat may take several stretches. Its length has to be within a quarter of the plan's, or within 5 seconds or 25 meters if that's more.
 - A repeat has to begin and end within the slack of its pace. Pauses and slower stretches may take up to a quarter of its elapsed time. Twice the target speed or more is taken for a GPS error.
-- If a recovery was planned between two repeats, some stretch or pause has to lie between them.
+- If a recovery was planned between two repeats, some stretch or pause has to lie between them. That includes the recovery of a repeat that was skipped.
 - As many repeats as possible are credited. Among equal repeats, an overlong recovery shows which was skipped. Without one, the last are called skipped.
 - A repeat ends where it fits its length and pace best, unless ending elsewhere credits more repeats.
 - Uncredited running within half the slack of a planned pace is an extra effort, unless it lies between two faster stretches.

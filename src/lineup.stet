@@ -110,7 +110,8 @@ fn can_follow(earlier: Credit, later: Credit, repeats: [Repeat]) -> Bool {
   if earlier.repeat >= later.repeat or earlier.end > later.first { return false }
 
   // One long effort isn't two repeats that were meant to have a recovery between them.
-  earlier.end < later.first or repeats[earlier.repeat].recovery is none
+  earlier.end < later.first
+    or repeats[earlier.repeat..later.repeat].all(repeat => repeat.recovery is none)
 }
 
 // Returns the best of `made` that the credit can follow, with the credit added but not yet judged.

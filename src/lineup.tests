@@ -40,6 +40,13 @@ test "one effort is never two repeats, unless no recovery was planned" {
   expect done("2 x 400m at 3:45", [quarter, ran(95, 400)]) == [1, 2]
 }
 
+test "one effort isn't two repeats either when the recovery follows a skipped one between them" {
+  lines = "400m at 3:45\n3km at 3:45 recovery 90s\n400m at 3:45"
+  expect done(lines, [quarter, ran(95, 400)]) == [1]
+  expect done(lines, [quarter, each(jog, paused(10)), ran(95, 400)]) == [1, 3]
+  expect done("400m at 3:45\n3km at 3:45\n400m at 3:45", [quarter, ran(95, 400)]) == [1, 3]
+}
+
 test "a brisk recovery isn't taken for a repeat" {
   laps = [quarter, ran(100, 400), quarter, ran(100, 400), quarter]
   credits = line_up(laps, plan.parse("4 x 400m at 3:45 recovery 400m"), 15)

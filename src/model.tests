@@ -29,15 +29,17 @@ pub fn counts_as(effort: [Lap], repeat: Repeat, slack: Int) -> Bool {
     and centimeters * repeat.pace < seconds * 200_000
 }
 
-// Tries every way to credit or skip each repeat.
-pub fn most_credits(laps: [Lap], repeats: [Repeat], slack: Int) -> Int {
+// Tries every way to credit or skip each repeat. `is_rest_due` is whether a recovery has been
+// planned since the last credit, so that the first lap can't be used. It's none before any credit.
+pub fn most_credits(laps: [Lap], repeats: [Repeat], slack: Int, is_rest_due: Bool? = none) -> Int {
   repeat = repeats.first() else return 0
-  var most = most_credits(laps, repeats[1..], slack)
+  has_recovery = repeat.recovery is not none
+  var most = most_credits(laps, repeats[1..], slack, is_rest_due.map(due => due or has_recovery))
   for first in 0..laps.size {
+    if first == 0 and is_rest_due == true { continue }
     for end in first + 1..=laps.size {
       if not counts_as(laps[first..end], repeat, slack) { continue }
-      rested = min(end + if repeat.recovery is none { 0 } else { 1 }, laps.size)
-      most = max(most, 1 + most_credits(laps[rested..], repeats[1..], slack))
+      most = max(most, 1 + most_credits(laps[end..], repeats[1..], slack, has_recovery))
     }
   }
 
