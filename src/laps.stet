@@ -2,6 +2,7 @@
 // lap button would have measured it.
 import ./parts { Part }
 import ./plan { Length, Pace, Repeat }
+import ./rules { counts_as, elapsed_seconds, running_centimeters, running_seconds }
 import ./run { Run }
 import ./units { centimeters_per_km }
 
@@ -77,22 +78,57 @@ pub data Attempt { first: Size, end: Size, miss: Int } where first < end
 
 // Returns every way to run the repeat that begins with the lap `first`, shortest first.
 pub fn attempts_from(laps: [Lap], first: Size, repeat: Repeat, slack: Slack) -> List<Attempt> {
+  // All of them count as the repeat, and none that counts is left out.
   claim every attempt in result {
     attempt.first == first
       and attempt.end <= laps.size
-      and laps[first].is_fast(repeat.pace, slack)
-      and laps[attempt.end - 1].is_fast(repeat.pace, slack)
+      and counts_as(laps[first..attempt.end], repeat, slack)
+  }
+
+  claim every end in first + 1..=laps.size {
+    if counts_as(laps[first..end], repeat, slack) {
+      any attempt in result { attempt.end == end }
+    }
   }
 
   if not laps[first].is_fast(repeat.pace, slack) { return [] }
 
   var attempts = List<Attempt>(), running = Lap {}, elapsed = 0, fast_seconds = 0
   for at in first..laps.size {
+    invariant elapsed == elapsed_seconds(laps[first..at])
+    invariant running.seconds == running_seconds(laps[first..at])
+    invariant running.centimeters == running_centimeters(laps[first..at])
+    invariant elapsed - fast_seconds == rules.slow_or_paused_seconds(laps[first..at], repeat, slack)
+    invariant every attempt in attempts {
+      attempt.first == first
+        and attempt.end <= at
+        and counts_as(laps[first..attempt.end], repeat, slack)
+    }
+
+    invariant every end in first + 1..=at {
+      if counts_as(laps[first..end], repeat, slack) {
+        any attempt in attempts { attempt.end == end }
+      }
+    }
+
     lap = laps[at]
     elapsed += lap.seconds
     if not lap.is_paused { running = running.plus(lap) }
 
-    if running.overruns(repeat.length) { break }
+    spec done = laps[first..at + 1]
+    prove done == laps[first..at] + [lap]
+    prove elapsed == elapsed_seconds(done)
+    prove running.seconds == running_seconds(done)
+      and running.centimeters == running_centimeters(done)
+    if running.overruns(repeat.length) {
+      // More laps would only make it longer.
+      prove every end in at + 1..=laps.size { not counts_as(laps[first..end], repeat, slack) } by {
+        rules.running_only_grows(laps, first, at + 1, end)
+      }
+
+      break
+    }
+
     if not lap.is_fast(repeat.pace, slack) { continue }
 
     // A wait at a road doesn't spoil a repeat, but two efforts with a recovery between aren't one.

@@ -3,23 +3,11 @@
 // which of several equal repeats was skipped.
 import ./laps { Lap, Slack, attempts_from, miss }
 import ./plan { Length, Repeat }
+import ./rules { is_earned, is_lineup, precedes }
 import ./units { centimeters_per_km }
 
 // The repeat at this position in the plan was run in the laps from `first` up to `end`.
 pub data Credit { repeat: Size, first: Size, end: Size } where first < end
-
-// Whether the credit is for a repeat in the plan, and begins and ends at that repeat's pace.
-pub spec fn is_earned(credit: Credit, laps: [Lap], repeats: [Repeat], slack: Slack) -> Bool {
-  credit.repeat < repeats.size
-    and credit.end <= laps.size
-    and laps[credit.first].is_fast(repeats[credit.repeat].pace, slack)
-    and laps[credit.end - 1].is_fast(repeats[credit.repeat].pace, slack)
-}
-
-// Whether `earlier` comes before `later`, both in the plan and in the run.
-pub spec fn precedes(earlier: Credit, later: Credit) -> Bool {
-  earlier.repeat < later.repeat and earlier.end <= later.first
-}
 
 // The best lineup that ends with `credit`. `previous` is the position of the one that it extends.
 // A compromise is a credit that doesn't end where it would fit its repeat best.
@@ -34,9 +22,9 @@ data Chain {
 // Lower is better, so a compromise is only made to credit more repeats.
 fn Chain.rank(self) -> (Int, Int, Int) { (-@count, @compromises, @miss) }
 
-spec fn is_linked(chain: Chain, made: [Chain]) -> Bool {
+spec fn is_linked(chain: Chain, made: [Chain], repeats: [Repeat]) -> Bool {
   at = chain.previous else return true
-  at < made.size and precedes(made[at].credit, chain.credit)
+  at < made.size and precedes(made[at].credit, chain.credit, repeats)
 }
 
 // Time and distance. What's planned may have some of each, as 90s and then 400m does.
@@ -107,6 +95,9 @@ fn Timetable.recovery_miss(self, earlier: Credit, later: Credit) -> Int {
 }
 
 fn can_follow(earlier: Credit, later: Credit, repeats: [Repeat]) -> Bool {
+  proved require later.repeat < repeats.size
+  claim result == precedes(earlier, later, repeats)
+
   if earlier.repeat >= later.repeat or earlier.end > later.first { return false }
 
   // One long effort isn't two repeats that were meant to have a recovery between them.
@@ -117,11 +108,12 @@ fn can_follow(earlier: Credit, later: Credit, repeats: [Repeat]) -> Bool {
 // Returns the best of `made` that the credit can follow, with the credit added but not yet judged.
 // A tie goes to the chain that was made first, so it's the later repeats that are called skipped.
 fn best_lead(credit: Credit, made: [Chain], repeats: [Repeat], timetable: Timetable) -> Chain {
-  claim result.credit == credit and is_linked(result, made)
+  proved require credit.repeat < repeats.size
+  claim result.credit == credit and is_linked(result, made, repeats)
 
   var best = Chain { credit }
   for at, earlier in made {
-    invariant best.credit == credit and is_linked(best, made)
+    invariant best.credit == credit and is_linked(best, made, repeats)
 
     if earlier.count + 1 < best.count or not can_follow(earlier.credit, credit, repeats) {
       continue
@@ -153,7 +145,7 @@ fn chains_by_end(
 ) -> List<Chain?> {
   claim every slot in result {
     if slot is some(chain) {
-      is_earned(chain.credit, laps, repeats, slack) and is_linked(chain, made)
+      is_earned(chain.credit, laps, repeats, slack) and is_linked(chain, made, repeats)
     }
   }
 
@@ -180,7 +172,7 @@ fn chains_by_end(
 
 fn chains(laps: [Lap], repeats: [Repeat], slack: Slack) -> List<Chain> {
   claim every chain in result {
-    is_earned(chain.credit, laps, repeats, slack) and is_linked(chain, result)
+    is_earned(chain.credit, laps, repeats, slack) and is_linked(chain, result, repeats)
   }
 
   timetable = Timetable.new(laps, repeats)
@@ -195,19 +187,14 @@ fn chains(laps: [Lap], repeats: [Repeat], slack: Slack) -> List<Chain> {
 }
 
 pub fn line_up(laps: [Lap], repeats: [Repeat], slack: Slack) -> List<Credit> {
-  // No planned repeat is credited twice, and no lap is credited to two repeats.
-  claim every later in 0..result.size {
-    every earlier in 0..later { precedes(result[earlier], result[later]) }
-  }
-
-  claim every credit in result { is_earned(credit, laps, repeats, slack) }
+  claim is_lineup(result, laps, repeats, slack)
   claim result.size <= repeats.size
 
   made = chains(laps, repeats, slack)
   var credits = List<Credit>(), next = made.find_min_by(chain => chain.rank())
   while next is some(at) {
     invariant if next is some(link) {
-      link < made.size and every credit in credits { precedes(made[link].credit, credit) }
+      link < made.size and every credit in credits { precedes(made[link].credit, credit, repeats) }
     }
 
     invariant credits.size

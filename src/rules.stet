@@ -1,0 +1,99 @@
+// The rules in NOTES.md for crediting repeats, as the claims state them. They call none of the code
+// that they judge and share none of its constants, so that one slip can't change both.
+import ./laps { Lap }
+import ./lineup { Credit }
+import ./plan { Length, Repeat }
+
+// Whether the lap's seconds per kilometer are at most `slack` percent above the target.
+pub spec fn keeps_pace(lap: Lap, repeat: Repeat, slack: Int) -> Bool {
+  not lap.is_paused and lap.seconds * 10_000_000 <= lap.centimeters * repeat.pace * (100 + slack)
+}
+
+pub spec fn elapsed_seconds(laps: [Lap]) -> Int { laps.sum(lap => lap.seconds) }
+
+pub spec fn running_seconds(laps: [Lap]) -> Int {
+  laps.sum(lap => if lap.is_paused { 0 } else { lap.seconds })
+}
+
+pub spec fn running_centimeters(laps: [Lap]) -> Int {
+  laps.sum(lap => if lap.is_paused { 0 } else { lap.centimeters })
+}
+
+pub spec fn slow_or_paused_seconds(laps: [Lap], repeat: Repeat, slack: Int) -> Int {
+  laps.sum(lap => if keeps_pace(lap, repeat, slack) { 0 } else { lap.seconds })
+}
+
+spec fn is_near(ran: Int, planned: Int, leeway: Int) -> Bool {
+  planned * 3 <= ran * 4 <= planned * 5 or planned - leeway <= ran <= planned + leeway
+}
+
+// Within a quarter of the length, or within 5 seconds or 25 meters.
+pub spec fn has_length(seconds: Int, centimeters: Int, length: Length) -> Bool {
+  match length {
+    :seconds(planned) => is_near(seconds, planned, 5)
+    :centimeters(planned) => is_near(centimeters, planned, 2500)
+  }
+}
+
+// Whether these laps count as the repeat. They begin and end on pace, they're near its length, at
+// most a quarter of their time is slow or paused, and they average less than twice its speed.
+pub spec fn counts_as(effort: [Lap], repeat: Repeat, slack: Int) -> Bool {
+  effort.size > 0
+    and keeps_pace(effort[0], repeat, slack)
+    and keeps_pace(effort[effort.size - 1], repeat, slack)
+    and has_length(running_seconds(effort), running_centimeters(effort), repeat.length)
+    and slow_or_paused_seconds(effort, repeat, slack) * 4 <= elapsed_seconds(effort)
+    and running_centimeters(effort) * repeat.pace < running_seconds(effort) * 200_000
+}
+
+// Whether the credit is for a repeat in the plan, and its laps count as that repeat.
+pub spec fn is_earned(credit: Credit, laps: [Lap], repeats: [Repeat], slack: Int) -> Bool {
+  credit.repeat < repeats.size
+    and credit.end <= laps.size
+    and counts_as(laps[credit.first..credit.end], repeats[credit.repeat], slack)
+}
+
+// Whether `earlier` comes before `later`, both in the plan and in the run, with a lap between them
+// if any recovery was planned between them.
+pub spec fn precedes(earlier: Credit, later: Credit, repeats: [Repeat]) -> Bool {
+  earlier.repeat < later.repeat < repeats.size
+    and earlier.end <= later.first
+    and every at in earlier.repeat..later.repeat {
+      if repeats[at].recovery is not none { earlier.end < later.first }
+    }
+}
+
+// Whether the credits keep all the rules. So no repeat is credited twice, and no lap is credited to
+// two repeats.
+pub spec fn is_lineup(credits: [Credit], laps: [Lap], repeats: [Repeat], slack: Int) -> Bool {
+  credits.all(credit => is_earned(credit, laps, repeats, slack))
+    and every later in 0..credits.size {
+      every earlier in 0..later { precedes(credits[earlier], credits[later], repeats) }
+    }
+}
+
+pub proof fn running_only_grows(laps: [Lap], first: Int, end: Int, later: Int) {
+  require 0 <= first <= end <= later <= laps.size
+  claim running_seconds(laps[first..end]) <= running_seconds(laps[first..later])
+  claim running_centimeters(laps[first..end]) <= running_centimeters(laps[first..later])
+}
+
+// Easy jogging earns nothing, however it's mixed with faster laps. Even with its pauses counted in,
+// an effort's average pace is at most a third slower than the slack allows.
+pub proof fn no_effort_is_a_jog(effort: [Lap], repeat: Repeat, slack: Int) {
+  require slack >= 0 and counts_as(effort, repeat, slack)
+  claim elapsed_seconds(effort) * 30_000_000
+    <= running_centimeters(effort) * repeat.pace * (100 + slack) * 4
+
+  fast_seconds_cover_ground(effort, repeat, slack)
+}
+
+proof fn fast_seconds_cover_ground(laps: [Lap], repeat: Repeat, slack: Int) {
+  require slack >= 0
+  claim (elapsed_seconds(laps) - slow_or_paused_seconds(laps, repeat, slack)) * 10_000_000
+    <= running_centimeters(laps) * repeat.pace * (100 + slack)
+
+  if laps.size > 0 {
+    fast_seconds_cover_ground(laps[..laps.size - 1], repeat, slack)
+  }
+}
