@@ -3,7 +3,7 @@
 // which of several equal repeats was skipped.
 import ./laps { Lap, Slack, attempts_from, miss }
 import ./plan { Length, Repeat }
-import ./rules { is_earned, is_lineup, precedes }
+import ./rules { is_earned, is_fullest, is_lineup, precedes }
 import ./units { centimeters_per_km }
 
 // The repeat at this position in the plan was run in the laps from `first` up to `end`.
@@ -23,8 +23,54 @@ data Chain {
 fn Chain.rank(self) -> (Int, Int, Int) { (-@count, @compromises, @miss) }
 
 spec fn is_linked(chain: Chain, made: [Chain], repeats: [Repeat]) -> Bool {
-  at = chain.previous else return true
-  at < made.size and precedes(made[at].credit, chain.credit, repeats)
+  at = chain.previous else return chain.count == 1
+  at < made.size
+    and precedes(made[at].credit, chain.credit, repeats)
+    and chain.count == made[at].count + 1
+}
+
+// Whether the chain ends as the credit does, and is as long as any that the credit could make by
+// following one of `made`.
+spec fn stands_for(chain: Chain, credit: Credit, made: [Chain], repeats: [Repeat]) -> Bool {
+  chain.credit.repeat == credit.repeat
+    and chain.credit.end == credit.end
+    and chain.count >= 1
+    and every earlier in made {
+      if precedes(earlier.credit, credit, repeats) { earlier.count < chain.count }
+    }
+}
+
+// Whether a chain stands for each credit that could be earned for the first `count` repeats.
+spec fn misses_none(made: [Chain], count: Int, laps: [Lap], repeats: [Repeat], slack: Int) -> Bool {
+  every credit: Credit {
+    if credit.repeat < count and is_earned(credit, laps, repeats, slack) {
+      any chain in made { stands_for(chain, credit, made, repeats) }
+    }
+  }
+}
+
+// By induction, any lineup has a chain that ends as it does and is at least as long.
+proof fn a_chain_matches(
+  rival: [Credit],
+  made: [Chain],
+  laps: [Lap],
+  repeats: [Repeat],
+  slack: Int,
+) {
+  require misses_none(made, repeats.size, laps, repeats, slack)
+  require is_lineup(rival, laps, repeats, slack)
+  claim if rival.last() is some(last) {
+    any chain in made {
+      chain.credit.repeat == last.repeat
+        and chain.credit.end == last.end
+        and chain.count >= rival.size
+    }
+  }
+
+  if rival.last() is some(last) {
+    a_chain_matches(rival[..rival.size - 1], made, laps, repeats, slack)
+    prove any chain in made { stands_for(chain, last, made, repeats) }
+  }
 }
 
 // Time and distance. What's planned may have some of each, as 90s and then 400m does.
@@ -110,10 +156,12 @@ fn can_follow(earlier: Credit, later: Credit, repeats: [Repeat]) -> Bool {
 fn best_lead(credit: Credit, made: [Chain], repeats: [Repeat], timetable: Timetable) -> Chain {
   proved require credit.repeat < repeats.size
   claim result.credit == credit and is_linked(result, made, repeats)
+  claim stands_for(result, credit, made, repeats)
 
   var best = Chain { credit }
   for at, earlier in made {
     invariant best.credit == credit and is_linked(best, made, repeats)
+    invariant stands_for(best, credit, made[..at], repeats)
 
     if earlier.count + 1 < best.count or not can_follow(earlier.credit, credit, repeats) {
       continue
@@ -143,18 +191,54 @@ fn chains_by_end(
   slack: Slack,
   timetable: Timetable,
 ) -> List<Chain?> {
+  claim result.size == laps.size + 1
   claim every slot in result {
     if slot is some(chain) {
-      is_earned(chain.credit, laps, repeats, slack) and is_linked(chain, made, repeats)
+      chain.credit.repeat == index
+        and is_earned(chain.credit, laps, repeats, slack)
+        and is_linked(chain, made, repeats)
+    }
+  }
+
+  claim every credit: Credit {
+    if credit.repeat == index and is_earned(credit, laps, repeats, slack) {
+      result[credit.end] is some(chain) and stands_for(chain, credit, made, repeats)
     }
   }
 
   var by_end: List<Chain?> = List.filled(laps.size + 1, none)
   for first in 0..laps.size {
+    invariant by_end.size == laps.size + 1
+    invariant every end, slot in by_end {
+      if slot is some(chain) { chain.credit.repeat == index and chain.credit.end == end }
+    }
+
+    invariant every credit: Credit {
+      if credit.repeat == index
+          and credit.first < first
+          and is_earned(credit, laps, repeats, slack) {
+        by_end[credit.end] is some(chain) and stands_for(chain, credit, made, repeats)
+      }
+    }
+
     attempts = attempts_from(laps, first, repeats[index], slack)
     closest = attempts.min_by(attempt => attempt.miss) else continue
     lead = best_lead(Credit { repeat: index, first, end: closest.end }, made, repeats, timetable)
-    for attempt in attempts {
+    spec before = by_end
+    for at, attempt in attempts {
+      invariant by_end.size == laps.size + 1
+      invariant every end, slot in by_end {
+        if slot is some(kept) { kept.credit.repeat == index and kept.credit.end == end }
+      }
+
+      invariant every end, slot in before {
+        if slot is some(was) { by_end[end] is some(kept) and kept.count >= was.count }
+      }
+
+      invariant every done in attempts[..at] {
+        by_end[done.end] is some(kept) and kept.count >= lead.count
+      }
+
       chain = Chain {
         ..lead,
         credit: Credit { repeat: index, first, end: attempt.end },
@@ -175,9 +259,13 @@ fn chains(laps: [Lap], repeats: [Repeat], slack: Slack) -> List<Chain> {
     is_earned(chain.credit, laps, repeats, slack) and is_linked(chain, result, repeats)
   }
 
+  claim misses_none(result, repeats.size, laps, repeats, slack)
+
   timetable = Timetable.new(laps, repeats)
   var made = List<Chain>()
   for index in 0..repeats.size {
+    invariant misses_none(made, index, laps, repeats, slack)
+
     made.append(
       chains_by_end(index, made, laps, repeats, slack, timetable).filter_map(slot => slot)
     )
@@ -188,11 +276,21 @@ fn chains(laps: [Lap], repeats: [Repeat], slack: Slack) -> List<Chain> {
 
 pub fn line_up(laps: [Lap], repeats: [Repeat], slack: Slack) -> List<Credit> {
   claim is_lineup(result, laps, repeats, slack)
+  claim is_fullest(result, laps, repeats, slack)
   claim result.size <= repeats.size
 
   made = chains(laps, repeats, slack)
   var credits = List<Credit>(), next = made.find_min_by(chain => chain.rank())
+  spec most = if next is some(top) { made[top].count } else { 0 }
+  prove every chain in made { chain.count <= most }
+  prove every rival: List<Credit> {
+    if is_lineup(rival, laps, repeats, slack) { rival.size <= max(most, 0) }
+  } by {
+    a_chain_matches(rival, made, laps, repeats, slack)
+  }
+
   while next is some(at) {
+    invariant most == credits.size + if next is some(link) { made[link].count } else { 0 }
     invariant if next is some(link) {
       link < made.size and every credit in credits { precedes(made[link].credit, credit, repeats) }
     }

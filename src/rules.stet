@@ -72,6 +72,13 @@ pub spec fn is_lineup(credits: [Credit], laps: [Lap], repeats: [Repeat], slack: 
     }
 }
 
+// Whether as many repeats as possible are credited.
+pub spec fn is_fullest(credits: [Credit], laps: [Lap], repeats: [Repeat], slack: Int) -> Bool {
+  every rival: List<Credit> {
+    if is_lineup(rival, laps, repeats, slack) { rival.size <= credits.size }
+  }
+}
+
 pub proof fn running_only_grows(laps: [Lap], first: Int, end: Int, later: Int) {
   require 0 <= first <= end <= later <= laps.size
   claim running_seconds(laps[first..end]) <= running_seconds(laps[first..later])
