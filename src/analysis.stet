@@ -1,9 +1,10 @@
 // Divides a run and lines it up with the plan, and chooses the penalty if she didn't type one.
-import ./division { Comparison }
-import ./laps { Lap, Slack }
+import ./division { Comparison, is_comparison_of }
+import ./laps { Lap, Slack, are_measured }
 import ./lineup { Credit }
 import ./old_module { Penalty }
 import ./plan { Repeat }
+import ./rules { is_fullest, is_lineup }
 import ./run { Run }
 
 // These are 10, 5 and 2 points. A gentle repeat may not be worth the usual penalty.
@@ -13,7 +14,17 @@ const lower_penalties: List<Penalty> = [50_000, 20_000]
 // All that one penalty leads to.
 pub data Analysis { comparison: Comparison, laps: List<Lap>, credits: List<Credit> }
 
+// Whether the divisions are of this run, the laps are those of the new division, and the credits
+// are as many as the rules allow for those laps.
+pub spec fn is_analysis_of(analysis: Analysis, run: Run, repeats: [Repeat], slack: Int) -> Bool {
+  is_comparison_of(analysis.comparison, run)
+    and are_measured(analysis.laps, run, analysis.comparison.optimal.parts)
+    and is_lineup(analysis.credits, analysis.laps, repeats, slack)
+    and is_fullest(analysis.credits, analysis.laps, repeats, slack)
+}
+
 pub fn with_penalty(run: Run, repeats: [Repeat], slack: Slack, penalty: Penalty) -> Analysis {
+  claim if succeeds { is_analysis_of(result, run, repeats, slack) }
   claim if succeeds { result.comparison.penalty == penalty }
   claim if succeeds { result.credits.size <= repeats.size }
 
@@ -27,6 +38,8 @@ pub data Choice { analysis: Analysis, usual_count: Size? = none }
 
 // Takes the penalty that credits the most repeats. A tie goes to the highest.
 pub fn choose(run: Run, repeats: [Repeat], slack: Slack) -> Choice {
+  claim if succeeds { is_analysis_of(result.analysis, run, repeats, slack) }
+
   // Each of 10, 5 and 2 is tried on this session, unless every repeat is credited, which none
   // beats.
   claim before with_penalty(its_run, its_repeats, its_slack, penalty) {
@@ -49,6 +62,33 @@ pub fn choose(run: Run, repeats: [Repeat], slack: Slack) -> Choice {
 
   claim if succeeds {
     every with_penalty returned tried { tried.credits.size <= result.analysis.credits.size }
+  }
+
+  // A tie goes to the highest penalty.
+  claim if succeeds {
+    with_penalty(penalty: 100_000) returned _
+      and if result.analysis.comparison.penalty == 20_000 {
+        with_penalty(penalty: 50_000) returned _
+      }
+  }
+
+  claim if succeeds {
+    every with_penalty(_, _, _, penalty) returned tried {
+      if penalty > result.analysis.comparison.penalty {
+        tried.credits.size < result.analysis.credits.size
+      }
+    }
+  }
+
+  // It's called lowered just when it isn't 10, and the count that's given is the one for 10.
+  claim if succeeds {
+    (result.usual_count is none) == (result.analysis.comparison.penalty == 100_000)
+  }
+
+  claim if succeeds and result.usual_count is some(count) {
+    any with_penalty(_, _, _, penalty) returned usual {
+      penalty == 100_000 and usual.credits.size == count
+    }
   }
 
   var best = Choice { analysis: with_penalty(run, repeats, slack, usual_penalty) }

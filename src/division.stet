@@ -37,29 +37,36 @@ pub spec fn respects_pauses(parts: [Part], run: Run) -> Bool {
 }
 
 spec fn is_scored_with(division: Division, penalty: Penalty) -> Bool {
-  division.score == division.unsteadiness + division.extra_stretches * penalty
+  division.unsteadiness == division.parts.sum(part => part.score)
+    and division.score == division.unsteadiness + division.extra_stretches * penalty
 }
 
 pub data Comparison { penalty: Penalty, halved: Division, optimal: Division }
 
-pub fn compare(run: Run, penalty: Penalty) -> Comparison {
+// Whether the comparison keeps every rule for dividing this run.
+pub spec fn is_comparison_of(both: Comparison, run: Run) -> Bool {
   // The stretches and pauses cover every recorded second exactly once.
-  claim if succeeds { covers(result.optimal.parts, 0, run.seconds()) }
-  claim if succeeds { covers(result.halved.parts, 0, run.seconds()) }
+  covers(both.optimal.parts, 0, run.seconds())
+    and covers(both.halved.parts, 0, run.seconds())
+    // No stretch spans a pause.
+    and respects_pauses(both.optimal.parts, run)
+    and respects_pauses(both.halved.parts, run)
+    // Both are scored with the penalty that's named, and are let off it for equally many parts.
+    and is_scored_with(both.optimal, both.penalty)
+    and is_scored_with(both.halved, both.penalty)
+    and both.optimal.parts.size - both.optimal.extra_stretches
+      == both.halved.parts.size - both.halved.extra_stretches
+    // The new division never scores worse.
+    and both.optimal.score <= both.halved.score
+}
 
-  // No stretch spans a pause.
-  claim if succeeds { respects_pauses(result.optimal.parts, run) }
-  claim if succeeds { respects_pauses(result.halved.parts, run) }
+pub fn compare(run: Run, penalty: Penalty) -> Comparison {
+  claim if succeeds { is_comparison_of(result, run) }
 
-  // The new division never scores worse.
-  claim if succeeds { result.optimal.score <= result.halved.score }
-
-  // Both are made and scored with the one penalty that the comparison names.
+  // Both are made with the one penalty that the comparison names.
   claim if succeeds { result.penalty == penalty }
   claim before Scorer.halve(_, used) { used == penalty }
   claim before optimal.divide(_, _, used, _) { used == penalty }
-  claim if succeeds { is_scored_with(result.optimal, penalty) }
-  claim if succeeds { is_scored_with(result.halved, penalty) }
 
   sections = run.sections()
   var halved = List<Part>(), best = List<Part>()

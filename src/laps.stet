@@ -3,7 +3,7 @@
 import ./parts { Part }
 import ./plan { Length, Pace, Repeat }
 import ./rules { counts_as, elapsed_seconds, running_centimeters, running_seconds }
-import ./run { Run }
+import ./run { Run, recorded_distance }
 import ./units { centimeters_per_km }
 
 // How much slower than its target pace a repeat may be, as a percentage.
@@ -11,7 +11,19 @@ pub type Slack = Int where 0 <= it <= 100, "has to be from 0 to 100"
 
 pub data Lap { seconds: Size = 0, centimeters: Size = 0, is_paused: Bool = false }
 
+// Whether each lap has the time and the recorded distance of the part at its position.
+pub spec fn are_measured(laps: [Lap], run: Run, parts: [Part]) -> Bool {
+  laps.size == parts.size and every at, part in parts {
+    laps[at].seconds == part.end - part.start
+      and laps[at].centimeters
+        == recorded_distance(run, part.end) - recorded_distance(run, part.start)
+      and laps[at].is_paused == part.is_paused
+  }
+}
+
 pub fn measure(run: Run, parts: [Part]) -> List<Lap> {
+  claim are_measured(result, run, parts)
+
   parts.map(part => Lap {
     seconds: part.seconds(),
     centimeters: run.distance(part.start, part.end),

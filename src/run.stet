@@ -14,11 +14,15 @@ pub type Run { pub readonly readings: List<Reading>, pub readonly pause_gap: Pau
     every earlier in 0..later { @readings[earlier].second < @readings[later].second }
   }
 
-// Returns none unless there are two readings or more, in order of time and starting at 0.
+  claim every at in 1..@readings.size { @readings[at - 1].distance <= @readings[at].distance }
+
+// Returns none unless there are two readings or more, in order of time and starting at 0, and the
+// distance never falls.
 pub fn Run.of(take readings: List<Reading>, pause_gap: PauseGap) -> Run? {
   if readings.size < 2 or readings[0].second != 0 { return none }
   for at in 1..readings.size {
     if readings[at].second <= readings[at - 1].second { return none }
+    if readings[at].distance < readings[at - 1].distance { return none }
   }
 
   Run { readings, pause_gap }
@@ -26,11 +30,25 @@ pub fn Run.of(take readings: List<Reading>, pause_gap: PauseGap) -> Run? {
 
 pub fn Run.seconds(self) -> Size { @readings[@readings.size - 1].second }
 
+// The distance that the readings give for this second, to the nearest centimeter.
+pub spec fn recorded_distance(run: Run, second: Int) -> Int {
+  next = run.readings.find_where(reading => reading.second >= second) else return 0
+  after = run.readings[next]
+  if next == 0 { return after.distance }
+
+  before = run.readings[next - 1]
+  gap = max(after.second - before.second, 1)
+  before.distance
+    + ((after.distance - before.distance) * (second - before.second) * 2 + gap) / (gap * 2)
+}
+
 // Between two readings, she's taken to have run at an even speed.
 fn Run.distance_at(self, second: Size) -> Int {
   require second <= @seconds()
+  claim result == recorded_distance(self, second)
 
   next = @readings.partition_point(reading => reading.second < second)
+  prove @readings.find_where(reading => reading.second >= second) == next
   after = @readings[next]
   if after.second == second { return after.distance }
 
@@ -39,6 +57,11 @@ fn Run.distance_at(self, second: Size) -> Int {
   share = gained.mul_div(second - before.second, after.second - before.second, :half_up)
     else panic("a share is no more than the whole")
 
+  spec gap = after.second - before.second
+  spec exact = gained * (second - before.second)
+  prove gap >= 1 and gained >= 0 and exact >= 0
+  prove share * gap * 2 <= exact * 2 + gap < (share + 1) * gap * 2
+  prove share == (exact * 2 + gap) / (gap * 2)
   before.distance + share
 }
 

@@ -18,3 +18,8 @@ test "a run can begin and end with a pause, with a lone reading between two" {
 test "the distance over a short gap is spread evenly, and none is lost to rounding" {
   expect run_of([(0, 500), (1, 800), (4, 1800)]).speeds(0, 4) == [300, 333, 334, 333]
 }
+
+test "readings whose distance falls make no run" {
+  expect Run.of([Reading { second: 0, distance: 5 }, Reading { second: 1, distance: 4 }], 10)
+    is none
+}
