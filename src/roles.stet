@@ -2,12 +2,19 @@
 import ./laps { Lap, Slack }
 import ./lineup { Credit }
 import ./plan { Repeat }
+import ./rules { is_lineup }
 
 // An effort or a recovery has its repeat's position in the plan.
 pub type Role = warm_up | effort(Size) | recovery(Size) | extra_effort | easy | cool_down
 
 Role is Shown {
   fn text(self) -> Text {
+    claim if self is :effort(repeat) {
+      result == "repeat {repeat + 1}"
+    } else {
+      not result.starts_with("repeat")
+    }
+
     match self {
       :warm_up => "warm-up"
       :effort(repeat) => "repeat {repeat + 1}"
@@ -28,6 +35,9 @@ fn is_dip(laps: [Lap], at: Size) -> Bool {
 
 // Returns where the recovery after a credited repeat ends.
 fn recovery_end(roles: [Role], laps: [Lap], credit: Credit, repeat: Repeat) -> Size {
+  proved require roles.size == laps.size
+  claim every at in credit.end..result { roles[at] == :easy }
+
   planned = repeat.recovery else return credit.end
   if roles[credit.end..].find_where(role => role != :easy) is some(easy_laps) {
     return credit.end + easy_laps
@@ -41,17 +51,54 @@ fn recovery_end(roles: [Role], laps: [Lap], credit: Credit, repeat: Repeat) -> S
   }
 }
 
+// Whether every credited lap is named as its repeat.
+spec fn names_each_credit(roles: [Role], credits: [Credit]) -> Bool {
+  every credit in credits {
+    credit.end <= roles.size
+      and every at in credit.first..credit.end { roles[at] == :effort(credit.repeat) }
+  }
+}
+
+// Whether every lap that's named as a repeat is credited to it.
+spec fn names_only_credits(roles: [Role], credits: [Credit]) -> Bool {
+  every at, role in roles {
+    if role is :effort(repeat) {
+      any credit in credits { credit.repeat == repeat and credit.first <= at < credit.end }
+    }
+  }
+}
+
+pub spec fn are_roles_of(roles: [Role], laps: [Lap], credits: [Credit]) -> Bool {
+  roles.size == laps.size
+    and names_each_credit(roles, credits)
+    and names_only_credits(roles, credits)
+}
+
 pub fn assign(laps: [Lap], repeats: [Repeat], credits: [Credit], slack: Slack) -> List<Role> {
+  proved require is_lineup(credits, laps, repeats, slack)
+  claim are_roles_of(result, laps, credits)
+
   var roles = List.filled(laps.size, Role.easy)
   for at, lap in laps {
+    invariant roles.size == laps.size and every role in roles { role is not :effort(_) }
+
     // With no planned length to go by, a lap has to be nearer the pace, or a warm-up might count.
     if repeats.any(repeat => lap.is_fast(repeat.pace, slack / 2)) and not is_dip(laps, at) {
       roles[at] = :extra_effort
     }
   }
 
-  for credit in credits { roles[credit.first..credit.end].fill(:effort(credit.repeat)) }
+  for done, credit in credits {
+    invariant roles.size == laps.size
+    invariant names_each_credit(roles, credits[..done])
+    invariant names_only_credits(roles, credits)
+
+    roles[credit.first..credit.end].fill(:effort(credit.repeat))
+  }
+
   for credit in credits {
+    invariant are_roles_of(roles, laps, credits)
+
     end = recovery_end(roles, laps, credit, repeats[credit.repeat])
     roles[credit.end..end].fill(:recovery(credit.repeat))
   }
