@@ -40,7 +40,11 @@ pub fn total(laps: [Lap]) -> Lap {
 }
 
 // Paces are worked out from this, so that a pause doesn't slow them.
-pub fn running_total(laps: [Lap]) -> Lap { total(laps.filter(lap => not lap.is_paused)) }
+pub fn running_total(laps: [Lap]) -> Lap {
+  claim result.seconds == running_seconds(laps) and result.centimeters == running_centimeters(laps)
+
+  total(laps.filter(lap => not lap.is_paused))
+}
 
 pub fn Lap.is_fast(self, target: Pace, slack: Slack) -> Bool {
   not @is_paused and @seconds * centimeters_per_km * 100 <= @centimeters * target * (100 + slack)

@@ -4,12 +4,11 @@ import glue
 import io
 import system
 import ./analysis { Choice, usual_penalty }
-import ./division { Comparison }
+import ./division
 import ./laps { Slack }
 import ./old_module { WrongAnswer }
 import ./plan { Repeat }
 import ./report
-import ./roles
 import ./run { PauseGap, Run }
 import ./run_file
 import ./units { Points }
@@ -50,13 +49,9 @@ fn read_plan(file: cli.File) -> List<Repeat> {
   plan.parse(text) catch e { fail Failure.bad_input("{file}: {e}") }
 }
 
-fn heading(run: Run, comparison: Comparison) -> Text {
-  "{report.summary(run)}\n{report.scores(comparison)}"
-}
-
 fn report_without_plan(run: Run, options: Options) -> Text {
   comparison = division.compare(run, options.penalty?.units else usual_penalty)
-  "{heading(run, comparison)}\n{report.stretches(run, comparison.optimal.parts, [])}"
+  report.without_plan(run, comparison)
 }
 
 fn report_with_plan(run: Run, repeats: [Repeat], options: Options) -> Text {
@@ -66,11 +61,7 @@ fn report_with_plan(run: Run, repeats: [Repeat], options: Options) -> Text {
     analysis.choose(run, repeats, options.slack)
   }
 
-  chosen = choice.analysis
-  assigned = roles.assign(chosen.laps, repeats, chosen.credits, options.slack)
-  stretches = report.stretches(run, chosen.comparison.optimal.parts, assigned)
-  workout = report.workout(choice, assigned, repeats, options.slack)
-  "{heading(run, chosen.comparison)}\n{stretches}\n{workout}"
+  report.with_plan(run, repeats, options.slack, choice)
 }
 
 fn analyze(options: Options) -> Text {

@@ -1,15 +1,16 @@
 // Writes what the command prints.
 import unicode
-import ./analysis { Choice, usual_penalty }
-import ./division { Comparison, Division }
+import ./analysis { Analysis, Choice, is_analysis_of, usual_penalty }
+import ./division { Comparison, Division, is_comparison_of }
 import ./laps { Lap, Slack, running_total, total }
+import ./lineup { Credit }
 import ./parts { Part }
 import ./plan { Repeat }
-import ./roles { Role, laps_for, may_hide }
+import ./roles { Role, are_roles_of, laps_for, may_hide }
 import ./run { Run }
 import ./units { Points, clock, meters, pace, points, seconds_per_km }
 
-pub fn summary(run: Run) -> Text {
+fn summary(run: Run) -> Text {
   pauses = run.sections().count(section => section.is_paused)
   distance = meters(run.distance(0, run.seconds()))
   "Run: {distance} in {clock(run.seconds())}, with {pauses.with_noun("pause", "pauses")}\n"
@@ -39,7 +40,7 @@ fn verdict(comparison: Comparison) -> Text {
   "The divisions differ, but score the same.\n"
 }
 
-pub fn scores(comparison: Comparison) -> Text {
+fn scores(comparison: Comparison) -> Text {
   rows: List<List<Text>> = [
     ["Division", "Stretches", "Unsteadiness", "Penalties", "Score"],
     score_row("old (halving)", comparison.halved),
@@ -54,26 +55,52 @@ pub fn scores(comparison: Comparison) -> Text {
 }
 
 // Without a plan there are no roles, and their column is left out.
-pub fn stretches(run: Run, parts: [Part], roles: [Role]) -> Text {
+fn stretch_rows(run: Run, parts: [Part], roles: [Role]) -> List<List<Text>> {
+  // Below the heading, each part has one row, in order, with its own times and its own role.
+  claim result.size == parts.size + 1
+  claim every at, part in parts {
+    result[at + 1].size >= 5
+      and result[at + 1][0] == clock(part.start)
+      and result[at + 1][1] == clock(part.end)
+      and if part.is_paused { result[at + 1][4] == "paused" }
+  }
+
+  claim if roles.size == parts.size {
+    every at, role in roles {
+      result[at + 1].size == 6 and result[at + 1][5] == role.text()
+    }
+  }
+
   var rows: List<List<Text>> = [["From", "To", "Time", "Distance", "Pace"]]
-  for part in parts {
+  if not roles.is_empty() { rows[0].push("Workout") }
+  for at, part in parts {
     distance = run.distance(part.start, part.end)
-    rows.push([
+    var row: List<Text> = [
       clock(part.start),
       clock(part.end),
       clock(part.seconds()),
       meters(distance),
       if part.is_paused { "paused" } else { pace(part.seconds(), distance) },
-    ])
+    ]
+
+    if not roles.is_empty() { row.push(roles[at].text()) }
+    rows.push(row)
   }
 
-  if not roles.is_empty() { rows[0].push("Workout") }
-  for at, role in roles { rows[at + 1].push("{role}") }
+  rows
+}
 
-  unicode.format_table(rows, [:right, :right, :right, :right, :right, :left])
+// The first columns hold numbers, and are aligned on the right.
+fn table_of(rows: [List<Text>], number_columns: Size) -> Text {
+  unicode.format_table(rows, List.filled(number_columns, unicode.Align.right))
 }
 
 fn effort_cells(effort: [Lap], repeat: Repeat) -> List<Text> {
+  claim result.size == 4
+  claim result[0] == clock(running_total(effort).seconds)
+  claim result[1] == meters(running_total(effort).centimeters)
+  claim result[2] == pace(running_total(effort).seconds, running_total(effort).centimeters)
+
   ran = running_total(effort)
   behind = seconds_per_km(ran.seconds, ran.centimeters) - repeat.pace
   [
@@ -92,6 +119,76 @@ fn recovery_cells(recovery: [Lap], repeat: Repeat) -> List<Text> {
   ["{planned}", "{clock(taken.seconds)}, {meters(taken.centimeters)}"]
 }
 
+spec fn is_skipped(index: Int, credits: [Credit]) -> Bool {
+  every credit in credits { credit.repeat != index }
+}
+
+fn repeat_row(index: Size, repeat: Repeat, analysis: Analysis, roles: [Role]) -> List<Text> {
+  // It says "skipped" if the repeat has no credit, and otherwise measures the credited laps.
+  claim result.size >= 3 and result[0] == "{index + 1}"
+  claim if is_skipped(index, analysis.credits) {
+    result.size == 3 and result[2] == "skipped"
+  } else {
+    result.size >= 6 and any credit in analysis.credits {
+      credit.repeat == index
+        and credit.end <= analysis.laps.size
+        and result[2..6] == effort_cells(analysis.laps[credit.first..credit.end], repeat)
+    }
+  }
+
+  planned: List<Text> = ["{index + 1}", "{repeat.length} at {clock(repeat.pace)}"]
+  credit =
+    analysis.credits.first_where(credit => credit.repeat == index) else return planned + ["skipped"]
+
+  effort = analysis.laps[credit.first..credit.end]
+  recovery = laps_for(:recovery(index), analysis.laps, roles)
+  planned + effort_cells(effort, repeat) + recovery_cells(recovery, repeat)
+}
+
+fn repeat_rows(repeats: [Repeat], analysis: Analysis, roles: [Role]) -> List<List<Text>> {
+  // Below the heading, each repeat has one row, in order.
+  claim result.size == repeats.size + 1
+  claim every index, repeat in repeats {
+    result[index + 1] == repeat_row(index, repeat, analysis, roles)
+  }
+
+  var rows: List<List<Text>> = [
+    ["Repeat", "Planned", "Time", "Distance", "Pace", "Off by", "Recovery", "Taken"],
+  ]
+
+  for index, repeat in repeats { rows.push(repeat_row(index, repeat, analysis, roles)) }
+  rows
+}
+
+// Returns the positions in the plan of the repeats that have no credit.
+fn skipped_repeats(credits: [Credit], planned: Size) -> List<Size> {
+  claim every index in result { index < planned }
+  claim every index in 0..planned { result.has(index) == is_skipped(index, credits) }
+  claim every at in 1..result.size { result[at - 1] < result[at] }
+
+  var skipped = List<Size>()
+  for index in 0..planned {
+    if not credits.any(credit => credit.repeat == index) { skipped.push(index) }
+  }
+
+  skipped
+}
+
+fn numbered(indexes: [Size]) -> Text { indexes.map(index => "{index + 1}").join(", ") }
+
+fn tally(credits: [Credit], planned: Size) -> Text {
+  claim result.starts_with("Ran {credits.size} of {planned.with_commas()} ")
+  claim if every index in 0..planned { not is_skipped(index, credits) } {
+    result == "Ran {credits.size} of {planned.with_noun("repeat", "repeats")}.\n"
+  } else {
+    result.ends_with(". Skipped: {numbered(skipped_repeats(credits, planned))}.\n")
+  }
+
+  skipped = skipped_repeats(credits, planned)
+  ending = if skipped.is_empty() { "" } else { " Skipped: {numbered(skipped)}." }
+  "Ran {credits.size} of {planned.with_noun("repeat", "repeats")}.{ending}\n"
+}
+
 // Says why the penalty was lowered, if it was.
 fn lowering(choice: Choice) -> Text {
   found = choice.usual_count else return ""
@@ -101,31 +198,51 @@ fn lowering(choice: Choice) -> Text {
 
 const doubt = "A longer stretch near the target pace may hide a repeat. Try a lower --penalty.\n"
 
-pub fn workout(choice: Choice, roles: [Role], repeats: [Repeat], slack: Slack) -> Text {
-  laps = choice.analysis.laps
-  var rows: List<List<Text>> = [
-    ["Repeat", "Planned", "Time", "Distance", "Pace", "Off by", "Recovery", "Taken"],
-  ]
+fn advice(analysis: Analysis, roles: [Role], repeats: [Repeat], slack: Slack) -> Str {
+  skipped = skipped_repeats(analysis.credits, repeats.size)
+  if skipped.any(index => may_hide(repeats[index], analysis.laps, roles, slack)) {
+    doubt
+  } else {
+    ""
+  }
+}
 
-  var skipped = List<Text>(), is_in_doubt = false
-  for index, repeat in repeats {
-    planned: List<Text> = ["{index + 1}", "{repeat.length} at {clock(repeat.pace)}"]
-    effort = laps_for(:effort(index), laps, roles)
-    if effort.is_empty() {
-      skipped.push("{index + 1}")
-      if may_hide(repeat, laps, roles, slack) { is_in_doubt = true }
-      rows.push(planned + ["skipped"])
-    } else {
-      recovery = laps_for(:recovery(index), laps, roles)
-      rows.push(planned + effort_cells(effort, repeat) + recovery_cells(recovery, repeat))
-    }
+fn division_text(run: Run, comparison: Comparison, roles: [Role]) -> Text {
+  rows = stretch_rows(run, comparison.optimal.parts, roles)
+  "{summary(run)}\n{scores(comparison)}\n{table_of(rows, 5)}"
+}
+
+pub fn without_plan(run: Run, comparison: Comparison) -> Text {
+  proved require is_comparison_of(comparison, run)
+  claim result.ends_with(table_of(stretch_rows(run, comparison.optimal.parts, []), 5))
+
+  division_text(run, comparison, [])
+}
+
+pub fn with_plan(run: Run, repeats: [Repeat], slack: Slack, choice: Choice) -> Text {
+  proved require is_analysis_of(choice.analysis, run, repeats, slack)
+
+  // It lists the new division's parts, and names them by the credits.
+  claim any stretch_rows(its_run, parts, roles) returned rows {
+    identical(its_run, run)
+      and parts == choice.analysis.comparison.optimal.parts
+      and are_roles_of(roles, choice.analysis.laps, choice.analysis.credits)
+      and result.contains(table_of(rows, 5))
   }
 
-  var text =
-    unicode.format_table(rows, [:right, :right, :right, :right, :right, :right, :right, :left])
-  text += "Ran {repeats.size - skipped.size} of {repeats.size.with_noun("repeat", "repeats")}."
-  text += if skipped.is_empty() { "\n" } else { " Skipped: {skipped.join(", ")}.\n" }
-  text += lowering(choice)
-  if is_in_doubt { text += doubt }
-  text
+  // The table of repeats and the line "Ran" come from the same credits.
+  claim any repeat_rows(its_repeats, its_analysis, _) returned rows {
+    its_repeats == repeats
+      and identical(its_analysis, choice.analysis)
+      and result.contains(table_of(rows, 7) + tally(choice.analysis.credits, repeats.size))
+  }
+
+  chosen = choice.analysis
+  assigned = roles.assign(chosen.laps, repeats, chosen.credits, slack)
+  division_text(run, chosen.comparison, assigned)
+    + "\n"
+    + table_of(repeat_rows(repeats, chosen, assigned), 7)
+    + tally(chosen.credits, repeats.size)
+    + lowering(choice)
+    + advice(chosen, assigned, repeats, slack)
 }
