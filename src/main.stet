@@ -40,6 +40,8 @@ fn read_text(file: cli.File) -> Text {
 }
 
 fn read_run(file: cli.File, pause_gap: PauseGap) -> Run {
+  claim if succeeds { result.pause_gap == pause_gap }
+
   text = read_text(file)
   run_file.parse(text, pause_gap) catch e { fail Failure.bad_input("{file}: {e}") }
 }
@@ -50,11 +52,39 @@ fn read_plan(file: cli.File) -> List<Repeat> {
 }
 
 fn report_without_plan(run: Run, options: Options) -> Text {
+  // It's the report for this run, at the typed penalty or else at 10.
+  claim if succeeds {
+    any report.without_plan(its_run, comparison) returned text {
+      result == text
+        and identical(its_run, run)
+        and comparison.penalty == (options.penalty?.units else 100_000)
+    }
+  }
+
   comparison = division.compare(run, options.penalty?.units else usual_penalty)
   report.without_plan(run, comparison)
 }
 
 fn report_with_plan(run: Run, repeats: [Repeat], options: Options) -> Text {
+  // It's the report for this run, plan and slack. A typed penalty is used as it is.
+  claim if succeeds {
+    any report.with_plan(its_run, its_repeats, slack, choice) returned text {
+      result == text
+        and identical(its_run, run)
+        and its_repeats == repeats
+        and slack == options.slack
+        and if options.penalty is some(typed) {
+          choice.analysis.comparison.penalty == typed.units and choice.usual_count is none
+        } else {
+          any analysis.choose returned chosen { identical(chosen, choice) }
+        }
+    }
+  }
+
+  claim before analysis.choose(its_run, its_repeats, slack) {
+    identical(its_run, run) and its_repeats == repeats and slack == options.slack
+  }
+
   choice = if options.penalty is some(typed) {
     Choice { analysis: analysis.with_penalty(run, repeats, options.slack, typed.units) }
   } else {
@@ -65,6 +95,30 @@ fn report_with_plan(run: Run, repeats: [Repeat], options: Options) -> Text {
 }
 
 fn analyze(options: Options) -> Text {
+  // It's one of those two reports, for the files and the options that she gave.
+  claim before read_run(file, pause_gap) {
+    identical(file, options.run) and pause_gap == options.pause
+  }
+
+  claim before read_plan(file) { identical(some(file), options.plan) }
+  claim before report_without_plan(run, given) {
+    identical(given, options) and any read_run returned its_run { identical(its_run, run) }
+  }
+
+  claim before report_with_plan(run, repeats, given) {
+    identical(given, options)
+      and (any read_run returned its_run { identical(its_run, run) })
+      and any read_plan returned its_repeats { its_repeats == repeats }
+  }
+
+  claim if succeeds {
+    if options.plan is none {
+      any report_without_plan returned text { result == text }
+    } else {
+      any report_with_plan returned text { result == text }
+    }
+  }
+
   run = read_run(options.run, options.pause)
   planned = if options.plan is some(file) { some(read_plan(file)) } else { none }
   match planned {
@@ -79,6 +133,10 @@ fn analyze(options: Options) -> Text {
 }
 
 fn print_analysis(options: Options) {
+  claim if succeeds {
+    any analyze(given) returned text { identical(given, options) and io.printed() == text }
+  }
+
   text = analyze(options)
   io.with_stdout(print => print(text)) catch e {
     fail Failure.write_failed("the output is incomplete: {e}")
@@ -90,6 +148,15 @@ fn report_error(exit_code: u8, message: Str) -> u8 {
 }
 
 fn main() -> u8 {
+  // If it accepts the command line and exits with 0, it has printed that report and nothing else.
+  claim before analyze(given) {
+    any cli.read<Options>(_, _, _, _, _) returned options { identical(given, options) }
+  }
+
+  claim if result == 0 {
+    cli.read<Options> failed _ or any analyze returned text { io.printed() == text }
+  }
+
   options = cli.read<Options>("intervals") catch e { return cli.report(e) }
   print_analysis(options) catch failure {
     return match failure {

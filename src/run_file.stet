@@ -39,6 +39,8 @@ fn parse_distance(cell: Str) -> Centimeters? {
 }
 
 pub fn parse(text: Str, pause_gap: PauseGap) -> Run {
+  claim if succeeds { result.pause_gap == pause_gap }
+
   var rows = csv.named_reader(text, ',')
   rows.rename_columns(name => name.trim().lower_ascii())
   (some(time_column), some(distance_column)) = (
