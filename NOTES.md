@@ -24,7 +24,7 @@
 - If a recovery was planned between two repeats, some stretch or pause has to lie between them. That includes the recovery of a repeat that was skipped.
 - As many repeats as possible are credited. Among equal repeats, an overlong recovery shows which was skipped. Without one, the last are called skipped.
 - A repeat ends where it fits its length and pace best, unless ending elsewhere credits more repeats.
-- Uncredited running within half the slack of a planned pace is an extra effort, unless it lies between two faster stretches.
+- Uncredited running within half the slack of a planned pace, rounded down to a whole percent, is an extra effort, unless it lies between two faster stretches.
 - A recovery lasts until the next effort. After the last effort, it's only told from the cool-down if it's a stretch or pause of about the planned length.
 - If the Python module fails at any penalty that's tried, there's no report.
 - A line of the plan has at most 999 repeats, and a pace is at most 60:00. `--pause` is from 2 to 3600, `--slack` from 0 to 100, and `--penalty` from 0 to 1000000.

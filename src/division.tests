@@ -1,4 +1,4 @@
-import ./workouts { recorded }
+import ./workouts { Leg, recorded }
 
 test "the same pace on both sides of a pause makes two stretches, and neither is extra" {
   both = compare(recorded([:go(30, 300), :stop(60), :go(20, 300), :go(10, 500)]), 1000)
@@ -11,4 +11,44 @@ test "the same pace on both sides of a pause makes two stretches, and neither is
   ]
 
   expect division.extra_stretches == 1 and division.score == 1000
+}
+
+type Crawl = Int where 0 <= it <= 12
+type Step = go(Crawl) | stop
+type FewSteps = List<Step> where 1 <= it.size <= 20
+
+fn plain_score(speeds: [Int]) -> Int {
+  count = speeds.size
+  speeds.sum(speed => (speed * count - speeds.sum()).pow(2)) / (count * count)
+}
+
+test "each stretch is scored on its own seconds, and only a split within running has a penalty" (
+  steps: FewSteps,
+  penalty: u8,
+) {
+  var legs = List<Leg>(), speeds = List<Int>()
+  for step in steps {
+    match step {
+      :go(speed) => {
+        legs.push(:go(1, speed))
+        speeds.push(speed)
+      }
+      :stop => {
+        legs.push(:stop(10))
+        speeds.grow_by(10, 0)
+      }
+    }
+  }
+
+  both = compare(recorded(legs), penalty)
+  for division in [both.halved, both.optimal] {
+    var expected = 0
+    for at, part in division.parts {
+      if part.is_paused { continue }
+      expected += plain_score(speeds[part.start..part.end])
+      if at > 0 and not division.parts[at - 1].is_paused { expected += penalty }
+    }
+
+    expect division.score == expected
+  }
 }

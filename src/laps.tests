@@ -38,4 +38,6 @@ test "a short stop doesn't spoil a repeat, but two efforts aren't one" {
 test "neither a pause nor a jump in position is a repeat" {
   expect fitted("400m at 3:45", [Lap { ..ran(90, 400), is_paused: true }]) is none
   expect fitted("400m at 3:45", [ran(1, 400)]) is none
+  expect fitted("400m at 3:45", [ran(45, 400)]) is none
+    and fitted("400m at 3:45", [ran(46, 400)]) == 1
 }

@@ -24,6 +24,22 @@ test "if she just did fewer, the last are skipped" {
   expect done(lines, [easy, quarter, rest, quarter, rest, quarter, easy]) == [1, 2, 3]
 }
 
+// She jogs through the time of each repeat that she skips.
+type WereRun = List<Bool> where 1 <= it.size <= 10
+
+test "whichever repeats she jogs through after the first, those are called skipped" (
+  later: WereRun,
+) {
+  var laps: List<Lap> = [easy, quarter], expected: List<Int> = [1]
+  for at, was_run in later {
+    laps += [jog, if was_run { quarter } else { jog }]
+    if was_run { expected.push(at + 2) }
+  }
+
+  lines = "{later.size + 1} x 400m at 3:45 recovery {each("90s", "200m")}"
+  expect done(lines, laps + [easy]) == expected
+}
+
 test "a set that's cut short loses its last repeat, even one with a longer recovery" {
   lines = "2 x 400m at 3:45 recovery 90s\n400m at 3:45 recovery 5min\n800m at 3:45"
   expect done(lines, [quarter, jog, quarter, each(jog, ran(300, 700)), half]) == [1, 2, 4]

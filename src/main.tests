@@ -1,4 +1,5 @@
 // These tests run the real main on a simulated machine.
+import glue
 import random
 import server/scenarios { CommandResult, run_command, write_file }
 import ./old_module { OldModule }
@@ -59,6 +60,16 @@ test "a failure in Python is reported, and no division is printed" with scenario
     message = "the Python module's answer is wrong: its stretches don't cover the run exactly once"
     expect run_command("run.csv")
       == CommandResult { exit_code: 1, stderr: "intervals: {message}\n" }
+  })
+}
+
+test "an exception in Python is reported, and no division is printed" with scenarios {
+  with_tool(() => {
+    OldModule.scores.answer_next(glue.LibraryError { message: "ZeroDivisionError" })
+    expect run_command("run.csv") == CommandResult {
+      exit_code: 1,
+      stderr: "intervals: the Python module failed: ZeroDivisionError\n",
+    }
   })
 }
 
@@ -147,6 +158,31 @@ test "a brisk recovery isn't joined to a repeat if that would cost the next one 
       The penalty was lowered to 2, because 10 finds 0 of the repeats.
 
       """)
+  })
+}
+
+test "distance gained in a pause counts toward the run and a recovery, but toward no pace"
+    with scenarios {
+  // The readings are 100 seconds apart, and 120 across each of the two pauses.
+  run = "time,distance\n0,0\n100,400\n200,800\n320,850\n420,1250\n520,1650\n640,1720\n"
+  with_tool(() => {
+    write_file("drift.csv", run)
+    write_file("plan.txt", "1600m at 4:10 recovery 2min")
+    report = run_command("drift.csv plan.txt --pause 120").stdout
+    expect report.starts_with("Run: 1,720 m in 10:40, with 2 pauses\n")
+    expect report.contains(
+      "1  1,600 m at 4:10  6:40   1,600 m  4:10/km     0 s      2:00  2:00, 70 m\n"
+    )
+  })
+}
+
+test "each option is accepted up to its limits, and refused past them" with scenarios {
+  (option, low, high) = each(("pause", 2, 3600), ("slack", 0, 100), ("penalty", 0, 1_000_000))
+  with_tool(() => {
+    codes = [low - 1, low, high, high + 1].map(
+      value => run_command("run.csv --{option}={value}").exit_code
+    )
+    expect codes == [2, 0, 0, 2]
   })
 }
 

@@ -28,3 +28,8 @@ test "a mistake is refused with its line" {
 test "no text makes the reader panic" (count: Text, length: Text, pace: Text) {
   _ = parse("{count} x {length} at {pace}") catch _ {}
 }
+
+test "the most repeats and the slowest pace are accepted" {
+  repeats = parse("999 x 1km at 60:00")
+  expect repeats.size == 999 and repeats[998].pace == 3600
+}

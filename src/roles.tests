@@ -35,3 +35,30 @@ test "a run with no efforts has no warm-up" { expect named([easy, jog]) == "easy
 test "a brisk warm-up isn't an extra effort" {
   expect named([ran(600, 2400), jog, quarter]) == "warm-up, warm-up, repeat 1"
 }
+
+test "an extra effort is within half the slack, so 7 percent if the slack is 15" {
+  expect named([quarter, jog, ran(963, 4000), jog])
+    == "repeat 1, recovery 1, extra effort, cool-down"
+  expect named([quarter, jog, ran(964, 4000), jog]) == "repeat 1, recovery 1, cool-down, cool-down"
+}
+
+test "a lap on pace is a recovery only if both of its neighbors are faster" {
+  expect named([quarter, ran(47, 200), ran(84, 400)]) == "repeat 1, recovery 1, repeat 2"
+  expect named([quarter, ran(47, 200), jog, quarter]) == "repeat 1, extra effort, easy, repeat 2"
+  expect named([quarter, jog, ran(47, 200), quarter])
+    == "repeat 1, recovery 1, extra effort, repeat 2"
+}
+
+test "a repeat with no planned recovery is followed by none" {
+  laps = [quarter, jog, quarter, jog]
+  repeats = plan.parse("2 x 400m at 3:45")
+  expect assign(laps, repeats, lineup.line_up(laps, repeats, 15), 15)
+    == [:effort(0), :easy, :effort(1), :cool_down]
+}
+
+test "only an uncredited lap that's fast and too long may hide a repeat" {
+  repeat = plan.parse("400m at 3:45")[0]
+  expect may_hide(repeat, [ran(180, 800)], [:extra_effort], 15)
+  expect not may_hide(repeat, [ran(180, 800)], [:effort(1)], 15)
+  expect not may_hide(repeat, [each(ran(45, 200), ran(110, 500), ran(240, 800))], [:easy], 15)
+}

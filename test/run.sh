@@ -1,5 +1,6 @@
 #!/bin/sh
-# Checks that the built program, $PROGRAM, prints the example in README.md, and refuses a missing file.
+# Checks that the built program, $PROGRAM, prints the example in README.md, refuses a missing file,
+# and reports output that it can't write.
 set -eu
 project=$(dirname "$0")/..
 
@@ -10,3 +11,11 @@ code=0
 "$PROGRAM" missing.csv 2> err || code=$?
 test "$code" = 2
 grep -q 'no such file or folder' err
+
+# Not every system has this device, which refuses all writes.
+if [ -c /dev/full ]; then
+  code=0
+  "$PROGRAM" "$project/example/run.csv" > /dev/full 2> err || code=$?
+  test "$code" = 3
+  grep -q 'the output is incomplete' err
+fi
