@@ -111,29 +111,17 @@ pub fn attempts_from(laps: [Lap], first: Size, repeat: Repeat, slack: Slack) -> 
 
   var attempts = List<Attempt>(), running = Lap {}, elapsed = 0, fast_seconds = 0
   for at in first..laps.size {
+    // The totals so far are the ones that the rules speak of.
     invariant elapsed == elapsed_seconds(laps[first..at])
     invariant running.seconds == running_seconds(laps[first..at])
-    invariant running.centimeters == running_centimeters(laps[first..at])
+      and running.centimeters == running_centimeters(laps[first..at])
     invariant elapsed - fast_seconds == rules.slow_or_paused_seconds(laps[first..at], repeat, slack)
-    invariant every attempt in attempts {
-      attempt.first == first
-        and attempt.end <= at
-        and counts_as(laps[first..attempt.end], repeat, slack)
-    }
-
-    invariant every end in first + 1..=at {
-      if counts_as(laps[first..end], repeat, slack) {
-        any attempt in attempts { attempt.end == end }
-      }
-    }
 
     lap = laps[at]
     elapsed += lap.seconds
     if not lap.is_paused { running = running.plus(lap) }
 
     spec done = laps[first..at + 1]
-    prove done == laps[first..at] + [lap]
-    prove elapsed == elapsed_seconds(done)
     prove running.seconds == running_seconds(done)
       and running.centimeters == running_centimeters(done)
     if running.overruns(repeat.length) {

@@ -69,7 +69,6 @@ proof fn a_chain_matches(
 
   if rival.last() is some(last) {
     a_chain_matches(rival[..rival.size - 1], made, laps, repeats, slack)
-    prove any chain in made { stands_for(chain, last, made, repeats) }
   }
 }
 
@@ -160,9 +159,6 @@ fn best_lead(credit: Credit, made: [Chain], repeats: [Repeat], timetable: Timeta
 
   var best = Chain { credit }
   for at, earlier in made {
-    invariant best.credit == credit and is_linked(best, made, repeats)
-    invariant stands_for(best, credit, made[..at], repeats)
-
     if earlier.count + 1 < best.count or not can_follow(earlier.credit, credit, repeats) {
       continue
     }
@@ -208,7 +204,6 @@ fn chains_by_end(
 
   var by_end: List<Chain?> = List.filled(laps.size + 1, none)
   for first in 0..laps.size {
-    invariant by_end.size == laps.size + 1
     invariant every end, slot in by_end {
       if slot is some(chain) { chain.credit.repeat == index and chain.credit.end == end }
     }
@@ -226,11 +221,7 @@ fn chains_by_end(
     lead = best_lead(Credit { repeat: index, first, end: closest.end }, made, repeats, timetable)
     spec before = by_end
     for at, attempt in attempts {
-      invariant by_end.size == laps.size + 1
-      invariant every end, slot in by_end {
-        if slot is some(kept) { kept.credit.repeat == index and kept.credit.end == end }
-      }
-
+      // A chain only gives way to one that's at least as long.
       invariant every end, slot in before {
         if slot is some(was) { by_end[end] is some(kept) and kept.count >= was.count }
       }
@@ -281,8 +272,9 @@ pub fn line_up(laps: [Lap], repeats: [Repeat], slack: Slack) -> List<Credit> {
 
   made = chains(laps, repeats, slack)
   var credits = List<Credit>(), next = made.find_min_by(chain => chain.rank())
+
+  // No lineup is longer than the best chain, and the loop copies out all of that chain.
   spec most = if next is some(top) { made[top].count } else { 0 }
-  prove every chain in made { chain.count <= most }
   prove every rival: List<Credit> {
     if is_lineup(rival, laps, repeats, slack) { rival.size <= max(most, 0) }
   } by {

@@ -89,9 +89,7 @@ pub fn assign(laps: [Lap], repeats: [Repeat], credits: [Credit], slack: Slack) -
   }
 
   for done, credit in credits {
-    invariant roles.size == laps.size
     invariant names_each_credit(roles, credits[..done])
-    invariant names_only_credits(roles, credits)
 
     roles[credit.first..credit.end].fill(:effort(credit.repeat))
   }

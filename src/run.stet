@@ -59,8 +59,6 @@ fn Run.distance_at(self, second: Size) -> Int {
 
   spec gap = after.second - before.second
   spec exact = gained * (second - before.second)
-  prove gap >= 1 and gained >= 0 and exact >= 0
-  prove share * gap * 2 <= exact * 2 + gap < (share + 1) * gap * 2
   prove share == (exact * 2 + gap) / (gap * 2)
   before.distance + share
 }
@@ -106,7 +104,6 @@ pub fn Run.sections(self) -> List<Section> {
   for at in 1..@readings.size {
     invariant resumed == if sections.last() is some(last) { last.end } else { 0 }
     invariant resumed <= @readings[at - 1].second
-    invariant every i in 1..sections.size { sections[i - 1].end == sections[i].start }
 
     start = @readings[at - 1].second
     end = @readings[at].second
