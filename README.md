@@ -67,6 +67,8 @@ Ran 5 of 6 repeats. Skipped: 4.
 
 A very noisy recording can't settle whether a gentle repeat was run, and a low penalty may then take noise for one. So if the penalty was lowered, a repeat that you jogged through may have been credited, and `--penalty 10` shows the more cautious report. Noise can hide a gentle repeat too. Even in a clean recording, a very short and gentle one, such as 10 seconds at 4:40 between jogs at 6:00, needs a penalty below 2.
 
+A penalty near 0 cuts the run into very short stretches. If the recoveries were within the slack of the target pace, or none were planned, the fast running may then be shared among more repeats than you ran, each up to a quarter short.
+
 A stretch's unsteadiness is the sum, over its seconds, of the squared difference from its average speed in m/s. A division's score is its stretches' unsteadiness plus the penalties. You can change the score in python/steady.py and build again, as long as it gives whole numbers that never fall when a stretch is made longer.
 
 The exit code is 1 if the Python module fails, 2 for bad input, and 3 if the output can't be written.
@@ -74,20 +76,31 @@ The exit code is 1 if the Python module fails, 2 for bad input, and 3 if the out
 An hour's session takes about 0.1 s, and a 24-hour run 10 to 25 s. A hundred repeats take a second or two, but 480 take three minutes. If you type no penalty and 10 doesn't credit every repeat, the lower ones are tried too, which takes three or four times as long.
 
 ## How sure it is
-**Proved** of every division and lineup that's returned, whatever Python answers:
+**Proved** of every report that's printed, whatever Python answers. The proofs begin with the readings and the repeats that were read from your files, and end with the cells of the tables and the line `Ran`.
 - The stretches and pauses cover every second from the first reading to the last exactly once.
 - No stretch spans a pause, and every pause is a real gap between two readings.
 - Both divisions are made and scored with one penalty, and the new one never scores worse.
-- No planned repeat is credited twice, and no stretch is credited to two repeats. Repeats are credited in the plan's order.
-- When the penalty is chosen for you, each of 10, 5 and 2 is tried, unless every repeat is credited already. The divisions and the lineup come whole from one of those tries, and no try credits more repeats.
+- The repeats are looked for in the new division's stretches and pauses, with the times and distances that your readings give them.
+- Each credited repeat begins and ends within the slack of its pace. It's within a quarter of its length, or 5 seconds or 25 meters. At most a quarter of its time is slow or paused, and it averages less than twice its target speed. So its average pace, pauses and all, is at most a third slower than the slack allows.
+- No planned repeat is credited twice, and no stretch is credited to two repeats. Repeats are credited in the plan's order, and a stretch or pause lies between any two that had a recovery planned between them.
+- No other way to credit those stretches by these rules credits more repeats. The rules are in src/rules.stet.
+- The table of stretches has a row for each stretch and pause of the new division, and names one as a repeat just when it's credited to that repeat.
+- The line `Ran` gives the number of credits. A repeat is called skipped, there and in its row, just when it has none. Otherwise its row gives the time, distance and pace of the credited stretches, without their pauses.
+- A typed penalty is used as it is, and without a plan the default is 10. With a plan, each of 10, 5 and 2 is tried, unless every repeat is credited already. The report comes whole from one of those tries, no try credits more repeats, and a tie goes to the highest.
+- When the command exits with 0, it has printed that report, for your files and options, and nothing else. `--help` is the exception.
+
+The proofs don't show that a report is always printed. They say nothing of a run that fails or panics.
 
 **Checked on every run:** that the old module's division covers the run, and that the scores which the search compares don't fall as a stretch grows. If either check fails, there's no report.
 
 **Only tested:**
 - That no other division at all scores better. The tests try every division of short runs, and an unpruned search on longer ones.
-- That the repeats she ran are credited, that easy running isn't, and that the right one is called skipped.
-- That a tie goes to the highest penalty, that a typed one is used as it is, and that the report for a chosen penalty is the same as for that one typed.
-- The Python module, and that each stretch carries the score which it gave.
-- Reading the files, working out speeds and paces, and printing the report.
+- That the division splits the run where a repeat begins and ends, so that the repeats she ran can be credited and easy running isn't taken for one.
+- Which of several lineups with equally many credits is taken, and so which of several equal repeats is called skipped.
+- Which of the other stretches are called warm-up, recovery, extra effort or cool-down, and the recoveries that are reported.
+- That the report for a chosen penalty is the same as for that one typed, which takes Python to give the same answers each time.
+- The Python module, the speeds that it's given, and that each stretch carries the score which it gave.
+- Reading the files and the command line, and the exit codes.
+- The rest of the report: how times, distances, paces and lists of numbers are written, the layout of the tables, each stretch's distance and pace, "Off by", the summary, the comparison of scores, and the lines after `Ran`.
 
 The test sessions are simulated, and none comes from a real watch.
