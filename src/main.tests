@@ -176,6 +176,29 @@ test "distance gained in a pause counts toward the run and a recovery, but towar
   })
 }
 
+test "a jump in the GPS position doesn't cut a recovery short" with scenarios {
+  with_tool(() => {
+    work: List<Leg> = [:go(90, 445), :go(20, 240), :go(1, 3000), :go(69, 240), :go(90, 445)]
+    write_session("2 x 400m at 3:45 recovery 90s", :go(60, 300), work, :go(30, 300))
+    expect run_command("session.csv plan.txt").stdout.ends_with("""
+      From    To  Time  Distance     Pace  Workout
+      0:00  1:00  1:00     180 m  5:33/km  warm-up
+      1:00  2:30  1:30     401 m  3:45/km  repeat 1
+      2:30  2:50  0:20      48 m  6:57/km  recovery 1
+      2:50  2:51  0:01      30 m  0:33/km  recovery 1
+      2:51  4:00  1:09     166 m  6:57/km  recovery 1
+      4:00  5:30  1:30     401 m  3:45/km  repeat 2
+      5:30  6:00  0:30      90 m  5:33/km  cool-down
+
+      Repeat        Planned  Time  Distance     Pace  Off by  Recovery  Taken
+           1  400 m at 3:45  1:30     401 m  3:45/km     0 s      1:30  1:30, 244 m
+           2  400 m at 3:45  1:30     401 m  3:45/km     0 s      1:30  -
+      Ran 2 of 2 repeats.
+
+      """)
+  })
+}
+
 test "each option is accepted up to its limits, and refused past them" with scenarios {
   (option, low, high) = each(("pause", 2, 3600), ("slack", 0, 100), ("penalty", 0, 1_000_000))
   with_tool(() => {
