@@ -62,3 +62,27 @@ test "only an uncredited lap that's fast and too long may hide a repeat" {
   expect not may_hide(repeat, [ran(180, 800)], [:effort(1)], 15)
   expect not may_hide(repeat, [each(ran(45, 200), ran(110, 500), ran(240, 800))], [:easy], 15)
 }
+
+type Piece = repeat | abandoned | jogging
+type Pieces = List<Piece> where it.size <= 8
+type JumpSeconds = Int where 1 <= it <= 9
+type JumpSpeed = Int where 9 <= it <= 1000  // In m/s. Twice the speed of 3:45/km is 8.9.
+
+fn with_each_jog_around(middle: Lap, pieces: [Piece]) -> List<Lap> {
+  pieces.flat_map(piece => match piece {
+    :repeat => [quarter]
+    :abandoned => [ran(40, 180)]
+    :jogging => [ran(60, 150), middle, ran(60, 150)]
+  })
+}
+
+test "a GPS jump in easy running changes no role, and hides no repeat" (
+  pieces: Pieces,
+  seconds: JumpSeconds,
+  speed: JumpSpeed,
+) {
+  clean = with_each_jog_around(ran(seconds, seconds * 2), pieces)
+  jumpy = with_each_jog_around(ran(seconds, seconds * speed), pieces)
+  expect named(jumpy) == named(clean)
+  expect not may_hide(plan.parse("400m at 3:45")[0], jumpy, jumpy.map(_ => Role.easy), 15)
+}
