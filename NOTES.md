@@ -20,11 +20,11 @@
 - A stretch that a pause makes necessary isn't an extra one, and has no penalty.
 - A repeat counts as run if it's near its target pace and near its planned length.
 - A repeat may take several stretches. Its length has to be within a quarter of the plan's, or within 5 seconds or 25 meters if that's more.
-- A repeat has to begin and end within the slack of its pace. Pauses and slower stretches may take up to a quarter of its elapsed time. Twice the target speed or more is taken for a GPS error.
+- A repeat has to begin and end within the slack of its pace. Pauses and slower stretches may take up to a quarter of its elapsed time. One that averages twice the target speed or more is taken for a GPS error.
 - If a recovery was planned between two repeats, some stretch or pause has to lie between them. That includes the recovery of a repeat that was skipped.
 - As many repeats as possible are credited. Among equal repeats, an overlong recovery shows which was skipped. Without one, the last are called skipped.
 - A repeat ends where it fits its length and pace best, unless ending elsewhere credits more repeats.
-- Uncredited running within half the slack of a planned pace, rounded down to a whole percent, is an extra effort, unless it lies between two faster stretches.
+- An uncredited stretch is an extra effort if it's no slower than a planned pace by half the slack, rounded down to a whole percent. It isn't one if both of its neighbors are faster, or if it has twice the speed of the plan's fastest pace, which is a GPS error.
 - A recovery lasts until the next effort. After the last effort, it's only told from the cool-down if it's a stretch or pause of about the planned length.
 - If the Python module fails at any penalty that's tried, there's no report.
 - A line of the plan has at most 999 repeats, and a pace is at most 60:00. `--pause` is from 2 to 3600, `--slack` from 0 to 100, and `--penalty` from 0 to 1000000.

@@ -50,6 +50,11 @@ pub fn Lap.is_fast(self, target: Pace, slack: Slack) -> Bool {
   not @is_paused and @seconds * centimeters_per_km * 100 <= @centimeters * target * (100 + slack)
 }
 
+// Twice the target speed is a jump in the GPS position, and not running.
+pub fn Lap.is_jump(self, target: Pace) -> Bool {
+  @seconds * centimeters_per_km * 2 <= @centimeters * target
+}
+
 pub fn Lap.is_faster_than(self, other: Lap) -> Bool {
   not @is_paused and i128(@centimeters) * other.seconds > i128(other.centimeters) * @seconds
 }
@@ -138,9 +143,7 @@ pub fn attempts_from(laps: [Lap], first: Size, repeat: Repeat, slack: Slack) -> 
     // A wait at a road doesn't spoil a repeat, but two efforts with a recovery between aren't one.
     fast_seconds += lap.seconds
     if not running.is_about(repeat.length) or fast_seconds * 4 < elapsed * 3 { continue }
-
-    // Twice the target speed is a jump in the GPS position, and not running.
-    if running.seconds * centimeters_per_km * 2 <= running.centimeters * repeat.pace { continue }
+    if running.is_jump(repeat.pace) { continue }
 
     attempts.push(Attempt { first, end: at + 1, miss: running.miss_from(repeat) })
   }

@@ -26,6 +26,12 @@ Role is Shown {
   }
 }
 
+// With no planned length to go by, a lap has to be nearer the pace, or a warm-up might count.
+fn is_effort(lap: Lap, repeats: [Repeat], slack: Slack) -> Bool {
+  repeats.any(repeat => lap.is_fast(repeat.pace, slack / 2))
+    and not repeats.all(repeat => lap.is_jump(repeat.pace))
+}
+
 // A lap between two faster ones is a recovery, however brisk it is.
 fn is_dip(laps: [Lap], at: Size) -> Bool {
   0 < at < laps.size - 1
@@ -82,10 +88,7 @@ pub fn assign(laps: [Lap], repeats: [Repeat], credits: [Credit], slack: Slack) -
   for at, lap in laps {
     invariant roles.size == laps.size and every role in roles { role is not :effort(_) }
 
-    // With no planned length to go by, a lap has to be nearer the pace, or a warm-up might count.
-    if repeats.any(repeat => lap.is_fast(repeat.pace, slack / 2)) and not is_dip(laps, at) {
-      roles[at] = :extra_effort
-    }
+    if is_effort(lap, repeats, slack) and not is_dip(laps, at) { roles[at] = :extra_effort }
   }
 
   for done, credit in credits {
@@ -122,7 +125,7 @@ pub fn laps_for(wanted: Role, laps: [Lap], roles: [Role]) -> List<Lap> {
 // hidden that way, when the change of pace wasn't worth the penalty for a stretch of its own.
 pub fn may_hide(repeat: Repeat, laps: [Lap], roles: [Role], slack: Slack) -> Bool {
   for at, lap in laps {
-    if roles[at] is :effort(_) { continue }
+    if roles[at] is :effort(_) or lap.is_jump(repeat.pace) { continue }
     if lap.is_fast(repeat.pace, slack) and lap.overruns(repeat.length) { return true }
   }
 

@@ -42,6 +42,12 @@ test "an extra effort is within half the slack, so 7 percent if the slack is 15"
   expect named([quarter, jog, ran(964, 4000), jog]) == "repeat 1, recovery 1, cool-down, cool-down"
 }
 
+test "an extra effort is under twice the speed of the plan's fastest pace" {
+  repeats = plan.parse("5min at 8:00\n400m at 3:20")
+  expect assign([ran(10, each(40, 99))], repeats, [], 15) == [:extra_effort]
+  expect assign([ran(10, 100)], repeats, [], 15) == [:easy]
+}
+
 test "a lap on pace is a recovery only if both of its neighbors are faster" {
   expect named([quarter, ran(47, 200), ran(84, 400)]) == "repeat 1, recovery 1, repeat 2"
   expect named([quarter, ran(47, 200), jog, quarter]) == "repeat 1, extra effort, easy, repeat 2"
