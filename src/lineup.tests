@@ -24,6 +24,22 @@ test "if she just did fewer, the last are skipped" {
   expect done(lines, [easy, quarter, rest, quarter, rest, quarter, easy]) == [1, 2, 3]
 }
 
+test "with no recovery in the plan, an ordinary one isn't taken for a skipped repeat" {
+  expect done("4 x 400m at 3:45", [quarter, jog, quarter, ran(270, 600), quarter]) == [1, 2, 4]
+  expect done("6 x 400m at 3:45", [quarter, jog, quarter, jog, quarter]) == [1, 2, 3]
+  expect done("3 x 400m at 3:45", [quarter, paused(10), quarter]) == [1, 2]
+
+  lines = "800m at 3:45\n4 x 400m at 3:45 recovery 90s"
+  expect done(lines, [half, ran(180, 400), quarter, jog, quarter, ran(270, 600), quarter])
+    == [1, 2, 3, 5]
+}
+
+test "if all her recoveries are long, the one that stands out has the skipped repeat" {
+  long = ran(180, 400)
+  laps = [quarter, long, quarter, ran(450, 1000), quarter, long, quarter]
+  expect done("5 x 400m at 3:45 recovery 60s", laps) == [1, 2, 4, 5]
+}
+
 // She jogs through the time of each repeat that she skips.
 type WereRun = List<Bool> where 1 <= it.size <= 10
 
