@@ -56,6 +56,28 @@ test "whichever repeats she jogs through after the first, those are called skipp
   expect done(lines, laps + [easy]) == expected
 }
 
+type RestSeconds = Int where 90 <= it <= 600
+
+// She runs the first repeats, and then any of the others. The time of a skipped one, and of the
+// recovery after it, is jogged.
+test "however long her usual recovery is, the repeats that she jogs through are called skipped" (
+  later: WereRun,
+  seconds: RestSeconds,
+) {
+  recovery = each("", "recovery 60s", "recovery 90s", "recovery 200m")
+
+  // A long recovery could be a planned one and a skipped repeat, unless there are too few of those.
+  first_runs = 2 + if recovery.is_empty() { 0 } else { later.count(was_run => not was_run) }
+  were_run = List.filled(first_runs, true) + later
+  var laps: List<Lap> = [easy], expected = List<Int>()
+  for at, was_run in were_run {
+    laps += [if was_run { quarter } else { jog }, ran(seconds, seconds * 200 / 90)]
+    if was_run { expected.push(at + 1) }
+  }
+
+  expect done("{were_run.size} x 400m at 3:45 {recovery}", laps) == expected
+}
+
 test "a set that's cut short loses its last repeat, even one with a longer recovery" {
   lines = "2 x 400m at 3:45 recovery 90s\n400m at 3:45 recovery 5min\n800m at 3:45"
   expect done(lines, [quarter, jog, quarter, each(jog, ran(300, 700)), half]) == [1, 2, 4]
