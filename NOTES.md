@@ -23,6 +23,7 @@
 - A repeat has to begin and end within the slack of its pace. Pauses and slower stretches may take up to a quarter of its elapsed time. One that averages twice the target speed or more is taken for a GPS error.
 - If a recovery was planned between two repeats, some stretch or pause has to lie between them. That includes the recovery of a repeat that was skipped.
 - As many repeats as possible are credited. Among equal repeats, an overlong recovery shows which was skipped. Without one, the last are called skipped.
+- A recovery is overlong by the plan's time or distance for it. Her shortest recovery after an equal repeat takes the plan's place if none was planned, or if all of them overran it by more than a quarter and skipped repeats don't explain them all.
 - A repeat ends where it fits its length and pace best, unless ending elsewhere credits more repeats.
 - An uncredited stretch is an extra effort if it's no slower than a planned pace by half the slack, rounded down to a whole percent. It isn't one if both of its neighbors are faster, or if it has twice the speed of the plan's fastest pace, which is a GPS error.
 - A recovery lasts until the next effort. After the last effort, it's only told from the cool-down if it's a stretch or pause of about the planned length.

@@ -1,8 +1,8 @@
 // Lines the laps up with the plan. It credits as many repeats as it can, in order, and of the ways
 // to do that it takes the closest in lengths, paces and recoveries. The recoveries are what tell
 // which of several equal repeats was skipped.
-import ./laps { Lap, Slack, attempts_from, miss }
-import ./plan { Length, Repeat }
+import ./laps { Lap, Slack, attempts_from, miss, total }
+import ./plan { Amount, Length, Repeat }
 import ./rules { is_earned, is_fullest, is_lineup, precedes }
 import ./units { centimeters_per_km }
 
@@ -245,14 +245,13 @@ fn chains_by_end(
   by_end
 }
 
-fn chains(laps: [Lap], repeats: [Repeat], slack: Slack) -> List<Chain> {
+fn chains(laps: [Lap], repeats: [Repeat], slack: Slack, timetable: Timetable) -> List<Chain> {
   claim every chain in result {
     is_earned(chain.credit, laps, repeats, slack) and is_linked(chain, result, repeats)
   }
 
   claim misses_none(result, repeats.size, laps, repeats, slack)
 
-  timetable = Timetable.new(laps, repeats)
   var made = List<Chain>()
   for index in 0..repeats.size {
     invariant misses_none(made, index, laps, repeats, slack)
@@ -265,12 +264,12 @@ fn chains(laps: [Lap], repeats: [Repeat], slack: Slack) -> List<Chain> {
   made
 }
 
-pub fn line_up(laps: [Lap], repeats: [Repeat], slack: Slack) -> List<Credit> {
+fn best_lineup(laps: [Lap], repeats: [Repeat], slack: Slack, timetable: Timetable) -> List<Credit> {
   claim is_lineup(result, laps, repeats, slack)
   claim is_fullest(result, laps, repeats, slack)
   claim result.size <= repeats.size
 
-  made = chains(laps, repeats, slack)
+  made = chains(laps, repeats, slack, timetable)
   var credits = List<Credit>(), next = made.find_min_by(chain => chain.rank())
 
   // No lineup is longer than the best chain, and the loop copies out all of that chain.
@@ -295,4 +294,42 @@ pub fn line_up(laps: [Lap], repeats: [Repeat], slack: Slack) -> List<Credit> {
   }
 
   credits
+}
+
+// How long she usually recovers after a repeat like this one. If the plan doesn't say, or all her
+// recoveries overran it, her shortest one is a better guide. But if each of those long ones can be
+// put down to a skipped repeat, she may well have kept to the plan.
+fn usual_recovery(repeat: Repeat, credits: [Credit], laps: [Lap], repeats: [Repeat]) -> Length? {
+  var taken = List<Lap>(), is_any_ordinary = false
+  for at in 1..credits.size {
+    (earlier, later) = (credits[at - 1], credits[at])
+    if repeats[earlier.repeat] != repeat { continue }
+    taken.push(total(laps[earlier.end..later.first]))
+    if later.repeat == earlier.repeat + 1 { is_any_ordinary = true }
+  }
+
+  shortest = taken.min_by(gap => gap.seconds) else return repeat.recovery
+  if repeat.recovery is some(planned) and not (is_any_ordinary and shortest.overruns(planned)) {
+    return planned
+  }
+
+  Amount.of(shortest.seconds).map(seconds => Length.seconds(seconds)) else repeat.recovery
+}
+
+pub fn line_up(laps: [Lap], repeats: [Repeat], slack: Slack) -> List<Credit> {
+  claim is_lineup(result, laps, repeats, slack)
+  claim is_fullest(result, laps, repeats, slack)
+  claim result.size <= repeats.size
+
+  credits = best_lineup(laps, repeats, slack, Timetable.new(laps, repeats))
+  if credits.size == repeats.size { return credits }
+
+  // Now that her efforts are known, her own recoveries can show which repeats she skipped.
+  as_run = repeats.map(repeat => Repeat {
+    ..repeat,
+    recovery: usual_recovery(repeat, credits, laps, repeats),
+  })
+
+  if as_run == repeats { return credits }
+  best_lineup(laps, repeats, slack, Timetable.new(laps, as_run))
 }
