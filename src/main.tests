@@ -73,6 +73,18 @@ test "an exception in Python is reported, and no division is printed" with scena
   })
 }
 
+test "scores that are too large to add up are reported, and no division is printed" with scenarios {
+  with_tool(() => {
+    // Ten seconds of running, with a pause after each. Each is scored by halving and by the search.
+    legs = List.filled_by(20, at => if at % 2 == 0 { Leg.go(1, 300) } else { Leg.stop(10) })
+    write_file("ten.csv", workouts.as_csv(workouts.recorded(legs)))
+    for _ in 0..20 { OldModule.scores.answer_next([1_000_000_000_000_000_000]) }
+    message = "the Python module's answer is wrong: its scores add up to more than 10^18"
+    expect run_command("ten.csv")
+      == CommandResult { exit_code: 1, stderr: "intervals: {message}\n" }
+  })
+}
+
 test "--pause chooses which gaps are pauses" with scenarios {
   with_tool(() => {
     expect run_command("run.csv").stdout.starts_with("Run: 56 m in 1:15, with 1 pause\n")
