@@ -1,3 +1,4 @@
+import ./old_module { OldModule, Score }
 import ./workouts { Leg, recorded }
 
 test "the same pace on both sides of a pause makes two stretches, and neither is extra" {
@@ -50,5 +51,23 @@ test "each stretch is scored on its own seconds, and only a split within running
     }
 
     expect division.score == expected
+  }
+}
+
+type Positive = Score where it > 0  // The search doesn't ask again about a stretch that scores 0.
+type Scores = List<Positive> where 1 <= it.size <= 12
+
+test "any scores are either added up or refused" (scores: Scores) {
+  // Each second of running is between pauses, and is scored by halving and then by the search.
+  for score in scores {
+    for _ in 0..2 { OldModule.scores.answer_next([score]) }
+  }
+
+  run = recorded(scores.flat_map(_ => [Leg.go(1, 300), Leg.stop(10)]))
+  sum = scores.sum(score => i128(score))
+  if sum <= 1_000_000_000_000_000_000 {
+    expect compare(run, 0).optimal.score == sum
+  } else {
+    expect compare(run, 0) fails old_module.WrongAnswer(_)
   }
 }
