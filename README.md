@@ -69,9 +69,9 @@ A very noisy recording can't settle whether a gentle repeat was run, and a low p
 
 A penalty near 0 cuts the run into very short stretches. If the recoveries were within the slack of the target pace, or none were planned, the fast running may then be shared among more repeats than you ran, each up to a quarter short.
 
-A stretch's unsteadiness is the sum, over its seconds, of the squared difference from its average speed in m/s. A division's score is its stretches' unsteadiness plus the penalties. You can change the score in python/steady.py and build again, as long as it gives whole numbers that never fall when a stretch is made longer.
+A stretch's unsteadiness is the sum, over its seconds, of the squared difference from its average speed in m/s. A division's score is its stretches' unsteadiness plus the penalties. You can change the score in python/steady.py and build again, as long as it gives whole numbers that never fall when a stretch is made longer. None may be negative, and a division's may add up to 10^18 at most.
 
-The exit code is 1 if the Python module fails, 2 for bad input, and 3 if the output can't be written.
+The exit code is 1 if the Python module fails or gives a wrong answer, 2 for bad input or a missing main.foreign, and 3 if the output can't be written. It's 141 if the output is a pipe that was closed, and 101 if Python's process dies.
 
 An hour's session takes about 0.1 s, and a 24-hour run 10 to 25 s. A hundred repeats take a second or two, but 480 take three minutes. If you type no penalty and 10 doesn't credit every repeat, the lower ones are tried too, which takes three or four times as long.
 
@@ -91,7 +91,7 @@ An hour's session takes about 0.1 s, and a 24-hour run 10 to 25 s. A hundred rep
 
 The proofs don't show that a report is always printed. They say nothing of a run that fails or panics.
 
-**Checked on every run:** that the old module's division covers the run, and that the scores which the search compares don't fall as a stretch grows. If either check fails, there's no report.
+**Checked on every run:** that the old module's division covers the run, that its scores are whole numbers within those limits, and that the scores which the search compares don't fall as a stretch grows. If a check fails, there's no report.
 
 **Only tested:**
 - That no other division at all scores better. The tests try every division of short runs, and an unpruned search on longer ones.

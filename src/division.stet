@@ -1,6 +1,6 @@
 // Divides a whole run. The running between each two pauses is divided by itself.
 import ./halving
-import ./old_module { Penalty, Scorer }
+import ./old_module { Penalty, Score, Scorer, WrongAnswer }
 import ./optimal
 import ./parts { Part, cost, covers, parts_stay_within }
 import ./run { Run, avoids_pauses, is_pause }
@@ -13,10 +13,13 @@ pub data Division {
 }
 
 fn scored(take parts: List<Part>, section_count: Size, penalty: Penalty) -> Division {
-  claim result.parts == old parts
-  claim result.score == cost(result.parts, penalty) - section_count * penalty
+  claim if succeeds { result.parts == old parts }
+  claim if succeeds {
+    result.score == cost(result.parts, penalty) - section_count * penalty
+  }
 
-  unsteadiness = parts.sum(part => Int(part.score))
+  unsteadiness =
+    Score.of(parts.sum(part => i128(part.score))) else fail WrongAnswer.scores_too_large
   extra_stretches = parts.size - section_count
   Division { parts, unsteadiness, extra_stretches, score: unsteadiness + extra_stretches * penalty }
 }

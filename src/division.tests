@@ -57,7 +57,7 @@ test "each stretch is scored on its own seconds, and only a split within running
 type Positive = Score where it > 0  // The search doesn't ask again about a stretch that scores 0.
 type Scores = List<Positive> where 1 <= it.size <= 12
 
-test "any scores are either added up or refused" (scores: Scores) {
+fn expect_added_up_or_refused(scores: [Positive]) {
   // Each second of running is between pauses, and is scored by halving and then by the search.
   for score in scores {
     for _ in 0..2 { OldModule.scores.answer_next([score]) }
@@ -70,4 +70,12 @@ test "any scores are either added up or refused" (scores: Scores) {
   } else {
     expect compare(run, 0) fails old_module.WrongAnswer(_)
   }
+}
+
+test "any scores are either added up or refused" (scores: Scores) {
+  expect_added_up_or_refused(scores)
+}
+
+test "scores may add up to the limit, and no more" {
+  expect_added_up_or_refused([each(1, 2), 999_999_999_999_999_999])
 }

@@ -26,4 +26,5 @@ pub fn Scorer.score(self, start: Size, end: Size) -> Score { @scores([start], en
 pub table WrongAnswer | message: Str {
   bad_division        | "its stretches don't cover the run exactly once"
   score_fell          | "a stretch's score fell when the stretch grew"
+  scores_too_large    | "its scores add up to more than 10^18"
 }
