@@ -34,3 +34,7 @@ test "readings that make no run are refused" {
     problem: :mixed_times,
   }
 }
+
+test "other columns are ignored, even if they share a name" {
+  expect readings("time,unknown,distance,unknown\n0,7,0,8\n1,7,3,8\n") == [(0, 0), (1, 300)]
+}
