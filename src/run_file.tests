@@ -38,3 +38,34 @@ test "readings that make no run are refused" {
 test "other columns are ignored, even if they share a name" {
   expect readings("time,unknown,distance,unknown\n0,7,0,8\n1,7,3,8\n") == [(0, 0), (1, 300)]
 }
+
+// With so few names, they're often repeated.
+table Other | heading: Str {
+  pulse     | "pulse"
+  shouted   | " PULSE"
+  blank     | ""
+  similar   | "lap time"
+}
+
+fn with_column(take rows: List<List<Text>>, at: u8, cells: [Str]) -> List<List<Text>> {
+  for index in 0..rows.size {
+    rows[index].insert(Int(at) % (rows[index].size + 1), cells[index])
+  }
+
+  rows
+}
+
+test "only the columns time and distance matter, and there has to be one of each" (
+  others: List<(Other, u8)>,
+  at: u8,
+) {
+  var rows: List<List<Text>> = [["time", "distance"], ["0", "0"], ["1", "3"]]
+  for (other, place) in others { rows = with_column(rows, place, [other.heading, "9", "x"]) }
+  expect readings(rows.map(row => row.join(",")).join("\n")) == [(0, 0), (1, 300)]
+
+  rows = with_column(rows, at, [each("time", " Distance"), "5", "6"])
+  expect readings(rows.map(row => row.join(",")).join("\n")) fails csv.ParseError {
+    line: 1,
+    kind: :duplicate_column,
+  }
+}
