@@ -14,7 +14,7 @@
 
 ## Other rules
 - A pause is a gap in the recording. Standing still with the watch running is a stretch like any other.
-- Fractions of a second are dropped, and distances are rounded to centimeters. Other columns are ignored.
+- Fractions of a second are dropped, and distances are rounded to centimeters. Other columns are ignored, but the whole file has to be valid CSV in UTF-8, with one `time` and one `distance`.
 - A run is refused if it has fewer than two readings, an empty time or distance, a time that isn't in a later second than the one before, or a distance that falls or passes 10,000 km.
 - The distance over a gap that's too short to be a pause is spread evenly. Distance gained in a pause counts toward the run and a recovery, but toward no pace.
 - A stretch that a pause makes necessary isn't an extra one, and has no penalty.

@@ -38,19 +38,29 @@ fn parse_distance(cell: Str) -> Centimeters? {
   Centimeters.of(try (meters * 100.0).round().to_int())
 }
 
+fn find_column(names: [Text], name: Str, line: Size) -> Size {
+  if names.count(other => other == name) > 1 {
+    fail csv.ParseError { line, kind: :duplicate_column }
+  }
+
+  names.find(name) else fail BadRun { line, problem: :no_columns }
+}
+
 pub fn parse(text: Str, pause_gap: PauseGap) -> Run {
   claim if succeeds { result.pause_gap == pause_gap }
 
-  var rows = csv.named_reader(text, ',')
-  rows.rename_columns(name => name.trim().lower_ascii())
-  (some(time_column), some(distance_column)) = (
-    rows.names.find("time"),
-    rows.names.find("distance"),
-  ) else fail BadRun { line: 1, problem: :no_columns }
+  // A named reader would refuse any repeated name, even that of a column that's ignored.
+  var rows = csv.reader(text, ',')
+  if not rows.next() { fail BadRun { line: 1, problem: :no_columns } }
+  names = rows.row.map(name => name.trim().lower_ascii())
+  time_column = find_column(names, "time", rows.line)
+  distance_column = find_column(names, "distance", rows.line)
 
   var readings = List<Reading>(), first: Stamp? = none
   while rows.next() {
     line = rows.line
+    if rows.row.size != names.size { fail csv.ParseError { line, kind: :wrong_cell_count } }
+
     stamp = parse_stamp(rows.row[time_column].trim()) else fail BadRun { line, problem: :bad_time }
     distance = parse_distance(rows.row[distance_column].trim())
       else fail BadRun { line, problem: :bad_distance }

@@ -35,6 +35,13 @@ test "readings that make no run are refused" {
   }
 }
 
+test "a row has to have a cell for each column" {
+  expect readings("time,distance,pulse\n0,0,90\n{each("1,3", "1,3,5,90")}\n") fails csv.ParseError {
+    line: 3,
+    kind: :wrong_cell_count,
+  }
+}
+
 test "other columns are ignored, even if they share a name" {
   expect readings("time,unknown,distance,unknown\n0,7,0,8\n1,7,3,8\n") == [(0, 0), (1, 300)]
 }
