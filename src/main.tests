@@ -242,6 +242,15 @@ test "a gentle repeat that's lost in the warm-up isn't called skipped without a 
   })
 }
 
+test "a lower penalty isn't advised when it's 0 already" with scenarios {
+  with_tool(() => {
+    write_session("400m at 3:45", :go(30, 300), [:go(150, 445)], :go(30, 300))
+    expect run_command("session.csv plan.txt --penalty 0").stdout.ends_with("Skipped: 1.\n")
+    expect run_command("session.csv plan.txt --penalty 0.0001").stdout
+      .ends_with("Try a lower --penalty.\n")
+  })
+}
+
 // Writes session.csv, where the work comes between a warm-up and a cool-down, and plan.txt.
 fn write_session(plan: Str, warm_up: Leg, work: [Leg], cool_down: Leg) {
   write_file("session.csv", workouts.as_csv(workouts.recorded([warm_up] + work + [cool_down])))
