@@ -199,6 +199,12 @@ fn lowering(choice: Choice) -> Text {
 const doubt = "A longer stretch near the target pace may hide a repeat. Try a lower --penalty.\n"
 
 fn advice(analysis: Analysis, roles: [Role], repeats: [Repeat], slack: Slack) -> Str {
+  // She's only given advice that she needs, and that she can follow.
+  claim if not result.is_empty() {
+    analysis.comparison.penalty > 0
+      and any index in 0..repeats.size { is_skipped(index, analysis.credits) }
+  }
+
   skipped = skipped_repeats(analysis.credits, repeats.size)
   if skipped.any(index => may_hide(repeats[index], analysis.laps, roles, slack)) {
     doubt
