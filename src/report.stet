@@ -205,6 +205,8 @@ fn advice(analysis: Analysis, roles: [Role], repeats: [Repeat], slack: Slack) ->
       and any index in 0..repeats.size { is_skipped(index, analysis.credits) }
   }
 
+  if analysis.comparison.penalty == 0 { return "" }
+
   skipped = skipped_repeats(analysis.credits, repeats.size)
   if skipped.any(index => may_hide(repeats[index], analysis.laps, roles, slack)) {
     doubt
