@@ -79,7 +79,7 @@ An hour's session takes about 0.1 s, and a 24-hour run 10 to 25 s. A hundred rep
 **Proved** of every report that's printed, whatever Python answers. The proofs begin with the readings and the repeats that were read from your files, and end with the cells of the tables and the line `Ran`.
 - The stretches and pauses cover every second from the first reading to the last exactly once.
 - No stretch spans a pause, and every pause is a real gap between two readings.
-- Both divisions are made and scored with one penalty, and the new one never scores worse.
+- Both divisions are made and scored with one penalty, and the new one never scores worse. What it's compared with is the total for the stretches that the old module chose.
 - The repeats are looked for in the new division's stretches and pauses, with the times and distances that your readings give them.
 - Each credited repeat begins and ends within the slack of its pace. It's within a quarter of its length, or 5 seconds or 25 meters. At most a quarter of its time is slow or paused, and it averages less than twice its target speed. So its average pace, pauses and all, is at most a third slower than the slack allows.
 - No planned repeat is credited twice, and no stretch is credited to two repeats. Repeats are credited in the plan's order, and a stretch or pause lies between any two that had a recovery planned between them.
@@ -100,6 +100,7 @@ The proofs don't show that a report is always printed. They say nothing of a run
 - Which of the other stretches are called warm-up, recovery, extra effort or cool-down, and the recoveries that are reported.
 - That the report for a chosen penalty is the same as for that one typed, which takes Python to give the same answers each time.
 - The Python module, the speeds that it's given, and that each stretch carries the score which it gave.
+- The times at which the old division is said to split.
 - Reading the files and the command line, and the exit codes.
 - The rest of the report: how times, distances, paces and lists of numbers are written, the layout of the tables, each stretch's distance and pace, "Off by", the summary, the comparison of scores, and the lines after `Ran`.
 

@@ -44,6 +44,11 @@ spec fn is_scored_with(division: Division, penalty: Penalty) -> Bool {
     and division.score == division.unsteadiness + division.extra_stretches * penalty
 }
 
+// Like `cost`, but a pause has no penalty.
+spec fn running_cost(parts: [Part], penalty: Penalty) -> Int {
+  parts.sum(part => if part.is_paused { part.score } else { part.score + penalty })
+}
+
 pub data Comparison { penalty: Penalty, halved: Division, optimal: Division }
 
 // Whether the comparison keeps every rule for dividing this run.
@@ -71,6 +76,12 @@ pub fn compare(run: Run, penalty: Penalty) -> Comparison {
   claim before Scorer.halve(_, used) { used == penalty }
   claim before optimal.divide(_, _, used, _) { used == penalty }
 
+  // The score to beat is that of the old module's own stretches.
+  claim if succeeds {
+    running_cost(result.halved.parts, penalty)
+      == halving.divide.calls.sum(call => running_cost(call.result else [], penalty))
+  }
+
   sections = run.sections()
   var halved = List<Part>(), best = List<Part>()
   for at, section in sections {
@@ -78,6 +89,8 @@ pub fn compare(run: Run, penalty: Penalty) -> Comparison {
     invariant covers(best, 0, if at == 0 { 0 } else { sections[at - 1].end })
     invariant respects_pauses(halved, run) and respects_pauses(best, run)
     invariant cost(best, penalty) <= cost(halved, penalty)
+    invariant running_cost(halved, penalty)
+      == halving.divide.calls.sum(call => running_cost(call.result else [], penalty))
 
     if section.is_paused {
       pause = Part { start: section.start, end: section.end, score: 0, is_paused: true }
