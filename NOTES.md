@@ -2,6 +2,13 @@
 
 ## Open questions
 - The penalties 10, 5 and 2 have been tried only on simulated sessions, and should be tried on her real ones.
+- Should a repeat with a GPS jump in it count? Today a jump counts as running if the repeat averages under twice its target speed. So 178 m at 3:45 and a jump of 130 m are credited as a 400 m repeat at 2:13/km. Leaving out the jump's distance would mend that, but would shorten a repeat in which the watch stalled and then caught up.
+- Should a recovery have to be slower than the repeats around it? Today any stretch will do. If her recoveries are within the slack of the target pace, they can be credited in place of the efforts, and five repeats can be counted as six, even with no options.
+- Should a repeat that fades count by its average pace? Today it has to end within the slack. So 250 m at 3:35 and 150 m at 4:25 isn't credited as 400 m at 3:45, though it averages 3:54.
+- Should the plan's repeats be able to split a stretch? Today they can't, so equal repeats that were run at one pace with no recovery are one stretch, and are called skipped.
+- Should fast running that adjoins a repeat end its recovery? Today a sprint past the end of a repeat is an extra effort, and the jog after it isn't reported as a recovery. It could be counted with the repeat.
+- Should a reading in the same second as the one before be skipped? Today the run is refused, which rules out a watch that records more than once a second.
+- Should half the slack be exact for an extra effort? Today it's rounded down, so it's 7% for a slack of 15.
 
 ## Rules that must always hold
 1. Every second of my run, from the first reading to the last, is in exactly one stretch or pause.
@@ -23,7 +30,7 @@
 - A repeat has to begin and end within the slack of its pace. Pauses and slower stretches may take up to a quarter of its elapsed time. One that averages twice the target speed or more is taken for a GPS error.
 - If a recovery was planned between two repeats, some stretch or pause has to lie between them. That includes the recovery of a repeat that was skipped.
 - As many repeats as possible are credited. Among equal repeats, an overlong recovery shows which was skipped. Without one, the last are called skipped.
-- A recovery is overlong by the plan's time or distance for it. Her shortest recovery after an equal repeat takes the plan's place if none was planned, or if all of them overran it by more than a quarter and skipped repeats don't explain them all.
+- A recovery is overlong by the plan's time or distance for it. Her shortest recovery after an equal repeat takes the plan's place if none was planned, or if all of them overran it by more than a quarter and skipped repeats don't explain them all. So a lone recovery that wasn't planned is never overlong, and nor is standing still when a distance was planned.
 - A repeat ends where it fits its length and pace best, unless ending elsewhere credits more repeats.
 - An uncredited stretch is an extra effort if it's no slower than a planned pace by half the slack, rounded down to a whole percent. It isn't one if both of its neighbors are faster, or if it has twice the speed of the plan's fastest pace, which is a GPS error.
 - A recovery lasts until the next effort. After the last effort, it's only told from the cool-down if it's a stretch or pause of about the planned length.

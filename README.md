@@ -67,13 +67,15 @@ Ran 5 of 6 repeats. Skipped: 4.
 
 A very noisy recording can't settle whether a gentle repeat was run, and a low penalty may then take noise for one. So if the penalty was lowered, a repeat that you jogged through may have been credited, and `--penalty 10` shows the more cautious report. Noise can hide a gentle repeat too. Even in a clean recording, a very short and gentle one, such as 10 seconds at 4:40 between jogs at 6:00, needs a penalty below 2.
 
-A penalty near 0 cuts the run into very short stretches. If the recoveries were within the slack of the target pace, or none were planned, the fast running may then be shared among more repeats than you ran, each up to a quarter short.
+A penalty near 0 cuts the run into very short stretches. If the recoveries were within the slack of the target pace, or none were planned, the fast running may then be shared among more repeats than you ran, each up to a quarter short. Recoveries that brisk can be credited as repeats at any penalty, so lower `--slack` until it leaves them out.
+
+A jump in the GPS position that's in or next to a repeat can count toward its distance and pace. Look for a very short and fast stretch if a pace seems too good.
 
 A stretch's unsteadiness is the sum, over its seconds, of the squared difference from its average speed in m/s. A division's score is its stretches' unsteadiness plus the penalties. You can change the score in python/steady.py and build again, as long as it gives whole numbers that never fall when a stretch is made longer. None may be negative, and a division's may add up to 10^18 at most.
 
 The exit code is 1 if the Python module fails or gives a wrong answer, 2 for bad input or a missing main.foreign, and 3 if the output can't be written. It's 141 if the output is a pipe that was closed, and 101 if Python's process dies.
 
-An hour's session takes about 0.1 s, and a 24-hour run 10 to 25 s. A hundred repeats take a second or two, but 480 take three minutes. If you type no penalty and 10 doesn't credit every repeat, the lower ones are tried too, which takes three or four times as long.
+An hour's session takes about 0.1 s, and a 24-hour run 10 to 25 s. A hundred repeats take a second or two, but 480 take three minutes. If you type no penalty and 10 doesn't credit every repeat, the lower ones are tried too, which takes three or four times as long. A skipped repeat can double the time again, if her recoveries weren't planned or ran long.
 
 ## How sure it is
 **Proved** of every report that's printed, whatever Python answers. The proofs begin with the readings and the repeats that were read from your files, and end with the cells of the tables and the line `Ran`.
