@@ -2,9 +2,10 @@
 import glue
 import random
 import server/scenarios { CommandResult, run_command, write_file }
+import ./laps { Lap }
 import ./old_module { OldModule }
 import ./units { clock }
-import ./workouts { Leg, on_and_off }
+import ./workouts { Leg, on_and_off, paused, ran }
 
 fn with_tool(scene: fn()) {
   run = "time,distance\n0,0\n5,15\n10,40\n70,41\n75,56\n"
@@ -533,4 +534,86 @@ test "with no --penalty, the report is that of the highest of 10, 5 and 2 that c
 
     expect run_command("session.csv plan.txt") == CommandResult { stdout: expected }
   })
+}
+
+// The laps are recorded with a reading every `gap` seconds.
+fn expect_report(plan: Str, laps: [Lap], gap: Size, expected: Str) {
+  with_tool(() => {
+    write_file("session.csv", workouts.as_csv(workouts.sampled(laps, gap)))
+    write_file("plan.txt", plan)
+    expect run_command("session.csv plan.txt") == CommandResult { stdout: expected }
+  })
+}
+
+test "brisk recoveries aren't credited in place of the efforts" with scenarios {
+  expected = """
+    Run: 12,400 m in 55:20, with 0 pauses
+
+    Division       Stretches  Unsteadiness  Penalties     Score
+    old (halving)         11       35.6764   100.0000  135.6764
+    new (optimal)         13        0.0637   120.0000  120.0637
+    Lower is better, and each extra stretch costs 10. The new division scores better by 15.6127.
+    Only the new division splits at 43:30, 47:30.
+
+     From     To  Time  Distance     Pace  Workout
+     0:00   5:00  5:00     840 m  5:57/km  warm-up
+     5:00   9:30  4:30   1,000 m  4:30/km  warm-up
+     9:30  13:30  4:00   1,000 m  4:00/km  repeat 1
+    13:30  18:00  4:30   1,000 m  4:30/km  recovery 1
+    18:00  22:00  4:00   1,000 m  4:00/km  repeat 2
+    22:00  26:30  4:30   1,000 m  4:30/km  recovery 2
+    26:30  30:30  4:00   1,000 m  4:00/km  repeat 3
+    30:30  35:00  4:30   1,000 m  4:30/km  recovery 3
+    35:00  39:00  4:00   1,000 m  4:00/km  repeat 4
+    39:00  43:30  4:30   1,000 m  4:30/km  recovery 4
+    43:30  47:30  4:00   1,000 m  4:00/km  repeat 5
+    47:30  52:00  4:30   1,000 m  4:30/km  recovery 5
+    52:00  55:20  3:20     560 m  5:57/km  cool-down
+
+    Repeat          Planned     Time  Distance     Pace  Off by  Recovery  Taken
+         1  1,000 m at 4:00     4:00   1,000 m  4:00/km     0 s   1,000 m  4:30, 1,000 m
+         2  1,000 m at 4:00     4:00   1,000 m  4:00/km     0 s   1,000 m  4:30, 1,000 m
+         3  1,000 m at 4:00     4:00   1,000 m  4:00/km     0 s   1,000 m  4:30, 1,000 m
+         4  1,000 m at 4:00     4:00   1,000 m  4:00/km     0 s   1,000 m  4:30, 1,000 m
+         5  1,000 m at 4:00     4:00   1,000 m  4:00/km     0 s   1,000 m  4:30, 1,000 m
+         6  1,000 m at 4:00  skipped
+    Ran 5 of 6 repeats. Skipped: 6.
+
+    """
+
+  var laps: List<Lap> = [ran(300, 840), ran(270, 1000)]
+  for _ in 0..5 { laps += [ran(240, 1000), ran(270, 1000)] }
+  expect_report("6 x 1km at 4:00 recovery 1km", laps + [ran(200, 560)], 9, expected)
+}
+
+test "a brisk recovery or a pause is enough between two repeats" with scenarios {
+  expected = """
+    Run: 5,120 m in 24:10, with 1 pause
+
+    Division       Stretches  Unsteadiness  Penalties    Score
+    old (halving)          4       37.0593    20.0000  57.0593
+    new (optimal)          6        0.0221    40.0000  40.0221
+    Lower is better, and each extra stretch costs 10. The new division scores better by 17.0372.
+    Only the new division splits at 7:20, 11:50.
+
+     From     To  Time  Distance     Pace  Workout
+     0:00   3:20  3:20     560 m  5:57/km  warm-up
+     3:20   7:20  4:00   1,000 m  4:00/km  repeat 1
+     7:20  11:50  4:30   1,000 m  4:30/km  recovery 1
+    11:50  15:50  4:00   1,000 m  4:00/km  repeat 2
+    15:50  16:50  1:00       0 m   paused  recovery 2
+    16:50  20:50  4:00   1,000 m  4:00/km  repeat 3
+    20:50  24:10  3:20     560 m  5:57/km  cool-down
+
+    Repeat          Planned  Time  Distance     Pace  Off by  Recovery  Taken
+         1  1,000 m at 4:00  4:00   1,000 m  4:00/km     0 s   1,000 m  4:30, 1,000 m
+         2  1,000 m at 4:00  4:00   1,000 m  4:00/km     0 s   1,000 m  1:00, 0 m
+         3  1,000 m at 4:00  4:00   1,000 m  4:00/km     0 s   1,000 m  -
+    Ran 3 of 3 repeats.
+
+    """
+
+  (easy, effort) = (ran(200, 560), ran(240, 1000))
+  laps = [easy, effort, ran(270, 1000), effort, paused(60), effort, easy]
+  expect_report("3 x 1km at 4:00 recovery 1km", laps, 9, expected)
 }
