@@ -131,6 +131,21 @@ test "a repeat that gives up its closest fit ends where it and its recovery fit 
   expect spans("2 x 400m at 3:45 recovery 20s", laps) == [(0, 1), (3, 4)]
 }
 
+type EffortCount = Int where 1 <= it <= 8
+type BriskSeconds = Int where 241 <= it <= 276  // For a kilometer. The slack of 4:00 ends at 4:36.
+
+test "however brisk her recoveries are, just her efforts are credited" (
+  count: EffortCount,
+  seconds: BriskSeconds,
+) {
+  brisk = ran(seconds, 1000)
+  var laps: List<Lap> = [easy, brisk]
+  for _ in 0..count { laps += [ran(240, 1000), brisk] }
+
+  lines = "{count + each(0, 1, 2)} x 1km at 4:00 recovery {each("1km", "90s")}"
+  expect spans(lines, laps + [easy]) == List.filled_by(count, at => (at * 2 + 2, at * 2 + 3))
+}
+
 // A repeat can end after several of these, so the closest fit isn't always the one to take.
 type AnyLap = short | long | brisk | scant | scrap | slow | stop | jump
 type FewLaps = List<AnyLap> where it.size <= 7

@@ -29,17 +29,29 @@ pub fn counts_as(effort: [Lap], repeat: Repeat, slack: Int) -> Bool {
     and centimeters * repeat.pace < seconds * 200_000
 }
 
-// Tries every way to credit or skip each repeat. `is_rest_due` is whether a recovery has been
-// planned since the last credit, so that the first lap can't be used. It's none before any credit.
-pub fn most_credits(laps: [Lap], repeats: [Repeat], slack: Int, is_rest_due: Bool? = none) -> Int {
+// Whether any of the laps is a pause, or is slower than `last`.
+fn has_rest(laps: [Lap], last: Lap) -> Bool {
+  laps.any(lap => lap.is_paused or lap.centimeters * last.seconds < last.centimeters * lap.seconds)
+}
+
+// Tries every way to credit or skip each repeat. `last` is the lap that ended the latest credit,
+// and `is_rest_due` is whether a recovery has been planned since then.
+pub fn most_credits(
+  laps: [Lap],
+  repeats: [Repeat],
+  slack: Int,
+  last: Lap? = none,
+  is_rest_due: Bool = false,
+) -> Int {
   repeat = repeats.first() else return 0
   has_recovery = repeat.recovery is not none
-  var most = most_credits(laps, repeats[1..], slack, is_rest_due.map(due => due or has_recovery))
+  var most = most_credits(laps, repeats[1..], slack, last, is_rest_due or has_recovery)
   for first in 0..laps.size {
-    if first == 0 and is_rest_due == true { continue }
+    if is_rest_due and last is some(lap) and not has_rest(laps[..first], lap) { continue }
     for end in first + 1..=laps.size {
       if not counts_as(laps[first..end], repeat, slack) { continue }
-      most = max(most, 1 + most_credits(laps[end..], repeats[1..], slack, has_recovery))
+      more = most_credits(laps[end..], repeats[1..], slack, laps[end - 1], has_recovery)
+      most = max(most, 1 + more)
     }
   }
 

@@ -63,10 +63,29 @@ pub spec fn precedes(earlier: Credit, later: Credit, repeats: [Repeat]) -> Bool 
     }
 }
 
+// Whether the lap is a pause, or is slower than `effort`.
+pub spec fn is_rest(lap: Lap, effort: Lap) -> Bool {
+  lap.is_paused or lap.centimeters * effort.seconds < effort.centimeters * lap.seconds
+}
+
+// Whether she paused, or ran slower than in the lap `last`, after that lap and before `next`.
+pub spec fn rests_between(laps: [Lap], last: Int, next: Int) -> Bool {
+  0 <= last < next <= laps.size and any at in last + 1..next { is_rest(laps[at], laps[last]) }
+}
+
+// Whether `later` can be the next credit after `earlier`. She has to rest if a recovery was planned
+// after the earlier repeat, or after one that was skipped between them.
+pub spec fn may_follow(earlier: Credit, later: Credit, laps: [Lap], repeats: [Repeat]) -> Bool {
+  precedes(earlier, later, repeats) and every at in earlier.repeat..later.repeat {
+    if repeats[at].recovery is not none { rests_between(laps, earlier.end - 1, later.first) }
+  }
+}
+
 // Whether the credits keep all the rules. So no repeat is credited twice, and no lap is credited to
 // two repeats.
 pub spec fn is_lineup(credits: [Credit], laps: [Lap], repeats: [Repeat], slack: Int) -> Bool {
   credits.all(credit => is_earned(credit, laps, repeats, slack))
+    and (every at in 1..credits.size { may_follow(credits[at - 1], credits[at], laps, repeats) })
     and every later in 0..credits.size {
       every earlier in 0..later { precedes(credits[earlier], credits[later], repeats) }
     }
@@ -76,6 +95,31 @@ pub spec fn is_lineup(credits: [Credit], laps: [Lap], repeats: [Repeat], slack: 
 pub spec fn is_fullest(credits: [Credit], laps: [Lap], repeats: [Repeat], slack: Int) -> Bool {
   every rival: List<Credit> {
     if is_lineup(rival, laps, repeats, slack) { rival.size <= credits.size }
+  }
+}
+
+// Wherever a recovery was planned between two credited repeats, she paused or slowed down between
+// them. That holds however many other repeats were credited or skipped on the way.
+pub proof fn no_recovery_is_run_through(
+  credits: [Credit],
+  laps: [Lap],
+  repeats: [Repeat],
+  slack: Int,
+  earlier: Int,
+  later: Int,
+  planned: Int,
+) {
+  require is_lineup(credits, laps, repeats, slack) and 0 <= earlier < later < credits.size
+  require credits[earlier].repeat <= planned < credits[later].repeat
+  require repeats[planned].recovery is not none
+  claim any last in credits[earlier].end - 1..credits[later].first {
+    rests_between(laps, last, credits[later].first)
+  }
+
+  if planned >= credits[earlier + 1].repeat {
+    no_recovery_is_run_through(credits, laps, repeats, slack, earlier + 1, later, planned)
+  } else {
+    prove rests_between(laps, credits[earlier].end - 1, credits[later].first)
   }
 }
 
