@@ -67,7 +67,9 @@ Ran 5 of 6 repeats. Skipped: 4.
 
 A very noisy recording can't settle whether a gentle repeat was run, and a low penalty may then take noise for one. So if the penalty was lowered, a repeat that you jogged through may have been credited, and `--penalty 10` shows the more cautious report. Noise can hide a gentle repeat too. Even in a clean recording, a very short and gentle one, such as 10 seconds at 4:40 between jogs at 6:00, needs a penalty below 2.
 
-A penalty near 0 cuts the run into very short stretches. If the recoveries were within the slack of the target pace, or none were planned, the fast running may then be shared among more repeats than you ran, each up to a quarter short. Recoveries that brisk can be credited as repeats at any penalty, so lower `--slack` until it leaves them out.
+A penalty near 0 cuts the run into very short stretches. If the recoveries were within the slack of the target pace, or none were planned, the fast running may then be shared among more repeats than you ran, each up to a quarter short.
+
+**A planned recovery** takes a pause, or a stretch that's slower than the last one of the repeat before it. A noisy recording can fool this rule at any penalty, since one stretch that's slower by a hair will do. Recoveries within the slack may then be credited as repeats, as they may if the plan has no recovery. Lower `--slack` until it leaves them out.
 
 A jump in the GPS position that's in or next to a repeat can count toward its distance and pace. Look for a very short and fast stretch if a pace seems too good.
 
@@ -84,7 +86,8 @@ An hour's session takes about 0.1 s, and a 24-hour run 10 to 25 s. A hundred rep
 - Both divisions are made and scored with one penalty, and the new one never scores worse. What it's compared with is the total for the stretches that the old module chose.
 - The repeats are looked for in the new division's stretches and pauses, with the times and distances that your readings give them.
 - Each credited repeat begins and ends within the slack of its pace. It's within a quarter of its length, or 5 seconds or 25 meters. At most a quarter of its time is slow or paused, and it averages less than twice its target speed. So its average pace, pauses and all, is at most a third slower than the slack allows.
-- No planned repeat is credited twice, and no stretch is credited to two repeats. Repeats are credited in the plan's order, and a stretch or pause lies between any two that had a recovery planned between them.
+- No planned repeat is credited twice, and no stretch is credited to two repeats. Repeats are credited in the plan's order.
+- Where a recovery was planned between one credited repeat and the next, there's a pause between them, or a stretch that's slower than the earlier one's last. So you paused or slowed down between any two that had a recovery planned between them.
 - No other way to credit those stretches by these rules credits more repeats. The rules are in src/rules.stet.
 - The table of stretches has a row for each stretch and pause of the new division, and names one as a repeat just when it's credited to that repeat.
 - The line `Ran` gives the number of credits. A repeat is called skipped, there and in its row, just when it has none. Otherwise its row gives the time, distance and pace of the credited stretches, without their pauses.

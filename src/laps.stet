@@ -55,8 +55,12 @@ pub fn Lap.is_jump(self, target: Pace) -> Bool {
   @seconds * centimeters_per_km * 2 <= @centimeters * target
 }
 
+pub fn Lap.is_slower_than(self, other: Lap) -> Bool {
+  i128(@centimeters) * other.seconds < i128(other.centimeters) * @seconds
+}
+
 pub fn Lap.is_faster_than(self, other: Lap) -> Bool {
-  not @is_paused and i128(@centimeters) * other.seconds > i128(other.centimeters) * @seconds
+  not @is_paused and other.is_slower_than(self)
 }
 
 // Returns what was run and what was planned, in the plan's unit.

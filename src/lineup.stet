@@ -3,7 +3,7 @@
 // which of several equal repeats was skipped.
 import ./laps { Lap, Slack, attempts_from, miss, total }
 import ./plan { Amount, Length, Repeat }
-import ./rules { is_earned, is_fullest, is_lineup, precedes }
+import ./rules { is_earned, is_fullest, is_lineup, may_follow, precedes, rests_between }
 import ./units { centimeters_per_km }
 
 // The repeat at this position in the plan was run in the laps from `first` up to `end`.
@@ -22,21 +22,27 @@ data Chain {
 // Lower is better, so a compromise is only made to credit more repeats.
 fn Chain.rank(self) -> (Int, Int, Int) { (-@count, @compromises, @miss) }
 
-spec fn is_linked(chain: Chain, made: [Chain], repeats: [Repeat]) -> Bool {
+spec fn is_linked(chain: Chain, made: [Chain], laps: [Lap], repeats: [Repeat]) -> Bool {
   at = chain.previous else return chain.count == 1
   at < made.size
-    and precedes(made[at].credit, chain.credit, repeats)
+    and may_follow(made[at].credit, chain.credit, laps, repeats)
     and chain.count == made[at].count + 1
 }
 
 // Whether the chain ends as the credit does, and is as long as any that the credit could make by
 // following one of `made`.
-spec fn stands_for(chain: Chain, credit: Credit, made: [Chain], repeats: [Repeat]) -> Bool {
+spec fn stands_for(
+  chain: Chain,
+  credit: Credit,
+  made: [Chain],
+  laps: [Lap],
+  repeats: [Repeat],
+) -> Bool {
   chain.credit.repeat == credit.repeat
     and chain.credit.end == credit.end
     and chain.count >= 1
     and every earlier in made {
-      if precedes(earlier.credit, credit, repeats) { earlier.count < chain.count }
+      if may_follow(earlier.credit, credit, laps, repeats) { earlier.count < chain.count }
     }
 }
 
@@ -44,7 +50,7 @@ spec fn stands_for(chain: Chain, credit: Credit, made: [Chain], repeats: [Repeat
 spec fn misses_none(made: [Chain], count: Int, laps: [Lap], repeats: [Repeat], slack: Int) -> Bool {
   every credit: Credit {
     if credit.repeat < count and is_earned(credit, laps, repeats, slack) {
-      any chain in made { stands_for(chain, credit, made, repeats) }
+      any chain in made { stands_for(chain, credit, made, laps, repeats) }
     }
   }
 }
@@ -99,15 +105,37 @@ fn gap_miss(gap: Amounts, planned: Amounts) -> Int {
   miss(F64(gap.seconds), seconds)
 }
 
-// Running totals, so that any gap can be judged in constant time.
+// Returns where the first pause or slower lap after `last` is, or the number of laps if there's
+// none.
+fn next_rest(laps: [Lap], last: Size) -> Size {
+  claim every next in 0..=laps.size { (result < next) == rests_between(laps, last, next) }
+
+  for at in last + 1..laps.size {
+    if laps[at].is_paused or laps[at].is_slower_than(laps[last]) { return at }
+  }
+
+  laps.size
+}
+
+// Running totals, and each lap's next rest, so that any gap can be judged in constant time.
 type Timetable {
+  next_rests: List<Size>,
   lap_starts: List<Amounts>,
   effort_starts: List<Amounts>,
   effort_ends: List<Amounts>,
 }
 
+spec fn knows_rests(timetable: Timetable, laps: [Lap]) -> Bool {
+  timetable.next_rests.size == laps.size and every last, rest in timetable.next_rests {
+    every next in 0..=laps.size { (rest < next) == rests_between(laps, last, next) }
+  }
+}
+
 fn Timetable.new(laps: [Lap], repeats: [Repeat]) -> Timetable {
-  var timetable = Timetable { lap_starts: [], effort_starts: [], effort_ends: [] }
+  claim knows_rests(result, laps)
+
+  next_rests = List.filled_by(laps.size, last => next_rest(laps, last))
+  var timetable = Timetable { next_rests, lap_starts: [], effort_starts: [], effort_ends: [] }
   var run = Amounts {}, planned = Amounts {}
   for lap in laps {
     timetable.lap_starts.push(run)
@@ -139,27 +167,42 @@ fn Timetable.recovery_miss(self, earlier: Credit, later: Credit) -> Int {
   min(gap_miss(gap, whole), min(gap_miss(gap, after_earlier), gap_miss(gap, before_later)))
 }
 
-fn can_follow(earlier: Credit, later: Credit, repeats: [Repeat]) -> Bool {
-  proved require later.repeat < repeats.size
-  claim result == precedes(earlier, later, repeats)
+fn can_follow(
+  earlier: Credit,
+  later: Credit,
+  laps: [Lap],
+  repeats: [Repeat],
+  timetable: Timetable,
+) -> Bool {
+  proved require later.repeat < repeats.size and later.end <= laps.size
+  proved require knows_rests(timetable, laps)
+  claim result == may_follow(earlier, later, laps, repeats)
 
   if earlier.repeat >= later.repeat or earlier.end > later.first { return false }
 
-  // One long effort isn't two repeats that were meant to have a recovery between them.
-  earlier.end < later.first
+  // A planned recovery takes a rest, or two brisk recoveries could pass for repeats.
+  timetable.next_rests[earlier.end - 1] < later.first
     or repeats[earlier.repeat..later.repeat].all(repeat => repeat.recovery is none)
 }
 
 // Returns the best of `made` that the credit can follow, with the credit added but not yet judged.
 // A tie goes to the chain that was made first, so it's the later repeats that are called skipped.
-fn best_lead(credit: Credit, made: [Chain], repeats: [Repeat], timetable: Timetable) -> Chain {
-  proved require credit.repeat < repeats.size
-  claim result.credit == credit and is_linked(result, made, repeats)
-  claim stands_for(result, credit, made, repeats)
+fn best_lead(
+  credit: Credit,
+  made: [Chain],
+  laps: [Lap],
+  repeats: [Repeat],
+  timetable: Timetable,
+) -> Chain {
+  proved require credit.repeat < repeats.size and credit.end <= laps.size
+  proved require knows_rests(timetable, laps)
+  claim result.credit == credit and is_linked(result, made, laps, repeats)
+  claim stands_for(result, credit, made, laps, repeats)
 
   var best = Chain { credit }
   for at, earlier in made {
-    if earlier.count + 1 < best.count or not can_follow(earlier.credit, credit, repeats) {
+    if earlier.count + 1 < best.count
+        or not can_follow(earlier.credit, credit, laps, repeats, timetable) {
       continue
     }
 
@@ -187,18 +230,19 @@ fn chains_by_end(
   slack: Slack,
   timetable: Timetable,
 ) -> List<Chain?> {
+  proved require knows_rests(timetable, laps)
   claim result.size == laps.size + 1
   claim every slot in result {
     if slot is some(chain) {
       chain.credit.repeat == index
         and is_earned(chain.credit, laps, repeats, slack)
-        and is_linked(chain, made, repeats)
+        and is_linked(chain, made, laps, repeats)
     }
   }
 
   claim every credit: Credit {
     if credit.repeat == index and is_earned(credit, laps, repeats, slack) {
-      result[credit.end] is some(chain) and stands_for(chain, credit, made, repeats)
+      result[credit.end] is some(chain) and stands_for(chain, credit, made, laps, repeats)
     }
   }
 
@@ -212,13 +256,14 @@ fn chains_by_end(
       if credit.repeat == index
           and credit.first < first
           and is_earned(credit, laps, repeats, slack) {
-        by_end[credit.end] is some(chain) and stands_for(chain, credit, made, repeats)
+        by_end[credit.end] is some(chain) and stands_for(chain, credit, made, laps, repeats)
       }
     }
 
     attempts = attempts_from(laps, first, repeats[index], slack)
     closest = attempts.min_by(attempt => attempt.miss) else continue
-    lead = best_lead(Credit { repeat: index, first, end: closest.end }, made, repeats, timetable)
+    fitted = Credit { repeat: index, first, end: closest.end }
+    lead = best_lead(fitted, made, laps, repeats, timetable)
     spec before = by_end
     for at, attempt in attempts {
       // A chain only gives way to one that's at least as long.
@@ -246,8 +291,9 @@ fn chains_by_end(
 }
 
 fn chains(laps: [Lap], repeats: [Repeat], slack: Slack, timetable: Timetable) -> List<Chain> {
+  proved require knows_rests(timetable, laps)
   claim every chain in result {
-    is_earned(chain.credit, laps, repeats, slack) and is_linked(chain, result, repeats)
+    is_earned(chain.credit, laps, repeats, slack) and is_linked(chain, result, laps, repeats)
   }
 
   claim misses_none(result, repeats.size, laps, repeats, slack)
@@ -265,6 +311,7 @@ fn chains(laps: [Lap], repeats: [Repeat], slack: Slack, timetable: Timetable) ->
 }
 
 fn best_lineup(laps: [Lap], repeats: [Repeat], slack: Slack, timetable: Timetable) -> List<Credit> {
+  proved require knows_rests(timetable, laps)
   claim is_lineup(result, laps, repeats, slack)
   claim is_fullest(result, laps, repeats, slack)
   claim result.size <= repeats.size
@@ -284,6 +331,10 @@ fn best_lineup(laps: [Lap], repeats: [Repeat], slack: Slack, timetable: Timetabl
     invariant most == credits.size + if next is some(link) { made[link].count } else { 0 }
     invariant if next is some(link) {
       link < made.size and every credit in credits { precedes(made[link].credit, credit, repeats) }
+    }
+
+    invariant if next is some(link) and credits.first() is some(credit) {
+      may_follow(made[link].credit, credit, laps, repeats)
     }
 
     invariant credits.size

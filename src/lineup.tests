@@ -101,6 +101,34 @@ test "one effort isn't two repeats either when the recovery follows a skipped on
   expect done("400m at 3:45\n3km at 3:45\n400m at 3:45", [quarter, ran(95, 400)]) == [1, 3]
 }
 
+test "a recovery has to be slower than the repeat's last lap, by however little" {
+  lines = "2 x 400m at 3:45 recovery 90s"
+  barely = Lap { seconds: 900, centimeters: 399_999 }
+  expect done(lines, [quarter, barely, quarter]) == [1, 2]
+  expect done(lines, [quarter, each(ran(900, 4000), ran(900, 4001)), quarter]) == [1]
+
+  // The repeat averages 3:45. The lap after it is at 3:53, and the next repeat's pace is no matter.
+  (faster, slower, between) = (ran(42, 200), ran(48, 200), ran(140, 600))
+  expect done(lines, [slower, faster, between, ran(100, 400)]) == [1, 2]
+  expect done(lines, [faster, slower, between, quarter]) == [1]
+}
+
+test "any lap between two repeats can be the rest, even a pause in which she moved fast" {
+  rest = each(jog, Lap { ..half, is_paused: true }, Lap { ..ran(10, 900), is_paused: true })
+  expect done("2 x 400m at 3:45 recovery 90s", [quarter, half, rest, half, quarter]) == [1, 2]
+}
+
+test "the recovery of a skipped repeat takes a rest too" {
+  laps = [quarter, half, quarter]
+  expect done("400m at 3:45\n3km at 3:45 recovery 90s\n400m at 3:45", laps) == [1]
+  expect done("400m at 3:45\n3km at 3:45\n400m at 3:45", laps) == [1, 3]
+}
+
+test "a recovery needn't be slower than the repeats before the latest one" {
+  lines = "1km at 5:00\n2 x 400m at 3:45 recovery 200m"
+  expect done(lines, [ran(300, 1000), quarter, ran(54, 200), quarter]) == [1, 2, 3]
+}
+
 test "a brisk recovery isn't taken for a repeat" {
   laps = [quarter, ran(100, 400), quarter, ran(100, 400), quarter]
   credits = line_up(laps, plan.parse("4 x 400m at 3:45 recovery 400m"), 15)
@@ -126,7 +154,7 @@ test "a repeat gives up its closest fit only to credit one more" {
 }
 
 test "a repeat that gives up its closest fit ends where it and its recovery fit best" {
-  laps = [ran(70, 310), ran(10, 45), ran(10, 45), quarter]
+  laps = [ran(70, 310), ran(10, 45), ran(10, 44), quarter]
   expect spans("2 x 400m at 3:45 recovery 10s", laps) == [(0, 2), (3, 4)]
   expect spans("2 x 400m at 3:45 recovery 20s", laps) == [(0, 1), (3, 4)]
 }

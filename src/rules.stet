@@ -53,14 +53,9 @@ pub spec fn is_earned(credit: Credit, laps: [Lap], repeats: [Repeat], slack: Int
     and counts_as(laps[credit.first..credit.end], repeats[credit.repeat], slack)
 }
 
-// Whether `earlier` comes before `later`, both in the plan and in the run, with a lap between them
-// if any recovery was planned between them.
+// Whether `earlier` comes before `later`, both in the plan and in the run.
 pub spec fn precedes(earlier: Credit, later: Credit, repeats: [Repeat]) -> Bool {
-  earlier.repeat < later.repeat < repeats.size
-    and earlier.end <= later.first
-    and every at in earlier.repeat..later.repeat {
-      if repeats[at].recovery is not none { earlier.end < later.first }
-    }
+  earlier.repeat < later.repeat < repeats.size and earlier.end <= later.first
 }
 
 // Whether the lap is a pause, or is slower than `effort`.
