@@ -617,3 +617,117 @@ test "a brisk recovery or a pause is enough between two repeats" with scenarios 
   laps = [easy, effort, ran(270, 1000), effort, paused(60), effort, easy]
   expect_report("3 x 1km at 4:00 recovery 1km", laps, 9, expected)
 }
+
+test "a GPS jump doesn't finish a repeat that she gave up" with scenarios {
+  expected = """
+    Run: 908 m in 4:41, with 0 pauses
+
+    Division       Stretches  Unsteadiness  Penalties    Score
+    old (halving)          4        0.0000    30.0000  30.0000
+    new (optimal)          4        0.0000    30.0000  30.0000
+    Lower is better, and each extra stretch costs 10. The divisions are the same.
+
+    From    To  Time  Distance     Pace  Workout
+    0:00  2:00  2:00     300 m  6:40/km  warm-up
+    2:00  2:40  0:40     178 m  3:45/km  extra effort
+    2:40  2:41  0:01     130 m  0:08/km  cool-down
+    2:41  4:41  2:00     300 m  6:40/km  cool-down
+
+    Repeat        Planned     Time  Distance  Pace  Off by  Recovery  Taken
+         1  400 m at 3:45  skipped
+    Ran 0 of 1 repeat. Skipped: 1.
+
+    """
+
+  laps = [ran(120, 300), ran(40, 178), ran(1, 130), ran(120, 300)]
+  expect_report("400m at 3:45", laps, 5, expected)
+}
+
+test "a GPS jump inside a repeat is named as the repeat, and adds nothing to it" with scenarios {
+  expected = """
+    Run: 1,134 m in 5:31, with 0 pauses
+
+    Division       Stretches  Unsteadiness  Penalties    Score
+    old (halving)          5        0.0022    40.0000  40.0022
+    new (optimal)          5        0.0022    40.0000  40.0022
+    Lower is better, and each extra stretch costs 10. The divisions are the same.
+
+    From    To  Time  Distance     Pace  Workout
+    0:00  2:00  2:00     300 m  6:40/km  warm-up
+    2:00  2:45  0:45     200 m  3:45/km  repeat 1
+    2:45  2:46  0:01     134 m  0:07/km  repeat 1
+    2:46  3:31  0:45     200 m  3:45/km  repeat 1
+    3:31  5:31  2:00     300 m  6:40/km  cool-down
+
+    Repeat        Planned  Time  Distance     Pace  Off by  Recovery  Taken
+         1  400 m at 3:45  1:30     400 m  3:45/km     0 s
+    Ran 1 of 1 repeat.
+
+    """
+
+  laps = [ran(120, 300), ran(45, 200), ran(1, 134), ran(45, 200), ran(120, 300)]
+  expect_report("400m at 3:45", laps, 5, expected)
+}
+
+test "a GPS jump at the end of a repeat belongs to the recovery" with scenarios {
+  expected = """
+    Run: 1,766 m in 9:22, with 0 pauses
+
+    Division       Stretches  Unsteadiness  Penalties    Score
+    old (halving)          6        0.0042    50.0000  50.0042
+    new (optimal)          6        0.0042    50.0000  50.0042
+    Lower is better, and each extra stretch costs 10. The divisions are the same.
+
+    From    To  Time  Distance     Pace  Workout
+    0:00  2:00  2:00     300 m  6:40/km  warm-up
+    2:00  3:21  1:21     360 m  3:45/km  repeat 1
+    3:21  3:22  0:01      40 m  0:25/km  recovery 1
+    3:22  4:52  1:30     216 m  6:57/km  recovery 1
+    4:52  6:22  1:30     400 m  3:45/km  repeat 2
+    6:22  9:22  3:00     450 m  6:40/km  cool-down
+
+    Repeat        Planned  Time  Distance     Pace  Off by  Recovery  Taken
+         1  400 m at 3:45  1:21     360 m  3:45/km     0 s      1:30  1:31, 256 m
+         2  400 m at 3:45  1:30     400 m  3:45/km     0 s      1:30  -
+    Ran 2 of 2 repeats.
+
+    """
+
+  laps = [ran(120, 300), ran(81, 360), ran(1, 40), ran(90, 216), ran(90, 400), ran(180, 450)]
+  expect_report("2 x 400m at 3:45 recovery 90s", laps, 5, expected)
+}
+
+test "a watch that catches up after a stall loses none of the repeat" with scenarios {
+  expected = """
+    Run: 1,000 m in 5:30, with 0 pauses
+
+    Division       Stretches  Unsteadiness  Penalties    Score
+    old (halving)          6        0.0019    50.0000  50.0019
+    new (optimal)          6        0.0019    50.0000  50.0019
+    Lower is better, and each extra stretch costs 10. The divisions are the same.
+
+    From    To  Time  Distance     Pace  Workout
+    0:00  2:00  2:00     300 m  6:40/km  warm-up
+    2:00  2:40  0:40     178 m  3:45/km  repeat 1
+    2:40  2:45  0:05       0 m        -  repeat 1
+    2:45  2:46  0:01      27 m  0:37/km  repeat 1
+    2:46  3:30  0:44     196 m  3:45/km  repeat 1
+    3:30  5:30  2:00     300 m  6:40/km  cool-down
+
+    Repeat        Planned  Time  Distance     Pace  Off by  Recovery  Taken
+         1  400 m at 3:45  1:30     400 m  3:45/km     0 s
+    Ran 1 of 1 repeat.
+
+    """
+
+  laps = [
+    ran(120, 300),
+    Lap { seconds: 40, centimeters: 17_780 },
+    ran(5, 0),
+    Lap { seconds: 1, centimeters: 2670 },
+    Lap { seconds: 44, centimeters: 19_550 },
+    ran(120, 300),
+  ]
+
+  expect_report("400m at 3:45", laps, 5, expected)
+}
