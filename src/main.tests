@@ -731,3 +731,26 @@ test "a watch that catches up after a stall loses none of the repeat" with scena
 
   expect_report("400m at 3:45", laps, 5, expected)
 }
+
+type PartSeconds = Int where 15 <= it <= 60
+type JumpSeconds = Int where 1 <= it <= 5
+type JumpSpeed = Int where 1500 <= it <= 30_000  // In cm/s, and enough to be set apart.
+
+// Returns the row of a 400 m repeat that's run between two jogs.
+fn row_for(work: [Leg]) -> Text {
+  write_session("400m at 3:45", :go(30, 250), work, :go(30, 250))
+  report = run_command("session.csv plan.txt").stdout
+  report.lines().first_where(line => line.contains("400 m at 3:45")) else panic("no row")
+}
+
+test "a GPS jump in or beside a repeat changes nothing in its row" (
+  first: PartSeconds,
+  second: PartSeconds,
+  seconds: JumpSeconds,
+  speed: JumpSpeed,
+) with scenarios {
+  clean: List<Leg> = [:go(first, 445), :go(second, 445)]
+  at = each(0, 1, 2)
+  jumpy = clean[..at] + [Leg.go(seconds, speed)] + clean[at..]
+  with_tool(() => { expect row_for(jumpy) == row_for(clean) })
+}

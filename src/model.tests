@@ -7,12 +7,18 @@ fn keeps_pace(lap: Lap, repeat: Repeat, slack: Int) -> Bool {
   not lap.is_paused and lap.seconds * 10_000_000 <= lap.centimeters * repeat.pace * (100 + slack)
 }
 
+fn is_jump(lap: Lap, repeat: Repeat) -> Bool {
+  not lap.is_paused and lap.centimeters * repeat.pace >= lap.seconds * 200_000
+}
+
 pub fn counts_as(effort: [Lap], repeat: Repeat, slack: Int) -> Bool {
-  var elapsed = 0, slow = 0, seconds = 0, centimeters = 0
+  var elapsed = 0, slow = 0, seconds = 0, centimeters = 0, is_stalled = false
   for lap in effort {
+    is_left_out = lap.is_paused or (is_jump(lap, repeat) and not is_stalled)
+    is_stalled = not lap.is_paused and not keeps_pace(lap, repeat, slack)
     elapsed += lap.seconds
-    if not keeps_pace(lap, repeat, slack) { slow += lap.seconds }
-    if lap.is_paused { continue }
+    if is_left_out or is_stalled { slow += lap.seconds }
+    if is_left_out { continue }
     seconds += lap.seconds
     centimeters += lap.centimeters
   }
@@ -22,8 +28,8 @@ pub fn counts_as(effort: [Lap], repeat: Repeat, slack: Int) -> Bool {
     :centimeters(length) => ((centimeters - length).abs(), length, 2500)
   }
 
-  keeps_pace(effort[0], repeat, slack)
-    and keeps_pace(effort[effort.size - 1], repeat, slack)
+  ends = [effort[0], effort[effort.size - 1]]
+  ends.all(lap => keeps_pace(lap, repeat, slack) and not is_jump(lap, repeat))
     and (off_by * 4 <= planned or off_by <= leeway)
     and slow * 4 <= elapsed
     and centimeters * repeat.pace < seconds * 200_000

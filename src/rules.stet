@@ -9,6 +9,24 @@ pub spec fn keeps_pace(lap: Lap, repeat: Repeat, slack: Int) -> Bool {
   not lap.is_paused and lap.seconds * 10_000_000 <= lap.centimeters * repeat.pace * (100 + slack)
 }
 
+// Whether the lap is a stretch at twice the target speed or more.
+pub spec fn is_jump(lap: Lap, repeat: Repeat) -> Bool {
+  not lap.is_paused and lap.seconds * 200_000 <= lap.centimeters * repeat.pace
+}
+
+// Whether the last of the laps is a stretch that's too slow for the slack.
+pub spec fn ends_in_stall(laps: [Lap], repeat: Repeat, slack: Int) -> Bool {
+  laps.last() is some(last) and not last.is_paused and not keeps_pace(last, repeat, slack)
+}
+
+// The laps as they count for the repeat. A jump is as good as a pause, unless it follows a stall.
+pub spec fn as_counted(effort: [Lap], repeat: Repeat, slack: Int) -> [Lap] {
+  last = effort.last() else return []
+  earlier = effort[..effort.size - 1]
+  is_left_out = is_jump(last, repeat) and not ends_in_stall(earlier, repeat, slack)
+  as_counted(earlier, repeat, slack) + [Lap { ..last, is_paused: last.is_paused or is_left_out }]
+}
+
 pub spec fn elapsed_seconds(laps: [Lap]) -> Int { laps.sum(lap => lap.seconds) }
 
 pub spec fn running_seconds(laps: [Lap]) -> Int {
@@ -35,15 +53,21 @@ pub spec fn has_length(seconds: Int, centimeters: Int, length: Length) -> Bool {
   }
 }
 
-// Whether these laps count as the repeat. They begin and end on pace, they're near its length, at
-// most a quarter of their time is slow or paused, and they average less than twice its speed.
+spec fn can_begin_or_end(lap: Lap, repeat: Repeat, slack: Int) -> Bool {
+  keeps_pace(lap, repeat, slack) and not is_jump(lap, repeat)
+}
+
+// Whether these laps count as the repeat. They begin and end on pace, and not with a jump. As
+// they're counted, they're near its length, at most a quarter of their time is slow or paused, and
+// they average less than twice its speed.
 pub spec fn counts_as(effort: [Lap], repeat: Repeat, slack: Int) -> Bool {
+  counted = as_counted(effort, repeat, slack)
   effort.size > 0
-    and keeps_pace(effort[0], repeat, slack)
-    and keeps_pace(effort[effort.size - 1], repeat, slack)
-    and has_length(running_seconds(effort), running_centimeters(effort), repeat.length)
-    and slow_or_paused_seconds(effort, repeat, slack) * 4 <= elapsed_seconds(effort)
-    and running_centimeters(effort) * repeat.pace < running_seconds(effort) * 200_000
+    and can_begin_or_end(effort[0], repeat, slack)
+    and can_begin_or_end(effort[effort.size - 1], repeat, slack)
+    and has_length(running_seconds(counted), running_centimeters(counted), repeat.length)
+    and slow_or_paused_seconds(counted, repeat, slack) * 4 <= elapsed_seconds(counted)
+    and running_centimeters(counted) * repeat.pace < running_seconds(counted) * 200_000
 }
 
 // Whether the credit is for a repeat in the plan, and its laps count as that repeat.
@@ -122,6 +146,27 @@ pub proof fn running_only_grows(laps: [Lap], first: Int, end: Int, later: Int) {
   require 0 <= first <= end <= later <= laps.size
   claim running_seconds(laps[first..end]) <= running_seconds(laps[first..later])
   claim running_centimeters(laps[first..end]) <= running_centimeters(laps[first..later])
+}
+
+// Unless it follows a stall, a jump adds nothing to a repeat's time or distance, and so nothing to
+// its pace. They're just those of the laps before it and the laps after it.
+pub proof fn a_jump_adds_nothing(
+  before: [Lap],
+  jump: Lap,
+  after: [Lap],
+  repeat: Repeat,
+  slack: Int,
+) {
+  require slack >= 0 and is_jump(jump, repeat) and not ends_in_stall(before, repeat, slack)
+
+  spec whole = as_counted(before + [jump] + after, repeat, slack)
+  spec apart = as_counted(before, repeat, slack) + as_counted(after, repeat, slack)
+  claim running_seconds(whole) == running_seconds(apart)
+  claim running_centimeters(whole) == running_centimeters(apart)
+
+  if after.size > 0 {
+    a_jump_adds_nothing(before, jump, after[..after.size - 1], repeat, slack)
+  }
 }
 
 // Easy jogging earns nothing, however it's mixed with faster laps. Even with its pauses counted in,
