@@ -2,7 +2,6 @@
 
 ## Open questions
 - The penalties 10, 5 and 2 have been tried only on simulated sessions, and should be tried on her real ones.
-- Should a repeat with a GPS jump in it count? Today a jump counts as running if the repeat averages under twice its target speed. So 178 m at 3:45 and a jump of 130 m are credited as a 400 m repeat at 2:13/km. Leaving out the jump's distance would mend that, but would shorten a repeat in which the watch stalled and then caught up.
 - Should a repeat that fades count by its average pace? Today it has to end within the slack. So 250 m at 3:35 and 150 m at 4:25 isn't credited as 400 m at 3:45, though it averages 3:54.
 - Should the plan's repeats be able to split a stretch? Today they can't, so equal repeats that were run at one pace with no recovery are one stretch, and are called skipped.
 - Should fast running that adjoins a repeat end its recovery? Today a sprint past the end of a repeat is an extra effort, and the jog after it isn't reported as a recovery. It could be counted with the repeat.
@@ -18,6 +17,7 @@
 6. Leaving out `--penalty` never credits fewer repeats than typing 10, 5 or 2 would.
 7. A report that needs no lower penalty is exactly the one that `--penalty 10` gives.
 8. Where a recovery was planned between two credited repeats, I paused or slowed down between them.
+9. A jump adds nothing to a repeat's distance or pace, unless it follows a stall.
 
 ## Other rules
 - A pause is a gap in the recording. Standing still with the watch running is a stretch like any other.
@@ -27,7 +27,9 @@
 - A stretch that a pause makes necessary isn't an extra one, and has no penalty.
 - A repeat counts as run if it's near its target pace and near its planned length.
 - A repeat may take several stretches. Its length has to be within a quarter of the plan's, or within 5 seconds or 25 meters if that's more.
-- A repeat has to begin and end within the slack of its pace. Pauses and slower stretches may take up to a quarter of its elapsed time. One that averages twice the target speed or more is taken for a GPS error.
+- A repeat has to begin and end within the slack of its pace. Pauses, slower stretches and the jumps that are left out may take up to a quarter of its elapsed time. One that still averages twice the target speed or more is taken for a GPS error.
+- A stall is a stretch that's too slow for the slack, and a pause isn't one. Only the jump straight after it counts as running, and not even that one can begin or end a repeat.
+- Outside a repeat, a jump is part of the warm-up, recovery, easy running or cool-down that it falls in, with its time and distance. The run's total distance keeps every jump.
 - If a recovery was planned between one credited repeat and the next, there has to be a pause between them, or a stretch that's slower than the earlier repeat's last stretch, by exact speeds. That includes the recovery of a repeat that was skipped.
 - As many repeats as possible are credited. Among equal repeats, an overlong recovery shows which was skipped. Without one, the last are called skipped.
 - A recovery is overlong by the plan's time or distance for it. Her shortest recovery after an equal repeat takes the plan's place if none was planned, or if all of them overran it by more than a quarter and skipped repeats don't explain them all. So a lone recovery that wasn't planned is never overlong, and nor is standing still when a distance was planned.

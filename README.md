@@ -71,7 +71,7 @@ A penalty near 0 cuts the run into very short stretches. If the recoveries were 
 
 **A planned recovery** takes a pause, or a stretch that's slower than the last one of the repeat before it. A noisy recording can fool this rule at any penalty, since one stretch that's slower by a hair will do. Recoveries within the slack may then be credited as repeats, as they may if the plan has no recovery. Lower `--slack` until it leaves them out.
 
-A jump in the GPS position that's in or next to a repeat can count toward its distance and pace. Look for a very short and fast stretch if a pace seems too good.
+**A jump** in the GPS position is a stretch at twice a repeat's target speed or more. It can't begin or end the repeat. Inside one, it's named as the repeat, but like a pause it adds nothing to the repeat's time, distance or pace. A jump does still count if the division doesn't set it apart. So does one that comes straight after slow running inside a repeat, since that's taken for the watch catching up after a stall.
 
 A stretch's unsteadiness is the sum, over its seconds, of the squared difference from its average speed in m/s. A division's score is its stretches' unsteadiness plus the penalties. You can change the score in python/steady.py and build again, as long as it gives whole numbers that never fall when a stretch is made longer. None may be negative, and a division's may add up to 10^18 at most.
 
@@ -85,12 +85,13 @@ An hour's session takes about 0.1 s, and a 24-hour run 10 to 25 s. A hundred rep
 - No stretch spans a pause, and every pause is a real gap between two readings.
 - Both divisions are made and scored with one penalty, and the new one never scores worse. What it's compared with is the total for the stretches that the old module chose.
 - The repeats are looked for in the new division's stretches and pauses, with the times and distances that your readings give them.
-- Each credited repeat begins and ends within the slack of its pace. It's within a quarter of its length, or 5 seconds or 25 meters. At most a quarter of its time is slow or paused, and it averages less than twice its target speed. So its average pace, pauses and all, is at most a third slower than the slack allows.
+- A jump that's a stretch of its own adds nothing to a repeat's time, distance or pace, unless it comes straight after a stretch that's too slow for the slack. Then it counts in full.
+- Each credited repeat begins and ends within the slack of its pace, and not with a jump. It's within a quarter of its length, or 5 seconds or 25 meters. At most a quarter of its time is slow, paused or in jumps that are left out, and it averages less than twice its target speed. So its average pace, with all that time counted in, is at most a third slower than the slack allows.
 - No planned repeat is credited twice, and no stretch is credited to two repeats. Repeats are credited in the plan's order.
 - Where a recovery was planned between one credited repeat and the next, there's a pause between them, or a stretch that's slower than the earlier one's last. So you paused or slowed down between any two that had a recovery planned between them.
 - No other way to credit those stretches by these rules credits more repeats. The rules are in src/rules.stet.
 - The table of stretches has a row for each stretch and pause of the new division, and names one as a repeat just when it's credited to that repeat.
-- The line `Ran` gives the number of credits. A repeat is called skipped, there and in its row, just when it has none. Otherwise its row gives the time, distance and pace of the credited stretches, without their pauses.
+- The line `Ran` gives the number of credits. A repeat is called skipped, there and in its row, just when it has none. Otherwise its row gives the time, distance and pace of the credited stretches, without their pauses or the jumps that are left out.
 - A typed penalty is used as it is, and without a plan the default is 10. With a plan, each of 10, 5 and 2 is tried, unless every repeat is credited already. The report comes whole from one of those tries, no try credits more repeats, and a tie goes to the highest.
 - When the command exits with 0, it has printed that report, for your files and options, and nothing else. `--help` is the exception.
 
@@ -100,7 +101,7 @@ The proofs don't show that a report is always printed. They say nothing of a run
 
 **Only tested:**
 - That no other division at all scores better. The tests try every division of short runs, and an unpruned search on longer ones.
-- That the division splits the run where a repeat begins and ends, so that the repeats she ran can be credited and easy running isn't taken for one.
+- That the division splits the run where a repeat or a jump begins and ends, so that the repeats she ran can be credited and easy running isn't taken for one.
 - Which of several lineups with equally many credits is taken, and so which of several equal repeats is called skipped.
 - Which of the other stretches are called warm-up, recovery, extra effort or cool-down, and the recoveries that are reported.
 - That the report for a chosen penalty is the same as for that one typed, which takes Python to give the same answers each time.

@@ -2,7 +2,7 @@
 // lap button would have measured it.
 import ./parts { Part }
 import ./plan { Length, Pace, Repeat }
-import ./rules { counts_as, elapsed_seconds, running_centimeters, running_seconds }
+import ./rules { as_counted, counts_as, elapsed_seconds, running_centimeters, running_seconds }
 import ./run { Run, recorded_distance }
 import ./units { centimeters_per_km }
 
@@ -39,13 +39,6 @@ pub fn total(laps: [Lap]) -> Lap {
   Lap { seconds: laps.sum(lap => lap.seconds), centimeters: laps.sum(lap => lap.centimeters) }
 }
 
-// Paces are worked out from this, so that a pause doesn't slow them.
-pub fn running_total(laps: [Lap]) -> Lap {
-  claim result.seconds == running_seconds(laps) and result.centimeters == running_centimeters(laps)
-
-  total(laps.filter(lap => not lap.is_paused))
-}
-
 pub fn Lap.is_fast(self, target: Pace, slack: Slack) -> Bool {
   not @is_paused and @seconds * centimeters_per_km * 100 <= @centimeters * target * (100 + slack)
 }
@@ -53,6 +46,35 @@ pub fn Lap.is_fast(self, target: Pace, slack: Slack) -> Bool {
 // Twice the target speed is a jump in the GPS position, and not running.
 pub fn Lap.is_jump(self, target: Pace) -> Bool {
   @seconds * centimeters_per_km * 2 <= @centimeters * target
+}
+
+// Returns the lap at `at` as it counts for the repeat. A jump is treated as a pause, unless it
+// follows a slow stretch, when it's the watch catching up after a stall.
+fn counted_lap(effort: [Lap], at: Size, repeat: Repeat, slack: Slack) -> Lap {
+  claim as_counted(effort[..at + 1], repeat, slack)
+    == as_counted(effort[..at], repeat, slack) + [result]
+
+  lap = effort[at]
+  follows_stall =
+    at > 0 and not effort[at - 1].is_paused and not effort[at - 1].is_fast(repeat.pace, slack)
+  if lap.is_jump(repeat.pace) and not follows_stall { Lap { ..lap, is_paused: true } } else { lap }
+}
+
+// A repeat's pace is worked out from this, so that a pause doesn't slow it or a jump quicken it.
+pub fn running_total(effort: [Lap], repeat: Repeat, slack: Slack) -> Lap {
+  claim result.seconds == running_seconds(as_counted(effort, repeat, slack))
+  claim result.centimeters == running_centimeters(as_counted(effort, repeat, slack))
+
+  var running = Lap {}
+  for at in 0..effort.size {
+    invariant running.seconds == running_seconds(as_counted(effort[..at], repeat, slack))
+    invariant running.centimeters == running_centimeters(as_counted(effort[..at], repeat, slack))
+
+    lap = counted_lap(effort, at, repeat, slack)
+    if not lap.is_paused { running = running.plus(lap) }
+  }
+
+  running
 }
 
 pub fn Lap.is_slower_than(self, other: Lap) -> Bool {
@@ -116,27 +138,34 @@ pub fn attempts_from(laps: [Lap], first: Size, repeat: Repeat, slack: Slack) -> 
     }
   }
 
-  if not laps[first].is_fast(repeat.pace, slack) { return [] }
+  if not laps[first].is_fast(repeat.pace, slack) or laps[first].is_jump(repeat.pace) { return [] }
 
   var attempts = List<Attempt>(), running = Lap {}, elapsed = 0, fast_seconds = 0
   for at in first..laps.size {
     // The totals so far are the ones that the rules speak of.
-    invariant elapsed == elapsed_seconds(laps[first..at])
-    invariant running.seconds == running_seconds(laps[first..at])
-      and running.centimeters == running_centimeters(laps[first..at])
-    invariant elapsed - fast_seconds == rules.slow_or_paused_seconds(laps[first..at], repeat, slack)
+    invariant elapsed == elapsed_seconds(as_counted(laps[first..at], repeat, slack))
+    invariant running.seconds == running_seconds(as_counted(laps[first..at], repeat, slack))
+    invariant running.centimeters == running_centimeters(as_counted(laps[first..at], repeat, slack))
+    invariant elapsed - fast_seconds
+      == rules.slow_or_paused_seconds(as_counted(laps[first..at], repeat, slack), repeat, slack)
 
-    lap = laps[at]
+    invariant every end in first + 1..=at {
+      if counts_as(laps[first..end], repeat, slack) {
+        any attempt in attempts { attempt.end == end }
+      }
+    }
+
+    lap = counted_lap(laps[first..], at - first, repeat, slack)
     elapsed += lap.seconds
     if not lap.is_paused { running = running.plus(lap) }
 
-    spec done = laps[first..at + 1]
+    spec done = as_counted(laps[first..at + 1], repeat, slack)
     prove running.seconds == running_seconds(done)
       and running.centimeters == running_centimeters(done)
     if running.overruns(repeat.length) {
       // More laps would only make it longer.
       prove every end in at + 1..=laps.size { not counts_as(laps[first..end], repeat, slack) } by {
-        rules.running_only_grows(laps, first, at + 1, end)
+        rules.running_only_grows(laps[first..end], at + 1 - first, repeat, slack)
       }
 
       break
@@ -147,7 +176,9 @@ pub fn attempts_from(laps: [Lap], first: Size, repeat: Repeat, slack: Slack) -> 
     // A wait at a road doesn't spoil a repeat, but two efforts with a recovery between aren't one.
     fast_seconds += lap.seconds
     if not running.is_about(repeat.length) or fast_seconds * 4 < elapsed * 3 { continue }
-    if running.is_jump(repeat.pace) { continue }
+
+    // Even a jump that counts as running can't end the repeat, or double its speed.
+    if lap.is_jump(repeat.pace) or running.is_jump(repeat.pace) { continue }
 
     attempts.push(Attempt { first, end: at + 1, miss: running.miss_from(repeat) })
   }

@@ -41,3 +41,42 @@ test "neither a pause nor a jump in position is a repeat" {
   expect fitted("400m at 3:45", [ran(45, 400)]) is none
     and fitted("400m at 3:45", [ran(46, 400)]) == 1
 }
+
+const half_done = ran(45, 200)
+
+// Returns the seconds and meters that count toward 400 m at 3:45, if the laps are that repeat.
+fn counted(laps: [Lap]) -> (Int, Int)? {
+  repeat = plan.parse("400m at 3:45")[0]
+  if not attempts_from(laps, 0, repeat, 15).any(attempt => attempt.end == laps.size) { return none }
+  running = running_total(laps, repeat, 15)
+  (running.seconds, running.centimeters / 100)
+}
+
+test "a jump is a stretch at twice the target speed or more" {
+  expect counted([half_done, ran(9, 80), half_done]) == (90, 400)
+  expect counted([half_done, ran(9, 79), half_done]) == (99, 479)
+}
+
+test "no jump begins or ends a repeat, even after a stall" {
+  expect counted([ran(1, 30), half_done, half_done]) is none
+  expect counted([half_done, half_done, ran(1, 30)]) is none
+  expect counted([half_done, half_done, ran(5, 0), ran(1, 30)]) is none
+}
+
+test "a jump's time counts toward the quarter that may be slow or paused" {
+  expect counted([half_done, paused(20), ran(10, 500), half_done]) == (90, 400)
+  expect counted([half_done, paused(20), ran(11, 500), half_done]) is none
+}
+
+test "only a jump that comes straight after a slow stretch counts as running" {
+  jump = ran(1, 30)
+  expect counted([half_done, ran(13, 50), jump, half_done]) == (104, 480)
+  expect counted([half_done, ran(13, 51), jump, half_done]) == (103, 451)
+  expect counted([half_done, ran(5, 0), jump, jump, half_done]) == (96, 430)
+  expect counted([half_done, ran(5, 0), paused(10), jump, half_done]) == (95, 400)
+}
+
+test "catching up can't bring a repeat to twice the target speed" {
+  expect counted([ran(20, 90), ran(4, 0), ran(1, 220), ran(20, 90)]) is none
+  expect counted([ran(20, 90), ran(4, 0), ran(1, 219), ran(20, 90)]) == (45, 399)
+}

@@ -159,6 +159,10 @@ test "a repeat that gives up its closest fit ends where it and its recovery fit 
   expect spans("2 x 400m at 3:45 recovery 20s", laps) == [(0, 1), (3, 4)]
 }
 
+test "a jump is judged by the pace of each repeat" {
+  expect done("400m at 8:00\n400m at 3:45", [ran(45, 200), ran(45, 200)]) == [2]
+}
+
 type EffortCount = Int where 1 <= it <= 8
 type BriskSeconds = Int where 241 <= it <= 276  // For a kilometer. The slack of 4:00 ends at 4:36.
 

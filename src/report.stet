@@ -95,13 +95,16 @@ fn table_of(rows: [List<Text>], number_columns: Size) -> Text {
   unicode.format_table(rows, List.filled(number_columns, unicode.Align.right))
 }
 
-fn effort_cells(effort: [Lap], repeat: Repeat) -> List<Text> {
+fn effort_cells(effort: [Lap], repeat: Repeat, slack: Slack) -> List<Text> {
   claim result.size == 4
-  claim result[0] == clock(running_total(effort).seconds)
-  claim result[1] == meters(running_total(effort).centimeters)
-  claim result[2] == pace(running_total(effort).seconds, running_total(effort).centimeters)
+  claim result[0] == clock(running_total(effort, repeat, slack).seconds)
+  claim result[1] == meters(running_total(effort, repeat, slack).centimeters)
+  claim result[2] == pace(
+    running_total(effort, repeat, slack).seconds,
+    running_total(effort, repeat, slack).centimeters,
+  )
 
-  ran = running_total(effort)
+  ran = running_total(effort, repeat, slack)
   behind = seconds_per_km(ran.seconds, ran.centimeters) - repeat.pace
   [
     clock(ran.seconds),
@@ -123,7 +126,13 @@ spec fn is_skipped(index: Int, credits: [Credit]) -> Bool {
   every credit in credits { credit.repeat != index }
 }
 
-fn repeat_row(index: Size, repeat: Repeat, analysis: Analysis, roles: [Role]) -> List<Text> {
+fn repeat_row(
+  index: Size,
+  repeat: Repeat,
+  analysis: Analysis,
+  roles: [Role],
+  slack: Slack,
+) -> List<Text> {
   // It says "skipped" if the repeat has no credit, and otherwise measures the credited laps.
   claim result.size >= 3 and result[0] == "{index + 1}"
   claim if is_skipped(index, analysis.credits) {
@@ -132,7 +141,7 @@ fn repeat_row(index: Size, repeat: Repeat, analysis: Analysis, roles: [Role]) ->
     result.size >= 6 and any credit in analysis.credits {
       credit.repeat == index
         and credit.end <= analysis.laps.size
-        and result[2..6] == effort_cells(analysis.laps[credit.first..credit.end], repeat)
+        and result[2..6] == effort_cells(analysis.laps[credit.first..credit.end], repeat, slack)
     }
   }
 
@@ -142,21 +151,26 @@ fn repeat_row(index: Size, repeat: Repeat, analysis: Analysis, roles: [Role]) ->
 
   effort = analysis.laps[credit.first..credit.end]
   recovery = laps_for(:recovery(index), analysis.laps, roles)
-  planned + effort_cells(effort, repeat) + recovery_cells(recovery, repeat)
+  planned + effort_cells(effort, repeat, slack) + recovery_cells(recovery, repeat)
 }
 
-fn repeat_rows(repeats: [Repeat], analysis: Analysis, roles: [Role]) -> List<List<Text>> {
+fn repeat_rows(
+  repeats: [Repeat],
+  analysis: Analysis,
+  roles: [Role],
+  slack: Slack,
+) -> List<List<Text>> {
   // Below the heading, each repeat has one row, in order.
   claim result.size == repeats.size + 1
   claim every index, repeat in repeats {
-    result[index + 1] == repeat_row(index, repeat, analysis, roles)
+    result[index + 1] == repeat_row(index, repeat, analysis, roles, slack)
   }
 
   var rows: List<List<Text>> = [
     ["Repeat", "Planned", "Time", "Distance", "Pace", "Off by", "Recovery", "Taken"],
   ]
 
-  for index, repeat in repeats { rows.push(repeat_row(index, repeat, analysis, roles)) }
+  for index, repeat in repeats { rows.push(repeat_row(index, repeat, analysis, roles, slack)) }
   rows
 }
 
@@ -239,8 +253,9 @@ pub fn with_plan(run: Run, repeats: [Repeat], slack: Slack, choice: Choice) -> T
   }
 
   // The table of repeats and the line "Ran" come from the same credits.
-  claim any repeat_rows(its_repeats, its_analysis, _) returned rows {
+  claim any repeat_rows(its_repeats, its_analysis, _, its_slack) returned rows {
     its_repeats == repeats
+      and its_slack == slack
       and identical(its_analysis, choice.analysis)
       and result.contains(table_of(rows, 7) + tally(choice.analysis.credits, repeats.size))
   }
@@ -249,7 +264,7 @@ pub fn with_plan(run: Run, repeats: [Repeat], slack: Slack, choice: Choice) -> T
   assigned = roles.assign(chosen.laps, repeats, chosen.credits, slack)
   division_text(run, chosen.comparison, assigned)
     + "\n"
-    + table_of(repeat_rows(repeats, chosen, assigned), 7)
+    + table_of(repeat_rows(repeats, chosen, assigned, slack), 7)
     + tally(chosen.credits, repeats.size)
     + lowering(choice)
     + advice(chosen, assigned, repeats, slack)

@@ -21,6 +21,8 @@ pub spec fn ends_in_stall(laps: [Lap], repeat: Repeat, slack: Int) -> Bool {
 
 // The laps as they count for the repeat. A jump is as good as a pause, unless it follows a stall.
 pub spec fn as_counted(effort: [Lap], repeat: Repeat, slack: Int) -> [Lap] {
+  claim elapsed_seconds(result) == elapsed_seconds(effort)
+
   last = effort.last() else return []
   earlier = effort[..effort.size - 1]
   is_left_out = is_jump(last, repeat) and not ends_in_stall(earlier, repeat, slack)
@@ -142,10 +144,17 @@ pub proof fn no_recovery_is_run_through(
   }
 }
 
-pub proof fn running_only_grows(laps: [Lap], first: Int, end: Int, later: Int) {
-  require 0 <= first <= end <= later <= laps.size
-  claim running_seconds(laps[first..end]) <= running_seconds(laps[first..later])
-  claim running_centimeters(laps[first..end]) <= running_centimeters(laps[first..later])
+pub proof fn running_only_grows(effort: [Lap], end: Int, repeat: Repeat, slack: Int) {
+  require 0 <= end <= effort.size
+
+  spec start = as_counted(effort[..end], repeat, slack)
+  spec whole = as_counted(effort, repeat, slack)
+  claim running_seconds(start) <= running_seconds(whole)
+  claim running_centimeters(start) <= running_centimeters(whole)
+
+  if end < effort.size {
+    running_only_grows(effort[..effort.size - 1], end, repeat, slack)
+  }
 }
 
 // Unless it follows a stall, a jump adds nothing to a repeat's time or distance, and so nothing to
@@ -169,14 +178,15 @@ pub proof fn a_jump_adds_nothing(
   }
 }
 
-// Easy jogging earns nothing, however it's mixed with faster laps. Even with its pauses counted in,
-// an effort's average pace is at most a third slower than the slack allows.
+// Easy jogging earns nothing, however it's mixed with faster laps. Even with the time of its
+// pauses and jumps counted in, an effort's average pace is at most a third slower than the slack
+// allows.
 pub proof fn no_effort_is_a_jog(effort: [Lap], repeat: Repeat, slack: Int) {
   require slack >= 0 and counts_as(effort, repeat, slack)
   claim elapsed_seconds(effort) * 30_000_000
-    <= running_centimeters(effort) * repeat.pace * (100 + slack) * 4
+    <= running_centimeters(as_counted(effort, repeat, slack)) * repeat.pace * (100 + slack) * 4
 
-  fast_seconds_cover_ground(effort, repeat, slack)
+  fast_seconds_cover_ground(as_counted(effort, repeat, slack), repeat, slack)
 }
 
 proof fn fast_seconds_cover_ground(laps: [Lap], repeat: Repeat, slack: Int) {
