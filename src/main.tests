@@ -754,3 +754,57 @@ test "a GPS jump in or beside a repeat changes nothing in its row" (
   jumpy = clean[..at] + [Leg.go(seconds, speed)] + clean[at..]
   with_tool(() => { expect row_for(jumpy) == row_for(clean) })
 }
+
+test "a sprint past the line doesn't hide the recovery" with scenarios {
+  expected = """
+    Run: 1,831 m in 9:40, with 0 pauses
+
+    Division       Stretches  Unsteadiness  Penalties    Score
+    old (halving)          6        0.0044    50.0000  50.0044
+    new (optimal)          6        0.0044    50.0000  50.0044
+    Lower is better, and each extra stretch costs 10. The divisions are the same.
+
+    From    To  Time  Distance     Pace  Workout
+    0:00  2:00  2:00     300 m  6:40/km  warm-up
+    2:00  3:30  1:30     400 m  3:45/km  repeat 1
+    3:30  3:40  0:10      65 m  2:34/km  extra effort
+    3:40  5:10  1:30     216 m  6:57/km  recovery 1
+    5:10  6:40  1:30     400 m  3:45/km  repeat 2
+    6:40  9:40  3:00     450 m  6:40/km  cool-down
+
+    Repeat        Planned  Time  Distance     Pace  Off by  Recovery  Taken
+         1  400 m at 3:45  1:30     400 m  3:45/km     0 s      1:30  1:30, 216 m
+         2  400 m at 3:45  1:30     400 m  3:45/km     0 s      1:30  -
+    Ran 2 of 2 repeats.
+
+    """
+
+  laps = [ran(120, 300), ran(90, 400), ran(10, 65), ran(90, 216), ran(90, 400), ran(180, 450)]
+  expect_report("2 x 400m at 3:45 recovery 90s", laps, 5, expected)
+}
+
+test "a sprint past the line doesn't hide the last recovery either" with scenarios {
+  expected = """
+    Run: 1,386 m in 8:10, with 0 pauses
+
+    Division       Stretches  Unsteadiness  Penalties    Score
+    old (halving)          5        0.0022    40.0000  40.0022
+    new (optimal)          5        0.0022    40.0000  40.0022
+    Lower is better, and each extra stretch costs 10. The divisions are the same.
+
+    From    To  Time  Distance      Pace  Workout
+    0:00  2:00  2:00     300 m   6:40/km  warm-up
+    2:00  3:30  1:30     400 m   3:45/km  repeat 1
+    3:30  3:40  0:10      65 m   2:34/km  extra effort
+    3:40  5:10  1:30     135 m  11:07/km  recovery 1
+    5:10  8:10  3:00     486 m   6:10/km  cool-down
+
+    Repeat        Planned  Time  Distance     Pace  Off by  Recovery  Taken
+         1  400 m at 3:45  1:30     400 m  3:45/km     0 s      1:30  1:30, 135 m
+    Ran 1 of 1 repeat.
+
+    """
+
+  laps = [ran(120, 300), ran(90, 400), ran(10, 65), ran(90, 135), ran(180, 486)]
+  expect_report("400m at 3:45 recovery 90s", laps, 5, expected)
+}
