@@ -92,3 +92,34 @@ test "a GPS jump in easy running changes no role, and hides no repeat" (
   expect named(jumpy) == named(clean)
   expect not may_hide(plan.parse("400m at 3:45")[0], jumpy, jumpy.map(_ => Role.easy), 15)
 }
+
+type Sprints = Int where 0 <= it <= 3
+type Rest = jogged | stopped | both | long | with_stride
+type Rounds = List<(Sprints, Rest)> where 1 <= it.size <= 5
+
+table laps_of(rest: Rest) -> List<Lap> {
+  :jogged      => [jog]
+  :stopped     => [paused(90)]
+  :both        => [ran(40, 90), paused(50)]
+  :long        => [ran(300, 700)]
+  :with_stride => [jog, ran(15, 75), jog]
+}
+
+test "sprints after a repeat are extra efforts, and change no other role" (rounds: Rounds) {
+  sprint = ran(10, 65)
+  repeats = plan.parse("{rounds.size} x 400m at 3:45 {each("", "recovery 90s", "recovery 200m")}")
+  var laps: List<Lap> = [easy]
+  for (sprints, rest) in rounds {
+    laps += [quarter] + List.filled(sprints, sprint) + laps_of(rest)
+  }
+
+  if each(false, true) { laps.push(easy) }
+
+  clean = laps.filter(lap => lap != sprint)
+  var expected = assign(clean, repeats, lineup.line_up(clean, repeats, 15), 15)
+  for at, lap in laps {
+    if lap == sprint { expected.insert(at, :extra_effort) }
+  }
+
+  expect assign(laps, repeats, lineup.line_up(laps, repeats, 15), 15) == expected
+}
