@@ -4,7 +4,6 @@
 - The penalties 10, 5 and 2 have been tried only on simulated sessions, and should be tried on her real ones.
 - Should a repeat that fades count by its average pace? Today it has to end within the slack. So 250 m at 3:35 and 150 m at 4:25 isn't credited as 400 m at 3:45, though it averages 3:54.
 - Should the plan's repeats be able to split a stretch? Today they can't, so equal repeats that were run at one pace with no recovery are one stretch, and are called skipped.
-- Should fast running that adjoins a repeat end its recovery? Today a sprint past the end of a repeat is an extra effort, and the jog after it isn't reported as a recovery. It could be counted with the repeat.
 - Should a reading in the same second as the one before be skipped? Today the run is refused, which rules out a watch that records more than once a second.
 - Should half the slack be exact for an extra effort? Today it's rounded down, so it's 7% for a slack of 15.
 
@@ -35,6 +34,6 @@
 - A recovery is overlong by the plan's time or distance for it. Her shortest recovery after an equal repeat takes the plan's place if none was planned, or if all of them overran it by more than a quarter and skipped repeats don't explain them all. So a lone recovery that wasn't planned is never overlong, and nor is standing still when a distance was planned.
 - A repeat ends where it fits its length and pace best, unless ending elsewhere credits more repeats.
 - An uncredited stretch is an extra effort if it's no slower than a planned pace by half the slack, rounded down to a whole percent. It isn't one if both of its neighbors are faster, or if it has twice the speed of the plan's fastest pace, which is a GPS error.
-- A recovery lasts until the next effort. After the last effort, it's only told from the cool-down if it's a stretch or pause of about the planned length.
+- A recovery begins after its repeat, and after any extra efforts that directly follow it. It lasts until the next effort. After the last effort, it's only told from the cool-down if it's a stretch or pause of about the planned length.
 - If the Python module fails at any penalty that's tried, there's no report.
 - A line of the plan has at most 999 repeats, and a pace is at most 60:00. `--pause` is from 2 to 3600, `--slack` from 0 to 100, and `--penalty` from 0 to 1000000.

@@ -39,22 +39,25 @@ fn is_dip(laps: [Lap], at: Size) -> Bool {
     and laps[at + 1].is_faster_than(laps[at])
 }
 
-// Returns where the recovery after a credited repeat ends.
-fn recovery_end(roles: [Role], laps: [Lap], credit: Credit, repeat: Repeat) -> Size {
-  proved require roles.size == laps.size
-  claim every at in credit.end..result { roles[at] == :easy }
+// A recovery begins after any extra efforts that directly follow its repeat, such as a sprint past
+// the line.
+fn recovery_start(roles: [Role], credit: Credit) -> Size {
+  sprints = roles[credit.end..].find_where(role => role != :extra_effort) else return roles.size
+  credit.end + sprints
+}
 
-  planned = repeat.recovery else return credit.end
-  if roles[credit.end..].find_where(role => role != :easy) is some(easy_laps) {
-    return credit.end + easy_laps
+// Returns where the repeat's recovery ends, if it begins with the lap `start`.
+fn recovery_end(roles: [Role], laps: [Lap], start: Size, repeat: Repeat) -> Size {
+  proved require roles.size == laps.size
+  claim every at in start..result { roles[at] == :easy }
+
+  planned = repeat.recovery else return start
+  if roles[start..].find_where(role => role != :easy) is some(easy_laps) {
+    return start + easy_laps
   }
 
   // The last recovery usually runs into the cool-down, and only counts if it stands apart.
-  if laps.get(credit.end) is some(next) and next.is_about(planned) {
-    credit.end + 1
-  } else {
-    credit.end
-  }
+  if laps.get(start) is some(next) and next.is_about(planned) { start + 1 } else { start }
 }
 
 // Whether every credited lap is named as its repeat.
@@ -100,8 +103,9 @@ pub fn assign(laps: [Lap], repeats: [Repeat], credits: [Credit], slack: Slack) -
   for credit in credits {
     invariant are_roles_of(roles, laps, credits)
 
-    end = recovery_end(roles, laps, credit, repeats[credit.repeat])
-    roles[credit.end..end].fill(:recovery(credit.repeat))
+    start = recovery_start(roles, credit)
+    end = recovery_end(roles, laps, start, repeats[credit.repeat])
+    roles[start..end].fill(:recovery(credit.repeat))
   }
 
   if roles.find_where(role => role != :easy) is some(first) { roles[..first].fill(:warm_up) }

@@ -50,9 +50,15 @@ test "an extra effort is under twice the speed of the plan's fastest pace" {
 
 test "a lap on pace is a recovery only if both of its neighbors are faster" {
   expect named([quarter, ran(47, 200), ran(84, 400)]) == "repeat 1, recovery 1, repeat 2"
-  expect named([quarter, ran(47, 200), jog, quarter]) == "repeat 1, extra effort, easy, repeat 2"
+  expect named([quarter, ran(47, 200), jog, quarter])
+    == "repeat 1, extra effort, recovery 1, repeat 2"
   expect named([quarter, jog, ran(47, 200), quarter])
     == "repeat 1, recovery 1, extra effort, repeat 2"
+}
+
+test "extra efforts that last until the next repeat, or the run's end, leave no recovery" {
+  expect named([quarter, ran(141, 600), ran(100, 400)]) == "repeat 1, extra effort, repeat 2"
+  expect named([quarter, ran(10, 65)]) == "repeat 1, extra effort"
 }
 
 test "a repeat with no planned recovery is followed by none" {
