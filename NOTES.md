@@ -1,27 +1,25 @@
 # Notes
 
 ## Open questions
-- The penalties 10, 5 and 2 have been tried only on simulated sessions, and should be tried on her real ones.
-- Should a repeat that fades count by its average pace? Today it has to end within the slack. So 250 m at 3:35 and 150 m at 4:25 isn't credited as 400 m at 3:45, though it averages 3:54.
-- Should the plan's repeats be able to split a stretch? Today they can't, so equal repeats that were run at one pace with no recovery are one stretch, and are called skipped.
-- Should a reading in the same second as the one before be skipped? Today the run is refused, which rules out a watch that records more than once a second.
-- Should half the slack be exact for an extra effort? Today it's rounded down, so it's 7% for a slack of 15.
+- Can the watch's catching up end a repeat? The ticket says that a jump can't, and that one after a stall counts as running inside a repeat. Today it can't, or 178 m, a short stand and a jump of 130 m would be credited. So if the watch stalls at the very end, the repeat ends before the stall.
+- Should a jump straight after the last repeat be passed over, as a sprint is? Today it isn't, since a jump outside a repeat is named as before. So the last recovery is then called the cool-down, and Taken is "-".
 
 ## Rules that must always hold
 1. Every second of my run, from the first reading to the last, is in exactly one stretch or pause.
 2. No stretch spans a pause.
 3. The new division never scores worse than my old module's, by the same score and the same penalty. Both divisions are made and scored with the one penalty that the report names.
 4. No planned repeat is credited twice, and no running is credited to two repeats.
-5. Stretches that I ran near a repeat's length and pace get their credit, and easy jogging gets none, within the limits that README.md gives for gentle repeats.
+5. Stretches that I ran near a repeat's length and pace get their credit, and easy jogging gets none, within rules 8 and 9 and the limits that README.md gives.
 6. Leaving out `--penalty` never credits fewer repeats than typing 10, 5 or 2 would.
 7. A report that needs no lower penalty is exactly the one that `--penalty 10` gives.
 8. Where a recovery was planned between two credited repeats, I paused or slowed down between them.
 9. A jump adds nothing to a repeat's distance or pace, unless it follows a stall.
+10. As many repeats are credited as the rules allow.
 
 ## Other rules
 - A pause is a gap in the recording. Standing still with the watch running is a stretch like any other.
 - Fractions of a second are dropped, and distances are rounded to centimeters. Other columns are ignored, but the whole file has to be valid CSV in UTF-8, with one `time` and one `distance`.
-- A run is refused if it has fewer than two readings, an empty time or distance, a time that isn't in a later second than the one before, or a distance that falls or passes 10,000 km.
+- A run is refused if it has fewer than two readings, an empty time or distance, a time that falls, or a distance that falls or passes 10,000 km.
 - The distance over a gap that's too short to be a pause is spread evenly. Distance gained in a pause counts toward the run and a recovery, but toward no pace.
 - A stretch that a pause makes necessary isn't an extra one, and has no penalty.
 - A repeat counts as run if it's near its target pace and near its planned length.
@@ -30,10 +28,10 @@
 - A stall is a stretch that's too slow for the slack, and a pause isn't one. Only the jump straight after it counts as running, and not even that one can begin or end a repeat.
 - Outside a repeat, a jump is part of the warm-up, recovery, easy running or cool-down that it falls in, with its time and distance. The run's total distance keeps every jump.
 - If a recovery was planned between one credited repeat and the next, there has to be a pause between them, or a stretch that's slower than the earlier repeat's last stretch, by exact speeds. That includes the recovery of a repeat that was skipped.
-- As many repeats as possible are credited. Among equal repeats, an overlong recovery shows which was skipped. Without one, the last are called skipped.
+- Among equal repeats, an overlong recovery shows which was skipped. Without one, the last are called skipped.
 - A recovery is overlong by the plan's time or distance for it. Her shortest recovery after an equal repeat takes the plan's place if none was planned, or if all of them overran it by more than a quarter and skipped repeats don't explain them all. So a lone recovery that wasn't planned is never overlong, and nor is standing still when a distance was planned.
 - A repeat ends where it fits its length and pace best, unless ending elsewhere credits more repeats.
-- An uncredited stretch is an extra effort if it's no slower than a planned pace by half the slack, rounded down to a whole percent. It isn't one if both of its neighbors are faster, or if it has twice the speed of the plan's fastest pace, which is a GPS error.
+- A stretch that's fast enough for an extra effort isn't one if both of its neighbors are faster, or if it has twice the speed of the plan's fastest pace, which is a GPS error.
 - A recovery begins after its repeat, and after any extra efforts that directly follow it. It lasts until the next effort. After the last effort, it's only told from the cool-down if it's a stretch or pause of about the planned length.
 - If the Python module fails at any penalty that's tried, there's no report.
 - A line of the plan has at most 999 repeats, and a pace is at most 60:00. `--pause` is from 2 to 3600, `--slack` from 0 to 100, and `--penalty` from 0 to 1000000.

@@ -45,7 +45,7 @@ Repeat        Planned     Time  Distance     Pace  Off by  Recovery  Taken
 Ran 5 of 6 repeats. Skipped: 4.
 ```
 
-**The run** is a CSV file with the columns `time` and `distance`. Times are seconds, or timestamps such as `2027-01-07T18:30:00Z`. Distances are the meters covered so far.
+**The run** is a CSV file with the columns `time` and `distance`. Times are seconds, or timestamps such as `2027-01-07T18:30:00Z`. Distances are the meters covered so far. Two readings in one second are refused, so a watch mustn't record more often than that.
 
 **The plan** is optional. Each line has an effort and its target pace per kilometer, and may have a count and a recovery. Leave out the warm-up and the cool-down.
 
@@ -60,7 +60,7 @@ Ran 5 of 6 repeats. Skipped: 4.
 | `--pause SECONDS` | 10 | The shortest gap between readings that's a pause. |
 | `--slack PERCENT` | 15 | How much slower than its target pace a repeat may be. |
 
-**The penalty** that you type is always used as it is. If you type none, it's 10 without a plan. With a plan, it's whichever of 10, 5 and 2 credits the most repeats, and a tie goes to the highest. The report is the one that typing that penalty gives, and if it isn't 10, one more line says so:
+**The penalty** that you type is always used as it is. If you type none, it's 10 without a plan. With a plan, it's whichever of 10, 5 and 2 credits the most repeats, and a tie goes to the highest. These three have been tried only on simulated sessions. The report is the one that typing that penalty gives, and if it isn't 10, one more line says so:
 
     Ran 10 of 10 repeats.
     The penalty was lowered to 5, because 10 finds 0 of the repeats.
@@ -69,9 +69,13 @@ A very noisy recording can't settle whether a gentle repeat was run, and a low p
 
 A penalty near 0 cuts the run into very short stretches. If the recoveries were within the slack of the target pace, or none were planned, the fast running may then be shared among more repeats than you ran, each up to a quarter short.
 
+**A repeat** has to end within the slack, so one that fades past it gets no credit, whatever it averages, unless the part before the fade is long enough by itself. 250 m at 3:35 and then 150 m at 4:25 isn't 400 m at 3:45 until you raise `--slack`. The plan never splits a stretch, so equal repeats that you ran at one pace with no recovery are one long stretch, and are called skipped.
+
+**An extra effort** is an uncredited stretch that's within half the slack of a planned pace, or faster. The half is rounded down to a whole percent, so it's 7% for a slack of 15.
+
 **A planned recovery** takes a pause, or a stretch that's slower than the last one of the repeat before it. A noisy recording can fool this rule at any penalty, since one stretch that's slower by a hair will do. Recoveries within the slack may then be credited as repeats, as they may if the plan has no recovery. Lower `--slack` until it leaves them out.
 
-**A jump** in the GPS position is a stretch at twice a repeat's target speed or more. It can't begin or end the repeat. Inside one, it's named as the repeat, but like a pause it adds nothing to the repeat's time, distance or pace. A jump does still count if the division doesn't set it apart. So does one that comes straight after slow running inside a repeat, since that's taken for the watch catching up after a stall.
+**A jump** in the GPS position is a stretch at twice a repeat's target speed or more. It can't begin or end the repeat. Inside one, it's named as the repeat, but like a pause it adds nothing to the repeat's time, distance or pace. A jump does still count if the division doesn't set it apart. So does one that comes straight after slow running inside a repeat, since that's taken for the watch catching up after a stall. A jump straight after the last repeat hides that repeat's recovery.
 
 A stretch's unsteadiness is the sum, over its seconds, of the squared difference from its average speed in m/s. A division's score is its stretches' unsteadiness plus the penalties. You can change the score in python/steady.py and build again, as long as it gives whole numbers that never fall when a stretch is made longer. None may be negative, and a division's may add up to 10^18 at most.
 

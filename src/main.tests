@@ -732,6 +732,21 @@ test "a watch that catches up after a stall loses none of the repeat" with scena
   expect_report("400m at 3:45", laps, 5, expected)
 }
 
+test "a repeat that fades past the slack is only credited if the slack is raised" with scenarios {
+  with_tool(() => {
+    write_session("400m at 3:45", :go(60, 250), [:go(54, 465), :go(40, 377)], :go(60, 250))
+    expect credited(run_command("session.csv plan.txt").stdout) == 0
+    expect credited(run_command("session.csv plan.txt --slack 20").stdout) == 1
+  })
+}
+
+test "equal repeats that are run as one stretch are called skipped" with scenarios {
+  with_tool(() => {
+    write_session("2 x 400m at 3:45", :go(60, 250), [:go(180, 445)], :go(60, 250))
+    expect run_command("session.csv plan.txt").stdout.contains("Skipped: 1, 2.\n")
+  })
+}
+
 type PartSeconds = Int where 15 <= it <= 60
 type JumpSeconds = Int where 1 <= it <= 5
 type JumpSpeed = Int where 1500 <= it <= 30_000  // In cm/s, and enough to be set apart.
