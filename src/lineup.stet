@@ -329,6 +329,8 @@ fn best_lineup(laps: [Lap], repeats: [Repeat], slack: Slack, timetable: Timetabl
 
   while next is some(at) {
     invariant most == credits.size + if next is some(link) { made[link].count } else { 0 }
+
+    // The next link comes before all the credits so far, and the first of them may follow it.
     invariant if next is some(link) {
       link < made.size and every credit in credits { precedes(made[link].credit, credit, repeats) }
     }

@@ -139,8 +139,6 @@ pub proof fn no_recovery_is_run_through(
 
   if planned >= credits[earlier + 1].repeat {
     no_recovery_is_run_through(credits, laps, repeats, slack, earlier + 1, later, planned)
-  } else {
-    prove rests_between(laps, credits[earlier].end - 1, credits[later].first)
   }
 }
 
