@@ -163,6 +163,12 @@ test "a jump is judged by the pace of each repeat" {
   expect done("400m at 8:00\n400m at 3:45", [ran(45, 200), ran(45, 200)]) == [2]
 }
 
+test "a brisk recovery isn't credited for making the gap before it fit the plan" {
+  (effort, brisk) = (ran(240, 1000), ran(each(241, 270), 1000))
+  laps = [easy, brisk, effort, brisk, effort, brisk, easy]
+  expect spans("3 x 1km at 4:00 recovery {each("90s", "2km")}", laps) == [(2, 3), (4, 5)]
+}
+
 type EffortCount = Int where 1 <= it <= 8
 type BriskSeconds = Int where 241 <= it <= 276  // For a kilometer. The slack of 4:00 ends at 4:36.
 
