@@ -180,8 +180,12 @@ test "however brisk her recoveries are, just her efforts are credited" (
   var laps: List<Lap> = [easy, brisk]
   for _ in 0..count { laps += [ran(240, 1000), brisk] }
 
-  lines = "{count + each(0, 1, 2)} x 1km at 4:00 recovery {each("1km", "90s")}"
-  expect spans(lines, laps + [easy]) == List.filled_by(count, at => (at * 2 + 2, at * 2 + 3))
+  efforts = List.filled_by(count, at => (at * 2 + 2, at * 2 + 3))
+  for recovery in ["400m", "1km", "2km", "90s", "{seconds}s", "10min"] {
+    for planned in count..=count + 2 {
+      expect spans("{planned} x 1km at 4:00 recovery {recovery}", laps + [easy]) == efforts
+    }
+  }
 }
 
 // A repeat can end after several of these, so the closest fit isn't always the one to take.
