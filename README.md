@@ -73,7 +73,7 @@ A penalty near 0 cuts the run into very short stretches. If the recoveries were 
 
 **An extra effort** is an uncredited stretch that's within half the slack of a planned pace, or faster. The half is rounded down to a whole percent, so it's 7% for a slack of 15.
 
-**A planned recovery** takes a pause, or a stretch that's slower than the last one of the repeat before it. A noisy recording can fool this rule at any penalty, since one stretch that's slower by a hair will do. Recoveries within the slack may then be credited as repeats, as they may if the plan has no recovery. Lower `--slack` until it leaves them out.
+**A planned recovery** takes a pause, or a stretch that's slower than the last one of the repeat before it. A noisy recording can fool this rule at any penalty, since one stretch that's slower by a hair will do. Recoveries within the slack may then be credited as repeats, as they may if the plan has no recovery, or if they fit the repeat better than your efforts do. Lower `--slack` until it leaves them out.
 
 **A jump** in the GPS position is a stretch at twice a repeat's target speed or more. It can't begin or end the repeat. Inside one, it's named as the repeat, but like a pause it adds nothing to the repeat's time, distance or pace. A jump does still count if the division doesn't set it apart. So does one that comes straight after slow running inside a repeat, since that's taken for the watch catching up after a stall. A jump straight after the last repeat hides that repeat's recovery.
 

@@ -1,7 +1,7 @@
 // Lines the laps up with the plan. It credits as many repeats as it can, in order, and of the ways
 // to do that it takes the closest in lengths, paces and recoveries. The recoveries are what tell
 // which of several equal repeats was skipped.
-import ./laps { Lap, Slack, attempts_from, miss, total }
+import ./laps { Attempt, Lap, Slack, attempts_from, miss, total }
 import ./plan { Amount, Length, Repeat }
 import ./rules { is_earned, is_fullest, is_lineup, may_follow, precedes, rests_between }
 import ./units { centimeters_per_km }
@@ -10,7 +10,8 @@ import ./units { centimeters_per_km }
 pub data Credit { repeat: Size, first: Size, end: Size } where first < end
 
 // The best lineup that ends with `credit`. `previous` is the position of the one that it extends.
-// A compromise is a credit that doesn't end where it would fit its repeat best.
+// A compromise is a credit that doesn't end where it would fit its repeat best, or that looks like
+// the repeat's recovery.
 data Chain {
   credit: Credit,
   previous: Size? = none,
@@ -220,6 +221,15 @@ fn best_lead(
   best
 }
 
+// Whether the attempt begins by slowing down from a closer one, as the repeat's recovery would.
+// `misses` has the least miss of the attempts that end before each lap.
+fn looks_like_recovery(attempt: Attempt, misses: [Int?], laps: [Lap], repeat: Repeat) -> Bool {
+  earlier_miss = misses[attempt.first] else return false
+  repeat.recovery is not none
+    and earlier_miss < attempt.miss
+    and laps[attempt.first].is_slower_than(laps[attempt.first - 1])
+}
+
 // What can follow a chain depends only on its last repeat and where that ends. So of the chains
 // that end with the repeat at `index`, this keeps just the best for each end.
 fn chains_by_end(
@@ -247,6 +257,7 @@ fn chains_by_end(
   }
 
   var by_end: List<Chain?> = List.filled(laps.size + 1, none)
+  var misses: List<Int?> = List.filled(laps.size + 1, none)
   for first in 0..laps.size {
     invariant every end, slot in by_end {
       if slot is some(chain) { chain.credit.repeat == index and chain.credit.end == end }
@@ -275,10 +286,13 @@ fn chains_by_end(
         by_end[done.end] is some(kept) and kept.count >= lead.count
       }
 
+      is_compromise =
+        attempt != closest or looks_like_recovery(attempt, misses, laps, repeats[index])
+      misses[attempt.end] = min(attempt.miss, misses[attempt.end] else attempt.miss)
       chain = Chain {
         ..lead,
         credit: Credit { repeat: index, first, end: attempt.end },
-        compromises: lead.compromises + if attempt == closest { 0 } else { 1 },
+        compromises: lead.compromises + if is_compromise { 1 } else { 0 },
         miss: lead.miss + attempt.miss,
       }
 

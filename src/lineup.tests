@@ -169,6 +169,12 @@ test "a brisk recovery isn't credited for making the gap before it fit the plan"
   expect spans("3 x 1km at 4:00 recovery {each("90s", "2km")}", laps) == [(2, 3), (4, 5)]
 }
 
+test "running that follows a closer fit is still credited if that credits more" {
+  laps = [quarter, ran(95, 400)]
+  expect spans("400m at 3:45\n400m at 3:45 recovery 90s", laps) == [(0, 1), (1, 2)]
+  expect spans("400m at 3:45 recovery 90s", [ran(80, 400), quarter]) == [(1, 2)]
+}
+
 type EffortCount = Int where 1 <= it <= 8
 type BriskSeconds = Int where 241 <= it <= 276  // For a kilometer. The slack of 4:00 ends at 4:36.
 
