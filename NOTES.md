@@ -1,8 +1,7 @@
 # Notes
 
 ## Open questions
-- Can the watch's catching up end a repeat? The ticket says that a jump can't, and that one after a stall counts as running inside a repeat. Today it can't, or 178 m, a short stand and a jump of 130 m would be credited. So if the watch stalls at the very end, the repeat ends before the stall.
-- Should a jump straight after the last repeat be passed over, as a sprint is? Today it isn't, since a jump outside a repeat is named as before. So the last recovery is then called the cool-down, and Taken is "-".
+- Should an export that uses a prefix without declaring it be read? The ticket says that prefixes don't matter, and that broken XML is refused. Today any declared prefix will do, and an undeclared one is refused as broken XML, even inside extensions.
 
 ## Rules that must always hold
 1. Every second of my run, from the first reading to the last, is in exactly one stretch or pause.
@@ -15,11 +14,20 @@
 8. Where a recovery was planned between two credited repeats, I paused or slowed down between them.
 9. A jump adds nothing to a repeat's distance or pace, unless it follows a stall.
 10. As many repeats are credited as the rules allow.
+11. No stretch spans a stop of my watch.
+12. Every point of an export is either a reading or counted as left out.
+13. An export with no marked stop gives the same report as a CSV of its readings, apart from the line `Left out`.
 
 ## Other rules
-- A pause is a gap in the recording. Standing still with the watch running is a stretch like any other.
-- Fractions of a second are dropped, and distances are rounded to centimeters. Other columns are ignored, but the whole file has to be valid CSV in UTF-8, with one `time` and one `distance`.
-- A run is refused if it has fewer than two readings, an empty time or distance, a time that falls, or a distance that falls or passes 10,000 km.
+- A pause is a gap in the recording that's `--pause` seconds or more, or that an export marks as a stop. Standing still with the watch running is a stretch like any other.
+- Fractions of a second are dropped, and distances are rounded to centimeters. A CSV's other columns are ignored, but the whole file has to be valid CSV in UTF-8, with one `time` and one `distance`.
+- A run is refused if it has fewer than two readings, a time that falls, or a distance that falls or passes 10,000 km, even one that's added up from positions. A CSV is also refused for an empty time or distance.
+- An export is refused for a value that can't be read or is out of range, even in a point that would be left out. Its times have to be timestamps, and not seconds. Latitudes go to ±90, and longitudes to ±180.
+- An export with several faults is refused for its XML first, then for several activities, then for its earliest faulty point. One that isn't UTF-8 is broken XML, whatever encoding it declares.
+- Each sport of a multisport session in a TCX is an activity.
+- If a point gives a value twice, the first counts. A `lat` or `lon` with no prefix goes before one with a prefix.
+- Several marks between two neighboring readings make one pause. A mark before the first reading or after the last does nothing, and one beside a left-out point still counts.
+- In GPX, each total is rounded to centimeters, and not each step. An unmarked gap keeps its distance, even if it's a pause.
 - The distance over a gap that's too short to be a pause is spread evenly. Distance gained in a pause counts toward the run and a recovery, but toward no pace.
 - A stretch that a pause makes necessary isn't an extra one, and has no penalty.
 - A repeat counts as run if it's near its target pace and near its planned length.

@@ -75,7 +75,7 @@ A penalty near 0 cuts the run into very short stretches. If the recoveries were 
 
 **A planned recovery** takes a pause, or a stretch that's slower than the last one of the repeat before it. A noisy recording can fool this rule at any penalty, since one stretch that's slower by a hair will do. Recoveries within the slack may then be credited as repeats, as they may if the plan has no recovery, or if they fit the repeat better than your efforts do. Lower `--slack` until it leaves them out.
 
-**A jump** in the GPS position is a stretch at twice a repeat's target speed or more. It can't begin or end the repeat. Inside one, it's named as the repeat, but like a pause it adds nothing to the repeat's time, distance or pace. A jump does still count if the division doesn't set it apart. So does one that comes straight after slow running inside a repeat, since that's taken for the watch catching up after a stall. A jump straight after the last repeat hides that repeat's recovery.
+**A jump** in the GPS position is a stretch at twice a repeat's target speed or more. It can't begin or end the repeat. Inside one, it's named as the repeat, but like a pause it adds nothing to the repeat's time, distance or pace. A jump does still count if the division doesn't set it apart. So does one that comes straight after slow running inside a repeat, since that's taken for the watch catching up after a stall. Catching up can't end a repeat, so if the watch stalls at the very end, the repeat ends before the stall. A jump straight after the last repeat hides that repeat's recovery, which is then called the cool-down.
 
 A stretch's unsteadiness is the sum, over its seconds, of the squared difference from its average speed in m/s. A division's score is its stretches' unsteadiness plus the penalties. You can change the score in python/steady.py and build again, as long as it gives whole numbers that never fall when a stretch is made longer. None may be negative, and a division's may add up to 10^18 at most.
 
