@@ -6,7 +6,8 @@ pub type Centimeters = Int where 0 <= it <= 1_000_000_000
 // The shortest gap between two readings that counts as a pause, in seconds.
 pub type PauseGap = Int where 2 <= it <= 3600, "has to be from 2 to 3600 seconds"
 
-pub data Reading { second: Size, distance: Centimeters }
+// `follows_stop` says that the watch marked a stop between this reading and the one before.
+pub data Reading { second: Size, distance: Centimeters, follows_stop: Bool = false }
 
 pub type Run { pub readonly readings: List<Reading>, pub readonly pause_gap: PauseGap }
   claim @readings.size >= 2 and @readings[0].second == 0
@@ -70,17 +71,21 @@ pub fn Run.speeds(self, start: Size, end: Size) -> List<Int> {
   List.filled_by(end - start, offset => @distance(start + offset, start + offset + 1))
 }
 
-// Whether nothing was recorded from `start` to `end`, and that's long enough to be a pause.
+// Whether nothing was recorded from `start` to `end`, and that's a marked stop or a long enough
+// gap.
 pub spec fn is_pause(run: Run, start: Int, end: Int) -> Bool {
-  end - start >= run.pause_gap and any at in 1..run.readings.size {
-    run.readings[at - 1].second == start and run.readings[at].second == end
+  any at in 1..run.readings.size {
+    run.readings[at - 1].second == start
+      and run.readings[at].second == end
+      and (run.readings[at].follows_stop or end - start >= run.pause_gap)
   }
 }
 
 // Whether no second from `start` up to `end` falls in a pause.
 pub spec fn avoids_pauses(run: Run, start: Int, end: Int) -> Bool {
   every at in 1..run.readings.size {
-    if run.readings[at].second - run.readings[at - 1].second >= run.pause_gap {
+    gap = run.readings[at].second - run.readings[at - 1].second
+    if run.readings[at].follows_stop or gap >= run.pause_gap {
       end <= run.readings[at - 1].second or run.readings[at].second <= start
     }
   }
@@ -107,7 +112,7 @@ pub fn Run.sections(self) -> List<Section> {
 
     start = @readings[at - 1].second
     end = @readings[at].second
-    if end - start < @pause_gap { continue }
+    if end - start < @pause_gap and not @readings[at].follows_stop { continue }
 
     if resumed < start {
       sections.push(Section { start: resumed, end: start, is_paused: false })

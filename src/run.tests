@@ -23,3 +23,16 @@ test "readings whose distance falls make no run" {
   expect Run.of([Reading { second: 0, distance: 5 }, Reading { second: 1, distance: 4 }], 10)
     is none
 }
+
+test "a marked stop is one pause, however short or long, unless it's before the first reading" {
+  gap = each(1, 9, 10, 60)
+  readings: List<Reading> = [
+    Reading { second: 0, distance: 0, follows_stop: true },
+    Reading { second: 5, distance: 1500 },
+    Reading { second: 5 + gap, distance: 1600, follows_stop: true },
+    Reading { second: 6 + gap, distance: 1900 },
+  ]
+
+  run = Run.of(readings, 10) else panic("the readings are in order")
+  expect run.sections() == [running(0, 5), paused(5, 5 + gap), running(5 + gap, 6 + gap)]
+}
