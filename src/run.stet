@@ -9,7 +9,11 @@ pub type PauseGap = Int where 2 <= it <= 3600, "has to be from 2 to 3600 seconds
 // `follows_stop` says that the watch marked a stop between this reading and the one before.
 pub data Reading { second: Size, distance: Centimeters, follows_stop: Bool = false }
 
-pub type Run { pub readonly readings: List<Reading>, pub readonly pause_gap: PauseGap }
+pub type Run {
+  pub readonly readings: List<Reading>,
+  pub readonly pause_gap: PauseGap,
+  pub readonly left_out: Size,  // How many of an export's points aren't readings.
+}
   claim @readings.size >= 2 and @readings[0].second == 0
   claim every later in 0..@readings.size {
     every earlier in 0..later { @readings[earlier].second < @readings[later].second }
@@ -19,14 +23,14 @@ pub type Run { pub readonly readings: List<Reading>, pub readonly pause_gap: Pau
 
 // Returns none unless there are two readings or more, in order of time and starting at 0, and the
 // distance never falls.
-pub fn Run.of(take readings: List<Reading>, pause_gap: PauseGap) -> Run? {
+pub fn Run.of(take readings: List<Reading>, pause_gap: PauseGap, left_out: Size = 0) -> Run? {
   if readings.size < 2 or readings[0].second != 0 { return none }
   for at in 1..readings.size {
     if readings[at].second <= readings[at - 1].second { return none }
     if readings[at].distance < readings[at - 1].distance { return none }
   }
 
-  Run { readings, pause_gap }
+  Run { readings, pause_gap, left_out }
 }
 
 pub fn Run.seconds(self) -> Size { @readings[@readings.size - 1].second }

@@ -1,0 +1,64 @@
+// Makes a run of an export's points, and decides which of them are readings.
+import ./run { Centimeters, PauseGap, Reading, Run }
+
+// A point that has all its values. `marks` counts the marks of a stop that come before it.
+pub data Fix { second: Int, distance: Centimeters, marks: Size }
+
+pub table Problem | message: Str {
+  bad_time        | "the time has to be a timestamp such as 2027-01-07T18:30:00Z"
+  time_fell       | "the time is earlier than the last reading's"
+  bad_distance    | "the distance has to be in meters, from 0 to 10000000"
+  distance_fell   | "the distance is less than the last reading's, but has to be the total so far"
+}
+
+pub type Point = whole(Fix) | incomplete | unreadable(Problem)
+
+pub type BadTrack =
+  | bad_point(number: Size, problem: Problem)
+  | too_short(left_out: Size, points: Size)
+
+BadTrack is Shown {
+  fn text(self) -> Text {
+    match self {
+      :bad_point(number, problem) => "point {number}: {problem.message}"
+      :too_short(left_out, points) => "a run needs at least two readings "
+        + "(left out {left_out.with_commas()} of {points.with_noun("point", "points")})"
+    }
+  }
+}
+
+pub fn to_run(points: [Point], pause_gap: PauseGap) -> Run {
+  claim if succeeds { result.pause_gap == pause_gap }
+
+  var readings = List<Reading>(), left_out: Size = 0, last: Fix? = none, first_second = 0
+  for at, point in points {
+    if point is :unreadable(problem) { fail BadTrack.bad_point(at + 1, problem) }
+    fix = new_fix(point, last) else {
+      left_out += 1
+      continue
+    }
+
+    if last is none { first_second = fix.second }
+    before = last else fix
+    if fix.second < before.second { fail BadTrack.bad_point(at + 1, :time_fell) }
+    if fix.distance < before.distance { fail BadTrack.bad_point(at + 1, :distance_fell) }
+
+    follows_stop = fix.marks != before.marks
+    readings.push(Reading {
+      second: fix.second - first_second,
+      distance: fix.distance,
+      follows_stop,
+    })
+
+    last = fix
+  }
+
+  if readings.size < 2 { fail BadTrack.too_short(left_out, points.size) }
+  Run.of(readings, pause_gap, left_out) else panic("the readings were checked as they were made")
+}
+
+// Returns none if the point is left out.
+fn new_fix(point: Point, last: Fix?) -> Fix? {
+  :whole(fix) = point else return none
+  if last?.second == fix.second { none } else { fix }
+}
