@@ -33,7 +33,7 @@ fn parse_stamp(cell: Str) -> Stamp? {
   Stamp { second: try seconds.floor().to_int(0, last_second), is_timestamp: false }
 }
 
-fn parse_distance(cell: Str) -> Centimeters? {
+pub fn parse_distance(cell: Str) -> Centimeters? {
   meters = try cell.to_float()
   Centimeters.of(try (meters * 100.0).round().to_int())
 }

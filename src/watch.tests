@@ -1,0 +1,33 @@
+// Writes exports for the other tests.
+import time
+
+// This is 2027-01-07T18:30:00Z, which the seconds below count from.
+pub const start = 1_799_346_600
+
+pub fn stamp(second: Int) -> Text { time.format(Moment.from_seconds(start + second)) }
+
+pub fn element(name: Str, children: [Text]) -> Text { "<{name}>{children.join("\n")}</{name}>" }
+
+pub fn trackpoint(when: Str, meters: Str) -> Text {
+  "<Trackpoint><Time>{when}</Time><DistanceMeters>{meters}</DistanceMeters></Trackpoint>"
+}
+
+// Each track is a list of points. The lap's totals are wrong, since nothing should read them.
+pub fn lap(tracks: [List<Text>]) -> Text {
+  totals = "<TotalTimeSeconds>135</TotalTimeSeconds><DistanceMeters>466.0</DistanceMeters>"
+  "<Lap>{totals}{tracks.map(points => element("Track", points)).join("\n")}</Lap>"
+}
+
+pub fn activity(laps: [Text]) -> Text {
+  "<Activity Sport='Running'><Id>{stamp(0)}</Id>{laps.join("\n")}</Activity>"
+}
+
+const declaration = `<?xml version="1.0" encoding="UTF-8"?>`
+
+pub fn tcx(activities: Str) -> Text {
+  """
+    {declaration}
+    <TrainingCenterDatabase xmlns="urn:example:tcx" xmlns:x="urn:example:more">
+    <Activities>{activities}</Activities></TrainingCenterDatabase>
+    """
+}
