@@ -5,19 +5,21 @@ import io
 import system
 import ./analysis { Choice, usual_penalty }
 import ./division
+import ./export
 import ./laps { Slack }
 import ./old_module { WrongAnswer }
 import ./plan { Repeat }
 import ./report
 import ./run { PauseGap, Run }
 import ./run_file
+import ./track
 import ./units { Points }
 
 type PenaltyPoints = Points where 0 <= it <= 1_000_000, "has to be from 0 to 1000000"
 
 // Divides a run into stretches of steady pace, and lines them up with the planned workout.
 data Options {
-  run: cli.File,            // a CSV file with the columns time and distance
+  run: cli.File,            // a TCX export (.tcx), or a CSV file with the columns time and distance
   plan: cli.File?,          // a text file with lines such as: 6 x 400m at 3:45 recovery 90s
   penalty: PenaltyPoints?,  // what each extra stretch adds to the score (10, 5 or 2 by default)
   pause: PauseGap = 10,     // the shortest gap in the recording that's a pause
@@ -39,8 +41,18 @@ fn read_text(file: cli.File) -> Text {
   io.read_text(file.path()) catch e { fail Failure.bad_input("{e.unquoted()}") }
 }
 
+fn read_points(file: cli.File, format: export.Format) -> List<track.Point> {
+  contents = io.read(file.path()) catch e { fail Failure.bad_input("{e.unquoted()}") }
+  export.points(contents, format) catch e { fail Failure.bad_input("{file}: {e}") }
+}
+
 fn read_run(file: cli.File, pause_gap: PauseGap) -> Run {
   claim if succeeds { result.pause_gap == pause_gap }
+
+  if export.format_of(file.text()) is some(format) {
+    points = read_points(file, format)
+    return track.to_run(points, pause_gap) catch e { fail Failure.bad_input("{file}: {e}") }
+  }
 
   text = read_text(file)
   run_file.parse(text, pause_gap) catch e { fail Failure.bad_input("{file}: {e}") }

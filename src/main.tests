@@ -5,6 +5,7 @@ import server/scenarios { CommandResult, run_command, write_file }
 import ./laps { Lap }
 import ./old_module { OldModule }
 import ./units { clock }
+import ./watch { activity, stamp, tcx, trackpoint, trackpoints }
 import ./workouts { Leg, on_and_off, paused, ran }
 
 fn with_tool(scene: fn()) {
@@ -822,4 +823,158 @@ test "a sprint past the line doesn't hide the last recovery either" with scenari
 
   laps = [ran(120, 300), ran(90, 400), ran(10, 65), ran(90, 135), ran(180, 486)]
   expect_report("400m at 3:45 recovery 90s", laps, 5, expected)
+}
+
+// The run's name is the first of the arguments.
+fn expect_result(arguments: Str, document: Str, expected: CommandResult, plan: Str = "") {
+  with_tool(() => {
+    write_file(arguments.cut(' ').0, document)
+    write_file("plan.txt", plan)
+    expect run_command(arguments) == expected
+  })
+}
+
+test "a TCX export is read as it is, and a new lap is no boundary" with scenarios {
+  first = trackpoints(0, """
+    0 14 28 42 56 70 84 98 112 134 156 178 200 222 244 266 288 310
+    321 332 343 354 365 376 398.5 421 443.5 466
+    """)
+
+  second =
+    trackpoints(140, "488.5 511 533.5 556 578.5 591.5 604.5 617.5 630.5 643.5 656.5 669.5 682.5")
+  stdout = """
+    Run: 683 m in 3:20, with 0 pauses
+
+    Division       Stretches  Unsteadiness  Penalties    Score
+    old (halving)          5        0.0000    40.0000  40.0000
+    new (optimal)          5        0.0000    40.0000  40.0000
+    Lower is better, and each extra stretch costs 10. The divisions are the same.
+
+    From    To  Time  Distance     Pace  Workout
+    0:00  0:40  0:40     112 m  5:57/km  warm-up
+    0:40  1:25  0:45     198 m  3:47/km  repeat 1
+    1:25  1:55  0:30      66 m  7:35/km  recovery 1
+    1:55  2:40  0:45     203 m  3:42/km  repeat 2
+    2:40  3:20  0:40     104 m  6:25/km  cool-down
+
+    Repeat        Planned  Time  Distance     Pace  Off by  Recovery  Taken
+         1  200 m at 3:45  0:45     198 m  3:47/km    +2 s      0:30  0:30, 66 m
+         2  200 m at 3:45  0:45     203 m  3:42/km    -3 s      0:30  -
+    Ran 2 of 2 repeats.
+
+    """
+
+  document = tcx(activity([watch.lap([first]), watch.lap([second])]))
+  plan = "2 x 200m at 3:45 recovery 30s"
+  expect_result("run.tcx plan.txt", document, CommandResult { stdout }, plan)
+}
+
+test "a short stop is a pause in a repeat or a recovery, whatever --pause says" with scenarios {
+  tracks = [
+    trackpoints(0, "0 14 28 42 56 70 84 106 128 150 172"),
+    trackpoints(57, "174 196 218 240 262 284"),
+    trackpoints(90, "287 309 331 353 375 397 419 441 463 485 498 511 524 537 550 563"),
+  ]
+
+  stdout = """
+    Run: 563 m in 2:45, with 2 pauses
+
+    Division       Stretches  Unsteadiness  Penalties    Score
+    old (halving)          5        0.0000    20.0000  20.0000
+    new (optimal)          5        0.0000    20.0000  20.0000
+    Lower is better, and each extra stretch costs 10. The divisions are the same.
+
+    From    To  Time  Distance     Pace  Workout
+    0:00  0:30  0:30      84 m  5:57/km  warm-up
+    0:30  0:50  0:20      88 m  3:47/km  repeat 1
+    0:50  0:57  0:07       2 m   paused  repeat 1
+    0:57  1:22  0:25     110 m  3:47/km  repeat 1
+    1:22  1:30  0:08       3 m   paused  recovery 1
+    1:30  2:15  0:45     198 m  3:47/km  repeat 2
+    2:15  2:45  0:30      78 m  6:25/km  cool-down
+
+    Repeat        Planned  Time  Distance     Pace  Off by  Recovery  Taken
+         1  200 m at 3:45  0:45     198 m  3:47/km    +2 s      0:10  0:08, 3 m
+         2  200 m at 3:45  0:45     198 m  3:47/km    +2 s      0:10  -
+    Ran 2 of 2 repeats.
+
+    """
+
+  document = tcx(activity([watch.lap(tracks)]))
+  plan = "2 x 200m at 3:45 recovery 10s"
+  expect_result("run.tcx plan.txt --pause 60", document, CommandResult { stdout }, plan)
+}
+
+test "the report says how many points were left out" with scenarios {
+  first: List<Text> = [
+    "<Trackpoint><Time>{stamp(-4)}</Time></Trackpoint>",
+    trackpoint(stamp(0), "0"),
+    trackpoint(stamp(5), " 15 "),
+    trackpoint("2027-01-07T18:30:05.900Z", "14"),
+    trackpoint(stamp(10), "30"),
+    trackpoint(stamp(15), ""),
+    "<Trackpoint><DistanceMeters>50</DistanceMeters></Trackpoint>",
+    trackpoint(stamp(20), "60"),
+    trackpoint("2027-01-07T19:30:25+01:00", "75"),
+  ]
+
+  stdout = """
+    Run: 105 m in 0:35, with 1 pause
+    Left out 5 of 12 points.
+
+    Division       Stretches  Unsteadiness  Penalties   Score
+    old (halving)          2        0.0000     0.0000  0.0000
+    new (optimal)          2        0.0000     0.0000  0.0000
+    Lower is better, and each extra stretch costs 10. The divisions are the same.
+
+    From    To  Time  Distance     Pace
+    0:00  0:10  0:10      30 m  5:33/km
+    0:10  0:20  0:10      30 m   paused
+    0:20  0:35  0:15      45 m  5:33/km
+
+    """
+
+  document = tcx(activity([watch.lap([first]), watch.lap([trackpoints(25, "75 90 105")])]))
+  expect_result("RUN.TCX", "          {document}", CommandResult { stdout })
+}
+
+test "the counts of points have commas from 1,000" with scenarios {
+  points = trackpoints(0, "0 15") + ["<Trackpoint/>".repeat(1000)]
+  with_tool(() => {
+    write_file("run.tcx", tcx(activity([watch.lap([points])])))
+    write_file("plan.txt", "400m at 3:45")
+    expect run_command("run.tcx plan.txt").stdout.lines()[1] == "Left out 1,000 of 1,002 points."
+  })
+}
+
+test "a TCX export that can't be read is refused, with its name" with scenarios {
+  first: List<Text> = [
+    trackpoint(stamp(0), "0"),
+    "<Trackpoint><Time>{stamp(3)}</Time></Trackpoint>",
+    trackpoint(stamp(5), "15"),
+  ]
+
+  (document, message) = each(
+    (
+      tcx(activity([watch.lap([first]), watch.lap([trackpoints(10, "14 30")])])),
+      "point 4: the distance is less than the last reading's, but has to be the total so far",
+    ),
+    (
+      tcx(activity([watch.lap([first])]) + activity([watch.lap([trackpoints(60, "20 35")])])),
+      "it has more than one activity",
+    ),
+    (
+      tcx(activity([watch.lap([first[..2]])])),
+      "a run needs at least two readings (left out 1 of 2 points)",
+    ),
+    ("<gpx/>", "the XML's root has to be TrainingCenterDatabase"),
+  )
+
+  expect_result("run.tcx", document, refusal("run.tcx: {message}"))
+}
+
+test "a missing export is refused as a missing CSV is" with scenarios {
+  with_tool(() => {
+    expect run_command("lost.tcx") == refusal("lost.tcx: no such file or folder")
+  })
 }

@@ -16,6 +16,13 @@ fn summary(run: Run) -> Text {
   "Run: {distance} in {clock(run.seconds())}, with {pauses.with_noun("pause", "pauses")}\n"
 }
 
+fn omissions(run: Run) -> Text {
+  if run.left_out == 0 { return "" }
+
+  point_count = run.readings.size + run.left_out
+  "Left out {run.left_out.with_commas()} of {point_count.with_commas()} points.\n"
+}
+
 fn score_row(name: Str, division: Division) -> List<Text> {
   [
     name,
@@ -231,7 +238,7 @@ fn advice(analysis: Analysis, roles: [Role], repeats: [Repeat], slack: Slack) ->
 
 fn division_text(run: Run, comparison: Comparison, roles: [Role]) -> Text {
   rows = stretch_rows(run, comparison.optimal.parts, roles)
-  "{summary(run)}\n{scores(comparison)}\n{table_of(rows, 5)}"
+  "{summary(run)}{omissions(run)}\n{scores(comparison)}\n{table_of(rows, 5)}"
 }
 
 pub fn without_plan(run: Run, comparison: Comparison) -> Text {

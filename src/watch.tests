@@ -31,3 +31,9 @@ pub fn tcx(activities: Str) -> Text {
     <Activities>{activities}</Activities></TrainingCenterDatabase>
     """
 }
+
+// A point every five seconds, at each of the distances in meters.
+pub fn trackpoints(first_second: Int, distances: Str) -> List<Text> {
+  meters = distances.words().list()
+  List.filled_by(meters.size, at => trackpoint(stamp(first_second + at * 5), meters[at]))
+}
