@@ -1,11 +1,13 @@
-// Finds the points in a TCX export. Elements are known by their names without any prefix.
+// Finds the points in a TCX or GPX export. Elements are known by their names without any prefix.
 import time
 import xml
 import ./run_file { parse_distance }
+import ./sphere { Position }
 import ./track { Fix, Point, Problem }
 
 pub table Format | ending: Str | root: Str {
   tcx            | ".tcx"      | "TrainingCenterDatabase"
+  gpx            | ".gpx"      | "gpx"
 }
 
 pub fn format_of(file_name: Str) -> Format? {
@@ -37,6 +39,11 @@ fn parse_second(text: Str) -> Int? {
   moment.seconds()
 }
 
+fn parse_degrees(text: Str, limit: F64) -> F64? {
+  degrees = try text.to_float()
+  if degrees.abs() <= limit { degrees } else { none }
+}
+
 // Reads to the end of the element that has just opened. Returns the text of its first child with
 // each of the names, or "" if it has none. Deeper elements don't count.
 fn child_texts(edit reader: xml.Reader, names: [Str]) -> List<Text> {
@@ -49,6 +56,12 @@ fn child_texts(edit reader: xml.Reader, names: [Str]) -> List<Text> {
   }
 
   texts.map(text => text else "")
+}
+
+// Returns "" if there's no such attribute. One with no prefix goes before any that has one.
+fn attribute_text(reader: xml.Reader, name: Str) -> Text {
+  if reader.attribute(name) is some(value) { return value }
+  reader.attributes().first_where(attribute => attribute.name == name)?.value else ""
 }
 
 fn skip_element(edit reader: xml.Reader) {
@@ -65,7 +78,7 @@ fn tcx_point(time_text: Str, distance_text: Str, marks: Size) -> Point {
   }
 
   (some(second), some(distance)) = values else return :incomplete
-  :whole(Fix { second, distance, marks })
+  :whole(Fix { second, place: :distance(distance), marks })
 }
 
 fn activity_points(edit reader: xml.Reader) -> List<Point> {
@@ -105,6 +118,37 @@ fn tcx_points(edit reader: xml.Reader) -> List<Point> {
   activities.pop() else []
 }
 
+fn gpx_point(time_text: Str, lat: Str, lon: Str, marks: Size) -> Point {
+  values = (
+    value_of(time_text, :bad_time, parse_second),
+    value_of(lat, :bad_latitude, text => parse_degrees(text, 90.0)),
+    value_of(lon, :bad_longitude, text => parse_degrees(text, 180.0)),
+  ) catch problem {
+    return :unreadable(problem)
+  }
+
+  (some(second), some(latitude), some(longitude)) = values else return :incomplete
+  :whole(Fix { second, place: :position(Position { latitude, longitude }), marks })
+}
+
+fn gpx_points(edit reader: xml.Reader) -> List<Point> {
+  var points = List<Point>(), marks: Size = 0
+  while reader.next() is some(event) {
+    if event != :open { continue }
+    match reader.local_name {
+      "trk" => {}
+      "trkseg" => marks += 1
+      "trkpt" => {
+        (lat, lon) = (attribute_text(reader, "lat"), attribute_text(reader, "lon"))
+        points.push(gpx_point(child_texts(edit reader, ["time"])[0], lat, lon, marks))
+      }
+      else => skip_element(edit reader)
+    }
+  }
+
+  points
+}
+
 fn document_points(text: Str, format: Format) -> List<Point> {
   // Nothing here recurses, so the reader's limits would only refuse files that could be read.
   no_limits = xml.Limits { max_depth: Int.max_value(), max_attributes: Int.max_value() }
@@ -115,6 +159,7 @@ fn document_points(text: Str, format: Format) -> List<Point> {
 
   match format {
     :tcx => tcx_points(edit reader)
+    :gpx => gpx_points(edit reader)
   }
 }
 

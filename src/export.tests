@@ -1,14 +1,16 @@
 import ./run { Centimeters }
-import ./watch { activity, element, lap, stamp, tcx, trackpoint }
+import ./track { Place }
+import ./watch { activity, element, gpx, lap, stamp, tcx, trackpoint, trk, trkpt }
 
 fn measured(second: Int, distance: Centimeters, marks: Size = 0) -> Point {
-  :whole(Fix { second: watch.start + second, distance, marks })
+  :whole(Fix { second: watch.start + second, place: :distance(distance), marks })
 }
 
 fn in_tcx(point: Str) -> List<Point> { points(tcx(activity([lap([[point]])])), :tcx) }
 
 test "a format is known by how the name ends, capitals or not" {
   expect format_of(each("run.tcx", "RUN.TCX", "run.csv.Tcx", ".tcx")) == :tcx
+  expect format_of(each("run.gpx", "run.tcx.GPX")) == :gpx
   expect format_of(each("run.csv", "tcx", "run.tcx.csv", "runs.tcx/monday")) is none
 }
 
@@ -89,5 +91,54 @@ test "XML that's broken is refused, even where it would be ignored" {
 
 test "the root has to be the format's own" {
   expect points("<gpx/>", :tcx) fails BadExport.wrong_root(:tcx)
+  expect points(tcx(""), :gpx) fails BadExport.wrong_root(:gpx)
   expect points("<t:TrainingCenterDatabase xmlns:t='urn:other'/>", :tcx).is_empty()
+}
+
+fn located(second: Int, latitude: F64, longitude: F64, marks: Size = 1) -> Point {
+  place = Place.position(Position { latitude, longitude })
+  :whole(Fix { second: watch.start + second, place, marks })
+}
+
+fn in_gpx(point: Str) -> List<Point> { points(gpx(trk([[point]])), :gpx) }
+
+test "a position is accepted up to its limits" {
+  expect in_gpx(trkpt(stamp(0), " 90 ", "-180")) == [located(0, 90.0, -180.0)]
+  expect in_gpx(trkpt(stamp(0), "-90.0", "+180")) == [located(0, -90.0, 180.0)]
+}
+
+test "a position that's out of range or can't be read is found, even if another value is empty" {
+  (lat, lon) = each(("90.0001", "180.0001"), ("-90.0001", "-180.0001"), ("NaN", "1,5"))
+  when = each(stamp(0), "")
+  expect in_gpx(trkpt(when, lat, each("0", ""))) == [Point.unreadable(:bad_latitude)]
+  expect in_gpx(trkpt(when, each("0", ""), lon)) == [Point.unreadable(:bad_longitude)]
+  expect in_gpx(trkpt("soon", "", "")) == [Point.unreadable(:bad_time)]
+}
+
+test "a GPX point needs its own time, lat and lon" {
+  point = each(
+    "<trkpt lat='1' lon='2'><extensions><time>{stamp(0)}</time></extensions></trkpt>",
+    "<trkpt lat='1'><time>{stamp(0)}</time></trkpt>",
+    trkpt(stamp(0), " ", "2"),
+  )
+
+  expect in_gpx(point) == [Point.incomplete]
+}
+
+test "an attribute may have a prefix, but one without goes first" {
+  point = "<x:trkpt x:lat='9' lat='1' x:lon='2'><x:time>{stamp(0)}</x:time></x:trkpt>"
+  expect in_gpx(point) == [located(0, 1.0, 2.0)]
+}
+
+test "waypoints, routes and extensions have no points or marks" {
+  extensions = element("extensions", [trk([[trkpt("soon", "9", "9")]])])
+  others = "<wpt lat='99' lon='9'><time>soon</time></wpt><rte><rtept lat='9' lon='9'/></rte>"
+  document = gpx(others + extensions + trk([[extensions, trkpt(stamp(0), "1", "2")]]))
+  expect points(document, :gpx) == [located(0, 1.0, 2.0)]
+}
+
+test "each new segment is a mark, even if it's empty or in a new track" {
+  point = trkpt(stamp(0), "1", "2")
+  document = gpx(trk([[point, point], [point], []]) + trk([[point]]))
+  expect points(document, :gpx) == [1, 1, 2, 4].map(marks => located(0, 1.0, 2.0, marks))
 }

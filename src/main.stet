@@ -19,7 +19,7 @@ type PenaltyPoints = Points where 0 <= it <= 1_000_000, "has to be from 0 to 100
 
 // Divides a run into stretches of steady pace, and lines them up with the planned workout.
 data Options {
-  run: cli.File,            // a TCX export (.tcx), or a CSV file with the columns time and distance
+  run: cli.File,            // a TCX (.tcx) or GPX (.gpx) export, or a CSV with time and distance
   plan: cli.File?,          // a text file with lines such as: 6 x 400m at 3:45 recovery 90s
   penalty: PenaltyPoints?,  // what each extra stretch adds to the score (10, 5 or 2 by default)
   pause: PauseGap = 10,     // the shortest gap in the recording that's a pause

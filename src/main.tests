@@ -5,7 +5,7 @@ import server/scenarios { CommandResult, run_command, write_file }
 import ./laps { Lap }
 import ./old_module { OldModule }
 import ./units { clock }
-import ./watch { activity, stamp, tcx, trackpoint, trackpoints }
+import ./watch { activity, gpx, stamp, tcx, trackpoint, trackpoints, trk, trkpt }
 import ./workouts { Leg, on_and_off, paused, ran }
 
 fn with_tool(scene: fn()) {
@@ -976,5 +976,101 @@ test "a TCX export that can't be read is refused, with its name" with scenarios 
 test "a missing export is refused as a missing CSV is" with scenarios {
   with_tool(() => {
     expect run_command("lost.tcx") == refusal("lost.tcx: no such file or folder")
+  })
+}
+
+test "a GPX export's distances come from its positions" with scenarios {
+  positions = """
+    51.5000000,-0.0020000 51.5000755,-0.0018382 51.5001511,-0.0016764 51.5002266,-0.0015146
+    51.5003022,-0.0013528 51.5003777,-0.0011910 51.5004533,-0.0010292 51.5005288,-0.0008674
+    51.5006043,-0.0007056 51.5007231,-0.0004513 51.5008418,-0.0001971 51.5009605,0.0000572
+    51.5010792,0.0003115 51.5011979,0.0005657 51.5013166,0.0008200 51.5014353,0.0010742
+    51.5015540,0.0013285 51.5016727,0.0015828 51.5017321,0.0017099 51.5017914,0.0018370
+    51.5018508,0.0019641 51.5019102,0.0020913 51.5019695,0.0022184 51.5020289,0.0023455
+    51.5021503,0.0026056 51.5022717,0.0028656 51.5023931,0.0031257 51.5025145,0.0033857
+    51.5026359,0.0036457 51.5027573,0.0039058 51.5028787,0.0041658 51.5030001,0.0044258
+    51.5031215,0.0046859 51.5031917,0.0048361 51.5032618,0.0049864 51.5033320,0.0051366
+    51.5034021,0.0052869 51.5034723,0.0054371 51.5035424,0.0055874 51.5036126,0.0057376
+    51.5036827,0.0058878
+    """
+
+  var points = List<Text>()
+  for position in positions.words() {
+    (lat, some(lon)) = position.cut(',') else panic("each has a comma")
+    points.push(trkpt(stamp(points.size * 5), lat, lon))
+  }
+
+  stdout = """
+    Run: 682 m in 3:20, with 0 pauses
+
+    Division       Stretches  Unsteadiness  Penalties    Score
+    old (halving)          5        0.0012    40.0000  40.0012
+    new (optimal)          5        0.0012    40.0000  40.0012
+    Lower is better, and each extra stretch costs 10. The divisions are the same.
+
+    From    To  Time  Distance     Pace  Workout
+    0:00  0:40  0:40     112 m  5:57/km  warm-up
+    0:40  1:25  0:45     198 m  3:47/km  repeat 1
+    1:25  1:55  0:30      66 m  7:35/km  recovery 1
+    1:55  2:40  0:45     203 m  3:42/km  repeat 2
+    2:40  3:20  0:40     104 m  6:25/km  cool-down
+
+    Repeat        Planned     Time  Distance     Pace  Off by  Recovery  Taken
+         1  200 m at 3:45     0:45     198 m  3:47/km    +2 s      0:30  0:30, 66 m
+         2  200 m at 3:45     0:45     203 m  3:42/km    -3 s      0:30  -
+         3  200 m at 3:45  skipped
+    Ran 2 of 3 repeats. Skipped: 3.
+
+    """
+
+  plan = "3 x 200m at 3:45 recovery 30s"
+  expect_result("run.gpx plan.txt", gpx(trk([points])), CommandResult { stdout }, plan)
+}
+
+// A point every five seconds, at each of the longitudes. The times have no zone.
+fn on_equator(first_second: Int, longitudes: Str) -> List<Text> {
+  lons = longitudes.words().list()
+  List.filled_by(
+    lons.size,
+    at => trkpt(stamp(first_second + at * 5).trim_suffix("Z"), "0", lons[at]),
+  )
+}
+
+test "in GPX, a stop adds no distance, and an unmarked pause keeps its own" with scenarios {
+  before = on_equator(0, "179.9997000 179.9998349 179.9999698 -179.9998953 -179.9997604")
+  after = on_equator(21, "-179.9988611 -179.9987262 -179.9985913 -179.9984564 -179.9983215")
+    + on_equator(61, "-179.9978718 -179.9977369 -179.9976020 -179.9974671 -179.9973322")
+
+  stdout = """
+    Run: 230 m in 1:21, with 2 pauses
+
+    Division       Stretches  Unsteadiness  Penalties   Score
+    old (halving)          3        0.0000     0.0000  0.0000
+    new (optimal)          3        0.0000     0.0000  0.0000
+    Lower is better, and each extra stretch costs 10. The divisions are the same.
+
+    From    To  Time  Distance     Pace
+    0:00  0:20  0:20      60 m  5:33/km
+    0:20  0:21  0:01       0 m   paused
+    0:21  0:41  0:20      60 m  5:33/km
+    0:41  1:01  0:20      50 m   paused
+    1:01  1:21  0:20      60 m  5:33/km
+
+    """
+
+  expect_result("run.gpx", gpx(trk([[], before, []]) + trk([after, []])), CommandResult { stdout })
+}
+
+test "a GPX export that's cut short is refused, though its points would make a run" with scenarios {
+  whole = gpx(trk([on_equator(0, "179.9997000 179.9998349 179.9999698 -179.9998953 -179.9997604")]))
+  cut_short = whole.trim_suffix("</trkseg></trk></gpx>") + "\n"
+  message = "run.gpx: the XML is broken: the document ends too soon, on line 11, column 1"
+  expect_result("run.gpx", cut_short, refusal(message))
+}
+
+test "the help names the formats" with scenarios {
+  with_tool(() => {
+    help = run_command("--help").stdout
+    expect ["TCX", "GPX", "CSV"].all(format => help.contains(format))
   })
 }

@@ -3,6 +3,10 @@
 // Up to 10,000 km, which is as far as a run can go with every score sure to fit in an Int.
 pub type Centimeters = Int where 0 <= it <= 1_000_000_000
 
+pub fn to_centimeters(meters: F64) -> Centimeters? {
+  Centimeters.of(try (meters * 100.0).round().to_int())
+}
+
 // The shortest gap between two readings that counts as a pause, in seconds.
 pub type PauseGap = Int where 2 <= it <= 3600, "has to be from 2 to 3600 seconds"
 

@@ -1,7 +1,7 @@
 // Reads a run from a CSV file that has the columns `time` and `distance`.
 import csv
 import time
-import ./run { Centimeters, PauseGap, Reading, Run }
+import ./run { Centimeters, PauseGap, Reading, Run, to_centimeters }
 
 pub table Problem | message: Str {
   no_columns      | "the first line has to name the columns time and distance"
@@ -33,10 +33,7 @@ fn parse_stamp(cell: Str) -> Stamp? {
   Stamp { second: try seconds.floor().to_int(0, last_second), is_timestamp: false }
 }
 
-pub fn parse_distance(cell: Str) -> Centimeters? {
-  meters = try cell.to_float()
-  Centimeters.of(try (meters * 100.0).round().to_int())
-}
+pub fn parse_distance(cell: Str) -> Centimeters? { to_centimeters(try cell.to_float()) }
 
 fn find_column(names: [Text], name: Str, line: Size) -> Size {
   if names.count(other => other == name) > 1 {

@@ -1,14 +1,21 @@
 // Makes a run of an export's points, and decides which of them are readings.
-import ./run { Centimeters, PauseGap, Reading, Run }
+import ./run { Centimeters, PauseGap, Reading, Run, to_centimeters }
+import ./sphere { Position }
+
+// TCX gives the distance so far, and GPX a position.
+pub type Place = distance(Centimeters) | position(Position)
 
 // A point that has all its values. `marks` counts the marks of a stop that come before it.
-pub data Fix { second: Int, distance: Centimeters, marks: Size }
+pub data Fix { second: Int, place: Place, marks: Size }
 
 pub table Problem | message: Str {
   bad_time        | "the time has to be a timestamp such as 2027-01-07T18:30:00Z"
   time_fell       | "the time is earlier than the last reading's"
   bad_distance    | "the distance has to be in meters, from 0 to 10000000"
   distance_fell   | "the distance is less than the last reading's, but has to be the total so far"
+  bad_latitude    | "the latitude has to be in degrees, from -90 to 90"
+  bad_longitude   | "the longitude has to be in degrees, from -180 to 180"
+  too_far         | "the distance so far is more than 10000000 meters"
 }
 
 pub type Point = whole(Fix) | incomplete | unreadable(Problem)
@@ -31,6 +38,7 @@ pub fn to_run(points: [Point], pause_gap: PauseGap) -> Run {
   claim if succeeds { result.pause_gap == pause_gap }
 
   var readings = List<Reading>(), left_out: Size = 0, last: Fix? = none, first_second = 0
+  var meters = 0.0  // The steps between positions so far, with no rounding.
   for at, point in points {
     if point is :unreadable(problem) { fail BadTrack.bad_point(at + 1, problem) }
     fix = new_fix(point, last) else {
@@ -41,15 +49,22 @@ pub fn to_run(points: [Point], pause_gap: PauseGap) -> Run {
     if last is none { first_second = fix.second }
     before = last else fix
     if fix.second < before.second { fail BadTrack.bad_point(at + 1, :time_fell) }
-    if fix.distance < before.distance { fail BadTrack.bad_point(at + 1, :distance_fell) }
 
     follows_stop = fix.marks != before.marks
-    readings.push(Reading {
-      second: fix.second - first_second,
-      distance: fix.distance,
-      follows_stop,
-    })
+    if not follows_stop and (before.place, fix.place) is (:position(from), :position(to)) {
+      meters += from.meters_to(to)
+    }
 
+    distance = match fix.place {
+      :distance(given) => given
+      :position(_) => to_centimeters(meters) else fail BadTrack.bad_point(at + 1, :too_far)
+    }
+
+    if readings.last() is some(previous) and distance < previous.distance {
+      fail BadTrack.bad_point(at + 1, :distance_fell)
+    }
+
+    readings.push(Reading { second: fix.second - first_second, distance, follows_stop })
     last = fix
   }
 

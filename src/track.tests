@@ -1,5 +1,5 @@
 fn at(second: Int, distance: Centimeters, marks: Size = 0) -> Point {
-  :whole(Fix { second, distance, marks })
+  :whole(Fix { second, place: :distance(distance), marks })
 }
 
 fn readings(points: [Point]) -> List<(Int, Int)> {
@@ -47,4 +47,32 @@ test "the earliest faulty point is refused, counting those that were left out" {
 test "fewer than two readings make no run" {
   expect readings([]) fails BadTrack.too_short(0, 0)
   expect readings([at(0, 0), at(0, 5), :incomplete]) fails BadTrack.too_short(2, 3)
+}
+
+// On the equator, so many meters east of Greenwich.
+fn east(second: Int, meters: F64, marks: Size = 0) -> Point {
+  position = Position { latitude: 0.0, longitude: meters / 111_194.926_644_558_74 }
+  :whole(Fix { second, place: :position(position), marks })
+}
+
+test "the distance between positions starts at 0, and each total is rounded, not each step" {
+  points = List.filled_by(5, second => east(second, 500.0 + 0.004 * F64(second)))
+  expect readings(points) == [(0, 0), (1, 0), (2, 1), (3, 1), (4, 2)]
+}
+
+test "a step is measured from the last reading, and not from a point that was left out" {
+  points: List<Point> = [east(0, 0.0), east(0, 900.0), east(1, 3.0), east(2, 1.0)]
+  expect readings(points) == [(0, 0), (1, 300), (2, 500)]
+}
+
+test "the step across a stop adds no distance, but one across an unmarked pause does" {
+  points: List<Point> = [east(0, 0.0), east(20, 50.0), east(40, 90.0, 1), east(41, 93.0, 1)]
+  expect readings(points) == [(0, 0), (20, 5000), (40, 5000), (41, 5300)]
+  expect pauses(points) == [(0, 20), (20, 40)]
+}
+
+test "positions may add up to 10,000 km, and no more" {
+  points: List<Point> = [east(0, 0.0), east(1, 5_000_000.0), east(2, 0.0)]
+  expect readings(points)[2] == (2, 1_000_000_000)
+  expect readings(points + [east(3, 0.01)]) fails BadTrack.bad_point(4, :too_far)
 }

@@ -37,3 +37,25 @@ pub fn trackpoints(first_second: Int, distances: Str) -> List<Text> {
   meters = distances.words().list()
   List.filled_by(meters.size, at => trackpoint(stamp(first_second + at * 5), meters[at]))
 }
+
+pub fn trkpt(when: Str, lat: Str, lon: Str) -> Text {
+  extensions = "<extensions><x:time>soon</x:time></extensions>"
+  "<trkpt lat='{lat}' lon='{lon}'><ele>20</ele>{extensions}<time>{when}</time></trkpt>"
+}
+
+// Each segment is a list of points.
+pub fn trk(segments: [List<Text>]) -> Text {
+  name = "<name><![CDATA[Track & <hills>]]></name>"
+  "<trk>{name}{segments.map(points => element("trkseg", points)).join("\n")}</trk>"
+}
+
+pub fn gpx(tracks: Str) -> Text {
+  """
+    {declaration}
+    <gpx version="1.1" creator="phone" xmlns="urn:example:gpx" xmlns:x="urn:example:more">
+    <metadata><time>2027-01-07T21:00:00Z</time></metadata>
+    <wpt lat="10" lon="10"><time>2027-01-07T18:29:00Z</time></wpt>
+    <!-- <trkpt lat="0" lon="0"/> -->
+    {tracks}</gpx>
+    """
+}
