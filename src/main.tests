@@ -1074,3 +1074,46 @@ test "the help names the formats" with scenarios {
     expect ["TCX", "GPX", "CSV"].all(format => help.contains(format))
   })
 }
+
+type Gap = Int where 1 <= it <= 14
+type Speed = Int where 0 <= it <= 6
+type Entry = reading(Gap, Speed) | same_second(u8) | no_time | no_distance | new_lap
+type Entries = List<Entry> where it.size <= 40
+
+test "an export with no marked stop gives the report that a CSV of its readings does" (
+  entries: Entries,
+) with scenarios {
+  var laps: List<List<Text>> = [trackpoints(0, "0 15")], csv = "time,distance\n0,0\n5,15\n"
+  var second = 5, meters = 15
+  for entry in entries {
+    point = match entry {
+      :reading(gap, speed) => {
+        second += gap
+        meters += gap * speed
+        csv += "{second},{meters}\n"
+        trackpoint(stamp(second), "{meters}")
+      }
+      :same_second(other) => trackpoint(stamp(second), "{other}")
+      :no_time => trackpoint("", "0")
+      :no_distance => trackpoint(stamp(0), "")
+      :new_lap => {
+        laps.push([])
+        continue
+      }
+    }
+
+    laps[laps.size - 1].push(point)
+  }
+
+  left_out = entries.count(entry => entry is :same_second(_) | :no_time | :no_distance)
+  line = "Left out {left_out} of {laps.sum(points => points.size)} points.\n"
+  with_tool(() => {
+    write_file("run.csv", csv)
+    write_file("run.tcx", tcx(activity(laps.map(points => watch.lap([points])))))
+    write_file("plan.txt", "2 x 10s at 3:45 recovery 10s")
+    report = run_command("run.csv plan.txt").stdout
+    (summary, some(rest)) = report.cut('\n') else panic("no report")
+    stdout = if left_out == 0 { report } else { "{summary}\n{line}{rest}" }
+    expect run_command("run.tcx plan.txt") == CommandResult { stdout }
+  })
+}
