@@ -48,6 +48,9 @@ fn read_points(file: cli.File, format: export.Format) -> List<track.Point> {
 
 fn read_run(file: cli.File, pause_gap: PauseGap) -> Run {
   claim if succeeds { result.pause_gap == pause_gap }
+  claim if succeeds and export.format_of(file.text()) is not none {
+    any read_points returned points { track.is_run_of(result, points) }
+  }
 
   if export.format_of(file.text()) is some(format) {
     points = read_points(file, format)

@@ -17,6 +17,11 @@ fn summary(run: Run) -> Text {
 }
 
 fn omissions(run: Run) -> Text {
+  claim result.is_empty() == (run.left_out == 0)
+  claim if run.left_out > 0 {
+    result.starts_with("Left out {run.left_out.with_commas()} of ")
+  }
+
   if run.left_out == 0 { return "" }
 
   point_count = run.readings.size + run.left_out
@@ -243,6 +248,7 @@ fn division_text(run: Run, comparison: Comparison, roles: [Role]) -> Text {
 
 pub fn without_plan(run: Run, comparison: Comparison) -> Text {
   proved require is_comparison_of(comparison, run)
+  claim result.starts_with(summary(run) + omissions(run))
   claim result.ends_with(table_of(stretch_rows(run, comparison.optimal.parts, []), 5))
 
   division_text(run, comparison, [])
@@ -250,6 +256,7 @@ pub fn without_plan(run: Run, comparison: Comparison) -> Text {
 
 pub fn with_plan(run: Run, repeats: [Repeat], slack: Slack, choice: Choice) -> Text {
   proved require is_analysis_of(choice.analysis, run, repeats, slack)
+  claim result.starts_with(summary(run) + omissions(run))
 
   // It lists the new division's parts, and names them by the credits.
   claim any stretch_rows(its_run, parts, roles) returned rows {
