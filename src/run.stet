@@ -57,6 +57,8 @@ fn Run.distance_at(self, second: Size) -> Int {
   claim result == recorded_distance(self, second)
 
   next = @readings.partition_point(reading => reading.second < second)
+
+  // The binary search finds the reading that the spec's plain search does.
   prove @readings.find_where(reading => reading.second >= second) == next
   after = @readings[next]
   if after.second == second { return after.distance }
