@@ -45,7 +45,37 @@ Repeat        Planned     Time  Distance     Pace  Off by  Recovery  Taken
 Ran 5 of 6 repeats. Skipped: 4.
 ```
 
-**The run** is a CSV file with the columns `time` and `distance`. Times are seconds, or timestamps such as `2027-01-07T18:30:00Z`. Distances are the meters covered so far. Two readings in one second are refused, so a watch mustn't record more often than that.
+**The run** is an export if its name ends in `.tcx` or `.gpx`, capitals or not. Any other is a CSV file with the columns `time` and `distance`. Times are seconds, or timestamps such as `2027-01-07T18:30:00Z`. Distances are the meters covered so far. Two readings in one second are refused in a CSV.
+
+**An export** from a watch or a phone is read as it is:
+
+    tmp/main example/stride.tcx
+
+```
+Run: 230 m in 1:16, with 1 pause
+Left out 1 of 17 points.
+
+Division       Stretches  Unsteadiness  Penalties    Score
+old (halving)          3        0.2150    10.0000  10.2150
+new (optimal)          3        0.2150    10.0000  10.2150
+Lower is better, and each extra stretch costs 10. The divisions are the same.
+
+From    To  Time  Distance     Pace
+0:00  0:30  0:30      84 m  5:56/km
+0:30  0:36  0:06       2 m   paused
+0:36  1:01  0:25     111 m  3:46/km
+1:01  1:16  0:15      33 m  7:30/km
+```
+
+| | TCX | GPX |
+|-|-|-|
+| A point | Each `Trackpoint` of the one `Activity`, with its `Time` and `DistanceMeters` | Each `trkpt`, with its `time`, `lat` and `lon` |
+| The distance | The watch's own | The great-circle steps between readings, on a sphere of radius 6,371,000 m, except across a stop |
+| The mark of a stop | A further `Track` in the same `Lap`, but not a new `Lap` | A new `trkseg` |
+
+All else in the file is ignored, and a time with no zone is UTC. A point is left out if one of its values is missing or empty, or if it's in the same second as the last reading. A marked stop is a pause, however short, and whatever `--pause` says. An export is refused if its XML is broken or cut short, if it has several activities or fewer than two readings, or if a point is faulty. That point is named by its number, counting all points from 1.
+
+Paces from positions are rougher than the watch's own, since every wobble of the GPS counts as distance. So if you have a run in both formats, give the TCX.
 
 **The plan** is optional. Each line has an effort and its target pace per kilometer, and may have a count and a recovery. Leave out the warm-up and the cool-down.
 
@@ -57,7 +87,7 @@ Ran 5 of 6 repeats. Skipped: 4.
 | Option | Default | Meaning |
 |-|-|-|
 | `--penalty POINTS` | 10, 5 or 2 | What each extra stretch adds to the score. Lower it to find gentler changes of pace, or raise it for a noisy recording. |
-| `--pause SECONDS` | 10 | The shortest gap between readings that's a pause. |
+| `--pause SECONDS` | 10 | The shortest gap between readings that's a pause without a marked stop. |
 | `--slack PERCENT` | 15 | How much slower than its target pace a repeat may be. |
 
 **The penalty** that you type is always used as it is. If you type none, it's 10 without a plan. With a plan, it's whichever of 10, 5 and 2 credits the most repeats, and a tie goes to the highest. These three have been tried only on simulated sessions. The report is the one that typing that penalty gives, and if it isn't 10, one more line says so:
@@ -81,12 +111,14 @@ A stretch's unsteadiness is the sum, over its seconds, of the squared difference
 
 The exit code is 1 if the Python module fails or gives a wrong answer, 2 for bad input or a missing main.foreign, and 3 if the output can't be written. It's 141 if the output is a pipe that was closed, and 101 if Python's process dies.
 
-An hour's session takes about 0.1 s, and a 24-hour run 10 to 25 s. A hundred repeats take a second or two, but 480 take three minutes. If you type no penalty and 10 doesn't credit every repeat, the lower ones are tried too, which takes three or four times as long. A skipped repeat can double the time again, if her recoveries weren't planned or ran long.
+An hour's session takes about 0.1 s, and a 24-hour run 10 to 25 s, of which reading an export takes about 0.1 s. A hundred repeats take a second or two, but 480 take three minutes. If you type no penalty and 10 doesn't credit every repeat, the lower ones are tried too, which takes three or four times as long. A skipped repeat can double the time again, if her recoveries weren't planned or ran long.
 
 ## How sure it is
-**Proved** of every report that's printed, whatever Python answers. The proofs begin with the readings and the repeats that were read from your files, and end with the cells of the tables and the line `Ran`.
+**Proved** of every report that's printed, whatever Python answers. The proofs begin with a CSV's readings or an export's points and marks, and with the plan's repeats, as they were read from your files, and end with the cells of the tables and the line `Ran`.
 - The stretches and pauses cover every second from the first reading to the last exactly once.
-- No stretch spans a pause, and every pause is a real gap between two readings.
+- No stretch spans a pause, and every pause is a real gap between two readings, which is either long enough or marked as a stop.
+- No stretch spans a stop whose mark was found in the export.
+- Every point that was found is either a reading or counted as left out, by the rule above. A reading has its point's time, and in TCX its distance. The line `Left out` follows `Run:` just when any were, and gives how many.
 - Both divisions are made and scored with one penalty, and the new one never scores worse. What it's compared with is the total for the stretches that the old module chose.
 - The repeats are looked for in the new division's stretches and pauses, with the times and distances that your readings give them.
 - A jump that's a stretch of its own adds nothing to a repeat's time, distance or pace, unless it comes straight after a stretch that's too slow for the slack. Then it counts in full.
@@ -111,7 +143,8 @@ The proofs don't show that a report is always printed. They say nothing of a run
 - That the report for a chosen penalty is the same as for that one typed, which takes Python to give the same answers each time.
 - The Python module, the speeds that it's given, and that each stretch carries the score which it gave.
 - The times at which the old division is said to split.
-- Reading the files and the command line, and the exit codes.
+- Reading the files and the command line, and the exit codes. That includes finding an export's points and marks in its XML, and the distances in GPX.
+- That an export with no marked stop gives the same report as a CSV of its readings, apart from the line `Left out`.
 - The rest of the report: how times, distances, paces and lists of numbers are written, the layout of the tables, each stretch's distance and pace, "Off by", the summary, the comparison of scores, and the lines after `Ran`.
 
 The test sessions are simulated, and none comes from a real watch.

@@ -1,11 +1,12 @@
 #!/bin/sh
-# Checks that the built program, $PROGRAM, prints the example in README.md, refuses a missing file,
+# Checks that the built program, $PROGRAM, prints the examples in README.md, refuses a missing file,
 # and reports output that it can't write.
 set -eu
 project=$(dirname "$0")/..
 
 "$PROGRAM" "$project/example/run.csv" "$project/example/plan.txt" > out
-sed -n '/^Run: /,/^Ran /p' "$project/README.md" | diff - out
+"$PROGRAM" "$project/example/stride.tcx" >> out
+sed -n '/^Run: /,/^```/p' "$project/README.md" | grep -v '^```' | diff - out
 
 code=0
 "$PROGRAM" missing.csv 2> err || code=$?
