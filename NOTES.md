@@ -1,7 +1,7 @@
 # Notes
 
 ## Open questions
-- Should an export that uses a prefix without declaring it be read? The ticket says that prefixes don't matter, and that broken XML is refused. Today any declared prefix will do, and an undeclared one is refused as broken XML, even inside extensions.
+None.
 
 ## Rules that must always hold
 1. Every second of my run, from the first reading to the last, is in exactly one stretch or pause.
@@ -24,6 +24,7 @@
 - A run is refused if it has fewer than two readings, a time that falls, or a distance that falls or passes 10,000 km, even one that's added up from positions. A CSV is also refused for an empty time or distance.
 - An export is refused for a value that can't be read or is out of range, even in a point that would be left out. Its times have to be timestamps, and not seconds. Latitudes go to ±90, and longitudes to ±180.
 - An export with several faults is refused for its XML first, then for several activities, then for its earliest faulty point. One that isn't UTF-8 is broken XML, whatever encoding it declares.
+- A prefix needn't be declared. A DOCTYPE is skipped, so a reference to an entity that it defines is broken XML.
 - Each sport of a multisport session in a TCX is an activity.
 - If a point gives a value twice, the first counts. A `lat` or `lon` with no prefix goes before one with a prefix.
 - Several marks between two neighboring readings make one pause. A mark before the first reading or after the last does nothing, and one beside a left-out point still counts.

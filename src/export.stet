@@ -1,9 +1,10 @@
 // Finds the points in a TCX or GPX export. Elements are known by their names without any prefix.
+import scan
 import time
-import xml
 import ./run_file { parse_distance }
 import ./sphere { Position }
 import ./track { Fix, Point, Problem }
+import ./xml_reader { Reader }
 
 pub table Format | ending: Str | root: Str {
   tcx            | ".tcx"      | "TrainingCenterDatabase"
@@ -14,7 +15,7 @@ pub fn format_of(file_name: Str) -> Format? {
   Format.all.first_where(format => file_name.lower_ascii().ends_with(format.ending))
 }
 
-pub type BadExport = not_utf8 | broken(xml.ParseError) | wrong_root(Format) | several_activities
+pub type BadExport = not_utf8 | broken(scan.ParseError) | wrong_root(Format) | several_activities
 
 BadExport is Shown {
   fn text(self) -> Text {
@@ -46,27 +47,18 @@ fn parse_degrees(text: Str, limit: F64) -> F64? {
 
 // Reads to the end of the element that has just opened. Returns the text of its first child with
 // each of the names, or "" if it has none. Deeper elements don't count.
-fn child_texts(edit reader: xml.Reader, names: [Str]) -> List<Text> {
+fn child_texts(edit reader: Reader, names: [Str]) -> List<Text> {
   depth = reader.depth()
   var texts: List<Text?> = List.filled(names.size, none)
-  while reader.next_child(depth) {
-    if names.find(reader.local_name) is some(at) and texts[at] is none {
+  while reader.next_inside(depth) {
+    if names.find(reader.name()) is some(at) and texts[at] is none {
       texts[at] = reader.inner_text()
+    } else {
+      reader.skip_element()
     }
   }
 
   texts.map(text => text else "")
-}
-
-// Returns "" if there's no such attribute. One with no prefix goes before any that has one.
-fn attribute_text(reader: xml.Reader, name: Str) -> Text {
-  if reader.attribute(name) is some(value) { return value }
-  reader.attributes().first_where(attribute => attribute.name == name)?.value else ""
-}
-
-fn skip_element(edit reader: xml.Reader) {
-  depth = reader.depth()
-  while reader.next_child(depth) {}
 }
 
 fn tcx_point(time_text: Str, distance_text: Str, marks: Size) -> Point {
@@ -81,12 +73,11 @@ fn tcx_point(time_text: Str, distance_text: Str, marks: Size) -> Point {
   :whole(Fix { second, place: :distance(distance), marks })
 }
 
-fn activity_points(edit reader: xml.Reader) -> List<Point> {
+fn activity_points(edit reader: Reader) -> List<Point> {
   depth = reader.depth()
   var points = List<Point>(), marks: Size = 0, lap_has_track = false
-  while reader.next() is some(event) and reader.depth() >= depth {
-    if event != :open { continue }
-    match reader.local_name {
+  while reader.next_inside(depth) {
+    match reader.name() {
       "Lap" => lap_has_track = false
       "Track" => {
         if lap_has_track { marks += 1 }
@@ -96,21 +87,20 @@ fn activity_points(edit reader: xml.Reader) -> List<Point> {
         texts = child_texts(edit reader, ["Time", "DistanceMeters"])
         points.push(tcx_point(texts[0], texts[1], marks))
       }
-      else => skip_element(edit reader)
+      else => reader.skip_element()
     }
   }
 
   points
 }
 
-fn tcx_points(edit reader: xml.Reader) -> List<Point> {
+fn tcx_points(edit reader: Reader) -> List<Point> {
   var activities = List<List<Point>>()
-  while reader.next() is some(event) {
-    if event != :open { continue }
-    match reader.local_name {
+  while reader.next_inside(1) {
+    match reader.name() {
       "Activities" | "MultiSportSession" | "FirstSport" | "NextSport" => {}
       "Activity" => activities.push(activity_points(edit reader))
-      else => skip_element(edit reader)
+      else => reader.skip_element()
     }
   }
 
@@ -131,18 +121,18 @@ fn gpx_point(time_text: Str, lat: Str, lon: Str, marks: Size) -> Point {
   :whole(Fix { second, place: :position(Position { latitude, longitude }), marks })
 }
 
-fn gpx_points(edit reader: xml.Reader) -> List<Point> {
+fn gpx_points(edit reader: Reader) -> List<Point> {
   var points = List<Point>(), marks: Size = 0
-  while reader.next() is some(event) {
-    if event != :open { continue }
-    match reader.local_name {
+  while reader.next_inside(1) {
+    match reader.name() {
       "trk" => {}
       "trkseg" => marks += 1
       "trkpt" => {
-        (lat, lon) = (attribute_text(reader, "lat"), attribute_text(reader, "lon"))
+        lat = reader.attribute("lat") else ""
+        lon = reader.attribute("lon") else ""
         points.push(gpx_point(child_texts(edit reader, ["time"])[0], lat, lon, marks))
       }
-      else => skip_element(edit reader)
+      else => reader.skip_element()
     }
   }
 
@@ -150,12 +140,8 @@ fn gpx_points(edit reader: xml.Reader) -> List<Point> {
 }
 
 fn document_points(text: Str, format: Format) -> List<Point> {
-  // Nothing here recurses, so the reader's limits would only refuse files that could be read.
-  no_limits = xml.Limits { max_depth: Int.max_value(), max_attributes: Int.max_value() }
-  var reader = xml.new_reader(text, no_limits)
-  if reader.next() != :open or reader.local_name != format.root {
-    fail BadExport.wrong_root(format)
-  }
+  var reader = Reader(text)
+  if reader.name() != format.root { fail BadExport.wrong_root(format) }
 
   match format {
     :tcx => tcx_points(edit reader)
@@ -166,5 +152,5 @@ fn document_points(text: Str, format: Format) -> List<Point> {
 // Returns every point, in the file's order.
 pub fn points(contents: [u8], format: Format) -> List<Point> {
   text = contents.utf8() else fail BadExport.not_utf8
-  document_points(text, format) catch xml.ParseError(error) { fail BadExport.broken(error) }
+  document_points(text, format) catch scan.ParseError(error) { fail BadExport.broken(error) }
 }

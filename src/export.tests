@@ -85,8 +85,12 @@ test "an export that's cut short anywhere is refused as XML, even inside a chara
 }
 
 test "XML that's broken is refused, even where it would be ignored" {
-  document = each(tcx("<Notes>a & b</Notes>"), tcx("<a></b>"), tcx("<y:a/>"), tcx("") + "<more/>")
+  document = each(tcx("<Notes>a & b</Notes>"), tcx("<a></b>"), tcx("") + "<more/>")
   expect points(document, :tcx) fails BadExport.broken(_)
+}
+
+test "a prefix doesn't matter, even if it isn't declared" {
+  expect in_tcx("<y:Trackpoint/>") == [Point.incomplete]
 }
 
 test "the root has to be the format's own" {

@@ -1064,7 +1064,7 @@ test "in GPX, a stop adds no distance, and an unmarked pause keeps its own" with
 test "a GPX export that's cut short is refused, though its points would make a run" with scenarios {
   whole = gpx(trk([on_equator(0, "179.9997000 179.9998349 179.9999698 -179.9998953 -179.9997604")]))
   cut_short = whole.trim_suffix("</trkseg></trk></gpx>") + "\n"
-  message = "run.gpx: the XML is broken: the document ends too soon, on line 11, column 1"
+  message = "run.gpx: the XML is broken: it's cut short, on line 11, column 1"
   expect_result("run.gpx", cut_short, refusal(message))
 }
 
