@@ -111,7 +111,7 @@ A stretch's unsteadiness is the sum, over its seconds, of the squared difference
 
 The exit code is 1 if the Python module fails or gives a wrong answer, 2 for bad input or a missing main.foreign, and 3 if the output can't be written. It's 141 if the output is a pipe that was closed, and 101 if Python's process dies.
 
-An hour's session takes about 0.1 s, and a 24-hour run 10 to 25 s, of which reading an export takes about 0.1 s. A hundred repeats take a second or two, but 480 take three minutes. If you type no penalty and 10 doesn't credit every repeat, the lower ones are tried too, which takes three or four times as long. A skipped repeat can double the time again, if her recoveries weren't planned or ran long.
+An hour's session takes about 0.1 s, and a 24-hour run 10 to 25 s, of which reading an export takes about 0.2 s. A hundred repeats take a second or two, but 480 take three minutes. If you type no penalty and 10 doesn't credit every repeat, the lower ones are tried too, which takes three or four times as long. A skipped repeat can double the time again, if her recoveries weren't planned or ran long.
 
 ## How sure it is
 **Proved** of every report that's printed, whatever Python answers. The proofs begin with a CSV's readings or an export's points and marks, and with the plan's repeats, as they were read from your files, and end with the cells of the tables and the line `Ran`.

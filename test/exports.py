@@ -1,5 +1,5 @@
 #!/usr/bin/env python3
-"""Runs the built program, $PROGRAM, on 24-hour exports, and on CSV files of their readings."""
+"""Runs the built program, $PROGRAM, on 24-hour exports and on damaged ones."""
 
 import math
 import os
@@ -8,6 +8,7 @@ import subprocess
 import unittest
 from datetime import datetime, timedelta
 from pathlib import Path
+from xml.parsers import expat
 
 START = datetime(2027, 1, 7, 18, 30)
 SECONDS = range(24 * 3600 + 1)
@@ -84,6 +85,34 @@ class WholeDay(unittest.TestCase):
 
         export = f"<gpx><trk><trkseg>{''.join(parts)}</trkseg></trk></gpx>"
         self.expect_same_as_csv("day.gpx", export, readings)
+
+
+SOUND = """<gpx xmlns:x='urn:x' a = "&lt;&#65;"><!-- c --><?p q?>
+<trk><name>côte &amp; &#x41;<![CDATA[<&]]></name ><trkseg><x:b c='1' d='2'/></trkseg></trk></gpx>
+"""
+DAMAGE = ["", *"<>/&;'\"=!?-:#] \x01a1", "]]>", "--", "<b>", "</trk>", "<b/>", " c='3'"]
+
+
+def is_well_formed(contents):
+    try:
+        return bool(expat.ParserCreate().Parse(contents, True))
+    except expat.ExpatError:
+        return False
+
+
+class Damaged(unittest.TestCase):
+    def test_xml_is_refused_just_when_expat_refuses_it(self):
+        generator = random.Random(1)
+        for _ in range(300):
+            contents = bytearray(SOUND.encode())
+            at = generator.randrange(len(contents))
+            contents[at : at + generator.randrange(3)] = generator.choice(DAMAGE).encode()
+            Path("damaged.gpx").write_bytes(contents)
+            result = subprocess.run([os.environ["PROGRAM"], "damaged.gpx"], capture_output=True)
+            with self.subTest(contents):
+                self.assertEqual((result.returncode, result.stdout), (2, b""))
+                reason = b"two readings" if is_well_formed(contents) else b"XML"
+                self.assertIn(reason, result.stderr)
 
 
 unittest.main()
