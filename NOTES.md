@@ -1,7 +1,7 @@
 # Notes
 
 ## Open questions
-None.
+- May `--shortest` make the new division score worse than the old? The old module still cuts short stretches, so every division without them may score worse than its own. The ticket doesn't lift rule 3, so on just those runs the rule wins, and some short rows stay. A standing start or a GPS jump can be enough.
 
 ## Rules that must always hold
 1. Every second of my run, from the first reading to the last, is in exactly one stretch or pause.
@@ -31,6 +31,10 @@ None.
 - In GPX, each total is rounded to centimeters, and not each step. An unmarked gap keeps its distance, even if it's a pause.
 - The distance over a gap that's too short to be a pause is spread evenly. Distance gained in a pause counts toward the run and a recovery, but toward no pace.
 - A stretch that a pause makes necessary isn't an extra one, and has no penalty.
+- The new division is the best one with no stretch under `--shortest` seconds, except as the next two lines say. A pause may be any length.
+- If all the running between two pauses, or between a pause and an end of the run, is under `--shortest`, it's one stretch (rules 1 and 2). So is a whole run that's that short.
+- If that division scores worse than the old one over the whole run, it's mended (rule 3). A tie isn't worse. Only the unbroken running where it scores worse changes. That gets the best division whose boundaries come from those two, and whose only short stretches are the old one's.
+- Rules 6 and 7 compare reports with the same `--shortest`. Rules 5 and 9 go by the stretches that the report shows.
 - A repeat counts as run if it's near its target pace and near its planned length.
 - A repeat may take several stretches. Its length has to be within a quarter of the plan's, or within 5 seconds or 25 meters if that's more.
 - A repeat has to begin and end within the slack of its pace. Pauses, slower stretches and the jumps that are left out may take up to a quarter of its elapsed time. One that still averages twice the target speed or more is taken for a GPS error.
@@ -44,4 +48,4 @@ None.
 - A stretch that's fast enough for an extra effort isn't one if both of its neighbors are faster, or if it has twice the speed of the plan's fastest pace, which is a GPS error.
 - A recovery begins after its repeat, and after any extra efforts that directly follow it. It lasts until the next effort. After the last effort, it's only told from the cool-down if it's a stretch or pause of about the planned length.
 - If the Python module fails at any penalty that's tried, there's no report.
-- A line of the plan has at most 999 repeats, and a pace is at most 60:00. `--pause` is from 2 to 3600, `--slack` from 0 to 100, and `--penalty` from 0 to 1000000.
+- A line of the plan has at most 999 repeats, and a pace is at most 60:00. `--pause` is from 2 to 3600, `--shortest` from 1 to 3600, `--slack` from 0 to 100, and `--penalty` from 0 to 1000000.
