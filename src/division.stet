@@ -74,7 +74,7 @@ pub fn compare(run: Run, penalty: Penalty) -> Comparison {
   // Both are made with the one penalty that the comparison names.
   claim if succeeds { result.penalty == penalty }
   claim before Scorer.halve(_, used) { used == penalty }
-  claim before optimal.divide(_, _, used, _) { used == penalty }
+  claim before optimal.divide(_, _, used, _, _) { used == penalty }
 
   // The score to beat is that of the old module's own stretches.
   claim if succeeds {
@@ -102,7 +102,7 @@ pub fn compare(run: Run, penalty: Penalty) -> Comparison {
     seconds = section.end - section.start
     scorer = Scorer.of(run.speeds(section.start, section.end))
     old_way = halving.divide(scorer, seconds, penalty)
-    new_way = optimal.divide(scorer, seconds, penalty, old_way)
+    new_way = optimal.divide(scorer, seconds, penalty, 1, old_way)
 
     // The stretches stay inside their section, which has no pause.
     proof parts_stay_within(old_way, seconds)

@@ -7,92 +7,138 @@
 // never falls as its stretch grows, so the latest score for each start is a floor under its next
 // one, and a start is only asked about again when that floor would let it win.
 import ./old_module { Penalty, Scorer, WrongAnswer }
-import ./parts { Part, cost, covers, has_no_pause }
+import ./parts { Part, Shortest, cost, covers, has_no_pause }
 
+// A second where a stretch may start. Its floor is the cost up to there, plus the latest score of a
+// stretch from there.
+type Start { second: Size, floor: Int }
+
+// Where no stretch may end, the cost and the last stretch are none.
 type Search {
   penalty: Penalty,
-  costs: List<Int> = [0],   // costs[n] is the cost of the best division of the first n seconds.
-  lasts: List<Part> = [],   // lasts[n - 1] is that division's last stretch.
-  floors: List<Int> = [0],  // floors[n] is costs[n] plus the latest score of a stretch from n.
+  shortest: Shortest,
+  costs: List<Int?> = [0],  // costs[n] is the cost of the best division of the first n seconds.
+  lasts: List<Part?> = [],  // lasts[n - 1] is that division's last stretch.
+  starts: List<Start> = [Start { second: 0, floor: 0 }],
 }
-  claim @costs.size == @lasts.size + 1 and @floors.size == @costs.size and @costs[0] == 0
-  claim every at, last in @lasts {
-    last.end == at + 1
-      and not last.is_paused
-      and @costs[at + 1] == @costs[last.start] + last.score + @penalty
+  claim @costs.size == @lasts.size + 1 and @costs[0] == 0
+  claim every at, entry in @lasts {
+    if entry is some(last) {
+      last.end == at + 1
+        and not last.is_paused
+        and @costs[last.start] is some(before)
+        and @costs[at + 1] is some(after)
+        and after == before + last.score + @penalty
+    }
   }
 
-// Finds the best division of one more second. It ends with `guess` unless another is better.
+fn Search.cost_to(self, second: Size) -> Int {
+  @costs[second] else panic("a stretch only starts where one may end")
+}
+
+// Goes on by one second, at which no stretch may end.
+fn Search.skip(edit self) {
+  @lasts.push(none)
+  @costs.push(none)
+}
+
+// Finds the best division of one more second. It ends with `guess`, unless a stretch that's long
+// enough is better.
 fn Search.advance(edit self, scorer: Scorer, guess: Part) {
   proved require guess.end == @costs.size and not guess.is_paused
-  claim @penalty == old @penalty
+  claim @penalty == old @penalty and @shortest == old @shortest
   claim if succeeds {
     @costs.size == guess.end + 1 and @costs[..guess.end] == old @costs
   }
 
   claim if succeeds {
-    @costs[guess.end] <= @costs[guess.start] + guess.score + @penalty
+    @cost_to(guess.end) <= @cost_to(guess.start) + guess.score + @penalty
   }
 
   end = guess.end
-  var last = guess, lowest = @costs[guess.start] + guess.score
+  var last = guess, lowest = @cost_to(guess.start) + guess.score
   var contenders = List<Size>()
-  for start, floor in @floors {
-    if floor < lowest { contenders.push(start) }
+  for index, start in @starts {
+    if start.floor < lowest and end - start.second >= @shortest { contenders.push(index) }
   }
 
-  scores = scorer.scores(contenders, end)
-  for at, start in contenders {
-    total = @costs[start] + scores[at]
-    if total < @floors[start] { fail WrongAnswer.score_fell }
-    @floors[start] = total
+  scores = scorer.scores(contenders.map(index => @starts[index].second), end)
+  for at, index in contenders {
+    start = @starts[index]
+    total = @cost_to(start.second) + scores[at]
+    if total < start.floor { fail WrongAnswer.score_fell }
+    @starts[index].floor = total
 
     if total < lowest {
-      last = Part { start, end, score: scores[at] }
+      last = Part { start: start.second, end, score: scores[at] }
       lowest = total
     }
   }
 
   @lasts.push(last)
   @costs.push(lowest + @penalty)
-  @floors.push(lowest + @penalty)
+  @starts.push(Start { second: end, floor: lowest + @penalty })
+}
+
+// Goes on by one second, and guesses that the pace hasn't changed in it.
+fn Search.extend(edit self, scorer: Scorer) {
+  end = @costs.size
+  if end < @shortest { return @skip() }
+
+  start = if @lasts.last() is some(some(last)) { last.start } else { 0 }
+  @advance(scorer, Part { start, end, score: scorer.score(start, end) })
 }
 
 fn Search.division(self) -> List<Part> {
   claim covers(result, 0, @lasts.size) and has_no_pause(result)
-  claim cost(result, @penalty) == @costs[@lasts.size]
+  claim cost(result, @penalty) == @cost_to(@lasts.size)
 
   var stretches = List<Part>(), end = @lasts.size
   while end > 0 {
     invariant 0 <= end <= @lasts.size and covers(stretches.reversed(), end, @lasts.size)
-    invariant cost(stretches, @penalty) + @costs[end] == @costs[@lasts.size]
+    invariant cost(stretches, @penalty) + @cost_to(end) == @cost_to(@lasts.size)
 
-    stretches.push(@lasts[end - 1])
-    end = @lasts[end - 1].start
+    last = @lasts[end - 1] else panic("a stretch only starts where one may end")
+    stretches.push(last)
+    end = last.start
   }
 
   stretches.reversed()
 }
 
-// Returns the division with the lowest cost. Each of the rival's stretches is tried first where it
-// ends, so the result is no worse than the rival even for a score that misleads the search.
-pub fn divide(scorer: Scorer, seconds: Size, penalty: Penalty, rival: [Part]) -> List<Part> {
+// Returns the division with the lowest cost that has no short stretch, or just one stretch if all
+// the running is short. Each of the rival's stretches that's allowed is tried first where it ends.
+// So if they all are, the result is no worse than the rival even for a score that misleads the
+// search.
+pub fn divide(
+  scorer: Scorer,
+  seconds: Size,
+  penalty: Penalty,
+  shortest: Shortest,
+  rival: [Part],
+) -> List<Part> {
   proved require covers(rival, 0, seconds) and has_no_pause(rival)
   claim if succeeds { covers(result, 0, seconds) and has_no_pause(result) }
-  claim if succeeds { cost(result, penalty) <= cost(rival, penalty) }
+  claim if succeeds and shortest == 1 { cost(result, penalty) <= cost(rival, penalty) }
 
-  var search = Search { penalty }
+  if 0 < seconds < shortest {
+    return [Part { start: 0, end: seconds, score: scorer.score(0, seconds) }]
+  }
+
+  var search = Search { penalty, shortest }
   for at, stretch in rival {
     invariant search.lasts.size == if at == 0 { 0 } else { rival[at - 1].end }
-    invariant search.costs[search.lasts.size] <= cost(rival[..at], penalty)
-
-    for end in stretch.start + 1..stretch.end {
-      // The pace has most likely not changed in the last second.
-      start = search.lasts.last()?.start else 0
-      search.advance(scorer, Part { start, end, score: scorer.score(start, end) })
+    invariant if shortest == 1 {
+      search.cost_to(search.lasts.size) <= cost(rival[..at], penalty)
     }
 
-    search.advance(scorer, stretch)
+    for _ in stretch.start + 1..stretch.end { search.extend(scorer) }
+
+    if stretch.seconds() >= shortest and search.costs[stretch.start] is not none {
+      search.advance(scorer, stretch)
+    } else {
+      search.extend(scorer)
+    }
   }
 
   search.division()

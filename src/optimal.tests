@@ -9,22 +9,25 @@ fn plain_score(speeds: [Int]) -> Int {
   speeds.sum(speed => (speed * count - total).pow(2)) / (count * count)
 }
 
-// Returns the cost of the division that the search finds, after checking each stretch's score.
-fn found_cost(speeds: [Int], penalty: Penalty) -> Int {
+// Returns the cost of the division that the search finds, after checking each stretch.
+fn found_cost(speeds: [Int], penalty: Penalty, shortest: Shortest) -> Int {
   scorer = Scorer.of(speeds)
-  stretches = divide(scorer, speeds.size, penalty, halving.divide(scorer, speeds.size, penalty))
+  halved = halving.divide(scorer, speeds.size, penalty)
+  stretches = divide(scorer, speeds.size, penalty, shortest, halved)
   expect stretches.flat_map(part => speeds[part.start..part.end]) == speeds
   for part in stretches {
     expect part.score == plain_score(speeds[part.start..part.end])
+    expect part.seconds() >= min(shortest, speeds.size)
   }
 
   stretches.sum(part => part.score + penalty)
 }
 
-fn lowest_cost_of_all(speeds: [Int], penalty: Int) -> Int {
+fn lowest_cost_of_all(speeds: [Int], penalty: Int, shortest: Int) -> Int {
   var lowest = plain_score(speeds) + penalty
   for cut in 1..speeds.size {
-    rest = lowest_cost_of_all(speeds[cut..], penalty)
+    if cut < shortest or speeds.size - cut < shortest { continue }
+    rest = lowest_cost_of_all(speeds[cut..], penalty, shortest)
     lowest = min(lowest, plain_score(speeds[..cut]) + penalty + rest)
   }
 
@@ -37,7 +40,24 @@ type ShortRun = List<Crawl> where 1 <= it.size <= 10
 
 test "no division of a short run is better" (crawl: ShortRun, penalty: u8) {
   speeds = crawl.map(speed => Int(speed))
-  expect found_cost(speeds, penalty) == lowest_cost_of_all(speeds, penalty)
+  for shortest in 1..=5 {
+    expect found_cost(speeds, penalty, shortest) == lowest_cost_of_all(speeds, penalty, shortest)
+  }
+}
+
+// Tries every start for every end.
+fn unpruned_cost(speeds: [Int], penalty: Int, shortest: Int) -> Int {
+  var costs = Map.of_pairs([(0, 0)])
+  for end in shortest..=speeds.size {
+    choices = costs.filter_map((start, before) => {
+      if end - start < shortest { return none }
+      some(before + plain_score(speeds[start..end]) + penalty)
+    })
+
+    costs[end] = choices.min() else panic("there's a start before each end")
+  }
+
+  costs.get(speeds.size) else panic("the run is long enough")
 }
 
 test "passing over starts loses nothing on a longer, noisy run" {
@@ -48,25 +68,31 @@ test "passing over starts loses nothing on a longer, noisy run" {
   }
 
   penalty = each(0, 1000, 10_000, 100_000)
-  var costs: List<Int> = [0]
-  for end in 1..=speeds.size {
-    choices = List.filled_by(end, start => costs[start] + plain_score(speeds[start..end]) + penalty)
-    costs.push(choices.min() else panic("there's a start before each end"))
-  }
+  shortest = each(1, 10)
+  expect found_cost(speeds, penalty, shortest) == unpruned_cost(speeds, penalty, shortest)
+}
 
-  expect found_cost(speeds, penalty) == costs[speeds.size]
+test "a short stretch stays, grows or vanishes, whichever scores best" {
+  scorer = Scorer.of(List.filled(60, 290) + List.filled(4, 560) + List.filled(60, 300))
+  halved = halving.divide(scorer, 124, 100_000)
+  ends = [4, 5, 10].map(
+    shortest => divide(scorer, 124, 100_000, shortest, halved).map(part => Int(part.end))
+  )
+  expect ends == [[60, 64, 124], [60, 65, 124], [124]]
 }
 
 test "it finds an effort that halving misses" {
   scorer = Scorer.of(List.filled(100, 300) + List.filled(30, 400) + List.filled(100, 300))
   halved = halving.divide(scorer, 230, 100_000)
   expect halved.size == 1
-  expect divide(scorer, 230, 100_000, halved).map(part => Int(part.end)) == [100, 130, 230]
+  expect divide(scorer, 230, 100_000, 1, halved).map(part => Int(part.end)) == [100, 130, 230]
 }
 
 test "a score that falls as its stretch grows is refused" {
   scorer = Scorer.of([300, 300])
   OldModule.scores.answer_next([50])  // The guess for the first second.
   OldModule.scores.answer_next([50])  // The same stretch, as a contender.
-  expect divide(scorer, 2, 0, [Part { start: 0, end: 2, score: 60 }]) fails WrongAnswer.score_fell
+  expect divide(scorer, 2, 0, 1, [
+    Part { start: 0, end: 2, score: 60 },
+  ]) fails WrongAnswer.score_fell
 }
