@@ -28,7 +28,7 @@ pub fn with_penalty(run: Run, repeats: [Repeat], slack: Slack, penalty: Penalty)
   claim if succeeds { result.comparison.penalty == penalty }
   claim if succeeds { result.credits.size <= repeats.size }
 
-  comparison = division.compare(run, penalty)
+  comparison = division.compare(run, penalty, 1)
   measured = laps.measure(run, comparison.optimal.parts)
   Analysis { comparison, laps: measured, credits: lineup.line_up(measured, repeats, slack) }
 }

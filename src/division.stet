@@ -2,7 +2,7 @@
 import ./halving
 import ./old_module { Penalty, Score, Scorer, WrongAnswer }
 import ./optimal
-import ./parts { Part, cost, covers, parts_stay_within }
+import ./parts { Part, Shortest, cost, costs_more, covers, parts_stay_within }
 import ./run { Run, avoids_pauses, is_pause }
 
 pub data Division {
@@ -68,7 +68,9 @@ pub spec fn is_comparison_of(both: Comparison, run: Run) -> Bool {
     and both.optimal.score <= both.halved.score
 }
 
-pub fn compare(run: Run, penalty: Penalty) -> Comparison {
+// The new division avoids short stretches, unless that makes the whole run score worse than the old
+// one does. Then it's blended with the old one, in just the sections where it scores worse.
+pub fn compare(run: Run, penalty: Penalty, shortest: Shortest) -> Comparison {
   claim if succeeds { is_comparison_of(result, run) }
 
   // Both are made with the one penalty that the comparison names.
@@ -83,35 +85,46 @@ pub fn compare(run: Run, penalty: Penalty) -> Comparison {
   }
 
   sections = run.sections()
-  var halved = List<Part>(), best = List<Part>()
+  var halved = List<Part>(), tidy = List<Part>(), blended = List<Part>()
   for at, section in sections {
     invariant covers(halved, 0, if at == 0 { 0 } else { sections[at - 1].end })
-    invariant covers(best, 0, if at == 0 { 0 } else { sections[at - 1].end })
-    invariant respects_pauses(halved, run) and respects_pauses(best, run)
-    invariant cost(best, penalty) <= cost(halved, penalty)
+    invariant covers(tidy, 0, if at == 0 { 0 } else { sections[at - 1].end })
+    invariant covers(blended, 0, if at == 0 { 0 } else { sections[at - 1].end })
+    invariant respects_pauses(halved, run)
+    invariant respects_pauses(tidy, run) and respects_pauses(blended, run)
+    invariant cost(blended, penalty) <= cost(halved, penalty)
     invariant running_cost(halved, penalty)
       == halving.divide.calls.sum(call => running_cost(call.result else [], penalty))
 
     if section.is_paused {
       pause = Part { start: section.start, end: section.end, score: 0, is_paused: true }
       halved.push(pause)
-      best.push(pause)
+      tidy.push(pause)
+      blended.push(pause)
       continue
     }
 
     seconds = section.end - section.start
     scorer = Scorer.of(run.speeds(section.start, section.end))
     old_way = halving.divide(scorer, seconds, penalty)
-    new_way = optimal.divide(scorer, seconds, penalty, 1, old_way)
+    tidy_way = optimal.divide(scorer, seconds, penalty, shortest, old_way)
+    blended_way = if costs_more(tidy_way, old_way, penalty) {
+      optimal.blend(scorer, seconds, penalty, shortest, old_way, tidy_way)
+    } else {
+      copy tidy_way
+    }
 
     // The stretches stay inside their section, which has no pause.
     proof parts_stay_within(old_way, seconds)
-    proof parts_stay_within(new_way, seconds)
+    proof parts_stay_within(tidy_way, seconds)
+    proof parts_stay_within(blended_way, seconds)
 
     halved.append(shifted(old_way, section.start))
-    best.append(shifted(new_way, section.start))
+    tidy.append(shifted(tidy_way, section.start))
+    blended.append(shifted(blended_way, section.start))
   }
 
+  best = if costs_more(tidy, halved, penalty) { blended } else { tidy }
   Comparison {
     penalty,
     halved: scored(halved, sections.size, penalty),

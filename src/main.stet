@@ -76,7 +76,7 @@ fn report_without_plan(run: Run, options: Options) -> Text {
     }
   }
 
-  comparison = division.compare(run, options.penalty?.units else usual_penalty)
+  comparison = division.compare(run, options.penalty?.units else usual_penalty, 1)
   report.without_plan(run, comparison)
 }
 

@@ -143,3 +143,34 @@ pub fn divide(
 
   search.division()
 }
+
+// Returns the best division whose boundaries come from `tidy` and `rival`, and which may keep the
+// rival's short stretches. The rival is one of those, so the result is no worse. Trying every
+// second again would double the time that a run takes.
+pub fn blend(
+  scorer: Scorer,
+  seconds: Size,
+  penalty: Penalty,
+  shortest: Shortest,
+  rival: [Part],
+  tidy: [Part],
+) -> List<Part> {
+  proved require covers(rival, 0, seconds) and has_no_pause(rival) and has_no_pause(tidy)
+  claim if succeeds { covers(result, 0, seconds) and has_no_pause(result) }
+  claim if succeeds { cost(result, penalty) <= cost(rival, penalty) }
+
+  tidy_by_end = Map.of(tidy, part => (part.end, part))
+  var search = Search { penalty, shortest }
+  for at, stretch in rival {
+    invariant search.lasts.size == if at == 0 { 0 } else { rival[at - 1].end }
+    invariant search.cost_to(search.lasts.size) <= cost(rival[..at], penalty)
+
+    for end in stretch.start + 1..stretch.end {
+      if tidy_by_end.get(end) is some(part) { search.advance(scorer, part) } else { search.skip() }
+    }
+
+    search.advance(scorer, stretch)
+  }
+
+  search.division()
+}

@@ -26,6 +26,12 @@ pub spec fn has_no_pause(parts: [Part]) -> Bool {
 // division of a run, so it ranks them as their scores do.
 pub spec fn cost(parts: [Part], penalty: Penalty) -> Int { parts.sum(part => part.score + penalty) }
 
+pub fn costs_more(parts: [Part], others: [Part], penalty: Penalty) -> Bool {
+  claim result == (cost(parts, penalty) > cost(others, penalty))
+
+  parts.sum(part => i128(part.score + penalty)) > others.sum(part => i128(part.score + penalty))
+}
+
 pub proof fn parts_stay_within(parts: [Part], end: Int) {
   require covers(parts, 0, end)
   claim every part in parts { part.end <= end }
