@@ -3,6 +3,7 @@ import ./division { Comparison, is_comparison_of }
 import ./laps { Lap, Slack, are_measured }
 import ./lineup { Credit }
 import ./old_module { Penalty }
+import ./parts { Shortest }
 import ./plan { Repeat }
 import ./rules { is_fullest, is_lineup }
 import ./run { Run }
@@ -23,12 +24,19 @@ pub spec fn is_analysis_of(analysis: Analysis, run: Run, repeats: [Repeat], slac
     and is_fullest(analysis.credits, analysis.laps, repeats, slack)
 }
 
-pub fn with_penalty(run: Run, repeats: [Repeat], slack: Slack, penalty: Penalty) -> Analysis {
+pub fn with_penalty(
+  run: Run,
+  repeats: [Repeat],
+  slack: Slack,
+  penalty: Penalty,
+  shortest: Shortest,
+) -> Analysis {
   claim if succeeds { is_analysis_of(result, run, repeats, slack) }
   claim if succeeds { result.comparison.penalty == penalty }
+  claim if succeeds { result.comparison.shortest == shortest }
   claim if succeeds { result.credits.size <= repeats.size }
 
-  comparison = division.compare(run, penalty, 1)
+  comparison = division.compare(run, penalty, shortest)
   measured = laps.measure(run, comparison.optimal.parts)
   Analysis { comparison, laps: measured, credits: lineup.line_up(measured, repeats, slack) }
 }
@@ -37,15 +45,17 @@ pub fn with_penalty(run: Run, repeats: [Repeat], slack: Slack, penalty: Penalty)
 pub data Choice { analysis: Analysis, usual_count: Size? = none }
 
 // Takes the penalty that credits the most repeats. A tie goes to the highest.
-pub fn choose(run: Run, repeats: [Repeat], slack: Slack) -> Choice {
+pub fn choose(run: Run, repeats: [Repeat], slack: Slack, shortest: Shortest) -> Choice {
   claim if succeeds { is_analysis_of(result.analysis, run, repeats, slack) }
+  claim if succeeds { result.analysis.comparison.shortest == shortest }
 
   // Each of 10, 5 and 2 is tried on this session, unless every repeat is credited, which none
   // beats.
-  claim before with_penalty(its_run, its_repeats, its_slack, penalty) {
+  claim before with_penalty(its_run, its_repeats, its_slack, penalty, its_shortest) {
     identical(its_run, run)
       and its_repeats == repeats
       and its_slack == slack
+      and its_shortest == shortest
       and penalty is 100_000 | 50_000 | 20_000
   }
 
@@ -73,7 +83,7 @@ pub fn choose(run: Run, repeats: [Repeat], slack: Slack) -> Choice {
   }
 
   claim if succeeds {
-    every with_penalty(_, _, _, penalty) returned tried {
+    every with_penalty(_, _, _, penalty, _) returned tried {
       if penalty > result.analysis.comparison.penalty {
         tried.credits.size < result.analysis.credits.size
       }
@@ -86,17 +96,17 @@ pub fn choose(run: Run, repeats: [Repeat], slack: Slack) -> Choice {
   }
 
   claim if succeeds and result.usual_count is some(count) {
-    any with_penalty(_, _, _, penalty) returned usual {
+    any with_penalty(_, _, _, penalty, _) returned usual {
       penalty == 100_000 and usual.credits.size == count
     }
   }
 
-  var best = Choice { analysis: with_penalty(run, repeats, slack, usual_penalty) }
+  var best = Choice { analysis: with_penalty(run, repeats, slack, usual_penalty, shortest) }
   usual_count = best.analysis.credits.size
   for penalty in lower_penalties {
     if best.analysis.credits.size == repeats.size { break }
 
-    lowered = with_penalty(run, repeats, slack, penalty)
+    lowered = with_penalty(run, repeats, slack, penalty, shortest)
     if lowered.credits.size > best.analysis.credits.size {
       best = Choice { analysis: lowered, usual_count }
     }

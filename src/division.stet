@@ -49,7 +49,7 @@ spec fn running_cost(parts: [Part], penalty: Penalty) -> Int {
   parts.sum(part => if part.is_paused { part.score } else { part.score + penalty })
 }
 
-pub data Comparison { penalty: Penalty, halved: Division, optimal: Division }
+pub data Comparison { penalty: Penalty, shortest: Shortest, halved: Division, optimal: Division }
 
 // Whether the comparison keeps every rule for dividing this run.
 pub spec fn is_comparison_of(both: Comparison, run: Run) -> Bool {
@@ -71,7 +71,9 @@ pub spec fn is_comparison_of(both: Comparison, run: Run) -> Bool {
 // The new division avoids short stretches, unless that makes the whole run score worse than the old
 // one does. Then it's blended with the old one, in just the sections where it scores worse.
 pub fn compare(run: Run, penalty: Penalty, shortest: Shortest) -> Comparison {
-  claim if succeeds { is_comparison_of(result, run) }
+  claim if succeeds {
+    is_comparison_of(result, run) and result.shortest == shortest
+  }
 
   // Both are made with the one penalty that the comparison names.
   claim if succeeds { result.penalty == penalty }
@@ -127,6 +129,7 @@ pub fn compare(run: Run, penalty: Penalty, shortest: Shortest) -> Comparison {
   best = if costs_more(tidy, halved, penalty) { blended } else { tidy }
   Comparison {
     penalty,
+    shortest,
     halved: scored(halved, sections.size, penalty),
     optimal: scored(best, sections.size, penalty),
   }

@@ -8,6 +8,7 @@ import ./division
 import ./export
 import ./laps { Slack }
 import ./old_module { WrongAnswer }
+import ./parts { Shortest }
 import ./plan { Repeat }
 import ./report
 import ./run { PauseGap, Run }
@@ -22,6 +23,7 @@ data Options {
   run: cli.File,            // a TCX (.tcx) or GPX (.gpx) export, or a CSV with time and distance
   plan: cli.File?,          // a text file with lines such as: 6 x 400m at 3:45 recovery 90s
   penalty: PenaltyPoints?,  // what each extra stretch adds to the score (10, 5 or 2 by default)
+  shortest: Shortest = 1,   // avoid shorter stretches than this, from 1 to 3600
   pause: PauseGap = 10,     // the shortest gap in the recording that's a pause
   slack: Slack = 15,        // how much slower than its target pace a repeat may be
 }
@@ -30,6 +32,7 @@ Options is cli.Cli {
   run as "RUN",
   plan as "PLAN",
   penalty as "--penalty POINTS",
+  shortest as "--shortest SECONDS",
   pause as "--pause SECONDS",
   slack as "--slack PERCENT"
 }
@@ -67,27 +70,30 @@ fn read_plan(file: cli.File) -> List<Repeat> {
 }
 
 fn report_without_plan(run: Run, options: Options) -> Text {
-  // It's the report for this run, at the typed penalty or else at 10.
+  // It's the report for this run and shortest stretch, at the typed penalty or else at 10.
   claim if succeeds {
     any report.without_plan(its_run, comparison) returned text {
       result == text
         and identical(its_run, run)
         and comparison.penalty == (options.penalty?.units else 100_000)
+        and comparison.shortest == options.shortest
     }
   }
 
-  comparison = division.compare(run, options.penalty?.units else usual_penalty, 1)
+  comparison = division.compare(run, options.penalty?.units else usual_penalty, options.shortest)
   report.without_plan(run, comparison)
 }
 
 fn report_with_plan(run: Run, repeats: [Repeat], options: Options) -> Text {
-  // It's the report for this run, plan and slack. A typed penalty is used as it is.
+  // It's the report for this run, plan, slack and shortest stretch. A typed penalty is used as it
+  // is.
   claim if succeeds {
     any report.with_plan(its_run, its_repeats, slack, choice) returned text {
       result == text
         and identical(its_run, run)
         and its_repeats == repeats
         and slack == options.slack
+        and choice.analysis.comparison.shortest == options.shortest
         and if options.penalty is some(typed) {
           choice.analysis.comparison.penalty == typed.units and choice.usual_count is none
         } else {
@@ -96,14 +102,16 @@ fn report_with_plan(run: Run, repeats: [Repeat], options: Options) -> Text {
     }
   }
 
-  claim before analysis.choose(its_run, its_repeats, slack) {
+  claim before analysis.choose(its_run, its_repeats, slack, _) {
     identical(its_run, run) and its_repeats == repeats and slack == options.slack
   }
 
   choice = if options.penalty is some(typed) {
-    Choice { analysis: analysis.with_penalty(run, repeats, options.slack, typed.units) }
+    Choice {
+      analysis: analysis.with_penalty(run, repeats, options.slack, typed.units, options.shortest),
+    }
   } else {
-    analysis.choose(run, repeats, options.slack)
+    analysis.choose(run, repeats, options.slack, options.shortest)
   }
 
   report.with_plan(run, repeats, options.slack, choice)
@@ -162,6 +170,12 @@ fn report_error(exit_code: u8, message: Str) -> u8 {
   io.report(exit_code, "intervals: {system.unquoted_line(message)}")
 }
 
+// By itself, cli leaves out the range if the number is too large for an Int.
+fn with_range(take error: cli.Error) -> cli.Error {
+  if error.reason != :invalid or "{error.name}" != "--shortest" { return error }
+  cli.invalid("intervals", "--shortest: has to be from 1 to 3600 seconds")
+}
+
 fn main() -> u8 {
   // If it accepts the command line and exits with 0, it has printed that report and nothing else.
   claim before analyze(given) {
@@ -172,7 +186,7 @@ fn main() -> u8 {
     cli.read<Options> failed _ or any analyze returned text { io.printed() == text }
   }
 
-  options = cli.read<Options>("intervals") catch e { return cli.report(e) }
+  options = cli.read<Options>("intervals") catch e { return cli.report(with_range(e)) }
   print_analysis(options) catch failure {
     return match failure {
       :python_failed(message) => report_error(1, message)

@@ -7,7 +7,7 @@ pub data Part { start: Size, end: Size, score: Score, is_paused: Bool = false } 
 pub fn Part.seconds(self) -> Size { @end - @start }
 
 // The fewest seconds that a stretch of the new division should have.
-pub type Shortest = Int where 1 <= it <= 3600, "has to be from 1 to 3600 seconds"
+pub type Shortest = Int where 1 <= it <= 3600
 
 // Whether the parts follow one another from `start` to `end`, with no gap and no overlap.
 pub spec fn covers(parts: [Part], start: Int, end: Int) -> Bool {
