@@ -3,7 +3,7 @@ import ./halving
 import ./old_module { Penalty, Score, Scorer, WrongAnswer }
 import ./optimal
 import ./parts { Part, Shortest, cost, costs_more, covers, parts_stay_within }
-import ./run { Run, avoids_pauses, is_pause }
+import ./run { Run, Section, avoids_pauses, is_pause }
 
 pub data Division {
   parts: List<Part>,
@@ -13,7 +13,11 @@ pub data Division {
 }
 
 fn scored(take parts: List<Part>, section_count: Size, penalty: Penalty) -> Division {
-  claim if succeeds { result.parts == old parts }
+  claim if succeeds {
+    result.parts == old parts and is_scored_with(result, penalty)
+  }
+
+  claim if succeeds { result.extra_stretches == result.parts.size - section_count }
   claim if succeeds {
     result.score == cost(result.parts, penalty) - section_count * penalty
   }
@@ -49,6 +53,12 @@ spec fn running_cost(parts: [Part], penalty: Penalty) -> Int {
   parts.sum(part => if part.is_paused { part.score } else { part.score + penalty })
 }
 
+// Whether the part is long enough, or is a pause, or is all the running from one pause to the next.
+spec fn is_long_or_whole(part: Part, sections: [Section], shortest: Int) -> Bool {
+  part.end - part.start >= shortest
+    or any section in sections { section.start == part.start and section.end == part.end }
+}
+
 pub data Comparison { penalty: Penalty, shortest: Shortest, halved: Division, optimal: Division }
 
 // Whether the comparison keeps every rule for dividing this run.
@@ -68,6 +78,97 @@ pub spec fn is_comparison_of(both: Comparison, run: Run) -> Bool {
     and both.optimal.score <= both.halved.score
 }
 
+// Three divisions of the same seconds. `tidy` does without short stretches. `blended` is the same,
+// but is blended with the old division in each section where it would score worse.
+type Drafts { halved: List<Part> = [], tidy: List<Part> = [], blended: List<Part> = [] }
+
+spec fn divides(parts: [Part], run: Run, start: Int, end: Int) -> Bool {
+  covers(parts, start, end) and respects_pauses(parts, run)
+}
+
+spec fn Drafts.divide(self, run: Run, start: Int, end: Int) -> Bool {
+  divides(@halved, run, start, end)
+    and divides(@tidy, run, start, end)
+    and divides(@blended, run, start, end)
+}
+
+// The blend is no worse than the old division, and the pauses cost the same in `tidy` as there.
+spec fn Drafts.are_ranked(self, penalty: Penalty) -> Bool {
+  cost(@blended, penalty) <= cost(@halved, penalty)
+    and cost(@tidy, penalty) - running_cost(@tidy, penalty)
+      == cost(@halved, penalty) - running_cost(@halved, penalty)
+}
+
+spec fn Drafts.avoid_short(self, sections: [Section], shortest: Int) -> Bool {
+  (every part in @tidy { is_long_or_whole(part, sections, shortest) }) and every part in @blended {
+    is_long_or_whole(part, sections, shortest) or @halved.has(part)
+  }
+}
+
+fn Drafts.append(edit self, next: Drafts) {
+  @halved.extend(next.halved)
+  @tidy.extend(next.tidy)
+  @blended.extend(next.blended)
+}
+
+fn draft_section(run: Run, section: Section, penalty: Penalty, shortest: Shortest) -> Drafts {
+  proved require if section.is_paused {
+    is_pause(run, section.start, section.end)
+  } else {
+    avoids_pauses(run, section.start, section.end)
+  }
+
+  claim if succeeds { result.divide(run, section.start, section.end) }
+  claim if succeeds { result.are_ranked(penalty) }
+  claim if succeeds { result.avoid_short([section], shortest) }
+  claim if succeeds {
+    running_cost(result.halved, penalty)
+      == halving.divide.calls.sum(call => running_cost(call.result else [], penalty))
+  }
+
+  claim if succeeds {
+    running_cost(result.tidy, penalty)
+      == optimal.divide.calls.sum(call => running_cost(call.result else [], penalty))
+  }
+
+  if section.is_paused {
+    pause = Part { start: section.start, end: section.end, score: 0, is_paused: true }
+    return Drafts { halved: [pause], tidy: [pause], blended: [pause] }
+  }
+
+  seconds = section.end - section.start
+  scorer = Scorer.of(run.speeds(section.start, section.end))
+  halved = halving.divide(scorer, seconds, penalty)
+  tidy = optimal.divide(scorer, seconds, penalty, shortest, halved)
+  blended = if costs_more(tidy, halved, penalty) {
+    optimal.blend(scorer, seconds, penalty, shortest, halved, tidy)
+  } else {
+    copy tidy
+  }
+
+  // The stretches stay inside their section, which has no pause.
+  proof parts_stay_within(halved, seconds)
+  proof parts_stay_within(tidy, seconds)
+  proof parts_stay_within(blended, seconds)
+
+  drafts = Drafts {
+    halved: shifted(halved, section.start),
+    tidy: shifted(tidy, section.start),
+    blended: shifted(blended, section.start),
+  }
+
+  // Moving them to their place in the run changes no cost, and equal stretches stay equal.
+  prove cost(drafts.halved, penalty) == cost(halved, penalty)
+  prove cost(drafts.blended, penalty) == cost(blended, penalty)
+  prove every at, part in blended {
+    every old_at, old_part in halved {
+      if part == old_part { drafts.blended[at] == drafts.halved[old_at] }
+    }
+  }
+
+  drafts
+}
+
 // The new division avoids short stretches, unless that makes the whole run score worse than the old
 // one does. Then it's blended with the old one, in just the sections where it scores worse.
 pub fn compare(run: Run, penalty: Penalty, shortest: Shortest) -> Comparison {
@@ -78,7 +179,8 @@ pub fn compare(run: Run, penalty: Penalty, shortest: Shortest) -> Comparison {
   // Both are made with the one penalty that the comparison names.
   claim if succeeds { result.penalty == penalty }
   claim before Scorer.halve(_, used) { used == penalty }
-  claim before optimal.divide(_, _, used, _, _) { used == penalty }
+  claim before optimal.divide(_, _, used, least, _) { used == penalty and least == shortest }
+  claim before optimal.blend(_, _, used, _, _, _) { used == penalty }
 
   // The score to beat is that of the old module's own stretches.
   claim if succeeds {
@@ -86,46 +188,35 @@ pub fn compare(run: Run, penalty: Penalty, shortest: Shortest) -> Comparison {
       == halving.divide.calls.sum(call => running_cost(call.result else [], penalty))
   }
 
-  sections = run.sections()
-  var halved = List<Part>(), tidy = List<Part>(), blended = List<Part>()
-  for at, section in sections {
-    invariant covers(halved, 0, if at == 0 { 0 } else { sections[at - 1].end })
-    invariant covers(tidy, 0, if at == 0 { 0 } else { sections[at - 1].end })
-    invariant covers(blended, 0, if at == 0 { 0 } else { sections[at - 1].end })
-    invariant respects_pauses(halved, run)
-    invariant respects_pauses(tidy, run) and respects_pauses(blended, run)
-    invariant cost(blended, penalty) <= cost(halved, penalty)
-    invariant running_cost(halved, penalty)
-      == halving.divide.calls.sum(call => running_cost(call.result else [], penalty))
-
-    if section.is_paused {
-      pause = Part { start: section.start, end: section.end, score: 0, is_paused: true }
-      halved.push(pause)
-      tidy.push(pause)
-      blended.push(pause)
-      continue
+  // A short stretch that the pauses don't force is one of the old division's.
+  claim if succeeds {
+    every part in result.optimal.parts {
+      is_long_or_whole(part, run.sections(), shortest) or result.halved.parts.has(part)
     }
-
-    seconds = section.end - section.start
-    scorer = Scorer.of(run.speeds(section.start, section.end))
-    old_way = halving.divide(scorer, seconds, penalty)
-    tidy_way = optimal.divide(scorer, seconds, penalty, shortest, old_way)
-    blended_way = if costs_more(tidy_way, old_way, penalty) {
-      optimal.blend(scorer, seconds, penalty, shortest, old_way, tidy_way)
-    } else {
-      copy tidy_way
-    }
-
-    // The stretches stay inside their section, which has no pause.
-    proof parts_stay_within(old_way, seconds)
-    proof parts_stay_within(tidy_way, seconds)
-    proof parts_stay_within(blended_way, seconds)
-
-    halved.append(shifted(old_way, section.start))
-    tidy.append(shifted(tidy_way, section.start))
-    blended.append(shifted(blended_way, section.start))
   }
 
+  // There's none, unless what the search found without them scores worse over the whole run.
+  claim if succeeds {
+    (every part in result.optimal.parts { is_long_or_whole(part, run.sections(), shortest) })
+      or optimal.divide.calls.sum(call => running_cost(call.result else [], penalty))
+        > running_cost(result.halved.parts, penalty)
+  }
+
+  sections = run.sections()
+  var drafts = Drafts {}
+  for at, section in sections {
+    invariant drafts.divide(run, 0, if at == 0 { 0 } else { sections[at - 1].end })
+    invariant drafts.are_ranked(penalty)
+    invariant drafts.avoid_short(sections, shortest)
+    invariant running_cost(drafts.halved, penalty)
+      == halving.divide.calls.sum(call => running_cost(call.result else [], penalty))
+    invariant running_cost(drafts.tidy, penalty)
+      == optimal.divide.calls.sum(call => running_cost(call.result else [], penalty))
+
+    drafts.append(draft_section(run, section, penalty, shortest))
+  }
+
+  Drafts { halved, tidy, blended } = take drafts
   best = if costs_more(tidy, halved, penalty) { blended } else { tidy }
   Comparison {
     penalty,

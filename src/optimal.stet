@@ -8,18 +8,21 @@
 // one, and a start is only asked about again when that floor would let it win.
 import ./old_module { Penalty, Scorer, WrongAnswer }
 import ./parts { Part, Shortest, cost, covers, has_no_pause }
+import ./shelf { Shelf }
 
-// A second where a stretch may start. Its floor is the cost up to there, plus the latest score of a
-// stretch from there.
-type Start { second: Size, floor: Int }
+// These only affect the speed. A mark that's a little way back gives higher floors.
+const batch_size = 32
+const mark_lag = 32
 
 // Where no stretch may end, the cost and the last stretch are none.
 type Search {
   penalty: Penalty,
   shortest: Shortest,
-  costs: List<Int?> = [0],  // costs[n] is the cost of the best division of the first n seconds.
-  lasts: List<Part?> = [],  // lasts[n - 1] is that division's last stretch.
-  starts: List<Start> = [Start { second: 0, floor: 0 }],
+  costs: List<Int?> = [0],   // costs[n] is the cost of the best division of the first n seconds.
+  lasts: List<Part?> = [],   // lasts[n - 1] is that division's last stretch.
+  starts: List<Size> = [0],  // Where a stretch may start, apart from what's on the shelf.
+  floors: List<Int> = [0],   // Each start's cost, plus the latest score of a stretch from it.
+  shelf: Shelf = Shelf(),
 }
   claim @costs.size == @lasts.size + 1 and @costs[0] == 0
   claim every at, entry in @lasts {
@@ -31,6 +34,13 @@ type Search {
         and after == before + last.score + @penalty
     }
   }
+
+// Whether every stretch that has been chosen is long enough, or is one of `excused`.
+spec fn Search.keeps_only(self, excused: [Part]) -> Bool {
+  every entry in @lasts {
+    if entry is some(last) { last.end - last.start >= @shortest or excused.has(last) }
+  }
+}
 
 fn Search.cost_to(self, second: Size) -> Int {
   @costs[second] else panic("a stretch only starts where one may end")
@@ -52,38 +62,74 @@ fn Search.advance(edit self, scorer: Scorer, guess: Part) {
   }
 
   claim if succeeds {
-    @cost_to(guess.end) <= @cost_to(guess.start) + guess.score + @penalty
+    @costs[guess.start] is some(before)
+      and @costs[guess.end] is some(after)
+      and after <= before + guess.score + @penalty
+  }
+
+  claim if succeeds {
+    @lasts[..guess.end - 1] == old @lasts
+      and @lasts[guess.end - 1] is some(last)
+      and (last == guess or last.end - last.start >= @shortest)
   }
 
   end = guess.end
   var last = guess, lowest = @cost_to(guess.start) + guess.score
-  var contenders = List<Size>()
-  for index, start in @starts {
-    if start.floor < lowest and end - start.second >= @shortest { contenders.push(index) }
+  for entry in @shelf.take_below(scorer, end, lowest) {
+    @starts.push(entry.start)
+    @floors.push(entry.cost)
   }
 
-  scores = scorer.scores(contenders.map(index => @starts[index].second), end)
+  var contenders = List<Size>()
+  for index, floor in @floors {
+    if floor < lowest and end - @starts[index] >= @shortest { contenders.push(index) }
+  }
+
+  scores = scorer.scores(contenders.map(index => @starts[index]), end)
   for at, index in contenders {
     start = @starts[index]
-    total = @cost_to(start.second) + scores[at]
-    if total < start.floor { fail WrongAnswer.score_fell }
-    @starts[index].floor = total
+    total = @cost_to(start) + scores[at]
+    if total < @floors[index] { fail WrongAnswer.score_fell }
+    @floors[index] = total
 
     if total < lowest {
-      last = Part { start: start.second, end, score: scores[at] }
+      last = Part { start, end, score: scores[at] }
       lowest = total
     }
   }
 
   @lasts.push(last)
   @costs.push(lowest + @penalty)
-  @starts.push(Start { second: end, floor: lowest + @penalty })
+  @starts.push(end)
+  @floors.push(lowest + @penalty)
+}
+
+// Shelves all but the latest starts, if there are enough of them.
+fn Search.shelve(edit self, scorer: Scorer) {
+  if @starts.size <= @shortest + mark_lag + batch_size { return }
+
+  mark = @lasts.size - @shortest - mark_lag
+  early = @starts.filter(start => start < mark)
+  @shelf.put(scorer, early.map(start => shelf.Entry { start, cost: @cost_to(start) }), mark)
+  @starts.retain(start => start >= mark)
+  @floors = @starts.map(start => @cost_to(start))
 }
 
 // Goes on by one second, and guesses that the pace hasn't changed in it.
 fn Search.extend(edit self, scorer: Scorer) {
+  proved require @keeps_only([])
+  claim @penalty == old @penalty and @shortest == old @shortest
+  claim if succeeds {
+    @costs.size == (old @costs).size + 1 and @costs[..@lasts.size] == old @costs
+  }
+
+  claim if succeeds { @keeps_only([]) }
+
   end = @costs.size
   if end < @shortest { return @skip() }
+
+  // The shelf asks more of the score, so it's only used where it's needed.
+  if @shortest > 1 { @shelve(scorer) }
 
   start = if @lasts.last() is some(some(last)) { last.start } else { 0 }
   @advance(scorer, Part { start, end, score: scorer.score(start, end) })
@@ -92,6 +138,7 @@ fn Search.extend(edit self, scorer: Scorer) {
 fn Search.division(self) -> List<Part> {
   claim covers(result, 0, @lasts.size) and has_no_pause(result)
   claim cost(result, @penalty) == @cost_to(@lasts.size)
+  claim every part in result { @lasts.has(some(part)) }
 
   var stretches = List<Part>(), end = @lasts.size
   while end > 0 {
@@ -104,6 +151,13 @@ fn Search.division(self) -> List<Part> {
   }
 
   stretches.reversed()
+}
+
+// Whether each stretch is long enough, or is all of the running.
+spec fn is_tidy(stretches: [Part], seconds: Int, shortest: Int) -> Bool {
+  every part in stretches {
+    part.end - part.start >= shortest or (part.start == 0 and part.end == seconds)
+  }
 }
 
 // Returns the division with the lowest cost that has no short stretch, or just one stretch if all
@@ -120,6 +174,7 @@ pub fn divide(
   proved require covers(rival, 0, seconds) and has_no_pause(rival)
   claim if succeeds { covers(result, 0, seconds) and has_no_pause(result) }
   claim if succeeds and shortest == 1 { cost(result, penalty) <= cost(rival, penalty) }
+  claim if succeeds { is_tidy(result, seconds, shortest) }
 
   if 0 < seconds < shortest {
     return [Part { start: 0, end: seconds, score: scorer.score(0, seconds) }]
@@ -128,6 +183,7 @@ pub fn divide(
   var search = Search { penalty, shortest }
   for at, stretch in rival {
     invariant search.lasts.size == if at == 0 { 0 } else { rival[at - 1].end }
+    invariant search.keeps_only([])
     invariant if shortest == 1 {
       search.cost_to(search.lasts.size) <= cost(rival[..at], penalty)
     }
@@ -155,14 +211,20 @@ pub fn blend(
   rival: [Part],
   tidy: [Part],
 ) -> List<Part> {
-  proved require covers(rival, 0, seconds) and has_no_pause(rival) and has_no_pause(tidy)
+  proved require covers(rival, 0, seconds) and has_no_pause(rival)
+  proved require has_no_pause(tidy) and is_tidy(tidy, seconds, shortest)
   claim if succeeds { covers(result, 0, seconds) and has_no_pause(result) }
   claim if succeeds { cost(result, penalty) <= cost(rival, penalty) }
+  claim if succeeds {
+    every part in result { part.end - part.start >= shortest or rival.has(part) }
+  }
 
+  proof parts.parts_stay_within(rival, seconds)
   tidy_by_end = Map.of(tidy, part => (part.end, part))
   var search = Search { penalty, shortest }
   for at, stretch in rival {
     invariant search.lasts.size == if at == 0 { 0 } else { rival[at - 1].end }
+    invariant search.keeps_only(rival)
     invariant search.cost_to(search.lasts.size) <= cost(rival[..at], penalty)
 
     for end in stretch.start + 1..stretch.end {

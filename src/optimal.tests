@@ -72,6 +72,32 @@ test "passing over starts loses nothing on a longer, noisy run" {
   expect found_cost(speeds, penalty, shortest) == unpruned_cost(speeds, penalty, shortest)
 }
 
+// Noisy running with a dash about every 20 seconds, and now and then a slight change of pace.
+fn with_dashes(seed: u64, seconds: Size) -> List<Int> {
+  var rng = random.new(seed), speeds = List<Int>(), pace = 300
+  for _ in 0..seconds {
+    if rng.below(150) == 0 { pace = 260 + rng.below(80) }
+    speeds.push(pace + rng.below(if rng.below(20) == 0 { 600 } else { 40 }))
+  }
+
+  speeds
+}
+
+test "shelving starts loses nothing" {
+  speeds = with_dashes(u64(each(0..6)), 400)
+  (penalty, shortest) = each((0, 10), (20_000, 2), (20_000, 60), (50_000, 10), (100_000, 5))
+  expect found_cost(speeds, penalty, shortest) == unpruned_cost(speeds, penalty, shortest)
+}
+
+fn scores_asked_for() -> Int { OldModule.scores.calls.sum(call => call.args.starts.size) }
+
+test "dashes that are too short to set apart don't have every start asked about again" {
+  scorer = Scorer.of(List.filled_by(3600, second => if second % 97 is 40..=42 { 750 } else { 300 }))
+  halved = halving.divide(scorer, 3600, 100_000)
+  expect divide(scorer, 3600, 100_000, 10, halved).size == 1
+  expect scores_asked_for() < 3600 * 20
+}
+
 test "a short stretch stays, grows or vanishes, whichever scores best" {
   scorer = Scorer.of(List.filled(60, 290) + List.filled(4, 560) + List.filled(60, 300))
   halved = halving.divide(scorer, 124, 100_000)

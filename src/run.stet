@@ -107,6 +107,7 @@ pub data Section { start: Size, end: Size, is_paused: Bool } where start < end
 pub fn Run.sections(self) -> List<Section> {
   claim result.size > 0 and result[0].start == 0 and result[result.size - 1].end == @seconds()
   claim every at in 1..result.size { result[at - 1].end == result[at].start }
+  claim every at in 1..result.size { result[at - 1].is_paused or result[at].is_paused }
   claim every section in result {
     if section.is_paused {
       is_pause(self, section.start, section.end)
