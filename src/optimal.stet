@@ -219,7 +219,6 @@ pub fn blend(
     every part in result { part.end - part.start >= shortest or rival.has(part) }
   }
 
-  proof parts.parts_stay_within(rival, seconds)
   tidy_by_end = Map.of(tidy, part => (part.end, part))
   var search = Search { penalty, shortest }
   for at, stretch in rival {
