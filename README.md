@@ -87,6 +87,7 @@ Paces from positions are rougher than the watch's own, since every wobble of the
 | Option | Default | Meaning |
 |-|-|-|
 | `--penalty POINTS` | 10, 5 or 2 | What each extra stretch adds to the score. Lower it to find gentler changes of pace, or raise it for a noisy recording. |
+| `--shortest SECONDS` | 1 | The new division avoids stretches that are shorter than this. It's a whole number from 1 to 3600. |
 | `--pause SECONDS` | 10 | The shortest gap between readings that's a pause without a marked stop. |
 | `--slack PERCENT` | 15 | How much slower than its target pace a repeat may be. |
 
@@ -99,6 +100,13 @@ A very noisy recording can't settle whether a gentle repeat was run, and a low p
 
 A penalty near 0 cuts the run into very short stretches. If the recoveries were within the slack of the target pace, or none were planned, the fast running may then be shared among more repeats than you ran, each up to a quarter short.
 
+**The shortest stretch** gets rid of rows of a few seconds, without losing gentle repeats as a higher penalty would. With `--shortest 10`, the new division is the best-scoring one whose stretches all last 10 seconds or more. So boundaries may move, and a short stretch may grow rather than vanish. It applies at each penalty that's tried. Pauses keep their rows, and the old division stays as it is. A short stretch still appears in two cases:
+
+- The running between two pauses, or a pause and an end of the run, is itself too short, or the whole run is.
+- Every division without short stretches scores worse, over the whole run, than the old one, which may use them. The new division never scores worse, so it then keeps short stretches of the old one. It does that only in unbroken running where it would lose, and takes the best mix of the two divisions' boundaries there. A standing start or a GPS jump can be enough: the 3-second row in the first example stays with `--shortest 10`.
+
+Repeats go by the stretches that are shown. So keep `--shortest` at or below your shortest repeat or recovery, or they may be missed. And a GPS jump that's merged into a longer stretch may count as running, or make all of that stretch a jump.
+
 **A repeat** has to end within the slack, so one that fades past it gets no credit, whatever it averages, unless the part before the fade is long enough by itself. 250 m at 3:35 and then 150 m at 4:25 isn't 400 m at 3:45 until you raise `--slack`. The plan never splits a stretch, so equal repeats that you ran at one pace with no recovery are one long stretch, and are called skipped.
 
 **An extra effort** is an uncredited stretch that's within half the slack of a planned pace, or faster. The half is rounded down to a whole percent, so it's 7% for a slack of 15.
@@ -107,11 +115,11 @@ A penalty near 0 cuts the run into very short stretches. If the recoveries were 
 
 **A jump** in the GPS position is a stretch at twice a repeat's target speed or more. It can't begin or end the repeat. Inside one, it's named as the repeat, but like a pause it adds nothing to the repeat's time, distance or pace. A jump does still count if the division doesn't set it apart. So does one that comes straight after slow running inside a repeat, since that's taken for the watch catching up after a stall. Catching up can't end a repeat, so if the watch stalls at the very end, the repeat ends before the stall. A jump straight after the last repeat hides that repeat's recovery, which is then called the cool-down.
 
-A stretch's unsteadiness is the sum, over its seconds, of the squared difference from its average speed in m/s. A division's score is its stretches' unsteadiness plus the penalties. You can change the score in python/steady.py and build again, as long as it gives whole numbers that never fall when a stretch is made longer. None may be negative, and a division's may add up to 10^18 at most.
+A stretch's unsteadiness is the sum, over its seconds, of the squared difference from its average speed in m/s. A division's score is its stretches' unsteadiness plus the penalties. You can change the score in python/steady.py and build again, as long as it gives whole numbers that never fall when a stretch is made longer. None may be negative, and a division's may add up to 10^18 at most. With `--shortest` above 1, the search also takes it that a stretch scores at least as much as its two parts do together. Today's score does. With one that doesn't, the new division may not be the best, but it's still no worse than the old.
 
 The exit code is 1 if the Python module fails or gives a wrong answer, 2 for bad input or a missing main.foreign, and 3 if the output can't be written. It's 141 if the output is a pipe that was closed, and 101 if Python's process dies.
 
-An hour's session takes about 0.1 s, and a 24-hour run 10 to 25 s, of which reading an export takes about 0.2 s. A hundred repeats take a second or two, but 480 take three minutes. If you type no penalty and 10 doesn't credit every repeat, the lower ones are tried too, which takes three or four times as long. A skipped repeat can double the time again, if her recoveries weren't planned or ran long.
+An hour's session takes about 0.1 s, and a 24-hour run 10 to 25 s, of which reading an export takes about 0.2 s. With `--shortest 10` it takes about as long, and often much less. A hundred repeats take a second or two, but 480 take three minutes. If you type no penalty and 10 doesn't credit every repeat, the lower ones are tried too, which takes three or four times as long. A skipped repeat can double the time again, if her recoveries weren't planned or ran long.
 
 ## How sure it is
 **Proved** of every report that's printed, whatever Python answers. The proofs begin with a CSV's readings or an export's points and marks, and with the plan's repeats, as they were read from your files, and end with the cells of the tables and the line `Ran`.
@@ -120,6 +128,7 @@ An hour's session takes about 0.1 s, and a 24-hour run 10 to 25 s, of which read
 - No stretch spans a stop whose mark was found in the export.
 - Every point that was found is either a reading or counted as left out, by the rule above. A reading has its point's time, and in TCX its distance. The line `Left out` follows `Run:` just when any were, and gives how many.
 - Both divisions are made and scored with one penalty, and the new one never scores worse. What it's compared with is the total for the stretches that the old module chose.
+- A new stretch that's shorter than `--shortest` reaches from one pause or end of the run to the next, or else it's one of the old division's. The second kind only appears if the division that the search found without them scores worse than the old one.
 - The repeats are looked for in the new division's stretches and pauses, with the times and distances that your readings give them.
 - A jump that's a stretch of its own adds nothing to a repeat's time, distance or pace, unless it comes straight after a stretch that's too slow for the slack. Then it counts in full.
 - Each credited repeat begins and ends within the slack of its pace, and not with a jump. It's within a quarter of its length, or 5 seconds or 25 meters. At most a quarter of its time is slow, paused or in jumps that are left out, and it averages less than twice its target speed. So its average pace, with all that time counted in, is at most a third slower than the slack allows.
@@ -136,7 +145,8 @@ The proofs don't show that a report is always printed. They say nothing of a run
 **Checked on every run:** that the old module's division covers the run, that its scores are whole numbers within those limits, and that the scores which the search compares don't fall as a stretch grows. If a check fails, there's no report.
 
 **Only tested:**
-- That no other division at all scores better. The tests try every division of short runs, and an unpruned search on longer ones.
+- That no other division scores better, among those that `--shortest` allows. The tests try every division of short runs, and an unpruned search on longer ones.
+- Which of the old division's short stretches are kept, when some have to be, and that `--shortest` doesn't change the old division.
 - That the division splits the run where a repeat or a jump begins and ends, so that the repeats she ran can be credited and easy running isn't taken for one.
 - Which of several lineups with equally many credits is taken, and so which of several equal repeats is called skipped.
 - Which of the other stretches are called warm-up, recovery, extra effort or cool-down, and the recoveries that are reported.

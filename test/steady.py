@@ -39,6 +39,12 @@ class Score(unittest.TestCase):
                 scores = [steadiness.score(start, end) for end in range(start + 1, len(speeds) + 1)]
                 self.assertEqual(scores, sorted(scores))
 
+    def test_it_is_at_least_that_of_two_parts_together(self):
+        for speeds in random_runs():
+            score, end = Steadiness(speeds).score, len(speeds)
+            for point in range(1, end):
+                self.assertGreaterEqual(score(0, end), score(0, point) + score(point, end))
+
 
 class Halving(unittest.TestCase):
     def test_it_finds_clear_changes_of_pace(self):
