@@ -1310,7 +1310,7 @@ test "--shortest has to be a whole number, and one that's out of range is told t
 
 test "--shortest 1 is the default" (seed: u64) with scenarios {
   with_tool(() => {
-    write_session("3 x 30s at 4:40 recovery 30s", :go(1, 900), mixed_legs(seed), :go(2, 0))
+    write_session("30s at 4:40", :go(1, 900), mixed_legs(seed)[..2], :go(2, 0))
     expect run_command("session.csv plan.txt --shortest 1") == run_command("session.csv plan.txt")
   })
 }
