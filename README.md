@@ -122,39 +122,50 @@ The exit code is 1 if the Python module fails or gives a wrong answer, 2 for bad
 An hour's session takes about 0.1 s, and a 24-hour run 10 to 25 s, of which reading an export takes about 0.2 s. With `--shortest 10` it takes about as long, and often much less. A hundred repeats take a second or two, but 480 take three minutes. If you type no penalty and 10 doesn't credit every repeat, the lower ones are tried too, which takes three or four times as long. A skipped repeat can double the time again, if her recoveries weren't planned or ran long.
 
 ## How sure it is
-**Proved** of every report that's printed, whatever Python answers. The proofs begin with a CSV's readings or an export's points and marks, and with the plan's repeats, as they were read from your files, and end with the cells of the tables and the line `Ran`.
+**Proved** of every report that's printed, whatever Python answers. The proofs start from what was read from your files: a CSV's readings, an export's points and marks, and the plan's repeats. So they're about the recording, and can't tell a GPS error from what you ran.
+
+The division:
 - The stretches and pauses cover every second from the first reading to the last exactly once.
-- No stretch spans a pause, and every pause is a real gap between two readings, which is either long enough or marked as a stop.
-- No stretch spans a stop whose mark was found in the export.
-- Every point that was found is either a reading or counted as left out, by the rule above. A reading has its point's time, and in TCX its distance. The line `Left out` follows `Run:` just when any were, and gives how many.
-- Both divisions are made and scored with one penalty, and the new one never scores worse. What it's compared with is the total for the stretches that the old module chose.
-- A new stretch that's shorter than `--shortest` reaches from one pause or end of the run to the next, or else it's one of the old division's. The second kind only appears if the division that the search found without them scores worse than the old one.
-- The repeats are looked for in the new division's stretches and pauses, with the times and distances that your readings give them.
-- A jump that's a stretch of its own adds nothing to a repeat's time, distance or pace, unless it comes straight after a stretch that's too slow for the slack. Then it counts in full.
-- Each credited repeat begins and ends within the slack of its pace, and not with a jump. It's within a quarter of its length, or 5 seconds or 25 meters. At most a quarter of its time is slow, paused or in jumps that are left out, and it averages less than twice its target speed. So its average pace, with all that time counted in, is at most a third slower than the slack allows.
+- No stretch spans a pause, or a stop whose mark was found in the export.
+- Every pause is a real gap between two readings, which is either long enough or marked as a stop.
+- Both divisions are made and scored with one penalty, and the new one never scores worse than the stretches that the old module chose.
+- A new stretch is shorter than `--shortest` in only two cases. Either it has a pause or an end of the run on both sides, or it's kept from the old division. None is kept unless the division that was found without them scores worse than the old one.
+
+The repeats:
+- They're looked for in the new division's stretches and pauses, with the times and distances that your readings give them.
 - No planned repeat is credited twice, and no stretch is credited to two repeats. Repeats are credited in the plan's order.
-- Where a recovery was planned between one credited repeat and the next, there's a pause between them, or a stretch that's slower than the earlier one's last. So you paused or slowed down between any two that had a recovery planned between them.
+- A credited repeat is within a quarter of its planned length, or within 5 seconds or 25 meters if that's more.
+- Its first and last stretches are no slower than the slack allows, and aren't jumps.
+- A jump that's a stretch of its own is left out of the repeat's time, distance and pace. But it counts in full if it comes straight after a stretch that's too slow for the slack.
+- At most a quarter of a repeat's time is slow, paused or in jumps that are left out. So even with that time counted in, its pace is at most a third slower than the slack allows. It also averages less than twice its target speed.
+- Where a recovery was planned between one credited repeat and the next, there's a pause between them, or a stretch that's slower than the earlier one's last. It may be of any length, so a GPS stall of two seconds can pass for a recovery.
 - No other way to credit those stretches by these rules credits more repeats. The rules are in src/rules.stet.
-- The table of stretches has a row for each stretch and pause of the new division, and names one as a repeat just when it's credited to that repeat.
-- The line `Ran` gives the number of credits. A repeat is called skipped, there and in its row, just when it has none. Otherwise its row gives the time, distance and pace of the credited stretches, without their pauses or the jumps that are left out.
-- A typed penalty is used as it is, and without a plan the default is 10. With a plan, each of 10, 5 and 2 is tried, unless every repeat is credited already. The report comes whole from one of those tries, no try credits more repeats, and a tie goes to the highest.
+
+The report:
+- The table of stretches has a row for each stretch and pause of the new division. A row is named as a repeat if it's credited to that repeat, and only then.
+- The line `Ran` gives the number of credited repeats. All the others are called skipped, there and in their rows.
+- A credited repeat's row gives the time and distance of its stretches, without their pauses or the jumps that are left out.
+- Every point that was found in an export is either a reading or counted as left out, by the rule above. A reading has its point's time, and in TCX its distance. If any were left out, the line after `Run:` says how many.
+- A typed penalty is used as it is. If you type none, it's 10 without a plan. With a plan, it's whichever of 10, 5 and 2 credits the most repeats, and a tie goes to the highest. The divisions and the repeats all come from that one penalty.
 - When the command exits with 0, it has printed that report, for your files and options, and nothing else. `--help` is the exception.
 
-The proofs don't show that a report is always printed. They say nothing of a run that fails or panics.
+The proofs don't show that a report is always printed, or how long it takes.
 
-**Checked on every run:** that the old module's division covers the run, that its scores are whole numbers within those limits, and that the scores which the search compares don't fall as a stretch grows. If a check fails, there's no report.
+**Checked on every run:** that the old module's division covers the run, and that its scores are whole numbers, aren't negative and add up to 10^18 at most. If a check fails, there's no report. A score that falls as its stretch grows is only sometimes caught, so check that yourself if you change the score.
 
 **Only tested:**
-- That no other division scores better, among those that `--shortest` allows. The tests try every division of short runs, and an unpruned search on longer ones.
-- Which of the old division's short stretches are kept, when some have to be, and that `--shortest` doesn't change the old division.
-- That the division splits the run where a repeat or a jump begins and ends, so that the repeats she ran can be credited and easy running isn't taken for one.
-- Which of several lineups with equally many credits is taken, and so which of several equal repeats is called skipped.
+- That no other division scores better, among those that `--shortest` allows, and so that short stretches are kept only when they have to be. The tests try every division of short runs, and an unpruned search on longer ones.
+- Which of the old division's short stretches are kept, and that `--shortest` doesn't change the old division.
+- That the division splits the run where a repeat or a jump begins and ends, so that the repeats you ran can be credited and easy running isn't taken for one.
+- Which repeat gets the credit when your running fits several, and so which is called skipped. That goes for repeats of different lengths or paces too, and REVIEWS.md has cases where it's wrong.
+- Which stretches a repeat is given, when several choices fit it.
 - Which of the other stretches are called warm-up, recovery, extra effort or cool-down, and the recoveries that are reported.
 - That the report for a chosen penalty is the same as for that one typed, which takes Python to give the same answers each time.
 - The Python module, the speeds that it's given, and that each stretch carries the score which it gave.
 - The times at which the old division is said to split.
 - Reading the files and the command line, and the exit codes. That includes finding an export's points and marks in its XML, and the distances in GPX.
 - That an export with no marked stop gives the same report as a CSV of its readings, apart from the line `Left out`.
-- The rest of the report: how times, distances, paces and lists of numbers are written, the layout of the tables, each stretch's distance and pace, "Off by", the summary, the comparison of scores, and the lines after `Ran`.
+- Working out each printed pace from its time and distance, for repeats as well as stretches.
+- The rest of the report: how times, distances and lists of numbers are written, the layout of the tables, each stretch's Time and Distance, "Planned", "Off by", the summary, the comparison of scores, and the lines after `Ran`.
 
 The test sessions are simulated, and none comes from a real watch.
