@@ -41,3 +41,48 @@ These follow the rules or limits that README.md and NOTES.md give, but could hur
 - **A slow line in the plan turns jogging into extra efforts.** With `2 x 400m at 4:10 recovery 90s / 10min at 5:40`, a warm-up and a cool-down at 5:57/km are extra efforts. So is a 90-second recovery jog that ends in a 20-second pause, and Taken is then `0:20, 0 m`.
 - **A changed score that falls isn't always refused.** In a copy whose score was 0 for just the first 100 seconds, and 7.66 for the first 99, a 100-second run got a report with a score of 0. Today's score never falls.
 - **480 repeats took 147 s,** about as README.md warns.
+
+## 2027-01-08, second review, at bef7cc6
+The code is the same as above, so bugs 1 to 4 are still open, and the numbers go on from there. Runs and plans are written the same way. There are no options unless one is given.
+
+### What was tried
+- Some 50 sessions made by hand, mostly about where a credited repeat begins and ends, and the pace that it's then given. They had dashes, waits, uneven repeats, brisk warm-ups, sets, progressions, and recoveries that ran long or short. They found bugs 5 to 8.
+- 1,600 drawn sessions with every repeat run, with gradual changes of speed, fades, noise, and in some a reading every 1 to 7 seconds. In 1,595, all repeats were credited, within 15 s/km of their true paces. The other five each lost a repeat that began or ended too slowly.
+- Timestamps with a change of zone, a leap second, a leap day, drifting fractions and the years 1 to 9999, and the largest times and distances. None gave a panic or broke a rule.
+- Running through a link, with an empty environment, with `PYTHONPATH` or `PYTHONHOME` set, and in a folder with another steady.py. The reports were the same.
+- Penalties from 0 to 1000, `--shortest 3600`, `--slack 100`, a plan of 999 repeats, and a watch left running for 11 hours. Each took under 2 s. Three hours with distances in steps of 10 m took 16 s, which looks like bug 4.
+
+### Bugs, worst first
+**5. A dash and a wait before a repeat are counted in it, so an exact repeat is a minute per kilometer off.**
+- Plan: `2 x 400m at 4:10 recovery 90s`.
+- Run: 300 s at 2.8, 100 s at 4, 90 s at 2, 5 s at 4, 25 s at 0, 100 s at 4, 300 s at 2.8. After her recovery she dashes across a road, waits at the line, and runs the second 400.
+- Right: repeat 2 is from 8:40 to 10:20, and is `1:40  400 m  4:10/km  0 s`. That one stretch is exactly the planned length and pace. The program says so if the plan has `recovery 2min`.
+- Got: it's from 8:10, and is `2:10  420 m  5:10/km  +60 s`, with no warning. With kilometers and an 80-second wait, it's `+78 s`.
+
+**6. The warm-up is credited as a repeat, and a repeat that was run exactly is an extra effort.**
+- Plan: `2 x 10min at 4:54 recovery 2min`.
+- Run: 600 s at 3, 120 s at 0, 600 s at 3.4, 150 s at 2, 600 s at 3.4, 300 s at 2.5. She warms up at 5:33/km, stands for two minutes, and runs both repeats, with a recovery that's 30 s too long.
+- Right: the two stretches of 10:00 at 4:54/km are repeats 1 and 2, by rule 5. The warm-up is just within the slack, but it fits worse, and crediting it adds no repeat. With 120 s in place of the 150, it's right.
+- Got: the warm-up is repeat 1, at `5:33/km  +39 s`. Her first repeat is repeat 2, and her second is an extra effort. If she stops the watch for the two minutes, a recovery of 140 s is enough.
+
+**7. A short recovery cuts the start off the next repeat.**
+- Plan: `2 x 4min at 4:02 recovery 90s`.
+- Run: 300 s at 2.8, 30 s at 5, 210 s at 4, 60 s at 2, 30 s at 5, 210 s at 4, 300 s at 2.8. She starts both repeats fast.
+- Right: both are `4:00  990 m  4:02/km  0 s`, since she ran them alike, and as planned. With 90 s in place of the 60, it's right.
+- Got: repeat 2 is `3:30  840 m  4:10/km  +8 s`, and its first 30 seconds are an extra effort.
+
+**8. A recovery of three times its planned length doesn't show which repeat was skipped.**
+- Plan: `4 x 2km at 4:10 recovery 60s`.
+- Run: 300 s at 2.8, 500 s at 4, 60 s at 2, 500 s at 4, 180 s at 2, 500 s at 4, 300 s at 2.8.
+- Right: `Skipped: 3.` NOTES.md says that "an overlong recovery shows which was skipped", and that it's overlong "by the plan's time or distance for it". With 400s and 90 s recoveries, twice the plan's time does show it.
+- Got: `Skipped: 4.` It takes about 200 s to get 3. If the repeat's length is meant to matter, it's NOTES.md that's wrong.
+
+### For the owner to decide
+These follow the rules or limits that README.md and NOTES.md give, but could hurt.
+- **A repeat that was far too fast can be shown as exactly on pace.** 300 s at 2.8, 80 s at 5, 20 s at 0, 5 s at 4, 65 s at 2, 80 s at 5, 300 s at 2.8 has two 400s at 3:20/km. Against `2 x 400m at 4:10 recovery 90s`, the first is `4:10/km  0 s`, since it "fits best" with the standing and the dash after it. The second is `-50 s`.
+- **A plain jog can earn gentle repeats.** I drew 40-minute jogs at 2.8 m/s, with noise that lasts a few seconds, against `8 x 30s at 4:40 recovery 60s`. With noise of 0.3 m/s, 36 of 50 earned a repeat. With 0.5, all did, and eight earned all 8. README.md warns of this, but the report says only that the penalty was lowered.
+- **Two efforts and the whole recovery between them pass for one repeat.** Six times 100 s at 4 and 60 s at 2, which is six 400s, is `Ran 3 of 3 repeats.` against `3 x 1km at 4:10 recovery 60s`.
+- **A slow start loses a repeat, as a fade does.** 300 s at 2.8, 40 s at 3.3, 60 s at 4.5, 300 s at 2.8 has 402 m at 4:09/km, but `400m at 4:10` is skipped. The paragraph "A repeat" in README.md warns only of the fade.
+- **A real wait followed by a GPS jump makes a repeat faster.** 50 s at 4, 10 s at 0, 1 s at 80, 50 s at 4 is 480 m at 3:51/km, where she ran 400 m at 4:10 and waited.
+- **A recording with a reading every 10 seconds is all pauses.** An exact 4 x 400 m gets `Ran 0 of 4 repeats.`, with no advice. `--pause 11` credits all four.
+- **A GPX with two days' runs is one run.** Two `trk`s of 400 m, two days apart, earn `2 x 400m at 4:10 recovery 90s` with a recovery of 47:58:20. README.md says that an export with several activities is refused, but only a TCX is.
