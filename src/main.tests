@@ -1331,3 +1331,40 @@ test "a GPS jump keeps its row if hiding it would score worse than the old divis
     expect result == run_command("session.csv plan.txt")
   })
 }
+
+test "a dash and a wait aren't counted in the next repeat" with scenarios {
+  expected = """
+    Run: 2,680 m in 15:20, with 0 pauses
+
+    Division       Stretches  Unsteadiness  Penalties    Score
+    old (halving)          7        0.0000    60.0000  60.0000
+    new (optimal)          7        0.0000    60.0000  60.0000
+    Lower is better, and each extra stretch costs 10. The divisions are the same.
+
+     From     To  Time  Distance     Pace  Workout
+     0:00   5:00  5:00     840 m  5:57/km  warm-up
+     5:00   6:40  1:40     400 m  4:10/km  repeat 1
+     6:40   8:10  1:30     180 m  8:20/km  recovery 1
+     8:10   8:15  0:05      20 m  4:10/km  extra effort
+     8:15   8:40  0:25       0 m        -  easy
+     8:40  10:20  1:40     400 m  4:10/km  repeat 2
+    10:20  15:20  5:00     840 m  5:57/km  cool-down
+
+    Repeat        Planned  Time  Distance     Pace  Off by  Recovery  Taken
+         1  400 m at 4:10  1:40     400 m  4:10/km     0 s      1:30  1:30, 180 m
+         2  400 m at 4:10  1:40     400 m  4:10/km     0 s      1:30  -
+    Ran 2 of 2 repeats.
+
+    """
+
+  laps = [
+    ran(300, 840),
+    ran(100, 400),
+    ran(90, 180),
+    ran(5, 20),
+    ran(25, 0),
+    ran(100, 400),
+    ran(300, 840),
+  ]
+  expect_report("2 x 400m at 4:10 recovery 90s", laps, 5, expected)
+}
