@@ -1,3 +1,4 @@
+import random
 import ./model
 import ./plan
 import ./workouts { paused, ran }
@@ -231,4 +232,58 @@ test "no other lineup credits more, in any session of four laps and three repeat
     laps = List.filled_by(4, place => lap_of(AnyLap.all[number / kinds.pow(place) % kinds]))
     expect line_up(laps, repeats, 15).size == model.most_credits(laps, repeats, 15)
   }
+}
+
+test "no repeat has a closer fit that overlaps it and leaves the others their laps" (
+  seed: u64,
+  repeat_kinds: FewRepeats,
+) {
+  var rng = random.new(seed)
+  laps = List.filled_by(16, _ => lap_of(AnyLap.all[rng.below(AnyLap.all.size)]))
+  repeats = repeat_kinds.flat_map(kind => plan.parse(line_of(kind)))
+  credits = line_up(laps, repeats, 15)
+  for at, credit in credits {
+    var attempts = List<Attempt>()
+    for first in 0..credit.end {
+      attempts += attempts_from(laps, first, repeats[credit.repeat], 15)
+    }
+
+    allowed = attempts.filter(attempt => {
+      moved = Credit { ..credit, first: attempt.first, end: attempt.end }
+      attempt.end > credit.first
+        and model.are_spaced(credits[..at] + [moved] + credits[at + 1..], laps, repeats)
+    })
+
+    closest = allowed.min_by(attempt => attempt.miss) else panic("the credit itself is allowed")
+    expect (closest.first, closest.end) == (credit.first, credit.end)
+  }
+}
+
+type AnySeconds = Int where 1 <= it <= 600
+type DashSeconds = Int where 1 <= it <= 15
+type WaitSeconds = Int where 1 <= it <= 30
+type Start = even | fast | slow
+type Round { recovery: AnySeconds, dash_and_wait: (DashSeconds, WaitSeconds)?, start: Start }
+type Rounds = List<Round> where 1 <= it.size <= 5
+
+// Each is exactly 400 m at 3:45.
+table exact_quarter(start: Start) -> List<Lap> {
+  :even => [quarter]
+  :fast => [ran(15, 80), ran(75, 320)]
+  :slow => [ran(20, 80), ran(70, 320)]
+}
+
+test "an exact repeat gets just its own laps, whatever comes before it" (rounds: Rounds) {
+  var laps = List<Lap>(), expected = List<(Int, Int)>()
+  for round in rounds {
+    laps.push(ran(round.recovery, round.recovery * 2))
+    if round.dash_and_wait is some((dash, wait)) { laps += [ran(dash, dash * 5), ran(wait, 0)] }
+
+    first = laps.size
+    laps += exact_quarter(round.start)
+    expected.push((first, laps.size))
+  }
+
+  recovery = each("", "recovery 90s", "recovery 5min", "recovery 200m")
+  expect spans("{rounds.size + each(0, 1)} x 400m at 3:45 {recovery}", laps) == expected
 }

@@ -1,6 +1,7 @@
 // A slow, plain version of the rules in NOTES.md for crediting repeats. It calls none of the code
 // that it checks.
 import ./laps { Lap }
+import ./lineup { Credit }
 import ./plan { Repeat }
 
 fn keeps_pace(lap: Lap, repeat: Repeat, slack: Int) -> Bool {
@@ -62,4 +63,19 @@ pub fn most_credits(
   }
 
   most
+}
+
+// Whether each credit comes after the one before, with a rest between them if one was planned.
+pub fn are_spaced(credits: [Credit], laps: [Lap], repeats: [Repeat]) -> Bool {
+  for at in 1..credits.size {
+    (earlier, later) = (credits[at - 1], credits[at])
+    if earlier.end > later.first { return false }
+
+    is_rest_due = repeats[earlier.repeat..later.repeat].any(repeat => repeat.recovery is not none)
+    if is_rest_due and not has_rest(laps[earlier.end..later.first], laps[earlier.end - 1]) {
+      return false
+    }
+  }
+
+  true
 }
