@@ -363,6 +363,66 @@ fn best_lineup(laps: [Lap], repeats: [Repeat], slack: Slack, timetable: Timetabl
   credits
 }
 
+// Returns the closest fit that overlaps the credit at `at`, and leaves the others as they are. A
+// tie goes to the earliest.
+fn refitted(
+  credits: [Credit],
+  at: Size,
+  laps: [Lap],
+  repeats: [Repeat],
+  slack: Slack,
+  timetable: Timetable,
+) -> Credit {
+  proved require knows_rests(timetable, laps)
+  proved require at < credits.size and is_lineup(credits, laps, repeats, slack)
+  claim result.repeat == credits[at].repeat and is_earned(result, laps, repeats, slack)
+  claim if at > 0 { may_follow(credits[at - 1], result, laps, repeats) }
+  claim if at + 1 < credits.size { may_follow(result, credits[at + 1], laps, repeats) }
+
+  credit = credits[at]
+  earliest = if at > 0 { credits[at - 1].end } else { 0 }
+  var best = credit, least_miss = Int.max_value()
+  for first in earliest..credit.end {
+    for attempt in attempts_from(laps, first, repeats[credit.repeat], slack) {
+      if attempt.end <= credit.first or attempt.miss >= least_miss { continue }
+
+      moved = Credit { ..credit, first, end: attempt.end }
+      if (at == 0 or can_follow(credits[at - 1], moved, laps, repeats, timetable))
+          and (at + 1 == credits.size
+            or can_follow(moved, credits[at + 1], laps, repeats, timetable)) {
+        best = moved
+        least_miss = attempt.miss
+      }
+    }
+  }
+
+  best
+}
+
+// The best lineup may have stretched or trimmed a repeat to suit a recovery, which has no say in
+// where it begins or ends. So each is then moved to its closest fit, until none moves.
+fn fitted_lineup(
+  laps: [Lap],
+  repeats: [Repeat],
+  slack: Slack,
+  timetable: Timetable,
+) -> List<Credit> {
+  proved require knows_rests(timetable, laps)
+  claim is_lineup(result, laps, repeats, slack)
+  claim is_fullest(result, laps, repeats, slack)
+  claim result.size <= repeats.size
+
+  var credits = best_lineup(laps, repeats, slack, timetable)
+  loop {
+    unmoved = copy credits
+    for at in 0..credits.size {
+      credits[at] = refitted(credits, at, laps, repeats, slack, timetable)
+    }
+
+    if credits == unmoved { return credits }
+  }
+}
+
 // How long she usually recovers after a repeat like this one. If the plan doesn't say, or all her
 // recoveries overran it, her shortest one is a better guide. But if each of those long ones can be
 // put down to a skipped repeat, she may well have kept to the plan.
@@ -388,7 +448,7 @@ pub fn line_up(laps: [Lap], repeats: [Repeat], slack: Slack) -> List<Credit> {
   claim is_fullest(result, laps, repeats, slack)
   claim result.size <= repeats.size
 
-  credits = best_lineup(laps, repeats, slack, Timetable.new(laps, repeats))
+  credits = fitted_lineup(laps, repeats, slack, Timetable.new(laps, repeats))
   if credits.size == repeats.size { return credits }
 
   // Now that her efforts are known, her own recoveries can show which repeats she skipped.
@@ -398,5 +458,5 @@ pub fn line_up(laps: [Lap], repeats: [Repeat], slack: Slack) -> List<Credit> {
   })
 
   if as_run == repeats { return credits }
-  best_lineup(laps, repeats, slack, Timetable.new(laps, as_run))
+  fitted_lineup(laps, repeats, slack, Timetable.new(laps, as_run))
 }

@@ -154,10 +154,9 @@ test "a repeat gives up its closest fit only to credit one more" {
   expect spans(lines, [ran(70, 322), ran(22, 86), ran(1, 2), quarter]) == [(0, 2), (3, 4)]
 }
 
-test "a repeat that gives up its closest fit ends where it and its recovery fit best" {
+test "a repeat that gives up its closest fit ends at the next closest, whatever its recovery" {
   laps = [ran(70, 310), ran(10, 45), ran(10, 44), quarter]
-  expect spans("2 x 400m at 3:45 recovery 10s", laps) == [(0, 2), (3, 4)]
-  expect spans("2 x 400m at 3:45 recovery 20s", laps) == [(0, 1), (3, 4)]
+  expect spans("2 x 400m at 3:45 recovery {each("5s", "10s", "20s")}", laps) == [(0, 2), (3, 4)]
 }
 
 test "a jump is judged by the pace of each repeat" {
