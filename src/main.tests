@@ -1368,3 +1368,40 @@ test "a dash and a wait aren't counted in the next repeat" with scenarios {
   ]
   expect_report("2 x 400m at 4:10 recovery 90s", laps, 5, expected)
 }
+
+test "a wait and a dash don't put a repeat that was too fast on pace" with scenarios {
+  expected = """
+    Run: 2,630 m in 14:10, with 0 pauses
+
+    Division       Stretches  Unsteadiness  Penalties    Score
+    old (halving)          7        0.0000    60.0000  60.0000
+    new (optimal)          7        0.0000    60.0000  60.0000
+    Lower is better, and each extra stretch costs 10. The divisions are the same.
+
+    From     To  Time  Distance     Pace  Workout
+    0:00   5:00  5:00     840 m  5:57/km  warm-up
+    5:00   6:20  1:20     400 m  3:20/km  repeat 1
+    6:20   6:40  0:20       0 m        -  recovery 1
+    6:40   6:45  0:05      20 m  4:10/km  extra effort
+    6:45   7:50  1:05     130 m  8:20/km  easy
+    7:50   9:10  1:20     400 m  3:20/km  repeat 2
+    9:10  14:10  5:00     840 m  5:57/km  cool-down
+
+    Repeat        Planned  Time  Distance     Pace  Off by  Recovery  Taken
+         1  400 m at 4:10  1:20     400 m  3:20/km   -50 s      1:30  0:20, 0 m
+         2  400 m at 4:10  1:20     400 m  3:20/km   -50 s      1:30  -
+    Ran 2 of 2 repeats.
+
+    """
+
+  laps = [
+    ran(300, 840),
+    ran(80, 400),
+    ran(20, 0),
+    ran(5, 20),
+    ran(65, 130),
+    ran(80, 400),
+    ran(300, 840),
+  ]
+  expect_report("2 x 400m at 4:10 recovery 90s", laps, 5, expected)
+}
