@@ -80,3 +80,42 @@ test "catching up can't bring a repeat to twice the target speed" {
   expect counted([ran(20, 90), ran(4, 0), ran(1, 220), ran(20, 90)]) is none
   expect counted([ran(20, 90), ran(4, 0), ran(1, 219), ran(20, 90)]) == (45, 399)
 }
+
+// Returns how far all the laps are from the repeat, if they count as it.
+fn miss_of(line: Str, laps: [Lap]) -> Int? {
+  attempts = attempts_from(laps, 0, plan.parse(line)[0], 15)
+  attempts.first_where(attempt => attempt.end == laps.size)?.miss
+}
+
+type HalfSeconds = Int where 38 <= it <= 50
+type FastSpeed = Int where 400 <= it <= 500  // In cm/s. 4:10 is 400, and its slack ends at 348.
+type SlowSeconds = Int where 1 <= it <= 12
+type SlowSpeed = Int where 0 <= it <= 347
+
+fn steady(seconds: Size, speed: Size) -> Lap { Lap { seconds, centimeters: seconds * speed } }
+
+test "a repeat fits worse with a slow stretch in it than without" (
+  seconds: HalfSeconds,
+  speed: FastSpeed,
+  slow_seconds: SlowSeconds,
+  slow_speed: SlowSpeed,
+) {
+  line = "{each("400m", "100s")} at 4:10"
+  (half, slow) = (steady(seconds, speed), steady(slow_seconds, slow_speed))
+  without = miss_of(line, [half, half]) else panic("it's near enough in length and pace")
+
+  // The slow stretch may make it too long to count at all.
+  if miss_of(line, [half, slow, half]) is some(worse) { expect worse > without }
+}
+
+type TooFastSpeed = Int where 401 <= it <= 790
+
+test "no slow stretch and dash make up for a repeat that was too fast" (
+  speed: TooFastSpeed,
+  slow_seconds: SlowSeconds,
+  slow_speed: SlowSpeed,
+) {
+  seconds = 40_000 / speed
+  laps = [ran(seconds, 400), steady(slow_seconds, slow_speed), steady(each(1, 5), 400)]
+  expect fitted("{each("400m", "{seconds}s")} at 4:10", laps) == 1
+}
