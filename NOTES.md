@@ -44,6 +44,7 @@
 - Among equal repeats, an overlong recovery shows which was skipped. Without one, the last are called skipped.
 - A recovery is overlong by the plan's time or distance for it. Her shortest recovery after an equal repeat takes the plan's place if none was planned, or if all of them overran it by more than a quarter and skipped repeats don't explain them all. So a lone recovery that wasn't planned is never overlong, and nor is standing still when a distance was planned.
 - A repeat begins and ends where it fits its length and pace best, unless that would credit fewer repeats, or the repeat before needs that running. Recoveries have no say in it. A tie goes to the earliest.
+- A slow stretch inside a repeat, even a stall, counts against its fit by the time that it loses. It makes up for neither running too fast nor running too little. A pause doesn't count against it.
 - If I slow down straight from running that fits a repeat better, and the repeat has a recovery planned, the slower running is only credited as that repeat if that credits more repeats.
 - A stretch that's fast enough for an extra effort isn't one if both of its neighbors are faster, or if it has twice the speed of the plan's fastest pace, which is a GPS error.
 - A recovery begins after its repeat, and after any extra efforts that directly follow it. It lasts until the next effort. After the last effort, it's only told from the cool-down if it's a stretch or pause of about the planned length.

@@ -113,11 +113,25 @@ pub fn miss(a: F64, b: F64) -> Int {
     else panic("amounts aren't negative")
 }
 
-// How far the running is from the repeat, in length and in pace.
-fn Lap.miss_from(self, repeat: Repeat) -> Int {
+fn Lap.pace_miss(self, target: Pace) -> Int {
+  miss(F64(@seconds * centimeters_per_km) / F64(@centimeters), F64(target))
+}
+
+// How far the running is from the repeat, in length and in pace. `on_pace` is the part of it that's
+// within the slack and isn't a jump, and `slow` is the part that's too slow for the slack.
+//
+// Slow running makes up for nothing. So its share of the length and the time that it loses are
+// added to the miss, and the rest has to be near the pace without it.
+fn Lap.miss_from(self, repeat: Repeat, on_pace: Lap, slow: Lap) -> Int {
   (ran, planned) = @against(repeat.length)
-  pace = F64(@seconds * centimeters_per_km) / F64(@centimeters)
-  miss(F64(ran), F64(planned)) + miss(pace, F64(repeat.pace))
+  (ran_slowly, _) = slow.against(repeat.length)
+  length_miss = miss(F64(ran), F64(planned)) + (1000 * ran_slowly).ceil_div(planned)
+
+  lost = slow.seconds * centimeters_per_km - slow.centimeters * repeat.pace
+  pace_miss = on_pace.pace_miss(repeat.pace) + (1000 * lost).ceil_div(@seconds * centimeters_per_km)
+
+  // A jump after a stall is in neither part, and only shows in the pace of the whole.
+  length_miss + max(pace_miss, @pace_miss(repeat.pace))
 }
 
 // Laps that could be a repeat: those from `first` up to, but not including, `end`.
@@ -141,6 +155,7 @@ pub fn attempts_from(laps: [Lap], first: Size, repeat: Repeat, slack: Slack) -> 
   if not laps[first].is_fast(repeat.pace, slack) or laps[first].is_jump(repeat.pace) { return [] }
 
   var attempts = List<Attempt>(), running = Lap {}, elapsed = 0, fast_seconds = 0
+  var on_pace = Lap {}, slow = Lap {}
   for at in first..laps.size {
     // The totals so far are the ones that the rules speak of.
     invariant elapsed == elapsed_seconds(as_counted(laps[first..at], repeat, slack))
@@ -171,7 +186,12 @@ pub fn attempts_from(laps: [Lap], first: Size, repeat: Repeat, slack: Slack) -> 
       break
     }
 
-    if not lap.is_fast(repeat.pace, slack) { continue }
+    if not lap.is_fast(repeat.pace, slack) {
+      if not lap.is_paused { slow = slow.plus(lap) }
+      continue
+    }
+
+    if not lap.is_jump(repeat.pace) { on_pace = on_pace.plus(lap) }
 
     // A wait at a road doesn't spoil a repeat, but two efforts with a recovery between aren't one.
     fast_seconds += lap.seconds
@@ -180,7 +200,7 @@ pub fn attempts_from(laps: [Lap], first: Size, repeat: Repeat, slack: Slack) -> 
     // Even a jump that counts as running can't end the repeat, or double its speed.
     if lap.is_jump(repeat.pace) or running.is_jump(repeat.pace) { continue }
 
-    attempts.push(Attempt { first, end: at + 1, miss: running.miss_from(repeat) })
+    attempts.push(Attempt { first, end: at + 1, miss: running.miss_from(repeat, on_pace, slow) })
   }
 
   attempts

@@ -108,14 +108,23 @@ test "a repeat fits worse with a slow stretch in it than without" (
   if miss_of(line, [half, slow, half]) is some(worse) { expect worse > without }
 }
 
-type TooFastSpeed = Int where 401 <= it <= 790
+type TooFewSeconds = Int where 51 <= it <= 99  // For 400 m at 4:10. In 50, it's a jump.
 
 test "no slow stretch and dash make up for a repeat that was too fast" (
-  speed: TooFastSpeed,
+  seconds: TooFewSeconds,
   slow_seconds: SlowSeconds,
   slow_speed: SlowSpeed,
 ) {
-  seconds = 40_000 / speed
   laps = [ran(seconds, 400), steady(slow_seconds, slow_speed), steady(each(1, 5), 400)]
   expect fitted("{each("400m", "{seconds}s")} at 4:10", laps) == 1
+}
+
+test "a repeat still goes on past a short wait or a stall, to make up its length" {
+  expect fitted("400m at 4:10", [ran(80, 320), ran(15, 0), ran(20, 80)]) == 3
+  expect fitted("400m at 4:10", [ran(80, 320), ran(15, 0), ran(1, 64), ran(4, 16)]) == 4
+  expect fitted("1km at 4:10", [ran(200, 800), ran(20, 50), ran(38, 150), ran(12, 50)]) == 3
+}
+
+test "a jump that's far more than the stall lost counts against the fit" {
+  expect fitted("1min at 4:10", [ran(50, 200), ran(3, 0), ran(1, 150), ran(6, 24)]) == 1
 }
