@@ -286,3 +286,9 @@ test "an exact repeat gets just its own laps, whatever comes before it" (rounds:
   recovery = each("", "recovery 90s", "recovery 5min", "recovery 200m")
   expect spans("{rounds.size + each(0, 1)} x 400m at 3:45 {recovery}", laps) == expected
 }
+
+test "a short recovery doesn't change which of several equal repeats is skipped" {
+  lines = "400m at 4:10 recovery 90s\n3 x 200m at 4:10 recovery 60s"
+  laps = [ran(100, 400), ran(70, 140), ran(50, 200), ran(60, 120), ran(50, 200)]
+  expect done(lines, laps) == [1, 2, 3]
+}

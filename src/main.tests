@@ -1405,3 +1405,92 @@ test "a wait and a dash don't put a repeat that was too fast on pace" with scena
   ]
   expect_report("2 x 400m at 4:10 recovery 90s", laps, 5, expected)
 }
+
+test "a slightly long recovery doesn't get the warm-up credited" with scenarios {
+  expected = """
+    Run: 6,930 m in 39:30, with 0 pauses
+
+    Division       Stretches  Unsteadiness  Penalties    Score
+    old (halving)          6        0.0000    50.0000  50.0000
+    new (optimal)          6        0.0000    50.0000  50.0000
+    Lower is better, and each extra stretch costs 10. The divisions are the same.
+
+     From     To   Time  Distance     Pace  Workout
+     0:00  10:00  10:00   1,800 m  5:33/km  warm-up
+    10:00  12:00   2:00       0 m        -  warm-up
+    12:00  22:00  10:00   2,040 m  4:54/km  repeat 1
+    22:00  24:30   2:30     300 m  8:20/km  recovery 1
+    24:30  34:30  10:00   2,040 m  4:54/km  repeat 2
+    34:30  39:30   5:00     750 m  6:40/km  cool-down
+
+    Repeat        Planned   Time  Distance     Pace  Off by  Recovery  Taken
+         1  10:00 at 4:54  10:00   2,040 m  4:54/km     0 s      2:00  2:30, 300 m
+         2  10:00 at 4:54  10:00   2,040 m  4:54/km     0 s      2:00  -
+    Ran 2 of 2 repeats.
+
+    """
+
+  laps = [ran(600, 1800), ran(120, 0), ran(600, 2040), ran(150, 300), ran(600, 2040), ran(300, 750)]
+  expect_report("2 x 10min at 4:54 recovery 2min", laps, 5, expected)
+}
+
+test "lengths show that the first repeat was skipped, though a recovery ran long" with scenarios {
+  expected = """
+    Run: 3,520 m in 18:40, with 0 pauses
+
+    Division       Stretches  Unsteadiness  Penalties    Score
+    old (halving)          5        0.0000    40.0000  40.0000
+    new (optimal)          5        0.0000    40.0000  40.0000
+    Lower is better, and each extra stretch costs 10. The divisions are the same.
+
+     From     To  Time  Distance     Pace  Workout
+     0:00   5:00  5:00     840 m  5:57/km  warm-up
+     5:00   9:10  4:10   1,000 m  4:10/km  repeat 2
+     9:10  11:10  2:00     240 m  8:20/km  recovery 2
+    11:10  13:40  2:30     600 m  4:10/km  repeat 3
+    13:40  18:40  5:00     840 m  5:57/km  cool-down
+
+    Repeat          Planned     Time  Distance     Pace  Off by  Recovery  Taken
+         1  1,200 m at 4:10  skipped
+         2  1,000 m at 4:10     4:10   1,000 m  4:10/km     0 s      1:30  2:00, 240 m
+         3    600 m at 4:10     2:30     600 m  4:10/km     0 s
+    Ran 2 of 3 repeats. Skipped: 1.
+
+    """
+
+  laps = [ran(300, 840), ran(250, 1000), ran(120, 240), ran(150, 600), ran(300, 840)]
+  expect_report(
+    "1200m at 4:10 recovery 2min\n1000m at 4:10 recovery 90s\n600m at 4:10",
+    laps,
+    5,
+    expected,
+  )
+}
+
+test "lengths show that the first repeat was skipped, with no recoveries planned" with scenarios {
+  expected = """
+    Run: 3,520 m in 18:40, with 0 pauses
+
+    Division       Stretches  Unsteadiness  Penalties    Score
+    old (halving)          5        0.0000    40.0000  40.0000
+    new (optimal)          5        0.0000    40.0000  40.0000
+    Lower is better, and each extra stretch costs 10. The divisions are the same.
+
+     From     To  Time  Distance     Pace  Workout
+     0:00   5:00  5:00     840 m  5:57/km  warm-up
+     5:00   9:10  4:10   1,000 m  4:10/km  repeat 2
+     9:10  11:10  2:00     240 m  8:20/km  easy
+    11:10  13:40  2:30     600 m  4:10/km  repeat 3
+    13:40  18:40  5:00     840 m  5:57/km  cool-down
+
+    Repeat          Planned     Time  Distance     Pace  Off by  Recovery  Taken
+         1  1,200 m at 4:10  skipped
+         2  1,000 m at 4:10     4:10   1,000 m  4:10/km     0 s
+         3    600 m at 4:10     2:30     600 m  4:10/km     0 s
+    Ran 2 of 3 repeats. Skipped: 1.
+
+    """
+
+  laps = [ran(300, 840), ran(250, 1000), ran(120, 240), ran(150, 600), ran(300, 840)]
+  expect_report("1200m at 4:10\n1000m at 4:10\n600m at 4:10", laps, 5, expected)
+}
