@@ -292,3 +292,64 @@ test "a short recovery doesn't change which of several equal repeats is skipped"
   laps = [ran(100, 400), ran(70, 140), ran(50, 200), ran(60, 120), ran(50, 200)]
   expect done(lines, laps) == [1, 2, 3]
 }
+
+type Percent = Int where 1 <= it <= 150
+type Planned = unplanned | minute | three_minutes | half_lap
+
+table recovery_of(planned: Planned) -> Str {
+  :unplanned     => ""
+  :minute        => "recovery 60s"
+  :three_minutes => "recovery 3min"
+  :half_lap      => "recovery 200m"
+}
+
+// A recovery of so many percent of the plan's. What the plan leaves open varies widely.
+fn recovered(planned: Planned, percent: Percent) -> Lap {
+  match planned {
+    :unplanned => ran(percent * 4, percent * 8)
+    :minute => ran((percent * 60).ceil_div(100), percent)
+    :three_minutes => ran((percent * 180).ceil_div(100), percent)
+    :half_lap => ran(percent * 2 + percent % 7 * 60, percent * 2)
+  }
+}
+
+type Effort { is_run: Bool, percent: Percent }
+type Block { recovery: Planned, efforts: List<Effort> } where 1 <= efforts.size <= 3
+type Blocks = List<Block> where 1 <= it.size <= 4
+
+// The lengths are so near that most efforts could count as the repeats of another set.
+test "with no overlong recovery, lengths decide, and the last of equal repeats are skipped" (
+  sets: Blocks,
+) {
+  var lines = "", laps: List<Lap> = [easy], expected = List<Int>(), planned = 0
+  for at, set in sets {
+    // Her own recoveries stand in for the plan's after equal repeats, so those have one planned.
+    count = if set.recovery == :unplanned { 1 } else { set.efforts.size }
+    meters = [1200, 1000, 1100, 900][at]
+    lines += "{count} x {meters}m at 4:10 {recovery_of(set.recovery)}\n"
+    for number, effort in set.efforts[..count].filter(effort => effort.is_run) {
+      laps += [ran(meters / 4, meters), recovered(set.recovery, effort.percent)]
+      expected.push(planned + number + 1)
+    }
+
+    planned += count
+  }
+
+  expect done(lines, laps) == expected
+}
+
+type QuarterSeconds = Int where 90 <= it <= 103  // From 3:45 to the end of its slack.
+type Quarters = List<(QuarterSeconds, Percent)> where 1 <= it.size <= 7
+
+test "with no overlong recovery, the efforts that fit best are the ones that are credited" (
+  quarters: Quarters,
+  recovery: Planned,
+) {
+  laps =
+    quarters.flat_map(((seconds, percent)) => [ran(seconds, 400), recovered(recovery, percent)])
+  best_first = List.filled_by(quarters.size, at => at * 2).sorted_by(at => laps[at].seconds)
+  for count in 1..=quarters.size {
+    expected = best_first[..count].sorted().map(at => (at, at + 1))
+    expect spans("{count} x 400m at 3:45 {recovery_of(recovery)}", laps) == expected
+  }
+}
