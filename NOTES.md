@@ -17,6 +17,7 @@
 11. No stretch spans a stop of my watch.
 12. Every point of an export is either a reading or counted as left out.
 13. An export with no marked stop gives the same report as a CSV of its readings, apart from the line `Left out`.
+14. A short or slightly long recovery never costs my best-fitting running its credit.
 
 ## Other rules
 - A pause is a gap in the recording that's `--pause` seconds or more, or that an export marks as a stop. Standing still with the watch running is a stretch like any other.
@@ -41,8 +42,11 @@
 - A stall is a stretch that's too slow for the slack, and a pause isn't one. Only the jump straight after it counts as running, and not even that one can begin or end a repeat.
 - Outside a repeat, a jump is part of the warm-up, recovery, easy running or cool-down that it falls in, with its time and distance. The run's total distance keeps every jump.
 - If a recovery was planned between one credited repeat and the next, there has to be a pause between them, or a stretch that's slower than the earlier repeat's last stretch, by exact speeds. That includes the recovery of a repeat that was skipped.
-- Among equal repeats, an overlong recovery shows which was skipped. Without one, the last are called skipped.
-- A recovery is overlong by the plan's time or distance for it. Her shortest recovery after an equal repeat takes the plan's place if none was planned, or if all of them overran it by more than a quarter and skipped repeats don't explain them all. So a lone recovery that wasn't planned is never overlong, and nor is standing still when a distance was planned.
+- Lengths and paces decide what's credited, and among equal repeats the last are called skipped. A recovery only has a say if it's overlong, which is more than one and a half times the plan's time or distance for it. So standing still is never overlong when a distance was planned, and an unplanned recovery isn't either, except as the next line says.
+- If a repeat is skipped, her shortest recovery after an equal repeat takes the plan's place if none was planned, or if all of them overran it by more than a quarter and skipped repeats don't explain them all. So a lone recovery that wasn't planned is never overlong. Nor is one that's within one and a half times the plan's.
+- Across skipped repeats, a recovery is only overlong if it's too long both for the one after the earlier credit and for the one before the later.
+- An overlong recovery is weighed against lengths and paces. It shows a skip if it's nearer, by ratio, to the time of the skipped repeats and their recoveries than to one recovery. So a recovery that's much shorter than the skipped repeat may not show the skip.
+- If the time between two repeats is only overlong because there are other efforts in it, it just chooses among credits that fit equally well. An effort here is any stretch that could begin a planned repeat. So a repeat that I gave up can be the one that's called skipped.
 - A repeat begins and ends where it fits its length and pace best, unless that would credit fewer repeats, or the repeat before needs that running. Recoveries have no say in it. A tie goes to the earliest.
 - A slow stretch inside a repeat, even a stall, counts against its fit by the time that it loses. It makes up for neither running too fast nor running too little. A pause doesn't count against it.
 - If I slow down straight from running that fits a repeat better, and the repeat has a recovery planned, the slower running is only credited as that repeat if that credits more repeats.

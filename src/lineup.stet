@@ -1,6 +1,6 @@
 // Lines the laps up with the plan. It credits as many repeats as it can, in order, and of the ways
-// to do that it takes the closest in lengths, paces and recoveries. The recoveries are what tell
-// which of several equal repeats was skipped.
+// to do that it takes the closest in lengths and paces. A recovery only counts if it's overlong,
+// which is what tells which of several equal repeats was skipped.
 import ./laps { Attempt, Lap, Slack, attempts_from, miss, total }
 import ./plan { Amount, Length, Repeat }
 import ./rules { is_earned, is_fullest, is_lineup, may_follow, precedes, rests_between }
@@ -11,17 +11,18 @@ pub data Credit { repeat: Size, first: Size, end: Size } where first < end
 
 // The best lineup that ends with `credit`. `previous` is the position of the one that it extends.
 // A compromise is a credit that doesn't end where it would fit its repeat best, or that looks like
-// the repeat's recovery.
+// the repeat's recovery. `tie_break` is the miss of the gaps that other efforts made overlong.
 data Chain {
   credit: Credit,
   previous: Size? = none,
   count: Int = 1,
   compromises: Int = 0,
   miss: Int = 0,
+  tie_break: Int = 0,
 }
 
 // Lower is better, so a compromise is only made to credit more repeats.
-fn Chain.rank(self) -> (Int, Int, Int) { (-@count, @compromises, @miss) }
+fn Chain.rank(self) -> (Int, Int, Int, Int) { (-@count, @compromises, @miss, @tie_break) }
 
 spec fn is_linked(chain: Chain, made: [Chain], laps: [Lap], repeats: [Repeat]) -> Bool {
   at = chain.previous else return chain.count == 1
@@ -94,6 +95,14 @@ fn Amounts.plus(self, length: Length?) -> Amounts {
   }
 }
 
+// Whether it's more than one and a half times the length.
+fn Amounts.far_exceeds(self, length: Length) -> Bool {
+  match length {
+    :seconds(seconds) => @seconds * 2 > seconds * 3
+    :centimeters(centimeters) => @centimeters * 2 > centimeters * 3
+  }
+}
+
 // How far the gap between two efforts is from what was planned. A planned distance counts for as
 // long as it would take at the gap's own speed.
 fn gap_miss(gap: Amounts, planned: Amounts) -> Int {
@@ -121,6 +130,8 @@ fn next_rest(laps: [Lap], last: Size) -> Size {
 // Running totals, and each lap's next rest, so that any gap can be judged in constant time.
 type Timetable {
   next_rests: List<Size>,
+  are_efforts: List<Bool>,  // Whether each lap could begin a repeat.
+  recoveries: List<Length?>,
   lap_starts: List<Amounts>,
   effort_starts: List<Amounts>,
   effort_ends: List<Amounts>,
@@ -132,11 +143,21 @@ spec fn knows_rests(timetable: Timetable, laps: [Lap]) -> Bool {
   }
 }
 
-fn Timetable.new(laps: [Lap], repeats: [Repeat]) -> Timetable {
+fn Timetable.new(laps: [Lap], repeats: [Repeat], slack: Slack) -> Timetable {
   claim knows_rests(result, laps)
 
   next_rests = List.filled_by(laps.size, last => next_rest(laps, last))
-  var timetable = Timetable { next_rests, lap_starts: [], effort_starts: [], effort_ends: [] }
+  var timetable = Timetable {
+    next_rests,
+    are_efforts: laps.map(lap => {
+      repeats.any(repeat => lap.is_fast(repeat.pace, slack) and not lap.is_jump(repeat.pace))
+    }),
+    recoveries: repeats.map(repeat => repeat.recovery),
+    lap_starts: [],
+    effort_starts: [],
+    effort_ends: [],
+  }
+
   var run = Amounts {}, planned = Amounts {}
   for lap in laps {
     timetable.lap_starts.push(run)
@@ -158,10 +179,48 @@ fn Timetable.new(laps: [Lap], repeats: [Repeat]) -> Timetable {
   timetable
 }
 
-// If she skipped repeats between these two, she may have jogged through their time, or taken just
-// the recovery after the one or before the other.
-fn Timetable.recovery_miss(self, earlier: Credit, later: Credit) -> Int {
+// For each lap up to `end`, the most time and distance that pass without an effort, from that lap
+// to `end`.
+fn Timetable.longest_breaks(self, end: Size) -> List<Amounts> {
+  var longest = List.filled(end + 1, Amounts {}), next_effort = end
+  for at in reverse 0..end {
+    if @are_efforts[at] { next_effort = at }
+    easy = @lap_starts[next_effort].minus(@lap_starts[at])
+    longest[at] = Amounts {
+      seconds: max(easy.seconds, longest[at + 1].seconds),
+      centimeters: max(easy.centimeters, longest[at + 1].centimeters),
+    }
+  }
+
+  longest
+}
+
+// Whether it's too long to be the recovery of the repeat at `index`. The timetable may have her
+// usual recovery in the plan's place, but one that the plan allows for is never overlong.
+fn Timetable.is_overlong_after(self, index: Size, taken: Amounts, repeats: [Repeat]) -> Bool {
+  if repeats[index].recovery is some(planned) and not taken.far_exceeds(planned) { return false }
+  @recoveries[index] is some(usual) and taken.far_exceeds(usual)
+}
+
+// If she skipped repeats between these two, she may have taken the recovery after the one or the
+// recovery before the other.
+fn Timetable.is_overlong(
+  self,
+  taken: Amounts,
+  earlier: Credit,
+  later: Credit,
+  repeats: [Repeat],
+) -> Bool {
+  @is_overlong_after(earlier.repeat, taken, repeats)
+    and @is_overlong_after(later.repeat - 1, taken, repeats)
+}
+
+// An overlong gap is judged against those two recoveries, and against all that was planned between
+// the credits, since she may have jogged through the time of the repeats that she skipped.
+fn Timetable.recovery_miss(self, earlier: Credit, later: Credit, repeats: [Repeat]) -> Int {
   gap = @lap_starts[later.first].minus(@lap_starts[earlier.end])
+  if not @is_overlong(gap, earlier, later, repeats) { return 0 }
+
   whole = @effort_starts[later.repeat].minus(@effort_ends[earlier.repeat])
   after_earlier = @effort_starts[earlier.repeat + 1].minus(@effort_ends[earlier.repeat])
   before_later = @effort_starts[later.repeat].minus(@effort_ends[later.repeat - 1])
@@ -201,18 +260,23 @@ fn best_lead(
   claim stands_for(result, credit, made, laps, repeats)
 
   var best = Chain { credit }
+  if made.is_empty() { return best }
+
+  breaks = timetable.longest_breaks(credit.first)
   for at, earlier in made {
     if earlier.count + 1 < best.count
         or not can_follow(earlier.credit, credit, laps, repeats, timetable) {
       continue
     }
 
-    longer = Chain {
-      credit,
-      previous: at,
-      count: earlier.count + 1,
-      compromises: earlier.compromises,
-      miss: earlier.miss + timetable.recovery_miss(earlier.credit, credit),
+    // A gap that's only long for the efforts in it may still show a skip. But it mustn't get them
+    // credited in place of running that fits better.
+    var longer = Chain { ..earlier, credit, previous: at, count: earlier.count + 1 }
+    recovery_miss = timetable.recovery_miss(earlier.credit, credit, repeats)
+    if timetable.is_overlong(breaks[earlier.credit.end], earlier.credit, credit, repeats) {
+      longer.miss += recovery_miss
+    } else {
+      longer.tie_break += recovery_miss
     }
 
     if longer.rank() < best.rank() { best = longer }
@@ -448,7 +512,7 @@ pub fn line_up(laps: [Lap], repeats: [Repeat], slack: Slack) -> List<Credit> {
   claim is_fullest(result, laps, repeats, slack)
   claim result.size <= repeats.size
 
-  credits = fitted_lineup(laps, repeats, slack, Timetable.new(laps, repeats))
+  credits = fitted_lineup(laps, repeats, slack, Timetable.new(laps, repeats, slack))
   if credits.size == repeats.size { return credits }
 
   // Now that her efforts are known, her own recoveries can show which repeats she skipped.
@@ -458,5 +522,5 @@ pub fn line_up(laps: [Lap], repeats: [Repeat], slack: Slack) -> List<Credit> {
   })
 
   if as_run == repeats { return credits }
-  fitted_lineup(laps, repeats, slack, Timetable.new(laps, as_run))
+  fitted_lineup(laps, repeats, slack, Timetable.new(laps, as_run, slack))
 }

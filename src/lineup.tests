@@ -347,9 +347,42 @@ test "with no overlong recovery, the efforts that fit best are the ones that are
 ) {
   laps =
     quarters.flat_map(((seconds, percent)) => [ran(seconds, 400), recovered(recovery, percent)])
-  best_first = List.filled_by(quarters.size, at => at * 2).sorted_by(at => laps[at].seconds)
+  best_first = quarters.map(((seconds, _)) => Int(seconds)).sorted()
   for count in 1..=quarters.size {
-    expected = best_first[..count].sorted().map(at => (at, at + 1))
-    expect spans("{count} x 400m at 3:45 {recovery_of(recovery)}", laps) == expected
+    credited = spans("{count} x 400m at 3:45 {recovery_of(recovery)}", laps)
+    expect credited.all(((first, end)) => end == first + 1)
+    expect credited.map(((first, _)) => Int(laps[first].seconds)).sorted() == best_first[..count]
   }
+}
+
+test "a recovery is overlong from just past one and a half times the plan's" {
+  by_time = "4 x 30s at 3:45 recovery 60s"
+  stride = ran(30, 133)
+  expect done(by_time, [stride, ran(60, 120), stride, ran(90, 180), stride]) == [1, 2, 3]
+
+  by_distance = "4 x 30s at 3:45 recovery 200m"
+  expect done(by_distance, [stride, jog, stride, ran(180, 300), stride]) == [1, 2, 3]
+  expect done(by_distance, [stride, jog, stride, ran(180, 320), stride]) == [1, 2, 4]
+}
+
+test "a recovery that the plan allows for isn't overlong beside a quicker one" {
+  laps = [quarter, ran(100, each(260, 320)), quarter, ran(270, 200), quarter]
+  expect done("4 x 400m at 3:45 recovery 200m", laps) == [1, 2, 3]
+}
+
+test "a repeat that she gave up is the one that's skipped" {
+  laps = [quarter, jog, ran(40, 180), ran(each(90, 140), 200), quarter, jog, quarter]
+  expect done("4 x 400m at 3:45 recovery 90s", laps) == [1, 3, 4]
+}
+
+test "a stride long before the session isn't credited for fitting a little better" {
+  effort = ran(92, 400)
+  laps = [quarter, jog, ran(15, 75), easy, effort, jog, effort]
+  expect spans("2 x 400m at 3:45 recovery 90s", laps) == [(4, 5), (6, 7)]
+}
+
+test "a recovery that's much shorter than the skipped repeat doesn't show the skip" {
+  long = ran(500, 2000)
+  laps = [long, ran(60, 120), long, ran(180, 360), long]
+  expect done("4 x 2km at 4:10 recovery 60s", laps) == [1, 2, 3]
 }
