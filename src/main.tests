@@ -1494,3 +1494,81 @@ test "lengths show that the first repeat was skipped, with no recoveries planned
   laps = [ran(300, 840), ran(250, 1000), ran(120, 240), ran(150, 600), ran(300, 840)]
   expect_report("1200m at 4:10\n1000m at 4:10\n600m at 4:10", laps, 5, expected)
 }
+
+test "--shortest isn't used if it would make a repeat of a GPS jump" with scenarios {
+  stdout = """
+    Run: 1,710 m in 10:01, with 0 pauses
+
+    Division       Stretches  Unsteadiness  Penalties     Score
+    old (halving)          1      738.6089     0.0000  738.6089
+    new (optimal)          3        0.0000    20.0000   20.0000
+    Lower is better, and each extra stretch costs 10. The new division scores better by 718.6089.
+    Only the new division splits at 5:00, 5:01.
+
+    From     To  Time  Distance     Pace  Workout
+    0:00   5:00  5:00     840 m  5:57/km  easy
+    5:00   5:01  0:01      30 m  0:33/km  easy
+    5:01  10:01  5:00     840 m  5:57/km  easy
+
+    Repeat       Planned     Time  Distance  Pace  Off by  Recovery  Taken
+         1  0:15 at 3:20  skipped
+    Ran 0 of 1 repeat. Skipped: 1.
+    --shortest was not used, because it would count a GPS jump as running.
+
+    """
+
+  run = csv_every_five_seconds([(300, 280), (1, 3000), (300, 280)])
+  expect_result("run.csv plan.txt --shortest 10", run, CommandResult { stdout }, "15s at 3:20")
+}
+
+test "--shortest isn't used if it would count a GPS jump inside a repeat" with scenarios {
+  stdout = """
+    Run: 2,100 m in 11:42, with 0 pauses
+
+    Division       Stretches  Unsteadiness  Penalties    Score
+    old (halving)          3       70.5882    20.0000  90.5882
+    new (optimal)          5        0.0000    40.0000  40.0000
+    Lower is better, and each extra stretch costs 10. The new division scores better by 50.5882.
+    Only the new division splits at 5:50, 5:52.
+
+    From     To  Time  Distance     Pace  Workout
+    0:00   5:00  5:00     840 m  5:57/km  warm-up
+    5:00   5:50  0:50     200 m  4:10/km  repeat 1
+    5:50   5:52  0:02      20 m  1:40/km  repeat 1
+    5:52   6:42  0:50     200 m  4:10/km  repeat 1
+    6:42  11:42  5:00     840 m  5:57/km  cool-down
+
+    Repeat        Planned  Time  Distance     Pace  Off by  Recovery  Taken
+         1  400 m at 4:10  1:40     400 m  4:10/km     0 s
+    Ran 1 of 1 repeat.
+    --shortest was not used, because it would count a GPS jump as running.
+
+    """
+
+  run = csv_every_five_seconds([(300, 280), (50, 400), (2, 1000), (50, 400), (300, 280)])
+  expect_result("run.csv plan.txt --shortest 10", run, CommandResult { stdout }, "400m at 4:10")
+}
+
+test "--shortest is still used if it only hides a GPS jump outside the repeats" with scenarios {
+  stdout = """
+    Run: 2,017 m in 11:41, with 0 pauses
+
+    Division       Stretches  Unsteadiness  Penalties     Score
+    old (halving)          3       89.7558    20.0000  109.7558
+    new (optimal)          3       89.7558    20.0000  109.7558
+    Lower is better, and each extra stretch costs 10. The divisions are the same.
+
+    From     To  Time  Distance     Pace  Workout
+    0:00   5:01  5:01     777 m  6:27/km  warm-up
+    5:01   6:41  1:40     400 m  4:10/km  repeat 1
+    6:41  11:41  5:00     840 m  5:57/km  cool-down
+
+    Repeat        Planned  Time  Distance     Pace  Off by  Recovery  Taken
+         1  400 m at 4:10  1:40     400 m  4:10/km     0 s
+    Ran 1 of 1 repeat.
+
+    """
+
+  run = csv_every_five_seconds([(150, 260), (1, 1200), (150, 250), (100, 400), (300, 280)])
+  expect_result("run.csv plan.txt --shortest 10", run, CommandResult { stdout }, "400m at 4:10")
+}
