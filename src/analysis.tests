@@ -1,0 +1,70 @@
+import random
+import ./plan
+import ./workouts { Leg }
+
+// Jogs, efforts and jumps, some of which follow a stall. The jumps are small, since a large one
+// keeps its row in any case.
+fn jumpy_legs(seed: u64) -> List<Leg> {
+  var rng = random.new(seed), legs = List<Leg>()
+  for _ in 0..3 {
+    jump = Leg.go(1 + rng.below(2), 800 + rng.below(700))
+    half = Leg.go(12 + rng.below(8), 400)
+    legs.push(:go(20 + rng.below(30), 280))
+    legs += match rng.below(5) {
+      0 => [jump]
+      1 => [half, jump, half]
+      2 => [half, :go(4, 0), jump, half]
+      3 => [half, half, jump]
+      else => [half, half]
+    }
+  }
+
+  legs + [Leg.go(30, 280)]
+}
+
+// Both are at 4:10, which is 4 m/s. Its slack ends at 3.48 m/s, and a jump has 8 or more.
+const strides_and_efforts = "10s at 4:10\n2 x 30s at 4:10 recovery 30s"
+
+fn is_jump(lap: Lap) -> Bool { lap.centimeters >= lap.seconds * 800 }
+
+// Returns the seconds that count as running in a repeat. The run has no pause.
+fn counted_seconds(analysis: Analysis) -> Set<Int> {
+  var seconds = Set<Int>()
+  for credit in analysis.credits {
+    for at in credit.first..credit.end {
+      if is_jump(analysis.laps[at]) {
+        before = analysis.laps[at - 1]
+        if before.centimeters * 115 >= before.seconds * 40_000 { continue }
+      }
+
+      part = analysis.comparison.optimal.parts[at]
+      for second in part.start..part.end { seconds.add(second) }
+    }
+  }
+
+  seconds
+}
+
+// Returns the seconds of the jumps that don't count as running.
+fn left_out_seconds(analysis: Analysis) -> Set<Int> {
+  var seconds = Set<Int>()
+  for at, part in analysis.comparison.optimal.parts {
+    if not is_jump(analysis.laps[at]) { continue }
+    for second in part.start..part.end { seconds.add(second) }
+  }
+
+  seconds.difference(counted_seconds(analysis))
+}
+
+type FewSeconds = Int where 2 <= it <= 15
+
+test "--shortest never makes a repeat count a jump that's left out without it" (
+  seed: u64,
+  shortest: FewSeconds,
+) {
+  run = workouts.recorded(jumpy_legs(seed))
+  repeats = plan.parse(strides_and_efforts)
+  penalty = each(100_000, 20_000)
+  left_out = left_out_seconds(with_penalty(run, repeats, 15, penalty, 1))
+  expect not counted_seconds(with_penalty(run, repeats, 15, penalty, shortest)).has_any(left_out)
+}
