@@ -18,6 +18,7 @@
 12. Every point of an export is either a reading or counted as left out.
 13. An export with no marked stop gives the same report as a CSV of its readings, apart from the line `Left out`.
 14. A short or slightly long recovery never costs my best-fitting running its credit.
+15. `--shortest` never makes a repeat count a jump that's left out without it.
 
 ## Other rules
 - A pause is a gap in the recording that's `--pause` seconds or more, or that an export marks as a stop. Standing still with the watch running is a stretch like any other.
@@ -36,6 +37,7 @@
 - If all the running between two pauses, or between a pause and an end of the run, is under `--shortest`, it's one stretch (rules 1 and 2). So is a whole run that's that short.
 - If that division scores worse than the old one over the whole run, it's mended (rule 3). A tie isn't worse. Only the unbroken running where it scores worse changes. That gets the best division whose boundaries come from those two, and whose only short stretches are the old one's.
 - Rules 6 and 7 compare reports with the same `--shortest`. Rules 5 and 9 go by the stretches that the report shows.
+- For rule 15, a stretch of the division without `--shortest` is a jump by the pace of the repeat that would count it, or of the repeat that it's in without the option. It's only let off if, without the option, it's inside a credited repeat and straight after a stall. Slow running outside a repeat is no stall.
 - A repeat counts as run if it's near its target pace and near its planned length.
 - A repeat may take several stretches. Its length has to be within a quarter of the plan's, or within 5 seconds or 25 meters if that's more.
 - A repeat has to begin and end within the slack of its pace. Pauses, slower stretches and the jumps that are left out may take up to a quarter of its elapsed time. One that still averages twice the target speed or more is taken for a GPS error.

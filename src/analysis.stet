@@ -1,5 +1,6 @@
 // Divides a run and lines it up with the plan, and chooses the penalty if she didn't type one.
 import ./division { Comparison, is_comparison_of }
+import ./jumps
 import ./laps { Lap, Slack, are_measured }
 import ./lineup { Credit }
 import ./old_module { Penalty }
@@ -13,7 +14,17 @@ pub const usual_penalty: Penalty = 100_000
 const lower_penalties: List<Penalty> = [50_000, 20_000]
 
 // All that one penalty leads to.
-pub data Analysis { comparison: Comparison, laps: List<Lap>, credits: List<Credit> }
+pub data Analysis {
+  comparison: Comparison,
+  laps: List<Lap>,
+  credits: List<Credit>,
+  dropped_shortest: Bool = false,  // It went without --shortest, so as not to count a jump.
+}
+
+// Whether it was made with this shortest stretch, or else says that it went without.
+pub spec fn Analysis.accounts_for(self, shortest: Int) -> Bool {
+  @comparison.shortest == if @dropped_shortest { 1 } else { shortest }
+}
 
 // Whether the divisions are of this run, the laps are those of the new division, and the credits
 // are as many as the rules allow for those laps.
@@ -24,6 +35,27 @@ pub spec fn is_analysis_of(analysis: Analysis, run: Run, repeats: [Repeat], slac
     and is_fullest(analysis.credits, analysis.laps, repeats, slack)
 }
 
+fn divide_and_line_up(
+  run: Run,
+  repeats: [Repeat],
+  slack: Slack,
+  penalty: Penalty,
+  shortest: Shortest,
+) -> Analysis {
+  claim if succeeds { is_analysis_of(result, run, repeats, slack) }
+  claim if succeeds { result.comparison.penalty == penalty }
+  claim if succeeds {
+    result.comparison.shortest == shortest and not result.dropped_shortest
+  }
+
+  claim if succeeds { result.credits.size <= repeats.size }
+
+  comparison = division.compare(run, penalty, shortest)
+  measured = laps.measure(run, comparison.optimal.parts)
+  Analysis { comparison, laps: measured, credits: lineup.line_up(measured, repeats, slack) }
+}
+
+// Goes without `shortest` if a repeat would then count a jump as running.
 pub fn with_penalty(
   run: Run,
   repeats: [Repeat],
@@ -33,12 +65,15 @@ pub fn with_penalty(
 ) -> Analysis {
   claim if succeeds { is_analysis_of(result, run, repeats, slack) }
   claim if succeeds { result.comparison.penalty == penalty }
-  claim if succeeds { result.comparison.shortest == shortest }
+  claim if succeeds { result.accounts_for(shortest) }
   claim if succeeds { result.credits.size <= repeats.size }
 
-  comparison = division.compare(run, penalty, shortest)
-  measured = laps.measure(run, comparison.optimal.parts)
-  Analysis { comparison, laps: measured, credits: lineup.line_up(measured, repeats, slack) }
+  asked = divide_and_line_up(run, repeats, slack, penalty, shortest)
+  if shortest == 1 or asked.credits.is_empty() { return asked }
+
+  plain = divide_and_line_up(run, repeats, slack, penalty, 1)
+  if not jumps.counts_a_jump(asked, plain, repeats, slack) { return asked }
+  Analysis { ..plain, dropped_shortest: true }
 }
 
 // If the penalty was lowered, `usual_count` is how many repeats the usual one credits.
@@ -47,7 +82,7 @@ pub data Choice { analysis: Analysis, usual_count: Size? = none }
 // Takes the penalty that credits the most repeats. A tie goes to the highest.
 pub fn choose(run: Run, repeats: [Repeat], slack: Slack, shortest: Shortest) -> Choice {
   claim if succeeds { is_analysis_of(result.analysis, run, repeats, slack) }
-  claim if succeeds { result.analysis.comparison.shortest == shortest }
+  claim if succeeds { result.analysis.accounts_for(shortest) }
 
   // Each of 10, 5 and 2 is tried on this session, unless every repeat is credited, which none
   // beats.

@@ -68,3 +68,36 @@ test "--shortest never makes a repeat count a jump that's left out without it" (
   left_out = left_out_seconds(with_penalty(run, repeats, 15, penalty, 1))
   expect not counted_seconds(with_penalty(run, repeats, 15, penalty, shortest)).has_any(left_out)
 }
+
+test "--shortest is dropped just when it would count such a jump, and then changes nothing" (
+  seed: u64,
+  shortest: FewSeconds,
+) {
+  run = workouts.recorded(jumpy_legs(seed))
+  repeats = plan.parse(strides_and_efforts)
+  plain = with_penalty(run, repeats, 15, usual_penalty, 1)
+  asked = divide_and_line_up(run, repeats, 15, usual_penalty, shortest)
+  is_harmful = counted_seconds(asked).has_any(left_out_seconds(plain))
+  expect with_penalty(run, repeats, 15, usual_penalty, shortest)
+    == if is_harmful { Analysis { ..plain, dropped_shortest: true } } else { asked }
+}
+
+fn drops_shortest(lines: Str, work: [Leg]) -> Bool {
+  run = workouts.recorded([Leg.go(300, 100)] + work + [Leg.go(300, 100)])
+  with_penalty(run, plan.parse(lines), 15, usual_penalty, 10).dropped_shortest
+}
+
+test "a jump that catches up after a stall doesn't cost the option" {
+  (half, jump) = (Leg.go(50, 400), Leg.go(2, 1000))
+  expect not drops_shortest("400m at 4:10", [half, :go(3, 0), jump, half])
+  expect drops_shortest("400m at 4:10", [half, jump, :go(3, 0), half])
+}
+
+test "a fast repeat is no jump just because a slow one is planned too" {
+  expect not drops_shortest("400m at 3:45\n2min at 8:00", [:go(90, 445), :go(120, 209)])
+}
+
+test "a jump that a slow repeat leaves out can't earn a fast one" {
+  // 7 m/s is a jump at 8:00, but not at 3:45.
+  expect drops_shortest("5min at 8:00\n10s at 3:45", [:go(240, 209), :go(4, 700), :go(60, 210)])
+}

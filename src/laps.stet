@@ -48,16 +48,19 @@ pub fn Lap.is_jump(self, target: Pace) -> Bool {
   @seconds * centimeters_per_km * 2 <= @centimeters * target
 }
 
+pub fn follows_stall(effort: [Lap], at: Size, repeat: Repeat, slack: Slack) -> Bool {
+  at > 0 and not effort[at - 1].is_paused and not effort[at - 1].is_fast(repeat.pace, slack)
+}
+
 // Returns the lap at `at` as it counts for the repeat. A jump is treated as a pause, unless it
 // follows a slow stretch, when it's the watch catching up after a stall.
-fn counted_lap(effort: [Lap], at: Size, repeat: Repeat, slack: Slack) -> Lap {
+pub fn counted_lap(effort: [Lap], at: Size, repeat: Repeat, slack: Slack) -> Lap {
   claim as_counted(effort[..at + 1], repeat, slack)
     == as_counted(effort[..at], repeat, slack) + [result]
 
   lap = effort[at]
-  follows_stall =
-    at > 0 and not effort[at - 1].is_paused and not effort[at - 1].is_fast(repeat.pace, slack)
-  if lap.is_jump(repeat.pace) and not follows_stall { Lap { ..lap, is_paused: true } } else { lap }
+  is_left_out = lap.is_jump(repeat.pace) and not follows_stall(effort, at, repeat, slack)
+  if is_left_out { Lap { ..lap, is_paused: true } } else { lap }
 }
 
 // A repeat's pace is worked out from this, so that a pause doesn't slow it or a jump quicken it.

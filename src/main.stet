@@ -93,7 +93,7 @@ fn report_with_plan(run: Run, repeats: [Repeat], options: Options) -> Text {
         and identical(its_run, run)
         and its_repeats == repeats
         and slack == options.slack
-        and choice.analysis.comparison.shortest == options.shortest
+        and choice.analysis.accounts_for(options.shortest)
         and if options.penalty is some(typed) {
           choice.analysis.comparison.penalty == typed.units and choice.usual_count is none
         } else {

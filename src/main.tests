@@ -1572,3 +1572,34 @@ test "--shortest is still used if it only hides a GPS jump outside the repeats" 
   run = csv_every_five_seconds([(150, 260), (1, 1200), (150, 250), (100, 400), (300, 280)])
   expect_result("run.csv plan.txt --shortest 10", run, CommandResult { stdout }, "400m at 4:10")
 }
+
+test "the line about --shortest comes after any advice, and not without a plan" with scenarios {
+  with_tool(() => {
+    work: List<Leg> = [:go(1, 3000), :go(300, 280), :go(60, 500)]
+    write_session("15s at 3:20", :go(300, 280), work, :go(300, 280))
+    without = run_command("session.csv plan.txt").stdout
+    expect without.ends_with("Try a lower --penalty.\n")
+    expect run_command("session.csv plan.txt --shortest 10").stdout
+      == without + "--shortest was not used, because it would count a GPS jump as running.\n"
+    expect not run_command("session.csv --shortest 10").stdout.contains("--shortest")
+  })
+}
+
+test "the penalty is chosen among what's left once --shortest is dropped" with scenarios {
+  with_tool(() => {
+    // The jump would earn the first repeat. The gentle ones need a penalty of 5.
+    work: List<Leg> = [Leg.go(1, 3000), Leg.go(300, 256)] + on_and_off(10, 60, 333, 256)
+    write_session(
+      "15s at 3:20\n10 x 1min at 5:00 recovery 1min",
+      :go(300, 256),
+      work,
+      :go(180, 256),
+    )
+    expect run_command("session.csv plan.txt --shortest 10").stdout.ends_with("""
+      Ran 10 of 11 repeats. Skipped: 1.
+      The penalty was lowered to 5, because 10 finds 0 of the repeats.
+      --shortest was not used, because it would count a GPS jump as running.
+
+      """)
+  })
+}

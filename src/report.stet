@@ -241,6 +241,8 @@ fn advice(analysis: Analysis, roles: [Role], repeats: [Repeat], slack: Slack) ->
   }
 }
 
+const shortest_dropped = "--shortest was not used, because it would count a GPS jump as running.\n"
+
 fn division_text(run: Run, comparison: Comparison, roles: [Role]) -> Text {
   rows = stretch_rows(run, comparison.optimal.parts, roles)
   "{summary(run)}{omissions(run)}\n{scores(comparison)}\n{table_of(rows, 5)}"
@@ -282,4 +284,5 @@ pub fn with_plan(run: Run, repeats: [Repeat], slack: Slack, choice: Choice) -> T
     + tally(chosen.credits, repeats.size)
     + lowering(choice)
     + advice(chosen, assigned, repeats, slack)
+    + if chosen.dropped_shortest { shortest_dropped } else { "" }
 }

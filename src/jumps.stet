@@ -1,0 +1,55 @@
+// `--shortest` can merge a GPS jump into a longer stretch, where the rules for a repeat can't see
+// it. This looks for such a jump in the `plain` analysis, which was made without the option.
+import ./analysis { Analysis }
+import ./laps { Slack, counted_lap, follows_stall }
+import ./lineup { Credit }
+import ./parts { Part }
+import ./plan { Repeat }
+
+// Whether the credit counts any of the seconds of `jump` as running.
+fn counts_any_of(
+  jump: Part,
+  credit: Credit,
+  analysis: Analysis,
+  repeats: [Repeat],
+  slack: Slack,
+) -> Bool {
+  for at in credit.first..credit.end {
+    part = analysis.comparison.optimal.parts[at]
+    lap = counted_lap(
+      analysis.laps[credit.first..],
+      at - credit.first,
+      repeats[credit.repeat],
+      slack,
+    )
+    if part.start < jump.end and jump.start < part.end and not lap.is_paused { return true }
+  }
+
+  false
+}
+
+pub fn counts_a_jump(analysis: Analysis, plain: Analysis, repeats: [Repeat], slack: Slack) -> Bool {
+  for at, lap in plain.laps {
+    if lap.is_paused { continue }
+
+    // What follows a stall in a repeat is running. Any other jump in one is left out, and stays so
+    // even for a repeat that's too fast to call it a jump.
+    var is_left_out = false
+    if plain.credits.first_where(credit => credit.first <= at < credit.end) is some(own) {
+      if follows_stall(plain.laps[own.first..], at - own.first, repeats[own.repeat], slack) {
+        continue
+      }
+
+      is_left_out = lap.is_jump(repeats[own.repeat].pace)
+    }
+
+    for credit in analysis.credits {
+      if (is_left_out or lap.is_jump(repeats[credit.repeat].pace))
+          and counts_any_of(plain.comparison.optimal.parts[at], credit, analysis, repeats, slack) {
+        return true
+      }
+    }
+  }
+
+  false
+}
