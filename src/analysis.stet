@@ -6,7 +6,7 @@ import ./lineup { Credit }
 import ./old_module { Penalty }
 import ./parts { Shortest }
 import ./plan { Repeat }
-import ./rules { is_fullest, is_lineup }
+import ./rules { counts_left_out_jump, is_fullest, is_lineup }
 import ./run { Run }
 
 // These are 10, 5 and 2 points. A gentle repeat may not be worth the usual penalty.
@@ -67,6 +67,30 @@ pub fn with_penalty(
   claim if succeeds { result.comparison.penalty == penalty }
   claim if succeeds { result.accounts_for(shortest) }
   claim if succeeds { result.credits.size <= repeats.size }
+
+  // Whatever is compared is of this session, at this penalty.
+  claim before divide_and_line_up(its_run, its_repeats, its_slack, its_penalty, _) {
+    identical(its_run, run)
+      and its_repeats == repeats
+      and its_slack == slack
+      and its_penalty == penalty
+  }
+
+  // If the option is used, no repeat counts a jump that's left out without it.
+  claim if succeeds and result.comparison.shortest > 1 and not result.credits.is_empty() {
+    any divide_and_line_up returned plain {
+      plain.comparison.shortest == 1 and not counts_left_out_jump(result, plain, repeats, slack)
+    }
+  }
+
+  // It's only dropped if one would.
+  claim if succeeds and result.dropped_shortest {
+    any divide_and_line_up returned asked {
+      shortest > 1
+        and asked.comparison.shortest == shortest
+        and counts_left_out_jump(asked, result, repeats, slack)
+    }
+  }
 
   asked = divide_and_line_up(run, repeats, slack, penalty, shortest)
   if shortest == 1 or asked.credits.is_empty() { return asked }

@@ -5,6 +5,15 @@ import ./laps { Slack, counted_lap, follows_stall }
 import ./lineup { Credit }
 import ./parts { Part }
 import ./plan { Repeat }
+import ./rules { counts_left_out_jump, counts_some_of }
+
+// Whether each lap has its part, and each credit has its laps and its repeat.
+spec fn is_whole(analysis: Analysis, repeats: [Repeat]) -> Bool {
+  analysis.laps.size == analysis.comparison.optimal.parts.size
+    and every credit in analysis.credits {
+      credit.repeat < repeats.size and credit.end <= analysis.laps.size
+    }
+}
 
 // Whether the credit counts any of the seconds of `jump` as running.
 fn counts_any_of(
@@ -14,6 +23,10 @@ fn counts_any_of(
   repeats: [Repeat],
   slack: Slack,
 ) -> Bool {
+  proved require credit.repeat < repeats.size
+  proved require credit.end <= analysis.laps.size == analysis.comparison.optimal.parts.size
+  claim result == counts_some_of(jump, credit, analysis, repeats[credit.repeat], slack)
+
   for at in credit.first..credit.end {
     part = analysis.comparison.optimal.parts[at]
     lap = counted_lap(
@@ -29,6 +42,9 @@ fn counts_any_of(
 }
 
 pub fn counts_a_jump(analysis: Analysis, plain: Analysis, repeats: [Repeat], slack: Slack) -> Bool {
+  proved require is_whole(analysis, repeats) and is_whole(plain, repeats)
+  claim result == counts_left_out_jump(analysis, plain, repeats, slack)
+
   for at, lap in plain.laps {
     if lap.is_paused { continue }
 

@@ -95,7 +95,9 @@ fn report_with_plan(run: Run, repeats: [Repeat], options: Options) -> Text {
         and slack == options.slack
         and choice.analysis.accounts_for(options.shortest)
         and if options.penalty is some(typed) {
-          choice.analysis.comparison.penalty == typed.units and choice.usual_count is none
+          choice.analysis.comparison.penalty == typed.units
+            and choice.usual_count is none
+            and any analysis.with_penalty returned made { identical(made, choice.analysis) }
         } else {
           any analysis.choose returned chosen { identical(chosen, choice) }
         }
@@ -104,6 +106,13 @@ fn report_with_plan(run: Run, repeats: [Repeat], options: Options) -> Text {
 
   claim before analysis.choose(its_run, its_repeats, slack, _) {
     identical(its_run, run) and its_repeats == repeats and slack == options.slack
+  }
+
+  claim before analysis.with_penalty(its_run, its_repeats, slack, _, shortest) {
+    identical(its_run, run)
+      and its_repeats == repeats
+      and slack == options.slack
+      and shortest == options.shortest
   }
 
   choice = if options.penalty is some(typed) {

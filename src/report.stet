@@ -276,6 +276,9 @@ pub fn with_plan(run: Run, repeats: [Repeat], slack: Slack, choice: Choice) -> T
       and result.contains(table_of(rows, 7) + tally(choice.analysis.credits, repeats.size))
   }
 
+  // If it went without --shortest, its last line says so.
+  claim if choice.analysis.dropped_shortest { result.ends_with(shortest_dropped) }
+
   chosen = choice.analysis
   assigned = roles.assign(chosen.laps, repeats, chosen.credits, slack)
   division_text(run, chosen.comparison, assigned)

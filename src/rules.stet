@@ -1,7 +1,9 @@
 // The rules in NOTES.md for crediting repeats, as the claims state them. They call none of the code
 // that they judge and share none of its constants, so that one slip can't change both.
+import ./analysis { Analysis }
 import ./laps { Lap }
 import ./lineup { Credit }
+import ./parts { Part }
 import ./plan { Length, Repeat }
 
 // Whether the lap's seconds per kilometer are at most `slack` percent above the target.
@@ -116,6 +118,58 @@ pub spec fn is_lineup(credits: [Credit], laps: [Lap], repeats: [Repeat], slack: 
 pub spec fn is_fullest(credits: [Credit], laps: [Lap], repeats: [Repeat], slack: Int) -> Bool {
   every rival: List<Credit> {
     if is_lineup(rival, laps, repeats, slack) { rival.size <= credits.size }
+  }
+}
+
+// Whether the credit counts any of the seconds of `part` as running.
+pub spec fn counts_some_of(
+  part: Part,
+  credit: Credit,
+  analysis: Analysis,
+  repeat: Repeat,
+  slack: Int,
+) -> Bool {
+  parts = analysis.comparison.optimal.parts
+  credit.end <= analysis.laps.size
+    and credit.end <= parts.size
+    and any at in credit.first..credit.end {
+      parts[at].start < part.end
+        and part.start < parts[at].end
+        and as_counted(analysis.laps[credit.first..at + 1], repeat, slack).last() is some(lap)
+        and not lap.is_paused
+    }
+}
+
+// Whether the lap at `at` is a jump that doesn't count as running. It's judged by the pace of
+// `repeat`, and by that of any repeat that it's in. Only a stall in that one lets it off.
+pub spec fn is_left_out_jump(
+  at: Int,
+  analysis: Analysis,
+  repeat: Repeat,
+  repeats: [Repeat],
+  slack: Int,
+) -> Bool {
+  lap = analysis.laps.get(at) else return false
+  own = analysis.credits.first_where(credit => credit.first <= at < credit.end)
+    else return is_jump(lap, repeat)
+  its_repeat = repeats.get(own.repeat) else return false
+  (is_jump(lap, repeat) or is_jump(lap, its_repeat))
+    and not ends_in_stall(analysis.laps[own.first..at], its_repeat, slack)
+}
+
+// Whether a credit of `analysis` counts as running any second of a jump that `plain` leaves out.
+pub spec fn counts_left_out_jump(
+  analysis: Analysis,
+  plain: Analysis,
+  repeats: [Repeat],
+  slack: Int,
+) -> Bool {
+  any at, part in plain.comparison.optimal.parts {
+    any credit in analysis.credits {
+      repeats.get(credit.repeat) is some(repeat)
+        and is_left_out_jump(at, plain, repeat, repeats, slack)
+        and counts_some_of(part, credit, analysis, repeat, slack)
+    }
   }
 }
 
