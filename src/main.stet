@@ -23,7 +23,7 @@ data Options {
   run: cli.File,            // a TCX (.tcx) or GPX (.gpx) export, or a CSV with time and distance
   plan: cli.File?,          // a text file with lines such as: 6 x 400m at 3:45 recovery 90s
   penalty: PenaltyPoints?,  // what each extra stretch adds to the score (10, 5 or 2 by default)
-  shortest: Shortest = 1,   // avoid shorter stretches than this, from 1 to 3600
+  shortest: Shortest = 1,   // avoid shorter stretches than this
   pause: PauseGap = 10,     // the shortest gap in the recording that's a pause
   slack: Slack = 15,        // how much slower than its target pace a repeat may be
 }

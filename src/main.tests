@@ -1315,9 +1315,10 @@ test "--shortest 1 is the default" (seed: u64) with scenarios {
   })
 }
 
-test "the help describes --shortest" with scenarios {
+test "the help describes --shortest, and gives its range once" with scenarios {
   with_tool(() => {
-    expect run_command("--help").stdout.contains("--shortest SECONDS  avoid")
+    help = run_command("--help").stdout
+    expect help.contains("--shortest SECONDS  avoid") and help.count("1 to 3600") == 1
   })
 }
 
