@@ -1,7 +1,7 @@
 # Notes
 
 ## Open questions
-- May `--shortest` make the new division score worse than the old? The old module still cuts short stretches, so every division without them may score worse than its own. The ticket doesn't lift rule 3, so on just those runs the rule wins, and some short rows stay. A standing start or a GPS jump can be enough.
+- Should an overlong recovery still count when no repeat is skipped? It does, since the ticket only frees shorter ones. That keeps a stride in the warm-up from being credited in place of a repeat. But against `2 x 10min at 4:54 recovery 2min`, a recovery of over 3:00 still gets a 10-minute warm-up at 5:33 credited.
 
 ## Rules that must always hold
 1. Every second of my run, from the first reading to the last, is in exactly one stretch or pause.

@@ -75,6 +75,8 @@ From    To  Time  Distance     Pace
 
 All else in the file is ignored, and a time with no zone is UTC. A point is left out if one of its values is missing or empty, or if it's in the same second as the last reading. A marked stop is a pause, however short, and whatever `--pause` says. An export is refused if its XML is broken or cut short, if it has several activities or fewer than two readings, or if a point is faulty. That point is named by its number, counting all points from 1.
 
+All of a GPX's tracks are one run, even if they're days apart.
+
 Paces from positions are rougher than the watch's own, since every wobble of the GPS counts as distance. So if you have a run in both formats, give the TCX.
 
 **The plan** is optional. Each line has an effort and its target pace per kilometer, and may have a count and a recovery. Leave out the warm-up and the cool-down.
@@ -105,7 +107,17 @@ A penalty near 0 cuts the run into very short stretches. If the recoveries were 
 - The running between two pauses, or a pause and an end of the run, is itself too short, or the whole run is.
 - Every division without short stretches scores worse, over the whole run, than the old one, which may use them. The new division never scores worse, so it then keeps short stretches of the old one. It does that only in unbroken running where it would lose, and takes the best mix of the two divisions' boundaries there. A standing start or a GPS jump can be enough: the 3-second row in the first example stays with `--shortest 10`.
 
-Repeats go by the stretches that are shown. So keep `--shortest` at or below your shortest repeat or recovery, or they may be missed. And a GPS jump that's merged into a longer stretch may count as running, or make all of that stretch a jump.
+Repeats go by the stretches that are shown. So keep `--shortest` at or below your shortest repeat or recovery, or they may be missed. And a GPS jump that's merged into a longer stretch may make all of that stretch a jump.
+
+The option never makes a repeat count a jump that's left out without it. With a plan, the run is divided without the option too, at each penalty. If a credited repeat would count any second of one of that division's jumps as running, that penalty goes without the option. A jump that counts as running either way, after a stall, doesn't cause that. The penalty is then chosen as usual, and if the report went without the option, its last line is:
+
+    --shortest was not used, because it would count a GPS jump as running.
+
+**What's credited** is as many repeats as the rules allow, and then the running that fits their lengths and paces best. Among equal repeats, the last are called skipped. A repeat begins and ends where it fits best, unless that would credit fewer repeats, or the repeat before needs that running. A slow stretch inside it always counts against its fit.
+
+A recovery has no say in this if it's at most one and a half times its planned length, however short. Nor has an unplanned one, except that if you skipped a repeat, your shortest recovery after an equal one stands in for the plan's. A longer recovery counts against the credits on either side of it, unless skipped repeats explain it, and so it can show which you skipped. It can also get other running that fits credited instead, such as a brisk warm-up.
+
+What's credited is a guess when several choices fit. And a recovery that's much shorter than a skipped repeat may not show the skip: with `4 x 2km at 4:10 recovery 60s`, a recovery of three minutes doesn't.
 
 **A repeat** has to end within the slack, so one that fades past it gets no credit, whatever it averages, unless the part before the fade is long enough by itself. 250 m at 3:35 and then 150 m at 4:25 isn't 400 m at 3:45 until you raise `--slack`. The plan never splits a stretch, so equal repeats that you ran at one pace with no recovery are one long stretch, and are called skipped.
 
@@ -119,7 +131,7 @@ A stretch's unsteadiness is the sum, over its seconds, of the squared difference
 
 The exit code is 1 if the Python module fails or gives a wrong answer, 2 for bad input or a missing main.foreign, and 3 if the output can't be written. It's 141 if the output is a pipe that was closed, and 101 if Python's process dies.
 
-An hour's session takes about 0.1 s, and a 24-hour run 10 to 25 s, of which reading an export takes about 0.2 s. With `--shortest 10` it takes about as long, and often much less. A hundred repeats take a second or two, but 480 take three minutes. If you type no penalty and 10 doesn't credit every repeat, the lower ones are tried too, which takes three or four times as long. A skipped repeat can double the time again, if her recoveries weren't planned or ran long.
+An hour's session takes about 0.1 s, and a 24-hour run 10 to 25 s, of which reading an export takes about 0.2 s. With `--shortest 10` it usually takes about as long, and often much less, but with a plan it may take the time of both divisions. A long, smooth fade is slow with `--shortest`: 24 hours of one take five to eight times as long as without. A distance that only changes every few seconds is slow too, and may need a higher `--penalty`: three hours of that take about 15 s, and 24 hours over five minutes. A hundred repeats take a second or two, but 480 take three minutes. If you type no penalty and 10 doesn't credit every repeat, the lower ones are tried too, which takes three or four times as long. A skipped repeat can double the time again, if her recoveries weren't planned or ran long.
 
 ## How sure it is
 **Proved** of every report that's printed, whatever Python answers. The proofs start from what was read from your files: a CSV's readings, an export's points and marks, and the plan's repeats. So they're about the recording, and can't tell a GPS error from what you ran.
@@ -129,7 +141,7 @@ The division:
 - No stretch spans a pause, or a stop whose mark was found in the export.
 - Every pause is a real gap between two readings, which is either long enough or marked as a stop.
 - Both divisions are made and scored with one penalty, and the new one never scores worse than the stretches that the old module chose.
-- A new stretch is shorter than `--shortest` in only two cases. Either it has a pause or an end of the run on both sides, or it's kept from the old division. None is kept unless the division that was found without them scores worse than the old one.
+- Unless the report goes without `--shortest`, a new stretch is shorter than that in only two cases. Either it has a pause or an end of the run on both sides, or it's kept from the old division. None is kept unless the division that was found without them scores worse than the old one.
 
 The repeats:
 - They're looked for in the new division's stretches and pauses, with the times and distances that your readings give them.
@@ -140,6 +152,7 @@ The repeats:
 - At most a quarter of a repeat's time is slow, paused or in jumps that are left out. So even with that time counted in, its pace is at most a third slower than the slack allows. It also averages less than twice its target speed.
 - Where a recovery was planned between one credited repeat and the next, there's a pause between them, or a stretch that's slower than the earlier one's last. It may be of any length, so a GPS stall of two seconds can pass for a recovery.
 - No other way to credit those stretches by these rules credits more repeats. The rules are in src/rules.stet.
+- If the report uses `--shortest`, no repeat counts as running any second of a jump from the division without it, at the same penalty. The exception is a jump that's straight after a stall, in a repeat that's credited without the option.
 
 The report:
 - The table of stretches has a row for each stretch and pause of the new division. A row is named as a repeat if it's credited to that repeat, and only then.
@@ -147,6 +160,7 @@ The report:
 - A credited repeat's row gives the time and distance of its stretches, without their pauses or the jumps that are left out.
 - Every point that was found in an export is either a reading or counted as left out, by the rule above. A reading has its point's time, and in TCX its distance. If any were left out, the line after `Run:` says how many.
 - A typed penalty is used as it is. If you type none, it's 10 without a plan. With a plan, it's whichever of 10, 5 and 2 credits the most repeats, and a tie goes to the highest. The divisions and the repeats all come from that one penalty.
+- A penalty only goes without `--shortest` if a repeat would otherwise count such a jump. If the report went without it, its last line says so.
 - When the command exits with 0, it has printed that report, for your files and options, and nothing else. `--help` is the exception.
 
 The proofs don't show that a report is always printed, or how long it takes.
@@ -157,8 +171,8 @@ The proofs don't show that a report is always printed, or how long it takes.
 - That no other division scores better, among those that `--shortest` allows, and so that short stretches are kept only when they have to be. The tests try every division of short runs, and an unpruned search on longer ones.
 - Which of the old division's short stretches are kept, and that `--shortest` doesn't change the old division.
 - That the division splits the run where a repeat or a jump begins and ends, so that the repeats you ran can be credited and easy running isn't taken for one.
-- Which repeat gets the credit when your running fits several, and so which is called skipped. That goes for repeats of different lengths or paces too, and REVIEWS.md has cases where it's wrong.
-- Which stretches a repeat is given, when several choices fit it.
+- Which repeat gets the credit when your running fits several, and so which is called skipped. That includes that a short or slightly long recovery never costs your best-fitting running its credit.
+- Which stretches a repeat is given, when several choices fit it, and that a slow stretch counts against its fit.
 - Which of the other stretches are called warm-up, recovery, extra effort or cool-down, and the recoveries that are reported.
 - That the report for a chosen penalty is the same as for that one typed, which takes Python to give the same answers each time.
 - The Python module, the speeds that it's given, and that each stretch carries the score which it gave.
@@ -166,6 +180,6 @@ The proofs don't show that a report is always printed, or how long it takes.
 - Reading the files and the command line, and the exit codes. That includes finding an export's points and marks in its XML, and the distances in GPX.
 - That an export with no marked stop gives the same report as a CSV of its readings, apart from the line `Left out`.
 - Working out each printed pace from its time and distance, for repeats as well as stretches.
-- The rest of the report: how times, distances and lists of numbers are written, the layout of the tables, each stretch's Time and Distance, "Planned", "Off by", the summary, the comparison of scores, and the lines after `Ran`.
+- The rest of the report: how times, distances and lists of numbers are written, the layout of the tables, each stretch's Time and Distance, "Planned", "Off by", the summary, the comparison of scores, and the other lines after `Ran`.
 
 The test sessions are simulated, and none comes from a real watch.
