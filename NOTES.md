@@ -1,8 +1,5 @@
 # Notes
 
-## Open questions
-- Should an overlong recovery still count when no repeat is skipped? It does, since the ticket only frees shorter ones. That keeps a stride in the warm-up from being credited in place of a repeat. But against `2 x 10min at 4:54 recovery 2min`, a recovery of over 3:00 still gets a 10-minute warm-up at 5:33 credited.
-
 ## Rules that must always hold
 1. Every second of my run, from the first reading to the last, is in exactly one stretch or pause.
 2. No stretch spans a pause.
@@ -47,7 +44,7 @@
 - Lengths and paces decide what's credited, and among equal repeats the last are called skipped. A recovery only has a say if it's overlong, which is more than one and a half times the plan's time or distance for it. So standing still is never overlong when a distance was planned, and an unplanned recovery isn't either, except as the next line says.
 - If a repeat is skipped, her shortest recovery after an equal repeat takes the plan's place if none was planned, or if all of them overran it by more than a quarter and skipped repeats don't explain them all. So a lone recovery that wasn't planned is never overlong. Nor is one that's within one and a half times the plan's.
 - Across skipped repeats, a recovery is only overlong if it's too long both for the one after the earlier credit and for the one before the later.
-- An overlong recovery is weighed against lengths and paces. It shows a skip if it's nearer, by ratio, to the time of the skipped repeats and their recoveries than to one recovery. So a recovery that's much shorter than the skipped repeat may not show the skip.
+- An overlong recovery is weighed against lengths and paces, even when nothing is skipped. It shows a skip if it's nearer, by ratio, to the time of the skipped repeats and their recoveries than to one recovery. So a recovery that's much shorter than the skipped repeat may not show the skip.
 - If the time between two repeats is only overlong because there are other efforts in it, it just chooses among credits that fit equally well. An effort here is any stretch that could begin a planned repeat. So a repeat that I gave up can be the one that's called skipped.
 - A repeat begins and ends where it fits its length and pace best, unless that would credit fewer repeats, or the repeat before needs that running. Recoveries have no say in it. A tie goes to the earliest.
 - A slow stretch inside a repeat, even a stall, counts against its fit by the time that it loses. It makes up for neither running too fast nor running too little. A pause doesn't count against it.
