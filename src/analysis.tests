@@ -1,25 +1,25 @@
 import random
 import ./plan
-import ./workouts { Leg }
+import ./workouts { steady }
 
 // Jogs, efforts and jumps, some of which follow a stall. The jumps are small, since a large one
 // keeps its row in any case.
-fn jumpy_legs(seed: u64) -> List<Leg> {
-  var rng = random.new(seed), legs = List<Leg>()
+fn jumpy_laps(seed: u64) -> List<Lap> {
+  var rng = random.new(seed), laps = List<Lap>()
   for _ in 0..3 {
-    jump = Leg.go(1 + rng.below(2), 800 + rng.below(700))
-    half = Leg.go(12 + rng.below(8), 400)
-    legs.push(:go(20 + rng.below(30), 280))
-    legs += match rng.below(5) {
+    jump = steady(1 + rng.below(2), 800 + rng.below(700))
+    half = steady(12 + rng.below(8), 400)
+    laps.push(steady(20 + rng.below(30), 280))
+    laps += match rng.below(5) {
       0 => [jump]
       1 => [half, jump, half]
-      2 => [half, :go(4, 0), jump, half]
+      2 => [half, steady(4, 0), jump, half]
       3 => [half, half, jump]
       else => [half, half]
     }
   }
 
-  legs + [Leg.go(30, 280)]
+  laps + [steady(30, 280)]
 }
 
 // Both are at 4:10, which is 4 m/s. Its slack ends at 3.48 m/s, and a jump has 8 or more.
@@ -62,7 +62,7 @@ test "--shortest never makes a repeat count a jump that's left out without it" (
   seed: u64,
   shortest: FewSeconds,
 ) {
-  run = workouts.recorded(jumpy_legs(seed))
+  run = workouts.recorded(jumpy_laps(seed))
   repeats = plan.parse(strides_and_efforts)
   penalty = each(100_000, 20_000)
   left_out = left_out_seconds(with_penalty(run, repeats, 15, penalty, 1))
@@ -73,7 +73,7 @@ test "--shortest is dropped just when it would count such a jump, and then chang
   seed: u64,
   shortest: FewSeconds,
 ) {
-  run = workouts.recorded(jumpy_legs(seed))
+  run = workouts.recorded(jumpy_laps(seed))
   repeats = plan.parse(strides_and_efforts)
   plain = with_penalty(run, repeats, 15, usual_penalty, 1)
   asked = divide_and_line_up(run, repeats, 15, usual_penalty, shortest)
@@ -82,22 +82,26 @@ test "--shortest is dropped just when it would count such a jump, and then chang
     == if is_harmful { Analysis { ..plain, dropped_shortest: true } } else { asked }
 }
 
-fn drops_shortest(lines: Str, work: [Leg]) -> Bool {
-  run = workouts.recorded([Leg.go(300, 100)] + work + [Leg.go(300, 100)])
+fn drops_shortest(lines: Str, work: [Lap]) -> Bool {
+  run = workouts.recorded([steady(300, 100)] + work + [steady(300, 100)])
   with_penalty(run, plan.parse(lines), 15, usual_penalty, 10).dropped_shortest
 }
 
 test "a jump that catches up after a stall doesn't cost the option" {
-  (half, jump) = (Leg.go(50, 400), Leg.go(2, 1000))
-  expect not drops_shortest("400m at 4:10", [half, :go(3, 0), jump, half])
-  expect drops_shortest("400m at 4:10", [half, jump, :go(3, 0), half])
+  (half, jump) = (steady(50, 400), steady(2, 1000))
+  expect not drops_shortest("400m at 4:10", [half, steady(3, 0), jump, half])
+  expect drops_shortest("400m at 4:10", [half, jump, steady(3, 0), half])
 }
 
 test "a fast repeat is no jump just because a slow one is planned too" {
-  expect not drops_shortest("400m at 3:45\n2min at 8:00", [:go(90, 445), :go(120, 209)])
+  expect not drops_shortest("400m at 3:45\n2min at 8:00", [steady(90, 445), steady(120, 209)])
 }
 
 test "a jump that a slow repeat leaves out can't earn a fast one" {
   // 7 m/s is a jump at 8:00, but not at 3:45.
-  expect drops_shortest("5min at 8:00\n10s at 3:45", [:go(240, 209), :go(4, 700), :go(60, 210)])
+  expect drops_shortest("5min at 8:00\n10s at 3:45", [
+    steady(240, 209),
+    steady(4, 700),
+    steady(60, 210),
+  ])
 }

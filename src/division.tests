@@ -1,8 +1,9 @@
 import ./old_module { OldModule, Score }
-import ./workouts { Leg, recorded }
+import ./workouts { paused, recorded, steady }
+import ./laps { Lap }
 
 test "the same pace on both sides of a pause makes two stretches, and neither is extra" {
-  both = compare(recorded([:go(30, 300), :stop(60), :go(20, 300), :go(10, 500)]), 1000, 1)
+  both = compare(recorded([steady(30, 300), paused(60), steady(20, 300), steady(10, 500)]), 1000, 1)
   division = each(both.halved, both.optimal)
   expect division.parts == [
     Part { start: 0, end: 30, score: 0 },
@@ -27,21 +28,21 @@ test "each stretch is scored on its own seconds, and only a split within running
   steps: FewSteps,
   penalty: u8,
 ) {
-  var legs = List<Leg>(), speeds = List<Int>()
+  var laps = List<Lap>(), speeds = List<Int>()
   for step in steps {
     match step {
       :go(speed) => {
-        legs.push(:go(1, speed))
+        laps.push(steady(1, speed))
         speeds.push(speed)
       }
       :stop => {
-        legs.push(:stop(10))
+        laps.push(paused(10))
         speeds.grow_by(10, 0)
       }
     }
   }
 
-  both = compare(recorded(legs), penalty, each(1, 3))
+  both = compare(recorded(laps), penalty, each(1, 3))
   for division in [both.halved, both.optimal] {
     var expected = 0
     for at, part in division.parts {
@@ -63,7 +64,7 @@ fn expect_added_up_or_refused(scores: [Positive]) {
     for _ in 0..2 { OldModule.scores.answer_next([score]) }
   }
 
-  run = recorded(scores.flat_map(_ => [Leg.go(1, 300), Leg.stop(10)]))
+  run = recorded(scores.flat_map(_ => [steady(1, 300), paused(10)]))
   sum = scores.sum(score => i128(score))
   if sum <= 1_000_000_000_000_000_000 {
     expect compare(run, 0, 1).optimal.score == sum
@@ -83,16 +84,23 @@ test "scores may add up to the limit, and no more" {
 fn Division.ends(self) -> List<Int> { @parts.map(part => Int(part.end)) }
 
 test "running that's too short to divide is one stretch, and a short pause stays" {
-  run = recorded([:go(3, 300), :go(3, 320), :stop(10), :go(40, 300), :stop(10), :go(1, 300)])
+  run = recorded([
+    steady(3, 300),
+    steady(3, 320),
+    paused(10),
+    steady(40, 300),
+    paused(10),
+    steady(1, 300),
+  ])
   expect compare(run, 100_000, each(20, 3600)).optimal.ends() == [6, 16, 56, 66, 67]
 }
 
 // Halving sets the first steps apart, which saves 1.4 points.
-const standing_start: List<Leg> = [:go(3, 100), :go(60, 300)]
+const standing_start: List<Lap> = [steady(3, 100), steady(60, 300)]
 
 // Halving misses both of these. Only the effort is worth a stretch of 10 seconds.
-const dash: List<Leg> = [:go(60, 300), :go(4, 560), :go(60, 300)]
-const effort: List<Leg> = [:go(100, 300), :go(30, 400), :go(100, 300)]
+const dash: List<Lap> = [steady(60, 300), steady(4, 560), steady(60, 300)]
+const effort: List<Lap> = [steady(100, 300), steady(30, 400), steady(100, 300)]
 
 test "a short stretch stays if the run would score worse than the old division without it" {
   both = compare(recorded(standing_start), 100_000, each(10, 3600))
@@ -100,20 +108,20 @@ test "a short stretch stays if the run would score worse than the old division w
 }
 
 test "a short stretch goes if the run then ties with the old division" {
-  run = recorded([:go(2, 100), :go(8, 300)])  // As one stretch, this scores 6.4.
-  OldModule.halve.answer_next([2, 10])        // By itself, halving only splits to gain.
+  run = recorded([steady(2, 100), steady(8, 300)])  // As one stretch, this scores 6.4.
+  OldModule.halve.answer_next([2, 10])              // By itself, halving only splits to gain.
   expect compare(run, 64_000, 10).optimal.ends() == [10]
   expect compare(run, 63_999, 10).optimal.ends() == [2, 10]
 }
 
 test "a gain on one side of a pause pays for losing a short stretch on the other" {
-  both = compare(recorded(standing_start + [Leg.stop(17)] + effort), 100_000, 10)
+  both = compare(recorded(standing_start + [paused(17)] + effort), 100_000, 10)
   expect both.halved.ends() == [3, 63, 80, 310]
   expect both.optimal.ends() == [63, 80, 180, 210, 310]
 }
 
 test "a short stretch that has to stay brings back no dash, and loses no effort" {
-  run = recorded([Leg.go(1, 3000)] + dash + effort)
+  run = recorded([steady(1, 3000)] + dash + effort)
   expect compare(run, 100_000, 1).optimal.ends() == [1, 61, 65, 225, 255, 355]
   both = compare(run, 100_000, 10)
   expect both.halved.ends() == [1, 355]
@@ -140,7 +148,7 @@ test "the new division is the best without short stretches, unless that's worse 
   penalty: u8,
   shortest: FewSeconds,
 ) {
-  run = recorded(sections.flat_map(crawl => crawl.map(speed => Leg.go(1, speed)) + [Leg.stop(10)]))
+  run = recorded(sections.flat_map(crawl => crawl.map(speed => steady(1, speed)) + [paused(10)]))
   both = compare(run, penalty, shortest)
   expect both.halved == compare(run, penalty, 1).halved
 

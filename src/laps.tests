@@ -1,5 +1,5 @@
 import ./plan
-import ./workouts { paused, ran }
+import ./workouts { paused, ran, steady }
 
 // Returns how many of the laps fit best as the repeat that the line plans.
 fn fitted(line: Str, laps: [Lap]) -> Size? {
@@ -91,8 +91,6 @@ type HalfSeconds = Int where 38 <= it <= 50
 type FastSpeed = Int where 400 <= it <= 500  // In cm/s. 4:10 is 400, and its slack ends at 348.
 type SlowSeconds = Int where 1 <= it <= 12
 type SlowSpeed = Int where 0 <= it <= 347
-
-fn steady(seconds: Size, speed: Size) -> Lap { Lap { seconds, centimeters: seconds * speed } }
 
 test "a repeat fits worse with a slow stretch in it than without" (
   seconds: HalfSeconds,

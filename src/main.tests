@@ -6,7 +6,7 @@ import ./laps { Lap }
 import ./old_module { OldModule }
 import ./units { clock }
 import ./watch { activity, gpx, stamp, tcx, trackpoint, trackpoints, trk, trkpt }
-import ./workouts { Leg, on_and_off, paused, ran }
+import ./workouts { on_and_off, paused, ran, steady }
 
 fn with_tool(scene: fn()) {
   run = "time,distance\n0,0\n5,15\n10,40\n70,41\n75,56\n"
@@ -78,8 +78,8 @@ test "an exception in Python is reported, and no division is printed" with scena
 test "scores that are too large to add up are reported, and no division is printed" with scenarios {
   with_tool(() => {
     // Ten seconds of running, with a pause after each. Each is scored by halving and by the search.
-    legs = List.filled_by(20, at => if at % 2 == 0 { Leg.go(1, 300) } else { Leg.stop(10) })
-    write_file("ten.csv", workouts.as_csv(workouts.recorded(legs)))
+    laps = List.filled_by(20, at => if at % 2 == 0 { steady(1, 300) } else { paused(10) })
+    write_file("ten.csv", workouts.as_csv(workouts.recorded(laps)))
     for _ in 0..20 { OldModule.scores.answer_next([1_000_000_000_000_000_000]) }
     message = "the Python module's answer is wrong: its scores add up to more than 10^18"
     expect run_command("ten.csv")
@@ -112,15 +112,15 @@ test "a run that can't be read is refused, with its name and line" with scenario
 test "a session is lined up with its plan, and the skipped repeat is named" with scenarios {
   // She jogs through the second repeat's time, and stops her watch during the last.
   run = workouts.recorded([
-    :go(100, 300),
-    :go(80, 500),
-    :go(200, 200),
-    :go(75, 520),
-    :go(60, 200),
-    :go(40, 480),
-    :stop(20),
-    :go(45, 480),
-    :go(100, 280),
+    steady(100, 300),
+    steady(80, 500),
+    steady(200, 200),
+    steady(75, 520),
+    steady(60, 200),
+    steady(40, 480),
+    paused(20),
+    steady(45, 480),
+    steady(100, 280),
   ])
 
   with_tool(() => {
@@ -155,8 +155,8 @@ test "a session is lined up with its plan, and the skipped repeat is named" with
 test "a brisk recovery isn't joined to a repeat if that would cost the next one its credit"
     with scenarios {
   with_tool(() => {
-    work: List<Leg> = [:go(70, 460), :go(22, 390), :go(70, 460)]
-    write_session("2 x 400m at 3:45 recovery 20s", :go(300, 300), work, :go(300, 300))
+    work: List<Lap> = [steady(70, 460), steady(22, 390), steady(70, 460)]
+    write_session("2 x 400m at 3:45 recovery 20s", steady(300, 300), work, steady(300, 300))
     expect run_command("session.csv plan.txt").stdout.ends_with("""
       From     To  Time  Distance     Pace  Workout
       0:00   5:00  5:00     900 m  5:33/km  warm-up
@@ -192,8 +192,14 @@ test "distance gained in a pause counts toward the run and a recovery, but towar
 
 test "a jump in the GPS position doesn't cut a recovery short" with scenarios {
   with_tool(() => {
-    work: List<Leg> = [:go(90, 445), :go(20, 240), :go(1, 3000), :go(69, 240), :go(90, 445)]
-    write_session("2 x 400m at 3:45 recovery 90s", :go(60, 300), work, :go(30, 300))
+    work: List<Lap> = [
+      steady(90, 445),
+      steady(20, 240),
+      steady(1, 3000),
+      steady(69, 240),
+      steady(90, 445),
+    ]
+    write_session("2 x 400m at 3:45 recovery 90s", steady(60, 300), work, steady(30, 300))
     expect run_command("session.csv plan.txt").stdout.ends_with("""
       From    To  Time  Distance     Pace  Workout
       0:00  1:00  1:00     180 m  5:33/km  warm-up
@@ -234,7 +240,7 @@ test "a plan that can't be read is refused" with scenarios {
 
 test "a gentle repeat that's lost in the warm-up isn't called skipped without a warning"
     with scenarios {
-  run = workouts.recorded([:go(600, 300), :go(60, 333), :go(60, 240)])
+  run = workouts.recorded([steady(600, 300), steady(60, 333), steady(60, 240)])
   with_tool(() => {
     write_file("gentle.csv", workouts.as_csv(run))
     write_file("plan.txt", "1min at 5:00")
@@ -247,7 +253,7 @@ test "a gentle repeat that's lost in the warm-up isn't called skipped without a 
 
 test "a lower penalty isn't advised when it's 0 already" with scenarios {
   with_tool(() => {
-    write_session("400m at 3:45", :go(30, 300), [:go(150, 445)], :go(30, 300))
+    write_session("400m at 3:45", steady(30, 300), [steady(150, 445)], steady(30, 300))
     expect run_command("session.csv plan.txt --penalty 0").stdout.ends_with("Skipped: 1.\n")
     expect run_command("session.csv plan.txt --penalty 0.0001").stdout
       .ends_with("Try a lower --penalty.\n")
@@ -255,14 +261,14 @@ test "a lower penalty isn't advised when it's 0 already" with scenarios {
 }
 
 // Writes session.csv, where the work comes between a warm-up and a cool-down, and plan.txt.
-fn write_session(plan: Str, warm_up: Leg, work: [Leg], cool_down: Leg) {
+fn write_session(plan: Str, warm_up: Lap, work: [Lap], cool_down: Lap) {
   write_file("session.csv", workouts.as_csv(workouts.recorded([warm_up] + work + [cool_down])))
   write_file("plan.txt", plan)
 }
 
 fn write_ten_gentle_repeats() {
   work = on_and_off(10, 60, 333, 256)
-  write_session("10 x 1min at 5:00 recovery 1min", :go(300, 256), work, :go(180, 256))
+  write_session("10 x 1min at 5:00 recovery 1min", steady(300, 256), work, steady(180, 256))
 }
 
 test "ten gentle repeats that were run on pace are credited with no options" with scenarios {
@@ -367,7 +373,7 @@ test "without a plan, the penalty stays at 10" with scenarios {
 test "30 seconds on and 30 off needs a penalty of 2" with scenarios {
   with_tool(() => {
     work = on_and_off(6, 30, 357, 280)
-    write_session("6 x 30s at 4:40 recovery 30s", :go(180, 280), work, :go(150, 280))
+    write_session("6 x 30s at 4:40 recovery 30s", steady(180, 280), work, steady(150, 280))
     expect scores_and_verdict("session.csv plan.txt") == """
       Division       Stretches  Unsteadiness  Penalties    Score
       old (halving)         13        0.0000    24.0000  24.0000
@@ -381,8 +387,8 @@ test "30 seconds on and 30 off needs a penalty of 2" with scenarios {
 
 test "a skipped repeat stays skipped, and a tie between 5 and 2 goes to 5" with scenarios {
   with_tool(() => {
-    work = on_and_off(3, 60, 333, 272) + [Leg.go(180, 272)] + on_and_off(2, 60, 333, 272)
-    write_session("6 x 1min at 5:00 recovery 1min", :go(300, 272), work, :go(180, 272))
+    work = on_and_off(3, 60, 333, 272) + [steady(180, 272)] + on_and_off(2, 60, 333, 272)
+    write_session("6 x 1min at 5:00 recovery 1min", steady(300, 272), work, steady(180, 272))
     expect scores_and_verdict("session.csv plan.txt") == """
       Division       Stretches  Unsteadiness  Penalties    Score
       old (halving)          5       44.6520    20.0000  64.6520
@@ -398,8 +404,8 @@ test "a skipped repeat stays skipped, and a tie between 5 and 2 goes to 5" with 
 test "the penalty is lowered even if 10 finds some of the repeats" with scenarios {
   with_tool(() => {
     plan = "2 x 400m at 3:45 recovery 90s\n4 x 1min at 5:00 recovery 1min"
-    sharp: List<Leg> = [:go(90, 444), :stop(90), :go(90, 444), :go(90, 272)]
-    write_session(plan, :go(180, 272), sharp + on_and_off(4, 60, 333, 272), :go(180, 272))
+    sharp: List<Lap> = [steady(90, 444), paused(90), steady(90, 444), steady(90, 272)]
+    write_session(plan, steady(180, 272), sharp + on_and_off(4, 60, 333, 272), steady(180, 272))
     expect scores_and_verdict("session.csv plan.txt") == """
       Division       Stretches  Unsteadiness  Penalties    Score
       old (halving)          6       38.2731    20.0000  58.2731
@@ -414,8 +420,8 @@ test "the penalty is lowered even if 10 finds some of the repeats" with scenario
 
 test "the line about a lowered penalty comes before any advice" with scenarios {
   with_tool(() => {
-    work = on_and_off(3, 60, 333, 272) + [Leg.go(60, 272), Leg.go(180, 333)]
-    write_session("4 x 1min at 5:00 recovery 1min", :go(120, 272), work, :go(120, 272))
+    work = on_and_off(3, 60, 333, 272) + [steady(60, 272), steady(180, 333)]
+    write_session("4 x 1min at 5:00 recovery 1min", steady(120, 272), work, steady(120, 272))
     expect scores_and_verdict("session.csv plan.txt") == """
       Division       Stretches  Unsteadiness  Penalties    Score
       old (halving)          5       26.7912    20.0000  46.7912
@@ -431,8 +437,8 @@ test "the line about a lowered penalty comes before any advice" with scenarios {
 
 test "the penalty stays at 10 if a lower one finds no more" with scenarios {
   with_tool(() => {
-    work: List<Leg> = [:go(90, 444), :go(270, 240), :go(90, 444)]
-    write_session("3 x 400m at 3:45 recovery 90s", :go(180, 280), work, :go(180, 280))
+    work: List<Lap> = [steady(90, 444), steady(270, 240), steady(90, 444)]
+    write_session("3 x 400m at 3:45 recovery 90s", steady(180, 280), work, steady(180, 280))
     expect scores_and_verdict("session.csv plan.txt") == """
       Division       Stretches  Unsteadiness  Penalties    Score
       old (halving)          5        0.0000    40.0000  40.0000
@@ -481,28 +487,30 @@ test "an everyday session is credited with just the repeats that were run" (
 ) with scenarios {
   effort = 100_000 / pace
   jog = effort * percent / 100
-  var work = List<Leg>()
+  var work = List<Lap>()
   for was_run in were_run {
-    work += [:go(seconds, if was_run { effort } else { jog }), :go(seconds, jog)]
+    work += [steady(seconds, if was_run { effort } else { jog }), steady(seconds, jog)]
   }
 
   with_tool(() => {
     plan = "{were_run.size} x {seconds}s at {clock(pace)} recovery {seconds}s"
-    write_session(plan, :go(120, jog), work, :go(60, jog))
+    write_session(plan, steady(120, jog), work, steady(60, jog))
     expect credited(run_command("session.csv plan.txt").stdout)
       == were_run.count(was_run => was_run)
   })
 }
 
 // Gentle and sharp changes of pace, in no order, so that any of the penalties may do best.
-fn mixed_legs(seed: u64) -> List<Leg> {
-  var rng = random.new(seed), legs = List<Leg>()
+fn mixed_laps(seed: u64) -> List<Lap> {
+  var rng = random.new(seed), laps = List<Lap>()
   for _ in 0..12 {
     seconds = 15 + rng.below(30)
-    legs.push(if rng.below(10) == 0 { :stop(seconds) } else { :go(seconds, 230 + rng.below(170)) })
+    laps.push(
+      if rng.below(10) == 0 { paused(seconds) } else { steady(seconds, 230 + rng.below(170)) }
+    )
   }
 
-  legs
+  laps
 }
 
 type RepeatCount = Int where 1 <= it <= 6
@@ -514,9 +522,9 @@ test "with no --penalty, the report is that of the highest of 10, 5 and 2 that c
   with_tool(() => {
     write_session(
       "{count} x 30s at 4:40 recovery 30s",
-      :go(60, 280),
-      mixed_legs(seed),
-      :go(60, 280),
+      steady(60, 280),
+      mixed_laps(seed),
+      steady(60, 280),
     )
     typed = [10, 5, 2].map(penalty => {
       (penalty, run_command("session.csv plan.txt --penalty {penalty}").stdout)
@@ -541,7 +549,7 @@ test "with no --penalty, the report is that of the highest of 10, 5 and 2 that c
 // The laps are recorded with a reading every `gap` seconds.
 fn expect_report(plan: Str, laps: [Lap], gap: Size, expected: Str) {
   with_tool(() => {
-    write_file("session.csv", workouts.as_csv(workouts.sampled(laps, gap)))
+    write_file("session.csv", workouts.as_csv(workouts.recorded(laps, gap)))
     write_file("plan.txt", plan)
     expect run_command("session.csv plan.txt") == CommandResult { stdout: expected }
   })
@@ -736,7 +744,12 @@ test "a watch that catches up after a stall loses none of the repeat" with scena
 
 test "a repeat that fades past the slack is only credited if the slack is raised" with scenarios {
   with_tool(() => {
-    write_session("400m at 3:45", :go(60, 250), [:go(54, 465), :go(40, 377)], :go(60, 250))
+    write_session(
+      "400m at 3:45",
+      steady(60, 250),
+      [steady(54, 465), steady(40, 377)],
+      steady(60, 250),
+    )
     expect credited(run_command("session.csv plan.txt").stdout) == 0
     expect credited(run_command("session.csv plan.txt --slack 20").stdout) == 1
   })
@@ -744,7 +757,7 @@ test "a repeat that fades past the slack is only credited if the slack is raised
 
 test "equal repeats that are run as one stretch are called skipped" with scenarios {
   with_tool(() => {
-    write_session("2 x 400m at 3:45", :go(60, 250), [:go(180, 445)], :go(60, 250))
+    write_session("2 x 400m at 3:45", steady(60, 250), [steady(180, 445)], steady(60, 250))
     expect run_command("session.csv plan.txt").stdout.contains("Skipped: 1, 2.\n")
   })
 }
@@ -754,8 +767,8 @@ type JumpSeconds = Int where 1 <= it <= 5
 type JumpSpeed = Int where 1500 <= it <= 30_000  // In cm/s, and enough to be set apart.
 
 // Returns the row of a 400 m repeat that's run between two jogs.
-fn row_for(work: [Leg]) -> Text {
-  write_session("400m at 3:45", :go(30, 250), work, :go(30, 250))
+fn row_for(work: [Lap]) -> Text {
+  write_session("400m at 3:45", steady(30, 250), work, steady(30, 250))
   report = run_command("session.csv plan.txt").stdout
   report.lines().first_where(line => line.contains("400 m at 3:45")) else panic("no row")
 }
@@ -766,9 +779,9 @@ test "a GPS jump in or beside a repeat changes nothing in its row" (
   seconds: JumpSeconds,
   speed: JumpSpeed,
 ) with scenarios {
-  clean: List<Leg> = [:go(first, 445), :go(second, 445)]
+  clean: List<Lap> = [steady(first, 445), steady(second, 445)]
   at = each(0, 1, 2)
-  jumpy = clean[..at] + [Leg.go(seconds, speed)] + clean[at..]
+  jumpy = clean[..at] + [steady(seconds, speed)] + clean[at..]
   with_tool(() => { expect row_for(jumpy) == row_for(clean) })
 }
 
@@ -1119,11 +1132,7 @@ test "an export with no marked stop gives the report that a CSV of its readings 
   })
 }
 
-// Each leg is some seconds and a speed in cm/s.
-fn csv_every_five_seconds(legs: [(Size, Size)]) -> Text {
-  laps = legs.map(((seconds, speed)) => Lap { seconds, centimeters: seconds * speed })
-  workouts.as_csv(workouts.sampled(laps, 5))
-}
+fn csv_every_five_seconds(laps: [Lap]) -> Text { workouts.as_csv(workouts.recorded(laps, 5)) }
 
 test "--shortest moves the boundaries, and the repeats go by the new ones" with scenarios {
   stdout = """
@@ -1151,21 +1160,23 @@ test "--shortest moves the boundaries, and the repeats go by the new ones" with 
     """
 
   run = csv_every_five_seconds([
-    (3, 100),
-    (40, 290),
-    (2, 360),
-    (30, 430),
-    (2, 320),
-    (30, 220),
-    (2, 360),
-    (30, 450),
-    (90, 280),
+    steady(3, 100),
+    steady(40, 290),
+    steady(2, 360),
+    steady(30, 430),
+    steady(2, 320),
+    steady(30, 220),
+    steady(2, 360),
+    steady(30, 450),
+    steady(90, 280),
   ])
   plan = "2 x 30s at 3:45 recovery 30s"
   expect_result("run.csv plan.txt --shortest 10", run, CommandResult { stdout }, plan)
 }
 
-fn four_second_dash() -> Text { csv_every_five_seconds([(60, 290), (4, 560), (60, 300)]) }
+fn four_second_dash() -> Text {
+  csv_every_five_seconds([steady(60, 290), steady(4, 560), steady(60, 300)])
+}
 
 test "a stretch of exactly --shortest is fine" with scenarios {
   stdout = """
@@ -1253,15 +1264,15 @@ test "--shortest applies at a lowered penalty too" with scenarios {
     """
 
   run = csv_every_five_seconds([
-    (50, 270),
-    (3, 480),
-    (50, 272),
-    (60, 333),
-    (60, 276),
-    (60, 335),
-    (60, 275),
-    (60, 334),
-    (120, 270),
+    steady(50, 270),
+    steady(3, 480),
+    steady(50, 272),
+    steady(60, 333),
+    steady(60, 276),
+    steady(60, 335),
+    steady(60, 275),
+    steady(60, 334),
+    steady(120, 270),
   ])
   plan = "3 x 1min at 5:00 recovery 1min"
   expect_result("run.csv plan.txt --shortest 10", run, CommandResult { stdout }, plan)
@@ -1310,7 +1321,7 @@ test "--shortest has to be a whole number, and one that's out of range is told t
 
 test "--shortest 1 is the default" (seed: u64) with scenarios {
   with_tool(() => {
-    write_session("30s at 4:40", :go(1, 900), mixed_legs(seed)[..2], :go(2, 0))
+    write_session("30s at 4:40", steady(1, 900), mixed_laps(seed)[..2], steady(2, 0))
     expect run_command("session.csv plan.txt --shortest 1") == run_command("session.csv plan.txt")
   })
 }
@@ -1325,8 +1336,8 @@ test "the help describes --shortest, and gives its range once" with scenarios {
 test "a GPS jump keeps its row if hiding it would score worse than the old division"
     with scenarios {
   with_tool(() => {
-    work: List<Leg> = [:go(45, 445), :go(1, 4000), :go(45, 445)]
-    write_session("400m at 3:45", :go(120, 250), work, :go(120, 250))
+    work: List<Lap> = [steady(45, 445), steady(1, 4000), steady(45, 445)]
+    write_session("400m at 3:45", steady(120, 250), work, steady(120, 250))
     result = run_command("session.csv plan.txt --shortest 10")
     expect result.stdout.contains("2:45  2:46  0:01")
     expect result == run_command("session.csv plan.txt")
@@ -1518,7 +1529,7 @@ test "--shortest isn't used if it would make a repeat of a GPS jump" with scenar
 
     """
 
-  run = csv_every_five_seconds([(300, 280), (1, 3000), (300, 280)])
+  run = csv_every_five_seconds([steady(300, 280), steady(1, 3000), steady(300, 280)])
   expect_result("run.csv plan.txt --shortest 10", run, CommandResult { stdout }, "15s at 3:20")
 }
 
@@ -1546,7 +1557,13 @@ test "--shortest isn't used if it would count a GPS jump inside a repeat" with s
 
     """
 
-  run = csv_every_five_seconds([(300, 280), (50, 400), (2, 1000), (50, 400), (300, 280)])
+  run = csv_every_five_seconds([
+    steady(300, 280),
+    steady(50, 400),
+    steady(2, 1000),
+    steady(50, 400),
+    steady(300, 280),
+  ])
   expect_result("run.csv plan.txt --shortest 10", run, CommandResult { stdout }, "400m at 4:10")
 }
 
@@ -1570,14 +1587,20 @@ test "--shortest is still used if it only hides a GPS jump outside the repeats" 
 
     """
 
-  run = csv_every_five_seconds([(150, 260), (1, 1200), (150, 250), (100, 400), (300, 280)])
+  run = csv_every_five_seconds([
+    steady(150, 260),
+    steady(1, 1200),
+    steady(150, 250),
+    steady(100, 400),
+    steady(300, 280),
+  ])
   expect_result("run.csv plan.txt --shortest 10", run, CommandResult { stdout }, "400m at 4:10")
 }
 
 test "the line about --shortest comes after any advice, and not without a plan" with scenarios {
   with_tool(() => {
-    work: List<Leg> = [:go(1, 3000), :go(300, 280), :go(60, 500)]
-    write_session("15s at 3:20", :go(300, 280), work, :go(300, 280))
+    work: List<Lap> = [steady(1, 3000), steady(300, 280), steady(60, 500)]
+    write_session("15s at 3:20", steady(300, 280), work, steady(300, 280))
     without = run_command("session.csv plan.txt").stdout
     expect without.ends_with("Try a lower --penalty.\n")
     expect run_command("session.csv plan.txt --shortest 10").stdout
@@ -1589,12 +1612,12 @@ test "the line about --shortest comes after any advice, and not without a plan" 
 test "the penalty is chosen among what's left once --shortest is dropped" with scenarios {
   with_tool(() => {
     // The jump would earn the first repeat. The gentle ones need a penalty of 5.
-    work: List<Leg> = [Leg.go(1, 3000), Leg.go(300, 256)] + on_and_off(10, 60, 333, 256)
+    work: List<Lap> = [steady(1, 3000), steady(300, 256)] + on_and_off(10, 60, 333, 256)
     write_session(
       "15s at 3:20\n10 x 1min at 5:00 recovery 1min",
-      :go(300, 256),
+      steady(300, 256),
       work,
-      :go(180, 256),
+      steady(180, 256),
     )
     expect run_command("session.csv plan.txt --shortest 10").stdout.ends_with("""
       Ran 10 of 11 repeats. Skipped: 1.
