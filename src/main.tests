@@ -18,7 +18,7 @@ fn refusal(message: Str) -> CommandResult {
 }
 
 test "each stretch and pause is listed with its pace" with scenarios {
-  expected = """
+  stdout = """
     Run: 56 m in 1:15, with 1 pause
 
     Division       Stretches  Unsteadiness  Penalties   Score
@@ -35,7 +35,7 @@ test "each stretch and pause is listed with its pace" with scenarios {
     """
 
   with_tool(() => {
-    expect run_command("run.csv --penalty 9.9999") == CommandResult { stdout: expected }
+    expect run_command("run.csv --penalty 9.9999") == CommandResult { stdout }
     expect run_command("run.csv").stdout.contains("0:00  0:10  0:10      40 m  4:10/km")
     expect run_command("run.csv --penalty=-1").exit_code == 2
   })
@@ -79,10 +79,10 @@ test "scores that are too large to add up are reported, and no division is print
   with_tool(() => {
     // Ten seconds of running, with a pause after each. Each is scored by halving and by the search.
     laps = List.filled_by(20, at => if at % 2 == 0 { steady(1, 300) } else { paused(10) })
-    write_file("ten.csv", workouts.as_csv(workouts.recorded(laps)))
+    write_session(laps)
     for _ in 0..20 { OldModule.scores.answer_next([1_000_000_000_000_000_000]) }
     message = "the Python module's answer is wrong: its scores add up to more than 10^18"
-    expect run_command("ten.csv")
+    expect run_command("session.csv")
       == CommandResult { exit_code: 1, stderr: "intervals: {message}\n" }
   })
 }
@@ -111,7 +111,7 @@ test "a run that can't be read is refused, with its name and line" with scenario
 
 test "a session is lined up with its plan, and the skipped repeat is named" with scenarios {
   // She jogs through the second repeat's time, and stops her watch during the last.
-  run = workouts.recorded([
+  laps = [
     steady(100, 300),
     steady(80, 500),
     steady(200, 200),
@@ -121,11 +121,10 @@ test "a session is lined up with its plan, and the skipped repeat is named" with
     paused(20),
     steady(45, 480),
     steady(100, 280),
-  ])
+  ]
 
   with_tool(() => {
-    write_file("session.csv", workouts.as_csv(run))
-    write_file("plan.txt", "4 x 400m at 3:20 recovery 1min")
+    write_session(laps, "4 x 400m at 3:20 recovery 1min")
     result = run_command("session.csv plan.txt")
     expect result.exit_code == 0 and result.stdout.ends_with("""
        From     To  Time  Distance     Pace  Workout
@@ -155,8 +154,8 @@ test "a session is lined up with its plan, and the skipped repeat is named" with
 test "a brisk recovery isn't joined to a repeat if that would cost the next one its credit"
     with scenarios {
   with_tool(() => {
-    work: List<Lap> = [steady(70, 460), steady(22, 390), steady(70, 460)]
-    write_session("2 x 400m at 3:45 recovery 20s", steady(300, 300), work, steady(300, 300))
+    laps = [steady(300, 300), steady(70, 460), steady(22, 390), steady(70, 460), steady(300, 300)]
+    write_session(laps, "2 x 400m at 3:45 recovery 20s")
     expect run_command("session.csv plan.txt").stdout.ends_with("""
       From     To  Time  Distance     Pace  Workout
       0:00   5:00  5:00     900 m  5:33/km  warm-up
@@ -192,14 +191,16 @@ test "distance gained in a pause counts toward the run and a recovery, but towar
 
 test "a jump in the GPS position doesn't cut a recovery short" with scenarios {
   with_tool(() => {
-    work: List<Lap> = [
+    laps = [
+      steady(60, 300),
       steady(90, 445),
       steady(20, 240),
       steady(1, 3000),
       steady(69, 240),
       steady(90, 445),
+      steady(30, 300),
     ]
-    write_session("2 x 400m at 3:45 recovery 90s", steady(60, 300), work, steady(30, 300))
+    write_session(laps, "2 x 400m at 3:45 recovery 90s")
     expect run_command("session.csv plan.txt").stdout.ends_with("""
       From    To  Time  Distance     Pace  Workout
       0:00  1:00  1:00     180 m  5:33/km  warm-up
@@ -240,39 +241,40 @@ test "a plan that can't be read is refused" with scenarios {
 
 test "a gentle repeat that's lost in the warm-up isn't called skipped without a warning"
     with scenarios {
-  run = workouts.recorded([steady(600, 300), steady(60, 333), steady(60, 240)])
+  laps = [steady(600, 300), steady(60, 333), steady(60, 240)]
   with_tool(() => {
-    write_file("gentle.csv", workouts.as_csv(run))
-    write_file("plan.txt", "1min at 5:00")
-    expect run_command("gentle.csv plan.txt --penalty 10").stdout
+    write_session(laps, "1min at 5:00")
+    expect run_command("session.csv plan.txt --penalty 10").stdout
       .ends_with("Try a lower --penalty.\n")
-    expect credited(run_command("gentle.csv plan.txt").stdout) == 1
-    expect run_command("gentle.csv plan.txt --penalty 3").stdout.ends_with("Ran 1 of 1 repeat.\n")
+    expect credited(run_command("session.csv plan.txt").stdout) == 1
+    expect run_command("session.csv plan.txt --penalty 3").stdout.ends_with("Ran 1 of 1 repeat.\n")
   })
 }
 
 test "a lower penalty isn't advised when it's 0 already" with scenarios {
   with_tool(() => {
-    write_session("400m at 3:45", steady(30, 300), [steady(150, 445)], steady(30, 300))
+    laps = [steady(30, 300), steady(150, 445), steady(30, 300)]
+    write_session(laps, "400m at 3:45")
     expect run_command("session.csv plan.txt --penalty 0").stdout.ends_with("Skipped: 1.\n")
     expect run_command("session.csv plan.txt --penalty 0.0001").stdout
       .ends_with("Try a lower --penalty.\n")
   })
 }
 
-// Writes session.csv, where the work comes between a warm-up and a cool-down, and plan.txt.
-fn write_session(plan: Str, warm_up: Lap, work: [Lap], cool_down: Lap) {
-  write_file("session.csv", workouts.as_csv(workouts.recorded([warm_up] + work + [cool_down])))
+// Writes the laps to session.csv, with a reading every `reading_gap` seconds, and the plan to
+// plan.txt.
+fn write_session(laps: [Lap], plan: Str = "", reading_gap: Size = 1) {
+  write_file("session.csv", workouts.as_csv(workouts.recorded(laps, reading_gap)))
   write_file("plan.txt", plan)
 }
 
 fn write_ten_gentle_repeats() {
-  work = on_and_off(10, 60, 333, 256)
-  write_session("10 x 1min at 5:00 recovery 1min", steady(300, 256), work, steady(180, 256))
+  laps = [steady(300, 256)] + on_and_off(10, 60, 333, 256) + [steady(180, 256)]
+  write_session(laps, "10 x 1min at 5:00 recovery 1min")
 }
 
 test "ten gentle repeats that were run on pace are credited with no options" with scenarios {
-  expected = """
+  stdout = """
     Run: 4,609 m in 27:00, with 0 pauses
 
     Division       Stretches  Unsteadiness  Penalties     Score
@@ -321,7 +323,7 @@ test "ten gentle repeats that were run on pace are credited with no options" wit
 
   with_tool(() => {
     write_ten_gentle_repeats()
-    expect run_command("session.csv plan.txt") == CommandResult { stdout: expected }
+    expect run_command("session.csv plan.txt") == CommandResult { stdout }
   })
 }
 
@@ -349,7 +351,7 @@ test "a typed penalty is used as it is, even 10" with scenarios {
 }
 
 test "without a plan, the penalty stays at 10" with scenarios {
-  expected = """
+  stdout = """
     Run: 4,609 m in 27:00, with 0 pauses
 
     Division       Stretches  Unsteadiness  Penalties     Score
@@ -366,14 +368,14 @@ test "without a plan, the penalty stays at 10" with scenarios {
 
   with_tool(() => {
     write_ten_gentle_repeats()
-    expect run_command("session.csv") == CommandResult { stdout: expected }
+    expect run_command("session.csv") == CommandResult { stdout }
   })
 }
 
 test "30 seconds on and 30 off needs a penalty of 2" with scenarios {
   with_tool(() => {
-    work = on_and_off(6, 30, 357, 280)
-    write_session("6 x 30s at 4:40 recovery 30s", steady(180, 280), work, steady(150, 280))
+    laps = [steady(180, 280)] + on_and_off(6, 30, 357, 280) + [steady(150, 280)]
+    write_session(laps, "6 x 30s at 4:40 recovery 30s")
     expect scores_and_verdict("session.csv plan.txt") == """
       Division       Stretches  Unsteadiness  Penalties    Score
       old (halving)         13        0.0000    24.0000  24.0000
@@ -387,8 +389,12 @@ test "30 seconds on and 30 off needs a penalty of 2" with scenarios {
 
 test "a skipped repeat stays skipped, and a tie between 5 and 2 goes to 5" with scenarios {
   with_tool(() => {
-    work = on_and_off(3, 60, 333, 272) + [steady(180, 272)] + on_and_off(2, 60, 333, 272)
-    write_session("6 x 1min at 5:00 recovery 1min", steady(300, 272), work, steady(180, 272))
+    laps = [steady(300, 272)]
+      + on_and_off(3, 60, 333, 272)
+      + [steady(180, 272)]
+      + on_and_off(2, 60, 333, 272)
+      + [steady(180, 272)]
+    write_session(laps, "6 x 1min at 5:00 recovery 1min")
     expect scores_and_verdict("session.csv plan.txt") == """
       Division       Stretches  Unsteadiness  Penalties    Score
       old (halving)          5       44.6520    20.0000  64.6520
@@ -405,7 +411,8 @@ test "the penalty is lowered even if 10 finds some of the repeats" with scenario
   with_tool(() => {
     plan = "2 x 400m at 3:45 recovery 90s\n4 x 1min at 5:00 recovery 1min"
     sharp: List<Lap> = [steady(90, 444), paused(90), steady(90, 444), steady(90, 272)]
-    write_session(plan, steady(180, 272), sharp + on_and_off(4, 60, 333, 272), steady(180, 272))
+    laps = [steady(180, 272)] + sharp + on_and_off(4, 60, 333, 272) + [steady(180, 272)]
+    write_session(laps, plan)
     expect scores_and_verdict("session.csv plan.txt") == """
       Division       Stretches  Unsteadiness  Penalties    Score
       old (halving)          6       38.2731    20.0000  58.2731
@@ -420,8 +427,10 @@ test "the penalty is lowered even if 10 finds some of the repeats" with scenario
 
 test "the line about a lowered penalty comes before any advice" with scenarios {
   with_tool(() => {
-    work = on_and_off(3, 60, 333, 272) + [steady(60, 272), steady(180, 333)]
-    write_session("4 x 1min at 5:00 recovery 1min", steady(120, 272), work, steady(120, 272))
+    laps = [steady(120, 272)]
+      + on_and_off(3, 60, 333, 272)
+      + [steady(60, 272), steady(180, 333), steady(120, 272)]
+    write_session(laps, "4 x 1min at 5:00 recovery 1min")
     expect scores_and_verdict("session.csv plan.txt") == """
       Division       Stretches  Unsteadiness  Penalties    Score
       old (halving)          5       26.7912    20.0000  46.7912
@@ -437,8 +446,8 @@ test "the line about a lowered penalty comes before any advice" with scenarios {
 
 test "the penalty stays at 10 if a lower one finds no more" with scenarios {
   with_tool(() => {
-    work: List<Lap> = [steady(90, 444), steady(270, 240), steady(90, 444)]
-    write_session("3 x 400m at 3:45 recovery 90s", steady(180, 280), work, steady(180, 280))
+    laps = [steady(180, 280), steady(90, 444), steady(270, 240), steady(90, 444), steady(180, 280)]
+    write_session(laps, "3 x 400m at 3:45 recovery 90s")
     expect scores_and_verdict("session.csv plan.txt") == """
       Division       Stretches  Unsteadiness  Penalties    Score
       old (halving)          5        0.0000    40.0000  40.0000
@@ -494,7 +503,8 @@ test "an everyday session is credited with just the repeats that were run" (
 
   with_tool(() => {
     plan = "{were_run.size} x {seconds}s at {clock(pace)} recovery {seconds}s"
-    write_session(plan, steady(120, jog), work, steady(60, jog))
+    laps = [steady(120, jog)] + work + [steady(60, jog)]
+    write_session(laps, plan)
     expect credited(run_command("session.csv plan.txt").stdout)
       == were_run.count(was_run => was_run)
   })
@@ -520,12 +530,8 @@ test "with no --penalty, the report is that of the highest of 10, 5 and 2 that c
   count: RepeatCount,
 ) with scenarios {
   with_tool(() => {
-    write_session(
-      "{count} x 30s at 4:40 recovery 30s",
-      steady(60, 280),
-      mixed_laps(seed),
-      steady(60, 280),
-    )
+    laps = [steady(60, 280)] + mixed_laps(seed) + [steady(60, 280)]
+    write_session(laps, "{count} x 30s at 4:40 recovery 30s")
     typed = [10, 5, 2].map(penalty => {
       (penalty, run_command("session.csv plan.txt --penalty {penalty}").stdout)
     })
@@ -546,17 +552,8 @@ test "with no --penalty, the report is that of the highest of 10, 5 and 2 that c
   })
 }
 
-// The laps are recorded with a reading every `gap` seconds.
-fn expect_report(plan: Str, laps: [Lap], gap: Size, expected: Str) {
-  with_tool(() => {
-    write_file("session.csv", workouts.as_csv(workouts.recorded(laps, gap)))
-    write_file("plan.txt", plan)
-    expect run_command("session.csv plan.txt") == CommandResult { stdout: expected }
-  })
-}
-
 test "brisk recoveries aren't credited in place of the efforts" with scenarios {
-  expected = """
+  stdout = """
     Run: 12,400 m in 55:20, with 0 pauses
 
     Division       Stretches  Unsteadiness  Penalties     Score
@@ -593,11 +590,14 @@ test "brisk recoveries aren't credited in place of the efforts" with scenarios {
 
   var laps: List<Lap> = [ran(300, 840), ran(270, 1000)]
   for _ in 0..5 { laps += [ran(240, 1000), ran(270, 1000)] }
-  expect_report("6 x 1km at 4:00 recovery 1km", laps + [ran(200, 560)], 9, expected)
+  with_tool(() => {
+    write_session(laps + [ran(200, 560)], "6 x 1km at 4:00 recovery 1km", reading_gap: 9)
+    expect run_command("session.csv plan.txt") == CommandResult { stdout }
+  })
 }
 
 test "a brisk recovery or a pause is enough between two repeats" with scenarios {
-  expected = """
+  stdout = """
     Run: 5,120 m in 24:10, with 1 pause
 
     Division       Stretches  Unsteadiness  Penalties    Score
@@ -625,11 +625,14 @@ test "a brisk recovery or a pause is enough between two repeats" with scenarios 
 
   (easy, effort) = (ran(200, 560), ran(240, 1000))
   laps = [easy, effort, ran(270, 1000), effort, paused(60), effort, easy]
-  expect_report("3 x 1km at 4:00 recovery 1km", laps, 9, expected)
+  with_tool(() => {
+    write_session(laps, "3 x 1km at 4:00 recovery 1km", reading_gap: 9)
+    expect run_command("session.csv plan.txt") == CommandResult { stdout }
+  })
 }
 
 test "a GPS jump doesn't finish a repeat that she gave up" with scenarios {
-  expected = """
+  stdout = """
     Run: 908 m in 4:41, with 0 pauses
 
     Division       Stretches  Unsteadiness  Penalties    Score
@@ -650,11 +653,14 @@ test "a GPS jump doesn't finish a repeat that she gave up" with scenarios {
     """
 
   laps = [ran(120, 300), ran(40, 178), ran(1, 130), ran(120, 300)]
-  expect_report("400m at 3:45", laps, 5, expected)
+  with_tool(() => {
+    write_session(laps, "400m at 3:45", reading_gap: 5)
+    expect run_command("session.csv plan.txt") == CommandResult { stdout }
+  })
 }
 
 test "a GPS jump inside a repeat is named as the repeat, and adds nothing to it" with scenarios {
-  expected = """
+  stdout = """
     Run: 1,134 m in 5:31, with 0 pauses
 
     Division       Stretches  Unsteadiness  Penalties    Score
@@ -676,11 +682,14 @@ test "a GPS jump inside a repeat is named as the repeat, and adds nothing to it"
     """
 
   laps = [ran(120, 300), ran(45, 200), ran(1, 134), ran(45, 200), ran(120, 300)]
-  expect_report("400m at 3:45", laps, 5, expected)
+  with_tool(() => {
+    write_session(laps, "400m at 3:45", reading_gap: 5)
+    expect run_command("session.csv plan.txt") == CommandResult { stdout }
+  })
 }
 
 test "a GPS jump at the end of a repeat belongs to the recovery" with scenarios {
-  expected = """
+  stdout = """
     Run: 1,766 m in 9:22, with 0 pauses
 
     Division       Stretches  Unsteadiness  Penalties    Score
@@ -704,11 +713,14 @@ test "a GPS jump at the end of a repeat belongs to the recovery" with scenarios 
     """
 
   laps = [ran(120, 300), ran(81, 360), ran(1, 40), ran(90, 216), ran(90, 400), ran(180, 450)]
-  expect_report("2 x 400m at 3:45 recovery 90s", laps, 5, expected)
+  with_tool(() => {
+    write_session(laps, "2 x 400m at 3:45 recovery 90s", reading_gap: 5)
+    expect run_command("session.csv plan.txt") == CommandResult { stdout }
+  })
 }
 
 test "a watch that catches up after a stall loses none of the repeat" with scenarios {
-  expected = """
+  stdout = """
     Run: 1,000 m in 5:30, with 0 pauses
 
     Division       Stretches  Unsteadiness  Penalties    Score
@@ -739,17 +751,16 @@ test "a watch that catches up after a stall loses none of the repeat" with scena
     ran(120, 300),
   ]
 
-  expect_report("400m at 3:45", laps, 5, expected)
+  with_tool(() => {
+    write_session(laps, "400m at 3:45", reading_gap: 5)
+    expect run_command("session.csv plan.txt") == CommandResult { stdout }
+  })
 }
 
 test "a repeat that fades past the slack is only credited if the slack is raised" with scenarios {
   with_tool(() => {
-    write_session(
-      "400m at 3:45",
-      steady(60, 250),
-      [steady(54, 465), steady(40, 377)],
-      steady(60, 250),
-    )
+    laps = [steady(60, 250), steady(54, 465), steady(40, 377), steady(60, 250)]
+    write_session(laps, "400m at 3:45")
     expect credited(run_command("session.csv plan.txt").stdout) == 0
     expect credited(run_command("session.csv plan.txt --slack 20").stdout) == 1
   })
@@ -757,7 +768,8 @@ test "a repeat that fades past the slack is only credited if the slack is raised
 
 test "equal repeats that are run as one stretch are called skipped" with scenarios {
   with_tool(() => {
-    write_session("2 x 400m at 3:45", steady(60, 250), [steady(180, 445)], steady(60, 250))
+    laps = [steady(60, 250), steady(180, 445), steady(60, 250)]
+    write_session(laps, "2 x 400m at 3:45")
     expect run_command("session.csv plan.txt").stdout.contains("Skipped: 1, 2.\n")
   })
 }
@@ -768,7 +780,8 @@ type JumpSpeed = Int where 1500 <= it <= 30_000  // In cm/s, and enough to be se
 
 // Returns the row of a 400 m repeat that's run between two jogs.
 fn row_for(work: [Lap]) -> Text {
-  write_session("400m at 3:45", steady(30, 250), work, steady(30, 250))
+  laps = [steady(30, 250)] + work + [steady(30, 250)]
+  write_session(laps, "400m at 3:45")
   report = run_command("session.csv plan.txt").stdout
   report.lines().first_where(line => line.contains("400 m at 3:45")) else panic("no row")
 }
@@ -786,7 +799,7 @@ test "a GPS jump in or beside a repeat changes nothing in its row" (
 }
 
 test "a sprint past the line doesn't hide the recovery" with scenarios {
-  expected = """
+  stdout = """
     Run: 1,831 m in 9:40, with 0 pauses
 
     Division       Stretches  Unsteadiness  Penalties    Score
@@ -810,11 +823,14 @@ test "a sprint past the line doesn't hide the recovery" with scenarios {
     """
 
   laps = [ran(120, 300), ran(90, 400), ran(10, 65), ran(90, 216), ran(90, 400), ran(180, 450)]
-  expect_report("2 x 400m at 3:45 recovery 90s", laps, 5, expected)
+  with_tool(() => {
+    write_session(laps, "2 x 400m at 3:45 recovery 90s", reading_gap: 5)
+    expect run_command("session.csv plan.txt") == CommandResult { stdout }
+  })
 }
 
 test "a sprint past the line doesn't hide the last recovery either" with scenarios {
-  expected = """
+  stdout = """
     Run: 1,386 m in 8:10, with 0 pauses
 
     Division       Stretches  Unsteadiness  Penalties    Score
@@ -836,15 +852,9 @@ test "a sprint past the line doesn't hide the last recovery either" with scenari
     """
 
   laps = [ran(120, 300), ran(90, 400), ran(10, 65), ran(90, 135), ran(180, 486)]
-  expect_report("400m at 3:45 recovery 90s", laps, 5, expected)
-}
-
-// The run's name is the first of the arguments.
-fn expect_result(arguments: Str, document: Str, expected: CommandResult, plan: Str = "") {
   with_tool(() => {
-    write_file(arguments.cut(' ').0, document)
-    write_file("plan.txt", plan)
-    expect run_command(arguments) == expected
+    write_session(laps, "400m at 3:45 recovery 90s", reading_gap: 5)
+    expect run_command("session.csv plan.txt") == CommandResult { stdout }
   })
 }
 
@@ -879,8 +889,11 @@ test "a TCX export is read as it is, and a new lap is no boundary" with scenario
     """
 
   document = tcx(activity([watch.lap([first]), watch.lap([second])]))
-  plan = "2 x 200m at 3:45 recovery 30s"
-  expect_result("run.tcx plan.txt", document, CommandResult { stdout }, plan)
+  with_tool(() => {
+    write_file("run.tcx", document)
+    write_file("plan.txt", "2 x 200m at 3:45 recovery 30s")
+    expect run_command("run.tcx plan.txt") == CommandResult { stdout }
+  })
 }
 
 test "a short stop is a pause in a repeat or a recovery, whatever --pause says" with scenarios {
@@ -915,8 +928,11 @@ test "a short stop is a pause in a repeat or a recovery, whatever --pause says" 
     """
 
   document = tcx(activity([watch.lap(tracks)]))
-  plan = "2 x 200m at 3:45 recovery 10s"
-  expect_result("run.tcx plan.txt --pause 60", document, CommandResult { stdout }, plan)
+  with_tool(() => {
+    write_file("run.tcx", document)
+    write_file("plan.txt", "2 x 200m at 3:45 recovery 10s")
+    expect run_command("run.tcx plan.txt --pause 60") == CommandResult { stdout }
+  })
 }
 
 test "the report says how many points were left out" with scenarios {
@@ -949,7 +965,10 @@ test "the report says how many points were left out" with scenarios {
     """
 
   document = tcx(activity([watch.lap([first]), watch.lap([trackpoints(25, "75 90 105")])]))
-  expect_result("RUN.TCX", "          {document}", CommandResult { stdout })
+  with_tool(() => {
+    write_file("RUN.TCX", "          {document}")
+    expect run_command("RUN.TCX") == CommandResult { stdout }
+  })
 }
 
 test "the counts of points have commas from 1,000" with scenarios {
@@ -984,7 +1003,10 @@ test "a TCX export that can't be read is refused, with its name" with scenarios 
     ("<gpx/>", "the XML's root has to be TrainingCenterDatabase"),
   )
 
-  expect_result("run.tcx", document, refusal("run.tcx: {message}"))
+  with_tool(() => {
+    write_file("run.tcx", document)
+    expect run_command("run.tcx") == refusal("run.tcx: {message}")
+  })
 }
 
 test "a missing export is refused as a missing CSV is" with scenarios {
@@ -1037,8 +1059,11 @@ test "a GPX export's distances come from its positions" with scenarios {
 
     """
 
-  plan = "3 x 200m at 3:45 recovery 30s"
-  expect_result("run.gpx plan.txt", gpx(trk([points])), CommandResult { stdout }, plan)
+  with_tool(() => {
+    write_file("run.gpx", gpx(trk([points])))
+    write_file("plan.txt", "3 x 200m at 3:45 recovery 30s")
+    expect run_command("run.gpx plan.txt") == CommandResult { stdout }
+  })
 }
 
 // A point every five seconds, at each of the longitudes. The times have no zone.
@@ -1072,14 +1097,20 @@ test "in GPX, a stop adds no distance, and an unmarked pause keeps its own" with
 
     """
 
-  expect_result("run.gpx", gpx(trk([[], before, []]) + trk([after, []])), CommandResult { stdout })
+  with_tool(() => {
+    write_file("run.gpx", gpx(trk([[], before, []]) + trk([after, []])))
+    expect run_command("run.gpx") == CommandResult { stdout }
+  })
 }
 
 test "a GPX export that's cut short is refused, though its points would make a run" with scenarios {
   whole = gpx(trk([on_equator(0, "179.9997000 179.9998349 179.9999698 -179.9998953 -179.9997604")]))
   cut_short = whole.trim_suffix("</trkseg></trk></gpx>") + "\n"
   message = "run.gpx: the XML is broken: it's cut short, on line 11, column 1"
-  expect_result("run.gpx", cut_short, refusal(message))
+  with_tool(() => {
+    write_file("run.gpx", cut_short)
+    expect run_command("run.gpx") == refusal(message)
+  })
 }
 
 test "the help names the formats" with scenarios {
@@ -1132,8 +1163,6 @@ test "an export with no marked stop gives the report that a CSV of its readings 
   })
 }
 
-fn csv_every_five_seconds(laps: [Lap]) -> Text { workouts.as_csv(workouts.recorded(laps, 5)) }
-
 test "--shortest moves the boundaries, and the repeats go by the new ones" with scenarios {
   stdout = """
     Run: 722 m in 3:49, with 0 pauses
@@ -1159,7 +1188,7 @@ test "--shortest moves the boundaries, and the repeats go by the new ones" with 
 
     """
 
-  run = csv_every_five_seconds([
+  laps = [
     steady(3, 100),
     steady(40, 290),
     steady(2, 360),
@@ -1169,14 +1198,14 @@ test "--shortest moves the boundaries, and the repeats go by the new ones" with 
     steady(2, 360),
     steady(30, 450),
     steady(90, 280),
-  ])
-  plan = "2 x 30s at 3:45 recovery 30s"
-  expect_result("run.csv plan.txt --shortest 10", run, CommandResult { stdout }, plan)
+  ]
+  with_tool(() => {
+    write_session(laps, "2 x 30s at 3:45 recovery 30s", reading_gap: 5)
+    expect run_command("session.csv plan.txt --shortest 10") == CommandResult { stdout }
+  })
 }
 
-fn four_second_dash() -> Text {
-  csv_every_five_seconds([steady(60, 290), steady(4, 560), steady(60, 300)])
-}
+const four_second_dash: List<Lap> = [steady(60, 290), steady(4, 560), steady(60, 300)]
 
 test "a stretch of exactly --shortest is fine" with scenarios {
   stdout = """
@@ -1195,7 +1224,10 @@ test "a stretch of exactly --shortest is fine" with scenarios {
 
     """
 
-  expect_result("run.csv --shortest 4", four_second_dash(), CommandResult { stdout })
+  with_tool(() => {
+    write_session(four_second_dash, reading_gap: 5)
+    expect run_command("session.csv --shortest 4") == CommandResult { stdout }
+  })
 }
 
 test "a short stretch may grow" with scenarios {
@@ -1215,7 +1247,10 @@ test "a short stretch may grow" with scenarios {
 
     """
 
-  expect_result("run.csv --shortest 5", four_second_dash(), CommandResult { stdout })
+  with_tool(() => {
+    write_session(four_second_dash, reading_gap: 5)
+    expect run_command("session.csv --shortest 5") == CommandResult { stdout }
+  })
 }
 
 test "a short stretch vanishes if it isn't worth growing" with scenarios {
@@ -1232,7 +1267,10 @@ test "a short stretch vanishes if it isn't worth growing" with scenarios {
 
     """
 
-  expect_result("run.csv --shortest 10", four_second_dash(), CommandResult { stdout })
+  with_tool(() => {
+    write_session(four_second_dash, reading_gap: 5)
+    expect run_command("session.csv --shortest 10") == CommandResult { stdout }
+  })
 }
 
 test "--shortest applies at a lowered penalty too" with scenarios {
@@ -1263,7 +1301,7 @@ test "--shortest applies at a lowered penalty too" with scenarios {
 
     """
 
-  run = csv_every_five_seconds([
+  laps = [
     steady(50, 270),
     steady(3, 480),
     steady(50, 272),
@@ -1273,9 +1311,11 @@ test "--shortest applies at a lowered penalty too" with scenarios {
     steady(60, 275),
     steady(60, 334),
     steady(120, 270),
-  ])
-  plan = "3 x 1min at 5:00 recovery 1min"
-  expect_result("run.csv plan.txt --shortest 10", run, CommandResult { stdout }, plan)
+  ]
+  with_tool(() => {
+    write_session(laps, "3 x 1min at 5:00 recovery 1min", reading_gap: 5)
+    expect run_command("session.csv plan.txt --shortest 10") == CommandResult { stdout }
+  })
 }
 
 test "--shortest works on an export with a typed penalty, and a short stop stays" with scenarios {
@@ -1301,7 +1341,10 @@ test "--shortest works on an export with a typed penalty, and a short stop stays
 
   after = trackpoints(63, "173.2 195.2 217.2 239.2 261.2 273.7 286.2 298.7 311.2")
   document = tcx(activity([watch.lap([before, after])]))
-  expect_result("run.tcx --shortest 15 --penalty 3", document, CommandResult { stdout })
+  with_tool(() => {
+    write_file("run.tcx", document)
+    expect run_command("run.tcx --shortest 15 --penalty 3") == CommandResult { stdout }
+  })
 }
 
 test "--shortest has to be a whole number, and one that's out of range is told the range"
@@ -1321,7 +1364,8 @@ test "--shortest has to be a whole number, and one that's out of range is told t
 
 test "--shortest 1 is the default" (seed: u64) with scenarios {
   with_tool(() => {
-    write_session("30s at 4:40", steady(1, 900), mixed_laps(seed)[..2], steady(2, 0))
+    laps = [steady(1, 900)] + mixed_laps(seed)[..2] + [steady(2, 0)]
+    write_session(laps, "30s at 4:40")
     expect run_command("session.csv plan.txt --shortest 1") == run_command("session.csv plan.txt")
   })
 }
@@ -1336,8 +1380,8 @@ test "the help describes --shortest, and gives its range once" with scenarios {
 test "a GPS jump keeps its row if hiding it would score worse than the old division"
     with scenarios {
   with_tool(() => {
-    work: List<Lap> = [steady(45, 445), steady(1, 4000), steady(45, 445)]
-    write_session("400m at 3:45", steady(120, 250), work, steady(120, 250))
+    laps = [steady(120, 250), steady(45, 445), steady(1, 4000), steady(45, 445), steady(120, 250)]
+    write_session(laps, "400m at 3:45")
     result = run_command("session.csv plan.txt --shortest 10")
     expect result.stdout.contains("2:45  2:46  0:01")
     expect result == run_command("session.csv plan.txt")
@@ -1345,7 +1389,7 @@ test "a GPS jump keeps its row if hiding it would score worse than the old divis
 }
 
 test "a dash and a wait aren't counted in the next repeat" with scenarios {
-  expected = """
+  stdout = """
     Run: 2,680 m in 15:20, with 0 pauses
 
     Division       Stretches  Unsteadiness  Penalties    Score
@@ -1378,11 +1422,14 @@ test "a dash and a wait aren't counted in the next repeat" with scenarios {
     ran(100, 400),
     ran(300, 840),
   ]
-  expect_report("2 x 400m at 4:10 recovery 90s", laps, 5, expected)
+  with_tool(() => {
+    write_session(laps, "2 x 400m at 4:10 recovery 90s", reading_gap: 5)
+    expect run_command("session.csv plan.txt") == CommandResult { stdout }
+  })
 }
 
 test "a wait and a dash don't put a repeat that was too fast on pace" with scenarios {
-  expected = """
+  stdout = """
     Run: 2,630 m in 14:10, with 0 pauses
 
     Division       Stretches  Unsteadiness  Penalties    Score
@@ -1415,11 +1462,14 @@ test "a wait and a dash don't put a repeat that was too fast on pace" with scena
     ran(80, 400),
     ran(300, 840),
   ]
-  expect_report("2 x 400m at 4:10 recovery 90s", laps, 5, expected)
+  with_tool(() => {
+    write_session(laps, "2 x 400m at 4:10 recovery 90s", reading_gap: 5)
+    expect run_command("session.csv plan.txt") == CommandResult { stdout }
+  })
 }
 
 test "a slightly long recovery doesn't get the warm-up credited" with scenarios {
-  expected = """
+  stdout = """
     Run: 6,930 m in 39:30, with 0 pauses
 
     Division       Stretches  Unsteadiness  Penalties    Score
@@ -1443,11 +1493,14 @@ test "a slightly long recovery doesn't get the warm-up credited" with scenarios 
     """
 
   laps = [ran(600, 1800), ran(120, 0), ran(600, 2040), ran(150, 300), ran(600, 2040), ran(300, 750)]
-  expect_report("2 x 10min at 4:54 recovery 2min", laps, 5, expected)
+  with_tool(() => {
+    write_session(laps, "2 x 10min at 4:54 recovery 2min", reading_gap: 5)
+    expect run_command("session.csv plan.txt") == CommandResult { stdout }
+  })
 }
 
 test "lengths show that the first repeat was skipped, though a recovery ran long" with scenarios {
-  expected = """
+  stdout = """
     Run: 3,520 m in 18:40, with 0 pauses
 
     Division       Stretches  Unsteadiness  Penalties    Score
@@ -1471,16 +1524,18 @@ test "lengths show that the first repeat was skipped, though a recovery ran long
     """
 
   laps = [ran(300, 840), ran(250, 1000), ran(120, 240), ran(150, 600), ran(300, 840)]
-  expect_report(
-    "1200m at 4:10 recovery 2min\n1000m at 4:10 recovery 90s\n600m at 4:10",
-    laps,
-    5,
-    expected,
-  )
+  with_tool(() => {
+    write_session(
+      laps,
+      "1200m at 4:10 recovery 2min\n1000m at 4:10 recovery 90s\n600m at 4:10",
+      reading_gap: 5,
+    )
+    expect run_command("session.csv plan.txt") == CommandResult { stdout }
+  })
 }
 
 test "lengths show that the first repeat was skipped, with no recoveries planned" with scenarios {
-  expected = """
+  stdout = """
     Run: 3,520 m in 18:40, with 0 pauses
 
     Division       Stretches  Unsteadiness  Penalties    Score
@@ -1504,7 +1559,10 @@ test "lengths show that the first repeat was skipped, with no recoveries planned
     """
 
   laps = [ran(300, 840), ran(250, 1000), ran(120, 240), ran(150, 600), ran(300, 840)]
-  expect_report("1200m at 4:10\n1000m at 4:10\n600m at 4:10", laps, 5, expected)
+  with_tool(() => {
+    write_session(laps, "1200m at 4:10\n1000m at 4:10\n600m at 4:10", reading_gap: 5)
+    expect run_command("session.csv plan.txt") == CommandResult { stdout }
+  })
 }
 
 test "--shortest isn't used if it would make a repeat of a GPS jump" with scenarios {
@@ -1529,8 +1587,11 @@ test "--shortest isn't used if it would make a repeat of a GPS jump" with scenar
 
     """
 
-  run = csv_every_five_seconds([steady(300, 280), steady(1, 3000), steady(300, 280)])
-  expect_result("run.csv plan.txt --shortest 10", run, CommandResult { stdout }, "15s at 3:20")
+  laps = [steady(300, 280), steady(1, 3000), steady(300, 280)]
+  with_tool(() => {
+    write_session(laps, "15s at 3:20", reading_gap: 5)
+    expect run_command("session.csv plan.txt --shortest 10") == CommandResult { stdout }
+  })
 }
 
 test "--shortest isn't used if it would count a GPS jump inside a repeat" with scenarios {
@@ -1557,14 +1618,11 @@ test "--shortest isn't used if it would count a GPS jump inside a repeat" with s
 
     """
 
-  run = csv_every_five_seconds([
-    steady(300, 280),
-    steady(50, 400),
-    steady(2, 1000),
-    steady(50, 400),
-    steady(300, 280),
-  ])
-  expect_result("run.csv plan.txt --shortest 10", run, CommandResult { stdout }, "400m at 4:10")
+  laps = [steady(300, 280), steady(50, 400), steady(2, 1000), steady(50, 400), steady(300, 280)]
+  with_tool(() => {
+    write_session(laps, "400m at 4:10", reading_gap: 5)
+    expect run_command("session.csv plan.txt --shortest 10") == CommandResult { stdout }
+  })
 }
 
 test "--shortest is still used if it only hides a GPS jump outside the repeats" with scenarios {
@@ -1587,20 +1645,17 @@ test "--shortest is still used if it only hides a GPS jump outside the repeats" 
 
     """
 
-  run = csv_every_five_seconds([
-    steady(150, 260),
-    steady(1, 1200),
-    steady(150, 250),
-    steady(100, 400),
-    steady(300, 280),
-  ])
-  expect_result("run.csv plan.txt --shortest 10", run, CommandResult { stdout }, "400m at 4:10")
+  laps = [steady(150, 260), steady(1, 1200), steady(150, 250), steady(100, 400), steady(300, 280)]
+  with_tool(() => {
+    write_session(laps, "400m at 4:10", reading_gap: 5)
+    expect run_command("session.csv plan.txt --shortest 10") == CommandResult { stdout }
+  })
 }
 
 test "the line about --shortest comes after any advice, and not without a plan" with scenarios {
   with_tool(() => {
-    work: List<Lap> = [steady(1, 3000), steady(300, 280), steady(60, 500)]
-    write_session("15s at 3:20", steady(300, 280), work, steady(300, 280))
+    laps = [steady(300, 280), steady(1, 3000), steady(300, 280), steady(60, 500), steady(300, 280)]
+    write_session(laps, "15s at 3:20")
     without = run_command("session.csv plan.txt").stdout
     expect without.ends_with("Try a lower --penalty.\n")
     expect run_command("session.csv plan.txt --shortest 10").stdout
@@ -1612,13 +1667,10 @@ test "the line about --shortest comes after any advice, and not without a plan" 
 test "the penalty is chosen among what's left once --shortest is dropped" with scenarios {
   with_tool(() => {
     // The jump would earn the first repeat. The gentle ones need a penalty of 5.
-    work: List<Lap> = [steady(1, 3000), steady(300, 256)] + on_and_off(10, 60, 333, 256)
-    write_session(
-      "15s at 3:20\n10 x 1min at 5:00 recovery 1min",
-      steady(300, 256),
-      work,
-      steady(180, 256),
-    )
+    laps = [steady(300, 256), steady(1, 3000), steady(300, 256)]
+      + on_and_off(10, 60, 333, 256)
+      + [steady(180, 256)]
+    write_session(laps, "15s at 3:20\n10 x 1min at 5:00 recovery 1min")
     expect run_command("session.csv plan.txt --shortest 10").stdout.ends_with("""
       Ran 10 of 11 repeats. Skipped: 1.
       The penalty was lowered to 5, because 10 finds 0 of the repeats.
