@@ -1,6 +1,5 @@
 // Helpers for the tests in command/, which has a file for each subject. Those tests run the real
 // main on a simulated machine.
-import glue
 import random
 import server/scenarios { CommandResult, run_command, write_file }
 import ./laps { Lap }
@@ -49,98 +48,6 @@ pub fn refusal(message: Str) -> CommandResult {
 pub fn credited(report: Str) -> Int {
   line = report.lines().first_where(line => line.starts_with("Ran ")) else panic("no verdict")
   line.words().get(1)?.to_int() else panic("no count")
-}
-
-test "each stretch and pause is listed with its pace" with scenarios {
-  stdout = """
-    Run: 56 m in 1:15, with 1 pause
-
-    Division       Stretches  Unsteadiness  Penalties   Score
-    old (halving)          3        0.0000     9.9999  9.9999
-    new (optimal)          3        0.0000     9.9999  9.9999
-    Lower is better, and each extra stretch costs 9.9999. The divisions are the same.
-
-    From    To  Time  Distance     Pace
-    0:00  0:05  0:05      15 m  5:33/km
-    0:05  0:10  0:05      25 m  3:20/km
-    0:10  1:10  1:00       1 m   paused
-    1:10  1:15  0:05      15 m  5:33/km
-
-    """
-
-  with_tool(() => {
-    expect run_command("run.csv --penalty 9.9999") == CommandResult { stdout }
-    expect run_command("run.csv").stdout.contains("0:00  0:10  0:10      40 m  4:10/km")
-    expect run_command("run.csv --penalty=-1").exit_code == 2
-  })
-}
-
-test "the report says where the divisions differ" with scenarios {
-  with_tool(() => {
-    // A 30-second effort at 4 m/s, in a run at 3 m/s. No single split is worth its penalty.
-    write_file("hidden.csv", "time,distance\n0,0\n100,300\n130,420\n230,720\n")
-    expect run_command("hidden.csv --pause 200").stdout.contains("""
-      Division       Stretches  Unsteadiness  Penalties    Score
-      old (halving)          1       26.0869     0.0000  26.0869
-      new (optimal)          3        0.0000    20.0000  20.0000
-      Lower is better, and each extra stretch costs 10. The new division scores better by 6.0869.
-      Only the new division splits at 1:40, 2:10.
-
-      """)
-  })
-}
-
-test "a failure in Python is reported, and no division is printed" with scenarios {
-  with_tool(() => {
-    OldModule.halve.answer_next([])
-    message = "the Python module's answer is wrong: its stretches don't cover the run exactly once"
-    expect run_command("run.csv")
-      == CommandResult { exit_code: 1, stderr: "intervals: {message}\n" }
-  })
-}
-
-test "an exception in Python is reported, and no division is printed" with scenarios {
-  with_tool(() => {
-    OldModule.scores.answer_next(glue.LibraryError { message: "ZeroDivisionError" })
-    expect run_command("run.csv") == CommandResult {
-      exit_code: 1,
-      stderr: "intervals: the Python module failed: ZeroDivisionError\n",
-    }
-  })
-}
-
-test "scores that are too large to add up are reported, and no division is printed" with scenarios {
-  with_tool(() => {
-    // Ten seconds of running, with a pause after each. Each is scored by halving and by the search.
-    laps = List.filled_by(20, at => if at % 2 == 0 { steady(1, 300) } else { paused(10) })
-    write_session(laps)
-    for _ in 0..20 { OldModule.scores.answer_next([1_000_000_000_000_000_000]) }
-    message = "the Python module's answer is wrong: its scores add up to more than 10^18"
-    expect run_command("session.csv")
-      == CommandResult { exit_code: 1, stderr: "intervals: {message}\n" }
-  })
-}
-
-test "--pause chooses which gaps are pauses" with scenarios {
-  with_tool(() => {
-    expect run_command("run.csv").stdout.starts_with("Run: 56 m in 1:15, with 1 pause\n")
-    expect run_command("run.csv --pause 61").stdout.contains("with 0 pauses\n")
-    expect run_command("run.csv --pause 1").exit_code == 2
-  })
-}
-
-test "a run that can't be read is refused, with its name and line" with scenarios {
-  with_tool(() => {
-    expect run_command("lost.csv") == refusal("lost.csv: no such file or folder")
-
-    write_file("short.csv", "time,distance\n0,0\n")
-    expect run_command("short.csv")
-      == refusal("short.csv: line 2: a run needs at least two readings")
-
-    write_file("torn.csv", "time,distance\n0,0\n1\n")
-    expect run_command("torn.csv")
-      == refusal("torn.csv: a row has a different number of cells than the header, on line 3")
-  })
 }
 
 test "a session is lined up with its plan, and the skipped repeat is named" with scenarios {
@@ -208,21 +115,6 @@ test "a brisk recovery isn't joined to a repeat if that would cost the next one 
   })
 }
 
-test "distance gained in a pause counts toward the run and a recovery, but toward no pace"
-    with scenarios {
-  // The readings are 100 seconds apart, and 120 across each of the two pauses.
-  run = "time,distance\n0,0\n100,400\n200,800\n320,850\n420,1250\n520,1650\n640,1720\n"
-  with_tool(() => {
-    write_file("drift.csv", run)
-    write_file("plan.txt", "1600m at 4:10 recovery 2min")
-    report = run_command("drift.csv plan.txt --pause 120").stdout
-    expect report.starts_with("Run: 1,720 m in 10:40, with 2 pauses\n")
-    expect report.contains(
-      "1  1,600 m at 4:10  6:40   1,600 m  4:10/km     0 s      2:00  2:00, 70 m\n"
-    )
-  })
-}
-
 test "a jump in the GPS position doesn't cut a recovery short" with scenarios {
   with_tool(() => {
     laps = [
@@ -251,25 +143,6 @@ test "a jump in the GPS position doesn't cut a recovery short" with scenarios {
       Ran 2 of 2 repeats.
 
       """)
-  })
-}
-
-test "each option is accepted up to its limits, and refused past them" with scenarios {
-  (option, low, high) =
-    each(("pause", 2, 3600), ("shortest", 1, 3600), ("slack", 0, 100), ("penalty", 0, 1_000_000))
-  with_tool(() => {
-    codes = [low - 1, low, high, high + 1].map(
-      value => run_command("run.csv --{option}={value}").exit_code
-    )
-    expect codes == [2, 0, 0, 2]
-  })
-}
-
-test "a plan that can't be read is refused" with scenarios {
-  with_tool(() => {
-    write_file("plan.txt", "# Tuesday\n6 x 400m")
-    expect run_command("run.csv plan.txt")
-      == refusal("plan.txt: line 2: expected a line such as: 6 x 400m at 3:45 recovery 90s")
   })
 }
 
@@ -477,17 +350,6 @@ test "the penalty stays at 10 if a lower one finds no more" with scenarios {
       Lower is better, and each extra stretch costs 10. The divisions are the same.
       Ran 2 of 3 repeats. Skipped: 2.
       """
-  })
-}
-
-test "a failure in Python at a lower penalty is reported too" with scenarios {
-  with_tool(() => {
-    write_ten_gentle_repeats()
-    OldModule.halve.answer_next([300, 1440, 1620])  // Its real answer at 10.
-    OldModule.halve.answer_next([])
-    message = "the Python module's answer is wrong: its stretches don't cover the run exactly once"
-    expect run_command("session.csv plan.txt")
-      == CommandResult { exit_code: 1, stderr: "intervals: {message}\n" }
   })
 }
 
@@ -861,13 +723,6 @@ test "a sprint past the line doesn't hide the last recovery either" with scenari
   })
 }
 
-test "the help names the formats" with scenarios {
-  with_tool(() => {
-    help = run_command("--help").stdout
-    expect ["TCX", "GPX", "CSV"].all(format => help.contains(format))
-  })
-}
-
 test "--shortest moves the boundaries, and the repeats go by the new ones" with scenarios {
   stdout = """
     Run: 722 m in 3:49, with 0 pauses
@@ -1052,33 +907,11 @@ test "--shortest works on an export with a typed penalty, and a short stop stays
   })
 }
 
-test "--shortest has to be a whole number, and one that's out of range is told the range"
-    with scenarios {
-  with_tool(() => {
-    for value in ["0", "3601", "-1", "99999999999999999999"] {
-      result = run_command("run.csv --shortest {value}")
-      expect result.exit_code == 2 and result.stdout == "" and result.stderr.contains("1 to 3600")
-    }
-
-    for option in ["--shortest 2.5", "--shortest 10s", "--shortest=", "--shortest"] {
-      result = run_command("run.csv {option}")
-      expect result.exit_code == 2 and result.stdout == ""
-    }
-  })
-}
-
 test "--shortest 1 is the default" (seed: u64) with scenarios {
   with_tool(() => {
     laps = [steady(1, 900)] + mixed_laps(seed)[..2] + [steady(2, 0)]
     write_session(laps, "30s at 4:40")
     expect run_command("session.csv plan.txt --shortest 1") == run_command("session.csv plan.txt")
-  })
-}
-
-test "the help describes --shortest, and gives its range once" with scenarios {
-  with_tool(() => {
-    help = run_command("--help").stdout
-    expect help.contains("--shortest SECONDS  avoid") and help.count("1 to 3600") == 1
   })
 }
 
