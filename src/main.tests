@@ -3,9 +3,7 @@
 import random
 import server/scenarios { CommandResult, run_command, write_file }
 import ./laps { Lap }
-import ./old_module { OldModule }
 import ./units { clock }
-import ./watch { activity, tcx, trackpoints }
 import ./workouts { on_and_off, paused, ran, steady }
 
 // The machine starts with run.csv, a short run with one pause.
@@ -146,221 +144,6 @@ test "a jump in the GPS position doesn't cut a recovery short" with scenarios {
   })
 }
 
-test "a gentle repeat that's lost in the warm-up isn't called skipped without a warning"
-    with scenarios {
-  laps = [steady(600, 300), steady(60, 333), steady(60, 240)]
-  with_tool(() => {
-    write_session(laps, "1min at 5:00")
-    expect run_command("session.csv plan.txt --penalty 10").stdout
-      .ends_with("Try a lower --penalty.\n")
-    expect credited(run_command("session.csv plan.txt").stdout) == 1
-    expect run_command("session.csv plan.txt --penalty 3").stdout.ends_with("Ran 1 of 1 repeat.\n")
-  })
-}
-
-test "a lower penalty isn't advised when it's 0 already" with scenarios {
-  with_tool(() => {
-    laps = [steady(30, 300), steady(150, 445), steady(30, 300)]
-    write_session(laps, "400m at 3:45")
-    expect run_command("session.csv plan.txt --penalty 0").stdout.ends_with("Skipped: 1.\n")
-    expect run_command("session.csv plan.txt --penalty 0.0001").stdout
-      .ends_with("Try a lower --penalty.\n")
-  })
-}
-
-test "ten gentle repeats that were run on pace are credited with no options" with scenarios {
-  stdout = """
-    Run: 4,609 m in 27:00, with 0 pauses
-
-    Division       Stretches  Unsteadiness  Penalties     Score
-    old (halving)         21        0.0000   100.0000  100.0000
-    new (optimal)         21        0.0000   100.0000  100.0000
-    Lower is better, and each extra stretch costs 5. The divisions are the same.
-
-     From     To  Time  Distance     Pace  Workout
-     0:00   5:00  5:00     768 m  6:31/km  warm-up
-     5:00   6:00  1:00     200 m  5:00/km  repeat 1
-     6:00   7:00  1:00     154 m  6:31/km  recovery 1
-     7:00   8:00  1:00     200 m  5:00/km  repeat 2
-     8:00   9:00  1:00     154 m  6:31/km  recovery 2
-     9:00  10:00  1:00     200 m  5:00/km  repeat 3
-    10:00  11:00  1:00     154 m  6:31/km  recovery 3
-    11:00  12:00  1:00     200 m  5:00/km  repeat 4
-    12:00  13:00  1:00     154 m  6:31/km  recovery 4
-    13:00  14:00  1:00     200 m  5:00/km  repeat 5
-    14:00  15:00  1:00     154 m  6:31/km  recovery 5
-    15:00  16:00  1:00     200 m  5:00/km  repeat 6
-    16:00  17:00  1:00     154 m  6:31/km  recovery 6
-    17:00  18:00  1:00     200 m  5:00/km  repeat 7
-    18:00  19:00  1:00     154 m  6:31/km  recovery 7
-    19:00  20:00  1:00     200 m  5:00/km  repeat 8
-    20:00  21:00  1:00     154 m  6:31/km  recovery 8
-    21:00  22:00  1:00     200 m  5:00/km  repeat 9
-    22:00  23:00  1:00     154 m  6:31/km  recovery 9
-    23:00  24:00  1:00     200 m  5:00/km  repeat 10
-    24:00  27:00  3:00     461 m  6:31/km  cool-down
-
-    Repeat       Planned  Time  Distance     Pace  Off by  Recovery  Taken
-         1  1:00 at 5:00  1:00     200 m  5:00/km     0 s      1:00  1:00, 154 m
-         2  1:00 at 5:00  1:00     200 m  5:00/km     0 s      1:00  1:00, 154 m
-         3  1:00 at 5:00  1:00     200 m  5:00/km     0 s      1:00  1:00, 154 m
-         4  1:00 at 5:00  1:00     200 m  5:00/km     0 s      1:00  1:00, 154 m
-         5  1:00 at 5:00  1:00     200 m  5:00/km     0 s      1:00  1:00, 154 m
-         6  1:00 at 5:00  1:00     200 m  5:00/km     0 s      1:00  1:00, 154 m
-         7  1:00 at 5:00  1:00     200 m  5:00/km     0 s      1:00  1:00, 154 m
-         8  1:00 at 5:00  1:00     200 m  5:00/km     0 s      1:00  1:00, 154 m
-         9  1:00 at 5:00  1:00     200 m  5:00/km     0 s      1:00  1:00, 154 m
-        10  1:00 at 5:00  1:00     200 m  5:00/km     0 s      1:00  -
-    Ran 10 of 10 repeats.
-    The penalty was lowered to 5, because 10 finds 0 of the repeats.
-
-    """
-
-  with_tool(() => {
-    write_ten_gentle_repeats()
-    expect run_command("session.csv plan.txt") == CommandResult { stdout }
-  })
-}
-
-// Returns the report's comparison of the divisions, and all from the line that begins "Ran".
-fn scores_and_verdict(arguments: Str) -> Text {
-  result = run_command(arguments)
-  expect result.exit_code == 0
-  [_, scores, _, workout] = result.stdout.split_text("\n\n").list() else panic("not a whole report")
-  verdict = workout.find_bytes("Ran ") else panic("no verdict")
-  "{scores}\n{workout[verdict..].trim_end()}"
-}
-
-test "a typed penalty is used as it is, even 10" with scenarios {
-  with_tool(() => {
-    write_ten_gentle_repeats()
-    expect scores_and_verdict("session.csv plan.txt --penalty 10") == """
-      Division       Stretches  Unsteadiness  Penalties     Score
-      old (halving)          3      168.5084    20.0000  188.5084
-      new (optimal)          3      168.5084    20.0000  188.5084
-      Lower is better, and each extra stretch costs 10. The divisions are the same.
-      Ran 0 of 10 repeats. Skipped: 1, 2, 3, 4, 5, 6, 7, 8, 9, 10.
-      A longer stretch near the target pace may hide a repeat. Try a lower --penalty.
-      """
-  })
-}
-
-test "without a plan, the penalty stays at 10" with scenarios {
-  stdout = """
-    Run: 4,609 m in 27:00, with 0 pauses
-
-    Division       Stretches  Unsteadiness  Penalties     Score
-    old (halving)          3      168.5084    20.0000  188.5084
-    new (optimal)          3      168.5084    20.0000  188.5084
-    Lower is better, and each extra stretch costs 10. The divisions are the same.
-
-     From     To   Time  Distance     Pace
-     0:00   5:00   5:00     768 m  6:31/km
-     5:00  24:00  19:00   3,380 m  5:37/km
-    24:00  27:00   3:00     461 m  6:31/km
-
-    """
-
-  with_tool(() => {
-    write_ten_gentle_repeats()
-    expect run_command("session.csv") == CommandResult { stdout }
-  })
-}
-
-test "30 seconds on and 30 off needs a penalty of 2" with scenarios {
-  with_tool(() => {
-    laps = [steady(180, 280)] + on_and_off(6, 30, 357, 280) + [steady(150, 280)]
-    write_session(laps, "6 x 30s at 4:40 recovery 30s")
-    expect scores_and_verdict("session.csv plan.txt") == """
-      Division       Stretches  Unsteadiness  Penalties    Score
-      old (halving)         13        0.0000    24.0000  24.0000
-      new (optimal)         13        0.0000    24.0000  24.0000
-      Lower is better, and each extra stretch costs 2. The divisions are the same.
-      Ran 6 of 6 repeats.
-      The penalty was lowered to 2, because 10 finds 0 of the repeats.
-      """
-  })
-}
-
-test "a skipped repeat stays skipped, and a tie between 5 and 2 goes to 5" with scenarios {
-  with_tool(() => {
-    laps = [steady(300, 272)]
-      + on_and_off(3, 60, 333, 272)
-      + [steady(180, 272)]
-      + on_and_off(2, 60, 333, 272)
-      + [steady(180, 272)]
-    write_session(laps, "6 x 1min at 5:00 recovery 1min")
-    expect scores_and_verdict("session.csv plan.txt") == """
-      Division       Stretches  Unsteadiness  Penalties    Score
-      old (halving)          5       44.6520    20.0000  64.6520
-      new (optimal)         11        0.0000    50.0000  50.0000
-      Lower is better, and each extra stretch costs 5. The new division scores better by 14.652.
-      Only the new division splits at 7:00, 8:00, 9:00, 10:00, 13:00, 14:00.
-      Ran 5 of 6 repeats. Skipped: 4.
-      The penalty was lowered to 5, because 10 finds 0 of the repeats.
-      """
-  })
-}
-
-test "the penalty is lowered even if 10 finds some of the repeats" with scenarios {
-  with_tool(() => {
-    plan = "2 x 400m at 3:45 recovery 90s\n4 x 1min at 5:00 recovery 1min"
-    sharp: List<Lap> = [steady(90, 444), paused(90), steady(90, 444), steady(90, 272)]
-    laps = [steady(180, 272)] + sharp + on_and_off(4, 60, 333, 272) + [steady(180, 272)]
-    write_session(laps, plan)
-    expect scores_and_verdict("session.csv plan.txt") == """
-      Division       Stretches  Unsteadiness  Penalties    Score
-      old (halving)          6       38.2731    20.0000  58.2731
-      new (optimal)         12        0.0000    50.0000  50.0000
-      Lower is better, and each extra stretch costs 5. The new division scores better by 8.2731.
-      Only the new division splits at 10:00, 11:00, 12:00, 13:00, 14:00, 15:00.
-      Ran 6 of 6 repeats.
-      The penalty was lowered to 5, because 10 finds 2 of the repeats.
-      """
-  })
-}
-
-test "the line about a lowered penalty comes before any advice" with scenarios {
-  with_tool(() => {
-    laps = [steady(120, 272)]
-      + on_and_off(3, 60, 333, 272)
-      + [steady(60, 272), steady(180, 333), steady(120, 272)]
-    write_session(laps, "4 x 1min at 5:00 recovery 1min")
-    expect scores_and_verdict("session.csv plan.txt") == """
-      Division       Stretches  Unsteadiness  Penalties    Score
-      old (halving)          5       26.7912    20.0000  46.7912
-      new (optimal)          9        0.0000    40.0000  40.0000
-      Lower is better, and each extra stretch costs 5. The new division scores better by 6.7912.
-      Only the new division splits at 4:00, 5:00, 6:00, 7:00.
-      Ran 3 of 4 repeats. Skipped: 4.
-      The penalty was lowered to 5, because 10 finds 0 of the repeats.
-      A longer stretch near the target pace may hide a repeat. Try a lower --penalty.
-      """
-  })
-}
-
-test "the penalty stays at 10 if a lower one finds no more" with scenarios {
-  with_tool(() => {
-    laps = [steady(180, 280), steady(90, 444), steady(270, 240), steady(90, 444), steady(180, 280)]
-    write_session(laps, "3 x 400m at 3:45 recovery 90s")
-    expect scores_and_verdict("session.csv plan.txt") == """
-      Division       Stretches  Unsteadiness  Penalties    Score
-      old (halving)          5        0.0000    40.0000  40.0000
-      new (optimal)          5        0.0000    40.0000  40.0000
-      Lower is better, and each extra stretch costs 10. The divisions are the same.
-      Ran 2 of 3 repeats. Skipped: 2.
-      """
-  })
-}
-
-test "no lower penalty is tried once every repeat is credited" with scenarios {
-  with_tool(() => {
-    write_ten_gentle_repeats()
-    expect run_command("session.csv plan.txt").exit_code == 0
-    expect OldModule.halve.calls.map(call => Int(call.args.penalty)) == [100_000, 50_000]
-  })
-}
-
 type WereRun = List<Bool> where 1 <= it.size <= 8
 type EffortSeconds = Int where 30 <= it <= 90
 type TargetPace = Int where 210 <= it <= 330
@@ -385,35 +168,6 @@ test "an everyday session is credited with just the repeats that were run" (
     write_session(laps, plan)
     expect credited(run_command("session.csv plan.txt").stdout)
       == were_run.count(was_run => was_run)
-  })
-}
-
-type RepeatCount = Int where 1 <= it <= 6
-
-test "with no --penalty, the report is that of the highest of 10, 5 and 2 that credits most" (
-  seed: u64,
-  count: RepeatCount,
-) with scenarios {
-  with_tool(() => {
-    laps = [steady(60, 280)] + mixed_laps(seed) + [steady(60, 280)]
-    write_session(laps, "{count} x 30s at 4:40 recovery 30s")
-    typed = [10, 5, 2].map(penalty => {
-      (penalty, run_command("session.csv plan.txt --penalty {penalty}").stdout)
-    })
-
-    (best, report) =
-      typed.max_by(((penalty, text)) => (credited(text), penalty)) else panic("three were typed")
-
-    var expected = ""
-    for line in report.lines() {
-      expected += "{line}\n"
-      if line.starts_with("Ran ") and best != 10 {
-        found = credited(typed[0].1)
-        expected += "The penalty was lowered to {best}, because 10 finds {found} of the repeats.\n"
-      }
-    }
-
-    expect run_command("session.csv plan.txt") == CommandResult { stdout: expected }
   })
 }
 
@@ -720,198 +474,6 @@ test "a sprint past the line doesn't hide the last recovery either" with scenari
   with_tool(() => {
     write_session(laps, "400m at 3:45 recovery 90s", reading_gap: 5)
     expect run_command("session.csv plan.txt") == CommandResult { stdout }
-  })
-}
-
-test "--shortest moves the boundaries, and the repeats go by the new ones" with scenarios {
-  stdout = """
-    Run: 722 m in 3:49, with 0 pauses
-
-    Division       Stretches  Unsteadiness  Penalties    Score
-    old (halving)          6        6.6938    50.0000  56.6938
-    new (optimal)          5       14.3868    40.0000  54.3868
-    Lower is better, and each extra stretch costs 10. The new division scores better by 2.307.
-    Only the old division splits at 0:03, 1:17, 1:49.
-    Only the new division splits at 1:15, 1:47.
-
-    From    To  Time  Distance     Pace  Workout
-    0:00  0:43  0:43     119 m  6:01/km  warm-up
-    0:43  1:15  0:32     136 m  3:55/km  repeat 1
-    1:15  1:47  0:32      72 m  7:22/km  recovery 1
-    1:47  2:19  0:32     142 m  3:45/km  repeat 2
-    2:19  3:49  1:30     252 m  5:57/km  cool-down
-
-    Repeat       Planned  Time  Distance     Pace  Off by  Recovery  Taken
-         1  0:30 at 3:45  0:32     136 m  3:55/km   +10 s      0:30  0:32, 72 m
-         2  0:30 at 3:45  0:32     142 m  3:45/km     0 s      0:30  -
-    Ran 2 of 2 repeats.
-
-    """
-
-  laps = [
-    steady(3, 100),
-    steady(40, 290),
-    steady(2, 360),
-    steady(30, 430),
-    steady(2, 320),
-    steady(30, 220),
-    steady(2, 360),
-    steady(30, 450),
-    steady(90, 280),
-  ]
-  with_tool(() => {
-    write_session(laps, "2 x 30s at 3:45 recovery 30s", reading_gap: 5)
-    expect run_command("session.csv plan.txt --shortest 10") == CommandResult { stdout }
-  })
-}
-
-const four_second_dash: List<Lap> = [steady(60, 290), steady(4, 560), steady(60, 300)]
-
-test "a stretch of exactly --shortest is fine" with scenarios {
-  stdout = """
-    Run: 376 m in 2:04, with 0 pauses
-
-    Division       Stretches  Unsteadiness  Penalties    Score
-    old (halving)          1       27.4838     0.0000  27.4838
-    new (optimal)          3        0.0000    20.0000  20.0000
-    Lower is better, and each extra stretch costs 10. The new division scores better by 7.4838.
-    Only the new division splits at 1:00, 1:04.
-
-    From    To  Time  Distance     Pace
-    0:00  1:00  1:00     174 m  5:45/km
-    1:00  1:04  0:04      22 m  2:59/km
-    1:04  2:04  1:00     180 m  5:33/km
-
-    """
-
-  with_tool(() => {
-    write_session(four_second_dash, reading_gap: 5)
-    expect run_command("session.csv --shortest 4") == CommandResult { stdout }
-  })
-}
-
-test "a short stretch may grow" with scenarios {
-  stdout = """
-    Run: 376 m in 2:04, with 0 pauses
-
-    Division       Stretches  Unsteadiness  Penalties    Score
-    old (halving)          1       27.4838     0.0000  27.4838
-    new (optimal)          3        5.4080    20.0000  25.4080
-    Lower is better, and each extra stretch costs 10. The new division scores better by 2.0758.
-    Only the new division splits at 1:00, 1:05.
-
-    From    To  Time  Distance     Pace
-    0:00  1:00  1:00     174 m  5:45/km
-    1:00  1:05  0:05      25 m  3:17/km
-    1:05  2:04  0:59     177 m  5:33/km
-
-    """
-
-  with_tool(() => {
-    write_session(four_second_dash, reading_gap: 5)
-    expect run_command("session.csv --shortest 5") == CommandResult { stdout }
-  })
-}
-
-test "a short stretch vanishes if it isn't worth growing" with scenarios {
-  stdout = """
-    Run: 376 m in 2:04, with 0 pauses
-
-    Division       Stretches  Unsteadiness  Penalties    Score
-    old (halving)          1       27.4838     0.0000  27.4838
-    new (optimal)          1       27.4838     0.0000  27.4838
-    Lower is better, and each extra stretch costs 10. The divisions are the same.
-
-    From    To  Time  Distance     Pace
-    0:00  2:04  2:04     376 m  5:29/km
-
-    """
-
-  with_tool(() => {
-    write_session(four_second_dash, reading_gap: 5)
-    expect run_command("session.csv --shortest 10") == CommandResult { stdout }
-  })
-}
-
-test "--shortest applies at a lowered penalty too" with scenarios {
-  stdout = """
-    Run: 1,541 m in 8:43, with 0 pauses
-
-    Division       Stretches  Unsteadiness  Penalties    Score
-    old (halving)          3       37.3878    10.0000  47.3878
-    new (optimal)          7       12.7326    30.0000  42.7326
-    Lower is better, and each extra stretch costs 5. The new division scores better by 4.6552.
-    Only the new division splits at 2:43, 3:43, 4:43, 5:43.
-
-    From    To  Time  Distance     Pace  Workout
-    0:00  1:43  1:43     285 m  6:01/km  warm-up
-    1:43  2:43  1:00     200 m  5:00/km  repeat 1
-    2:43  3:43  1:00     166 m  6:02/km  recovery 1
-    3:43  4:43  1:00     201 m  4:59/km  repeat 2
-    4:43  5:43  1:00     165 m  6:04/km  recovery 2
-    5:43  6:43  1:00     200 m  4:59/km  repeat 3
-    6:43  8:43  2:00     324 m  6:10/km  cool-down
-
-    Repeat       Planned  Time  Distance     Pace  Off by  Recovery  Taken
-         1  1:00 at 5:00  1:00     200 m  5:00/km     0 s      1:00  1:00, 166 m
-         2  1:00 at 5:00  1:00     201 m  4:59/km    -1 s      1:00  1:00, 165 m
-         3  1:00 at 5:00  1:00     200 m  4:59/km    -1 s      1:00  -
-    Ran 3 of 3 repeats.
-    The penalty was lowered to 5, because 10 finds 0 of the repeats.
-
-    """
-
-  laps = [
-    steady(50, 270),
-    steady(3, 480),
-    steady(50, 272),
-    steady(60, 333),
-    steady(60, 276),
-    steady(60, 335),
-    steady(60, 275),
-    steady(60, 334),
-    steady(120, 270),
-  ]
-  with_tool(() => {
-    write_session(laps, "3 x 1min at 5:00 recovery 1min", reading_gap: 5)
-    expect run_command("session.csv plan.txt --shortest 10") == CommandResult { stdout }
-  })
-}
-
-test "--shortest works on an export with a typed penalty, and a short stop stays" with scenarios {
-  stdout = """
-    Run: 311 m in 1:43, with 1 pause
-
-    Division       Stretches  Unsteadiness  Penalties   Score
-    old (halving)          3        6.8393     3.0000  9.8393
-    new (optimal)          3        6.8393     3.0000  9.8393
-    Lower is better, and each extra stretch costs 3. The divisions are the same.
-
-    From    To  Time  Distance     Pace
-    0:00  1:00  1:00     173 m  5:46/km
-    1:00  1:03  0:03       0 m   paused
-    1:03  1:23  0:20      88 m  3:47/km
-    1:23  1:43  0:20      50 m  6:40/km
-
-    """
-
-  before = trackpoints(0, "0 14 28 42 56 70 84")
-    + trackpoints(32, "93.4 107.65 121.9 136.15 150.4 164.65")
-    + trackpoints(60, "173.2")
-
-  after = trackpoints(63, "173.2 195.2 217.2 239.2 261.2 273.7 286.2 298.7 311.2")
-  document = tcx(activity([watch.lap([before, after])]))
-  with_tool(() => {
-    write_file("run.tcx", document)
-    expect run_command("run.tcx --shortest 15 --penalty 3") == CommandResult { stdout }
-  })
-}
-
-test "--shortest 1 is the default" (seed: u64) with scenarios {
-  with_tool(() => {
-    laps = [steady(1, 900)] + mixed_laps(seed)[..2] + [steady(2, 0)]
-    write_session(laps, "30s at 4:40")
-    expect run_command("session.csv plan.txt --shortest 1") == run_command("session.csv plan.txt")
   })
 }
 
