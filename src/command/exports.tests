@@ -1,6 +1,5 @@
 // Runs that are read from TCX and GPX exports.
 import server/scenarios { CommandResult, run_command, write_file }
-import /src/laps
 import /src/main { refusal, with_tool }
 import /src/watch { activity, gpx, stamp, tcx, trackpoint, trackpoints, trk, trkpt }
 

@@ -20,6 +20,14 @@ test "a run that can't be read is refused, with its name and line" with scenario
   })
 }
 
+test "a distance past the limit is refused, with its line and the range" with scenarios {
+  with_tool(() => {
+    write_file("far.csv", "time,distance\n0,0\n5,15\n10,10000000.01\n")
+    expect run_command("far.csv")
+      == refusal("far.csv: line 4: the distance has to be in meters, from 0 to 10000000")
+  })
+}
+
 test "a plan that can't be read is refused" with scenarios {
   with_tool(() => {
     write_file("plan.txt", "# Tuesday\n6 x 400m")

@@ -283,6 +283,36 @@ test "--shortest is still used if it only hides a GPS jump outside the repeats" 
   })
 }
 
+test "a pause in which she moved fast is no jump, and doesn't cost --shortest" with scenarios {
+  stdout = """
+    Run: 2,380 m in 12:00, with 1 pause
+
+    Division       Stretches  Unsteadiness  Penalties    Score
+    old (halving)          4        0.0000    20.0000  20.0000
+    new (optimal)          4        0.0000    20.0000  20.0000
+    Lower is better, and each extra stretch costs 10. The divisions are the same.
+
+    From     To  Time  Distance     Pace  Workout
+    0:00   5:00  5:00     840 m  5:57/km  warm-up
+    5:00   5:50  0:50     200 m  4:10/km  repeat 1
+    5:50   6:10  0:20     300 m   paused  repeat 1
+    6:10   7:00  0:50     200 m  4:10/km  repeat 1
+    7:00  12:00  5:00     840 m  5:57/km  cool-down
+
+    Repeat        Planned  Time  Distance     Pace  Off by  Recovery  Taken
+         1  400 m at 4:10  1:40     400 m  4:10/km     0 s
+    Ran 1 of 1 repeat.
+
+    """
+
+  moved = Lap { ..ran(20, 300), is_paused: true }
+  laps = [ran(300, 840), ran(50, 200), moved, ran(50, 200), ran(300, 840)]
+  with_tool(() => {
+    write_session(laps, "400m at 4:10", reading_gap: 5)
+    expect run_command("session.csv plan.txt --shortest 10") == CommandResult { stdout }
+  })
+}
+
 test "the line about --shortest comes after any advice, and not without a plan" with scenarios {
   with_tool(() => {
     laps = [steady(300, 280), steady(1, 3000), steady(300, 280), steady(60, 500), steady(300, 280)]

@@ -1,6 +1,6 @@
 // The options' ranges, and the help.
 import server/scenarios { run_command }
-import /src/main { with_tool }
+import /src/main { refusal, with_tool }
 
 test "each option is accepted up to its limits, and refused past them" with scenarios {
   (option, low, high) =
@@ -17,8 +17,8 @@ test "--shortest has to be a whole number, and one that's out of range is told t
     with scenarios {
   with_tool(() => {
     for value in ["0", "3601", "-1", "99999999999999999999"] {
-      result = run_command("run.csv --shortest {value}")
-      expect result.exit_code == 2 and result.stdout == "" and result.stderr.contains("1 to 3600")
+      expect run_command("run.csv --shortest {value}")
+        == refusal("--shortest: has to be from 1 to 3600 seconds (see --help)")
     }
 
     for option in ["--shortest 2.5", "--shortest 10s", "--shortest=", "--shortest"] {

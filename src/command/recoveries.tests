@@ -196,3 +196,111 @@ test "a slightly long recovery doesn't get the warm-up credited" with scenarios 
     expect run_command("session.csv plan.txt") == CommandResult { stdout }
   })
 }
+
+test "an overlong recovery counts even when nothing is skipped" with scenarios {
+  stdout = """
+    Run: 4,560 m in 26:34, with 0 pauses
+
+    Division       Stretches  Unsteadiness  Penalties    Score
+    old (halving)          7        0.0000    60.0000  60.0000
+    new (optimal)          7        0.0000    60.0000  60.0000
+    Lower is better, and each extra stretch costs 10. The divisions are the same.
+
+     From     To   Time  Distance     Pace  Workout
+     0:00   5:00   5:00     840 m  5:57/km  warm-up
+     5:00   6:40   1:40     400 m  4:10/km  extra effort
+     6:40  16:40  10:00   1,500 m  6:40/km  easy
+    16:40  18:22   1:42     400 m  4:15/km  repeat 1
+    18:22  19:52   1:30     180 m  8:20/km  recovery 1
+    19:52  21:34   1:42     400 m  4:15/km  repeat 2
+    21:34  26:34   5:00     840 m  5:57/km  cool-down
+
+    Repeat        Planned  Time  Distance     Pace  Off by  Recovery  Taken
+         1  400 m at 4:10  1:42     400 m  4:15/km    +5 s      1:30  1:30, 180 m
+         2  400 m at 4:10  1:42     400 m  4:15/km    +5 s      1:30  -
+    Ran 2 of 2 repeats.
+
+    """
+
+  (easy, exact, near) = (ran(300, 840), ran(100, 400), steady(102, 392))
+  laps = [easy, exact, ran(600, 1500), near, ran(90, 180), near, easy]
+  with_tool(() => {
+    write_session(laps, "2 x 400m at 4:10 recovery 90s", reading_gap: 5)
+    expect run_command("session.csv plan.txt") == CommandResult { stdout }
+  })
+}
+
+test "if every recovery ran long, the one that stands out shows the skip" with scenarios {
+  stdout = """
+    Run: 4,920 m in 30:20, with 0 pauses
+
+    Division       Stretches  Unsteadiness  Penalties    Score
+    old (halving)          9        0.0000    80.0000  80.0000
+    new (optimal)          9        0.0000    80.0000  80.0000
+    Lower is better, and each extra stretch costs 10. The divisions are the same.
+
+     From     To  Time  Distance     Pace  Workout
+     0:00   5:00  5:00     840 m  5:57/km  warm-up
+     5:00   6:40  1:40     400 m  4:10/km  repeat 1
+     6:40   9:40  3:00     360 m  8:20/km  recovery 1
+     9:40  11:20  1:40     400 m  4:10/km  repeat 2
+    11:20  19:00  7:40     920 m  8:20/km  recovery 2
+    19:00  20:40  1:40     400 m  4:10/km  repeat 4
+    20:40  23:40  3:00     360 m  8:20/km  recovery 4
+    23:40  25:20  1:40     400 m  4:10/km  repeat 5
+    25:20  30:20  5:00     840 m  5:57/km  cool-down
+
+    Repeat        Planned     Time  Distance     Pace  Off by  Recovery  Taken
+         1  400 m at 4:10     1:40     400 m  4:10/km     0 s      1:00  3:00, 360 m
+         2  400 m at 4:10     1:40     400 m  4:10/km     0 s      1:00  7:40, 920 m
+         3  400 m at 4:10  skipped
+         4  400 m at 4:10     1:40     400 m  4:10/km     0 s      1:00  3:00, 360 m
+         5  400 m at 4:10     1:40     400 m  4:10/km     0 s      1:00  -
+    Ran 4 of 5 repeats. Skipped: 3.
+
+    """
+
+  (easy, quarter, jog) = (ran(300, 840), ran(100, 400), ran(180, 360))
+  laps = [easy, quarter, jog, quarter, ran(460, 920), quarter, jog, quarter, easy]
+  with_tool(() => {
+    write_session(laps, "5 x 400m at 4:10 recovery 60s", reading_gap: 5)
+    expect run_command("session.csv plan.txt") == CommandResult { stdout }
+  })
+}
+
+test "the gap around a repeat that she gave up shows which was skipped" with scenarios {
+  stdout = """
+    Run: 3,580 m in 20:10, with 0 pauses
+
+    Division       Stretches  Unsteadiness  Penalties    Score
+    old (halving)          9        0.0000    80.0000  80.0000
+    new (optimal)          9        0.0000    80.0000  80.0000
+    Lower is better, and each extra stretch costs 10. The divisions are the same.
+
+     From     To  Time  Distance     Pace  Workout
+     0:00   5:00  5:00     840 m  5:57/km  warm-up
+     5:00   6:40  1:40     400 m  4:10/km  repeat 1
+     6:40   8:10  1:30     180 m  8:20/km  recovery 1
+     8:10   8:50  0:40     160 m  4:10/km  extra effort
+     8:50  10:20  1:30     180 m  8:20/km  easy
+    10:20  12:00  1:40     400 m  4:10/km  repeat 3
+    12:00  13:30  1:30     180 m  8:20/km  recovery 3
+    13:30  15:10  1:40     400 m  4:10/km  repeat 4
+    15:10  20:10  5:00     840 m  5:57/km  cool-down
+
+    Repeat        Planned     Time  Distance     Pace  Off by  Recovery  Taken
+         1  400 m at 4:10     1:40     400 m  4:10/km     0 s      1:30  1:30, 180 m
+         2  400 m at 4:10  skipped
+         3  400 m at 4:10     1:40     400 m  4:10/km     0 s      1:30  1:30, 180 m
+         4  400 m at 4:10     1:40     400 m  4:10/km     0 s      1:30  -
+    Ran 3 of 4 repeats. Skipped: 2.
+
+    """
+
+  (easy, quarter, jog) = (ran(300, 840), ran(100, 400), ran(90, 180))
+  laps = [easy, quarter, jog, ran(40, 160), jog, quarter, jog, quarter, easy]
+  with_tool(() => {
+    write_session(laps, "4 x 400m at 4:10 recovery 90s", reading_gap: 5)
+    expect run_command("session.csv plan.txt") == CommandResult { stdout }
+  })
+}

@@ -74,6 +74,33 @@ test "an everyday session is credited with just the repeats that were run" (
   })
 }
 
+test "a repeat may be slower than its target by exactly --slack" with scenarios {
+  stdout = """
+    Run: 880 m in 6:05, with 0 pauses
+
+    Division       Stretches  Unsteadiness  Penalties    Score
+    old (halving)          3        0.0000    20.0000  20.0000
+    new (optimal)          3        0.0000    20.0000  20.0000
+    Lower is better, and each extra stretch costs 10. The divisions are the same.
+
+    From    To  Time  Distance     Pace  Workout
+    0:00  2:00  2:00     240 m  8:20/km  warm-up
+    2:00  4:05  2:05     400 m  5:13/km  repeat 1
+    4:05  6:05  2:00     240 m  8:20/km  cool-down
+
+    Repeat        Planned  Time  Distance     Pace  Off by  Recovery  Taken
+         1  400 m at 4:10  2:05     400 m  5:13/km   +63 s
+    Ran 1 of 1 repeat.
+
+    """
+
+  laps = [ran(120, 240), ran(125, 400), ran(120, 240)]
+  with_tool(() => {
+    write_session(laps, "400m at 4:10", reading_gap: 5)
+    expect run_command("session.csv plan.txt --slack 25") == CommandResult { stdout }
+  })
+}
+
 test "a repeat that fades past the slack is only credited if the slack is raised" with scenarios {
   with_tool(() => {
     laps = [steady(60, 250), steady(54, 465), steady(40, 377), steady(60, 250)]

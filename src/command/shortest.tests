@@ -81,6 +81,28 @@ test "a short stretch vanishes if it isn't worth growing" with scenarios {
   })
 }
 
+test "a standing start keeps its row if hiding it would score worse" with scenarios {
+  stdout = """
+    Run: 183 m in 1:03, with 0 pauses
+
+    Division       Stretches  Unsteadiness  Penalties    Score
+    old (halving)          2        0.0000    10.0000  10.0000
+    new (optimal)          2        0.0000    10.0000  10.0000
+    Lower is better, and each extra stretch costs 10. The divisions are the same.
+
+    From    To  Time  Distance      Pace
+    0:00  0:03  0:03       3 m  16:40/km
+    0:03  1:03  1:00     180 m   5:33/km
+
+    """
+
+  laps = [steady(3, 100), steady(60, 300)]
+  with_tool(() => {
+    write_session(laps, reading_gap: 5)
+    expect run_command("session.csv --shortest 10") == CommandResult { stdout }
+  })
+}
+
 test "--shortest moves the boundaries, and the repeats go by the new ones" with scenarios {
   stdout = """
     Run: 722 m in 3:49, with 0 pauses
