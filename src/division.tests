@@ -1,3 +1,4 @@
+import ./division_model { lowest_score, plain_score }
 import ./old_module { OldModule, Score }
 import ./workouts { paused, recorded, steady }
 import ./laps { Lap }
@@ -18,11 +19,6 @@ test "the same pace on both sides of a pause makes two stretches, and neither is
 type Crawl = Int where 0 <= it <= 12
 type Step = go(Crawl) | stop
 type FewSteps = List<Step> where 1 <= it.size <= 20
-
-fn plain_score(speeds: [Int]) -> Int {
-  count = speeds.size
-  speeds.sum(speed => (speed * count - speeds.sum()).pow(2)) / (count * count)
-}
 
 test "each stretch is scored on its own seconds, and only a split within running has a penalty" (
   steps: FewSteps,
@@ -126,17 +122,6 @@ test "a short stretch that has to stay brings back no dash, and loses no effort"
   both = compare(run, 100_000, 10)
   expect both.halved.ends() == [1, 355]
   expect both.optimal.ends() == [1, 225, 255, 355]
-}
-
-// Tries every division of unbroken running into stretches that are long enough, and no split too.
-fn lowest_score(speeds: [Int], penalty: Int, shortest: Int) -> Int {
-  var lowest = plain_score(speeds)
-  for cut in shortest..=speeds.size - shortest {
-    rest = lowest_score(speeds[cut..], penalty, shortest)
-    lowest = min(lowest, plain_score(speeds[..cut]) + penalty + rest)
-  }
-
-  lowest
 }
 
 type Unbroken = List<Crawl> where 1 <= it.size <= 10

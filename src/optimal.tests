@@ -1,13 +1,7 @@
 import random
+import ./division_model { lowest_score, plain_score }
 import ./halving
 import ./old_module { OldModule }
-
-// The score as the old module describes it, worked out with no help from Python.
-fn plain_score(speeds: [Int]) -> Int {
-  count = speeds.size
-  total = speeds.sum()
-  speeds.sum(speed => (speed * count - total).pow(2)) / (count * count)
-}
 
 // Returns the cost of the division that the search finds, after checking each stretch.
 fn found_cost(speeds: [Int], penalty: Penalty, shortest: Shortest) -> Int {
@@ -23,17 +17,6 @@ fn found_cost(speeds: [Int], penalty: Penalty, shortest: Shortest) -> Int {
   stretches.sum(part => part.score + penalty)
 }
 
-fn lowest_cost_of_all(speeds: [Int], penalty: Int, shortest: Int) -> Int {
-  var lowest = plain_score(speeds) + penalty
-  for cut in 1..speeds.size {
-    if cut < shortest or speeds.size - cut < shortest { continue }
-    rest = lowest_cost_of_all(speeds[cut..], penalty, shortest)
-    lowest = min(lowest, plain_score(speeds[..cut]) + penalty + rest)
-  }
-
-  lowest
-}
-
 // With so few speeds, divisions often tie.
 type Crawl = Int where 0 <= it <= 12
 type ShortRun = List<Crawl> where 1 <= it.size <= 10
@@ -41,7 +24,9 @@ type ShortRun = List<Crawl> where 1 <= it.size <= 10
 test "no division of a short run is better" (crawl: ShortRun, penalty: u8) {
   speeds = crawl.map(speed => Int(speed))
   for shortest in 1..=5 {
-    expect found_cost(speeds, penalty, shortest) == lowest_cost_of_all(speeds, penalty, shortest)
+    // Unlike a score, a cost has the penalty for the first stretch too.
+    lowest_cost = lowest_score(speeds, penalty, shortest) + penalty
+    expect found_cost(speeds, penalty, shortest) == lowest_cost
   }
 }
 
