@@ -3,7 +3,8 @@
 // which is what tells which of several equal repeats was skipped.
 import ./laps { Attempt, Lap, Slack, attempts_from, miss, total }
 import ./plan { Amount, Length, Repeat }
-import ./rules { is_earned, is_fullest, is_lineup, may_follow, precedes, rests_between }
+import ./rests { Rests, can_follow }
+import ./rules { is_earned, is_fullest, is_lineup, may_follow, precedes }
 import ./units { centimeters_per_km }
 
 // The repeat at this position in the plan was run in the laps from `first` up to `end`.
@@ -115,21 +116,8 @@ fn gap_miss(gap: Amounts, planned: Amounts) -> Int {
   miss(F64(gap.seconds), seconds)
 }
 
-// Returns where the first pause or slower lap after `last` is, or the number of laps if there's
-// none.
-fn next_rest(laps: [Lap], last: Size) -> Size {
-  claim every next in 0..=laps.size { (result < next) == rests_between(laps, last, next) }
-
-  for at in last + 1..laps.size {
-    if laps[at].is_paused or laps[at].is_slower_than(laps[last]) { return at }
-  }
-
-  laps.size
-}
-
-// Running totals, and each lap's next rest, so that any gap can be judged in constant time.
+// Running totals, so that any gap can be judged in constant time.
 type Timetable {
-  next_rests: List<Size>,
   are_efforts: List<Bool>,  // Whether each lap could begin a repeat.
   recoveries: List<Length?>,
   lap_starts: List<Amounts>,
@@ -137,18 +125,8 @@ type Timetable {
   effort_ends: List<Amounts>,
 }
 
-spec fn knows_rests(timetable: Timetable, laps: [Lap]) -> Bool {
-  timetable.next_rests.size == laps.size and every last, rest in timetable.next_rests {
-    every next in 0..=laps.size { (rest < next) == rests_between(laps, last, next) }
-  }
-}
-
 fn Timetable.new(laps: [Lap], repeats: [Repeat], slack: Slack) -> Timetable {
-  claim knows_rests(result, laps)
-
-  next_rests = List.filled_by(laps.size, last => next_rest(laps, last))
   var timetable = Timetable {
-    next_rests,
     are_efforts: laps.map(lap => {
       repeats.any(repeat => lap.is_fast(repeat.pace, slack) and not lap.is_jump(repeat.pace))
     }),
@@ -227,24 +205,6 @@ fn Timetable.recovery_miss(self, earlier: Credit, later: Credit, repeats: [Repea
   min(gap_miss(gap, whole), min(gap_miss(gap, after_earlier), gap_miss(gap, before_later)))
 }
 
-fn can_follow(
-  earlier: Credit,
-  later: Credit,
-  laps: [Lap],
-  repeats: [Repeat],
-  timetable: Timetable,
-) -> Bool {
-  proved require later.repeat < repeats.size and later.end <= laps.size
-  proved require knows_rests(timetable, laps)
-  claim result == may_follow(earlier, later, laps, repeats)
-
-  if earlier.repeat >= later.repeat or earlier.end > later.first { return false }
-
-  // A planned recovery takes a rest, or two brisk recoveries could pass for repeats.
-  timetable.next_rests[earlier.end - 1] < later.first
-    or repeats[earlier.repeat..later.repeat].all(repeat => repeat.recovery is none)
-}
-
 // Returns the best of `made` that the credit can follow, with the credit added but not yet judged.
 // A tie goes to the chain that was made first, so it's the later repeats that are called skipped.
 fn best_lead(
@@ -252,10 +212,11 @@ fn best_lead(
   made: [Chain],
   laps: [Lap],
   repeats: [Repeat],
+  rests: Rests,
   timetable: Timetable,
 ) -> Chain {
   proved require credit.repeat < repeats.size and credit.end <= laps.size
-  proved require knows_rests(timetable, laps)
+  proved require rests.are_of(laps)
   claim result.credit == credit and is_linked(result, made, laps, repeats)
   claim stands_for(result, credit, made, laps, repeats)
 
@@ -265,7 +226,7 @@ fn best_lead(
   breaks = timetable.longest_breaks(credit.first)
   for at, earlier in made {
     if earlier.count + 1 < best.count
-        or not can_follow(earlier.credit, credit, laps, repeats, timetable) {
+        or not can_follow(earlier.credit, credit, laps, repeats, rests) {
       continue
     }
 
@@ -302,9 +263,10 @@ fn chains_by_end(
   laps: [Lap],
   repeats: [Repeat],
   slack: Slack,
+  rests: Rests,
   timetable: Timetable,
 ) -> List<Chain?> {
-  proved require knows_rests(timetable, laps)
+  proved require rests.are_of(laps)
   claim result.size == laps.size + 1
   claim every slot in result {
     if slot is some(chain) {
@@ -338,7 +300,7 @@ fn chains_by_end(
     attempts = attempts_from(laps, first, repeats[index], slack)
     closest = attempts.min_by(attempt => attempt.miss) else continue
     fitted = Credit { repeat: index, first, end: closest.end }
-    lead = best_lead(fitted, made, laps, repeats, timetable)
+    lead = best_lead(fitted, made, laps, repeats, rests, timetable)
     spec before = by_end
     for at, attempt in attempts {
       // A chain only gives way to one that's at least as long.
@@ -368,8 +330,14 @@ fn chains_by_end(
   by_end
 }
 
-fn chains(laps: [Lap], repeats: [Repeat], slack: Slack, timetable: Timetable) -> List<Chain> {
-  proved require knows_rests(timetable, laps)
+fn chains(
+  laps: [Lap],
+  repeats: [Repeat],
+  slack: Slack,
+  rests: Rests,
+  timetable: Timetable,
+) -> List<Chain> {
+  proved require rests.are_of(laps)
   claim every chain in result {
     is_earned(chain.credit, laps, repeats, slack) and is_linked(chain, result, laps, repeats)
   }
@@ -381,20 +349,26 @@ fn chains(laps: [Lap], repeats: [Repeat], slack: Slack, timetable: Timetable) ->
     invariant misses_none(made, index, laps, repeats, slack)
 
     made.append(
-      chains_by_end(index, made, laps, repeats, slack, timetable).filter_map(slot => slot)
+      chains_by_end(index, made, laps, repeats, slack, rests, timetable).filter_map(slot => slot)
     )
   }
 
   made
 }
 
-fn best_lineup(laps: [Lap], repeats: [Repeat], slack: Slack, timetable: Timetable) -> List<Credit> {
-  proved require knows_rests(timetable, laps)
+fn best_lineup(
+  laps: [Lap],
+  repeats: [Repeat],
+  slack: Slack,
+  rests: Rests,
+  timetable: Timetable,
+) -> List<Credit> {
+  proved require rests.are_of(laps)
   claim is_lineup(result, laps, repeats, slack)
   claim is_fullest(result, laps, repeats, slack)
   claim result.size <= repeats.size
 
-  made = chains(laps, repeats, slack, timetable)
+  made = chains(laps, repeats, slack, rests, timetable)
   var credits = List<Credit>(), next = made.find_min_by(chain => chain.rank())
 
   // No lineup is longer than the best chain, and the loop copies out all of that chain.
@@ -435,9 +409,9 @@ fn refitted(
   laps: [Lap],
   repeats: [Repeat],
   slack: Slack,
-  timetable: Timetable,
+  rests: Rests,
 ) -> Credit {
-  proved require knows_rests(timetable, laps)
+  proved require rests.are_of(laps)
   proved require at < credits.size and is_lineup(credits, laps, repeats, slack)
   claim result.repeat == credits[at].repeat and is_earned(result, laps, repeats, slack)
   claim if at > 0 { may_follow(credits[at - 1], result, laps, repeats) }
@@ -451,9 +425,8 @@ fn refitted(
       if attempt.end <= credit.first or attempt.miss >= least_miss { continue }
 
       moved = Credit { ..credit, first, end: attempt.end }
-      if (at == 0 or can_follow(credits[at - 1], moved, laps, repeats, timetable))
-          and (at + 1 == credits.size
-            or can_follow(moved, credits[at + 1], laps, repeats, timetable)) {
+      if (at == 0 or can_follow(credits[at - 1], moved, laps, repeats, rests))
+          and (at + 1 == credits.size or can_follow(moved, credits[at + 1], laps, repeats, rests)) {
         best = moved
         least_miss = attempt.miss
       }
@@ -469,18 +442,19 @@ fn fitted_lineup(
   laps: [Lap],
   repeats: [Repeat],
   slack: Slack,
+  rests: Rests,
   timetable: Timetable,
 ) -> List<Credit> {
-  proved require knows_rests(timetable, laps)
+  proved require rests.are_of(laps)
   claim is_lineup(result, laps, repeats, slack)
   claim is_fullest(result, laps, repeats, slack)
   claim result.size <= repeats.size
 
-  var credits = best_lineup(laps, repeats, slack, timetable)
+  var credits = best_lineup(laps, repeats, slack, rests, timetable)
   loop {
     unmoved = copy credits
     for at in 0..credits.size {
-      credits[at] = refitted(credits, at, laps, repeats, slack, timetable)
+      credits[at] = refitted(credits, at, laps, repeats, slack, rests)
     }
 
     if credits == unmoved { return credits }
@@ -512,7 +486,8 @@ pub fn line_up(laps: [Lap], repeats: [Repeat], slack: Slack) -> List<Credit> {
   claim is_fullest(result, laps, repeats, slack)
   claim result.size <= repeats.size
 
-  credits = fitted_lineup(laps, repeats, slack, Timetable.new(laps, repeats, slack))
+  rests = Rests(laps)
+  credits = fitted_lineup(laps, repeats, slack, rests, Timetable.new(laps, repeats, slack))
   if credits.size == repeats.size { return credits }
 
   // Now that her efforts are known, her own recoveries can show which repeats she skipped.
@@ -522,5 +497,5 @@ pub fn line_up(laps: [Lap], repeats: [Repeat], slack: Slack) -> List<Credit> {
   })
 
   if as_run == repeats { return credits }
-  fitted_lineup(laps, repeats, slack, Timetable.new(laps, as_run, slack))
+  fitted_lineup(laps, repeats, slack, rests, Timetable.new(laps, as_run, slack))
 }
