@@ -109,10 +109,13 @@ pub fn Lap.overruns(self, length: Length) -> Bool {
   ran > planned and not @is_about(length)
 }
 
-// How far apart two amounts are, from 0 when they're equal to 1000 when just one is nothing.
+// Misses are counted in thousandths, so that they add up and compare exactly.
+pub const full_miss = 1000
+
+// How far apart two amounts are, from 0 when they're equal to `full_miss` when just one is nothing.
 pub fn miss(a: F64, b: F64) -> Int {
   if a == b { return 0 }
-  (1000.0 * (1.0 - min(a, b) / max(a, b))).round().to_int(0, 1000)
+  (F64(full_miss) * (1.0 - min(a, b) / max(a, b))).round().to_int(0, full_miss)
     else panic("amounts aren't negative")
 }
 
@@ -128,10 +131,11 @@ fn Lap.pace_miss(self, target: Pace) -> Int {
 fn Lap.miss_from(self, repeat: Repeat, on_pace: Lap, slow: Lap) -> Int {
   (ran, planned) = @against(repeat.length)
   (ran_slowly, _) = slow.against(repeat.length)
-  length_miss = miss(F64(ran), F64(planned)) + (1000 * ran_slowly).ceil_div(planned)
+  length_miss = miss(F64(ran), F64(planned)) + (full_miss * ran_slowly).ceil_div(planned)
 
   lost = slow.seconds * centimeters_per_km - slow.centimeters * repeat.pace
-  pace_miss = on_pace.pace_miss(repeat.pace) + (1000 * lost).ceil_div(@seconds * centimeters_per_km)
+  pace_miss =
+    on_pace.pace_miss(repeat.pace) + (full_miss * lost).ceil_div(@seconds * centimeters_per_km)
 
   // A jump after a stall is in neither part, and only shows in the pace of the whole.
   length_miss + max(pace_miss, @pace_miss(repeat.pace))

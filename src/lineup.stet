@@ -1,18 +1,19 @@
 // Lines the laps up with the plan. It credits as many repeats as it can, in order, and of the ways
 // to do that it takes the closest in lengths and paces. A recovery only counts if it's overlong,
 // which is what tells which of several equal repeats was skipped.
-import ./laps { Attempt, Lap, Slack, attempts_from, miss, total }
-import ./plan { Amount, Length, Repeat }
+import ./laps { Attempt, Lap, Slack, attempts_from }
+import ./plan { Repeat }
+import ./recoveries { Timetable }
 import ./rests { Rests, can_follow }
 import ./rules { is_earned, is_fullest, is_lineup, may_follow, precedes }
-import ./units { centimeters_per_km }
 
 // The repeat at this position in the plan was run in the laps from `first` up to `end`.
 pub data Credit { repeat: Size, first: Size, end: Size } where first < end
 
 // The best lineup that ends with `credit`. `previous` is the position of the one that it extends.
 // A compromise is a credit that doesn't end where it would fit its repeat best, or that looks like
-// the repeat's recovery. `tie_break` is the miss of the gaps that other efforts made overlong.
+// the repeat's recovery. `miss` is the total for its credits and their gaps, and `tie_break` for
+// just the gaps.
 data Chain {
   credit: Credit,
   previous: Size? = none,
@@ -81,130 +82,6 @@ proof fn a_chain_matches(
   }
 }
 
-// Time and distance. What's planned may have some of each, as 90s and then 400m does.
-data Amounts { seconds: Int = 0, centimeters: Int = 0 }
-
-fn Amounts.minus(self, other: Amounts) -> Amounts {
-  Amounts { seconds: @seconds - other.seconds, centimeters: @centimeters - other.centimeters }
-}
-
-fn Amounts.plus(self, length: Length?) -> Amounts {
-  match length {
-    some(:seconds(seconds)) => Amounts { ..self, seconds: @seconds + seconds }
-    some(:centimeters(centimeters)) => Amounts { ..self, centimeters: @centimeters + centimeters }
-    none => self
-  }
-}
-
-// Whether it's more than one and a half times the length.
-fn Amounts.far_exceeds(self, length: Length) -> Bool {
-  match length {
-    :seconds(seconds) => @seconds * 2 > seconds * 3
-    :centimeters(centimeters) => @centimeters * 2 > centimeters * 3
-  }
-}
-
-// How far the gap between two efforts is from what was planned. A planned distance counts for as
-// long as it would take at the gap's own speed.
-fn gap_miss(gap: Amounts, planned: Amounts) -> Int {
-  var seconds = F64(planned.seconds)
-  if planned.centimeters > 0 {
-    if gap.centimeters == 0 { return 1000 }
-    seconds += F64(planned.centimeters) * F64(gap.seconds) / F64(gap.centimeters)
-  }
-
-  miss(F64(gap.seconds), seconds)
-}
-
-// Running totals, so that any gap can be judged in constant time.
-type Timetable {
-  are_efforts: List<Bool>,  // Whether each lap could begin a repeat.
-  recoveries: List<Length?>,
-  lap_starts: List<Amounts>,
-  effort_starts: List<Amounts>,
-  effort_ends: List<Amounts>,
-}
-
-fn Timetable.new(laps: [Lap], repeats: [Repeat], slack: Slack) -> Timetable {
-  var timetable = Timetable {
-    are_efforts: laps.map(lap => {
-      repeats.any(repeat => lap.is_fast(repeat.pace, slack) and not lap.is_jump(repeat.pace))
-    }),
-    recoveries: repeats.map(repeat => repeat.recovery),
-    lap_starts: [],
-    effort_starts: [],
-    effort_ends: [],
-  }
-
-  var run = Amounts {}, planned = Amounts {}
-  for lap in laps {
-    timetable.lap_starts.push(run)
-    run.seconds += lap.seconds
-    run.centimeters += lap.centimeters
-  }
-
-  for repeat in repeats {
-    timetable.effort_starts.push(planned)
-    planned.seconds += match repeat.length {
-      :seconds(seconds) => seconds
-      :centimeters(centimeters) => centimeters * repeat.pace / centimeters_per_km
-    }
-
-    timetable.effort_ends.push(planned)
-    planned = planned.plus(repeat.recovery)
-  }
-
-  timetable
-}
-
-// For each lap up to `end`, the most time and distance that pass without an effort, from that lap
-// to `end`.
-fn Timetable.longest_breaks(self, end: Size) -> List<Amounts> {
-  var longest = List.filled(end + 1, Amounts {}), next_effort = end
-  for at in reverse 0..end {
-    if @are_efforts[at] { next_effort = at }
-    easy = @lap_starts[next_effort].minus(@lap_starts[at])
-    longest[at] = Amounts {
-      seconds: max(easy.seconds, longest[at + 1].seconds),
-      centimeters: max(easy.centimeters, longest[at + 1].centimeters),
-    }
-  }
-
-  longest
-}
-
-// Whether it's too long to be the recovery of the repeat at `index`. The timetable may have her
-// usual recovery in the plan's place, but one that the plan allows for is never overlong.
-fn Timetable.is_overlong_after(self, index: Size, taken: Amounts, repeats: [Repeat]) -> Bool {
-  if repeats[index].recovery is some(planned) and not taken.far_exceeds(planned) { return false }
-  @recoveries[index] is some(usual) and taken.far_exceeds(usual)
-}
-
-// If she skipped repeats between these two, she may have taken the recovery after the one or the
-// recovery before the other.
-fn Timetable.is_overlong(
-  self,
-  taken: Amounts,
-  earlier: Credit,
-  later: Credit,
-  repeats: [Repeat],
-) -> Bool {
-  @is_overlong_after(earlier.repeat, taken, repeats)
-    and @is_overlong_after(later.repeat - 1, taken, repeats)
-}
-
-// An overlong gap is judged against those two recoveries, and against all that was planned between
-// the credits, since she may have jogged through the time of the repeats that she skipped.
-fn Timetable.recovery_miss(self, earlier: Credit, later: Credit, repeats: [Repeat]) -> Int {
-  gap = @lap_starts[later.first].minus(@lap_starts[earlier.end])
-  if not @is_overlong(gap, earlier, later, repeats) { return 0 }
-
-  whole = @effort_starts[later.repeat].minus(@effort_ends[earlier.repeat])
-  after_earlier = @effort_starts[earlier.repeat + 1].minus(@effort_ends[earlier.repeat])
-  before_later = @effort_starts[later.repeat].minus(@effort_ends[later.repeat - 1])
-  min(gap_miss(gap, whole), min(gap_miss(gap, after_earlier), gap_miss(gap, before_later)))
-}
-
 // Returns the best of `made` that the credit can follow, with the credit added but not yet judged.
 // A tie goes to the chain that was made first, so it's the later repeats that are called skipped.
 fn best_lead(
@@ -223,21 +100,21 @@ fn best_lead(
   var best = Chain { credit }
   if made.is_empty() { return best }
 
-  breaks = timetable.longest_breaks(credit.first)
+  gaps = timetable.gaps_before(credit)
   for at, earlier in made {
     if earlier.count + 1 < best.count
         or not can_follow(earlier.credit, credit, laps, repeats, rests) {
       continue
     }
 
-    // A gap that's only long for the efforts in it may still show a skip. But it mustn't get them
-    // credited in place of running that fits better.
-    var longer = Chain { ..earlier, credit, previous: at, count: earlier.count + 1 }
-    recovery_miss = timetable.recovery_miss(earlier.credit, credit, repeats)
-    if timetable.is_overlong(breaks[earlier.credit.end], earlier.credit, credit, repeats) {
-      longer.miss += recovery_miss
-    } else {
-      longer.tie_break += recovery_miss
+    cost = gaps.cost_after(earlier.credit)
+    longer = Chain {
+      ..earlier,
+      credit,
+      previous: at,
+      count: earlier.count + 1,
+      miss: earlier.miss + cost.miss,
+      tie_break: earlier.tie_break + cost.tie_break,
     }
 
     if longer.rank() < best.rank() { best = longer }
@@ -461,41 +338,17 @@ fn fitted_lineup(
   }
 }
 
-// How long she usually recovers after a repeat like this one. If the plan doesn't say, or all her
-// recoveries overran it, her shortest one is a better guide. But if each of those long ones can be
-// put down to a skipped repeat, she may well have kept to the plan.
-fn usual_recovery(repeat: Repeat, credits: [Credit], laps: [Lap], repeats: [Repeat]) -> Length? {
-  var taken = List<Lap>(), is_any_ordinary = false
-  for at in 1..credits.size {
-    (earlier, later) = (credits[at - 1], credits[at])
-    if repeats[earlier.repeat] != repeat { continue }
-    taken.push(total(laps[earlier.end..later.first]))
-    if later.repeat == earlier.repeat + 1 { is_any_ordinary = true }
-  }
-
-  shortest = taken.min_by(gap => gap.seconds) else return repeat.recovery
-  if repeat.recovery is some(planned) and not (is_any_ordinary and shortest.overruns(planned)) {
-    return planned
-  }
-
-  Amount.of(shortest.seconds).map(seconds => Length.seconds(seconds)) else repeat.recovery
-}
-
 pub fn line_up(laps: [Lap], repeats: [Repeat], slack: Slack) -> List<Credit> {
   claim is_lineup(result, laps, repeats, slack)
   claim is_fullest(result, laps, repeats, slack)
   claim result.size <= repeats.size
 
   rests = Rests(laps)
-  credits = fitted_lineup(laps, repeats, slack, rests, Timetable.new(laps, repeats, slack))
+  credits = fitted_lineup(laps, repeats, slack, rests, Timetable(laps, repeats, slack))
   if credits.size == repeats.size { return credits }
 
-  // Now that her efforts are known, her own recoveries can show which repeats she skipped.
-  as_run = repeats.map(repeat => Repeat {
-    ..repeat,
-    recovery: usual_recovery(repeat, credits, laps, repeats),
-  })
-
-  if as_run == repeats { return credits }
-  fitted_lineup(laps, repeats, slack, rests, Timetable.new(laps, as_run, slack))
+  // Now that her repeats are known, her own recoveries can show which ones she skipped.
+  as_run = Timetable(laps, repeats, slack, credits)
+  if not as_run.departs_from_plan() { return credits }
+  fitted_lineup(laps, repeats, slack, rests, as_run)
 }
