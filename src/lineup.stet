@@ -4,6 +4,7 @@
 import ./laps { Attempt, Lap, Slack, attempts_from }
 import ./plan { Repeat }
 import ./recoveries { Timetable }
+import ./refit { refitted }
 import ./rests { Rests, can_follow }
 import ./rules { is_earned, is_fullest, is_lineup, may_follow, precedes }
 
@@ -278,43 +279,6 @@ fn best_lineup(
   credits
 }
 
-// Returns the closest fit that overlaps the credit at `at`, and leaves the others as they are. A
-// tie goes to the earliest.
-fn refitted(
-  credits: [Credit],
-  at: Size,
-  laps: [Lap],
-  repeats: [Repeat],
-  slack: Slack,
-  rests: Rests,
-) -> Credit {
-  proved require rests.are_of(laps)
-  proved require at < credits.size and is_lineup(credits, laps, repeats, slack)
-  claim result.repeat == credits[at].repeat and is_earned(result, laps, repeats, slack)
-  claim if at > 0 { may_follow(credits[at - 1], result, laps, repeats) }
-  claim if at + 1 < credits.size { may_follow(result, credits[at + 1], laps, repeats) }
-
-  credit = credits[at]
-  earliest = if at > 0 { credits[at - 1].end } else { 0 }
-  var best = credit, least_miss = Int.max_value()
-  for first in earliest..credit.end {
-    for attempt in attempts_from(laps, first, repeats[credit.repeat], slack) {
-      if attempt.end <= credit.first or attempt.miss >= least_miss { continue }
-
-      moved = Credit { ..credit, first, end: attempt.end }
-      if (at == 0 or can_follow(credits[at - 1], moved, laps, repeats, rests))
-          and (at + 1 == credits.size or can_follow(moved, credits[at + 1], laps, repeats, rests)) {
-        best = moved
-        least_miss = attempt.miss
-      }
-    }
-  }
-
-  best
-}
-
-// The best lineup may have stretched or trimmed a repeat to suit a recovery, which has no say in
-// where it begins or ends. So each is then moved to its closest fit, until none moves.
 fn fitted_lineup(
   laps: [Lap],
   repeats: [Repeat],
@@ -327,15 +291,8 @@ fn fitted_lineup(
   claim is_fullest(result, laps, repeats, slack)
   claim result.size <= repeats.size
 
-  var credits = best_lineup(laps, repeats, slack, rests, timetable)
-  loop {
-    unmoved = copy credits
-    for at in 0..credits.size {
-      credits[at] = refitted(credits, at, laps, repeats, slack, rests)
-    }
-
-    if credits == unmoved { return credits }
-  }
+  credits = best_lineup(laps, repeats, slack, rests, timetable)
+  refitted(credits, laps, repeats, slack, rests)
 }
 
 pub fn line_up(laps: [Lap], repeats: [Repeat], slack: Slack) -> List<Credit> {
