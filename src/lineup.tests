@@ -1,4 +1,5 @@
 import random
+import ./laps { Attempt, attempts_from }
 import ./model
 import ./plan
 import ./workouts { paused, ran }

@@ -1,9 +1,9 @@
-// Judges the gap between two credits against the recovery that belongs there. A gap only has a cost
-// if it's overlong, which is what tells which of several equal repeats was skipped.
+// Judges credits by their recoveries. The gap between two credits only has a cost if it's overlong,
+// which is what tells which of several equal repeats was skipped.
 //
-// This is a guess. It only chooses among lineups that credit equally many repeats, so no claim
-// depends on it.
-import ./laps { Lap, Slack, full_miss, miss, total }
+// All of this is a guess. It only chooses among lineups that credit equally many repeats, so no
+// claim depends on it.
+import ./laps { Attempt, Lap, Slack, full_miss, miss, total }
 import ./lineup { Credit }
 import ./plan { Amount, Length, Repeat }
 import ./units { centimeters_per_km }
@@ -178,4 +178,13 @@ pub fn Gaps.cost_after(self, earlier: Credit) -> GapCost {
   } else {
     GapCost { tie_break: amount }
   }
+}
+
+// Whether the attempt begins by slowing down from a closer one, as the repeat's recovery would.
+// `misses` has the least miss of the attempts that end before each lap.
+pub fn looks_like_recovery(attempt: Attempt, misses: [Int?], laps: [Lap], repeat: Repeat) -> Bool {
+  earlier_miss = misses[attempt.first] else return false
+  repeat.recovery is not none
+    and earlier_miss < attempt.miss
+    and laps[attempt.first].is_slower_than(laps[attempt.first - 1])
 }
