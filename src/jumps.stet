@@ -1,7 +1,7 @@
 // `--shortest` can merge a GPS jump into a longer stretch, where the rules for a repeat can't see
 // it. This looks for such a jump in the `plain` analysis, which was made without the option.
 import ./analysis { Analysis }
-import ./laps { Slack, counted_lap, follows_stall }
+import ./laps { Slack, follows_stall, kind_of }
 import ./lineup { Credit }
 import ./parts { Part }
 import ./plan { Repeat }
@@ -29,13 +29,8 @@ fn counts_any_of(
 
   for at in credit.first..credit.end {
     part = analysis.comparison.optimal.parts[at]
-    lap = counted_lap(
-      analysis.laps[credit.first..],
-      at - credit.first,
-      repeats[credit.repeat],
-      slack,
-    )
-    if part.start < jump.end and jump.start < part.end and not lap.is_paused { return true }
+    kind = kind_of(analysis.laps[credit.first..], at - credit.first, repeats[credit.repeat], slack)
+    if part.start < jump.end and jump.start < part.end and kind.is_running { return true }
   }
 
   false

@@ -43,24 +43,40 @@ pub fn Lap.is_fast(self, target: Pace, slack: Slack) -> Bool {
   not @is_paused and @seconds * centimeters_per_km * 100 <= @centimeters * target * (100 + slack)
 }
 
-// Twice the target speed is a jump in the GPS position, and not running.
+// A stretch at twice the target speed is a jump in the GPS position, and not running.
 pub fn Lap.is_jump(self, target: Pace) -> Bool {
-  @seconds * centimeters_per_km * 2 <= @centimeters * target
+  not @is_paused and @seconds * centimeters_per_km * 2 <= @centimeters * target
 }
 
-pub fn follows_stall(effort: [Lap], at: Size, repeat: Repeat, slack: Slack) -> Bool {
-  at > 0 and not effort[at - 1].is_paused and not effort[at - 1].is_fast(repeat.pace, slack)
+// Only such a lap can begin or end a repeat.
+pub fn Lap.is_on_pace(self, target: Pace, slack: Slack) -> Bool {
+  @is_fast(target, slack) and not @is_jump(target)
 }
 
-// Returns the lap at `at` as it counts for the repeat. A jump is treated as a pause, unless it
-// follows a slow stretch, when it's the watch catching up after a stall.
-pub fn counted_lap(effort: [Lap], at: Size, repeat: Repeat, slack: Slack) -> Lap {
-  claim as_counted(effort[..at + 1], repeat, slack)
-    == as_counted(effort[..at], repeat, slack) + [result]
+pub fn follows_stall(laps: [Lap], at: Size, repeat: Repeat, slack: Slack) -> Bool {
+  at > 0 and not laps[at - 1].is_paused and not laps[at - 1].is_fast(repeat.pace, slack)
+}
 
-  lap = effort[at]
-  is_left_out = lap.is_jump(repeat.pace) and not follows_stall(effort, at, repeat, slack)
-  if is_left_out { Lap { ..lap, is_paused: true } } else { lap }
+// What a lap is to a repeat that it's in. Only running adds to the repeat's time and distance.
+pub table Kind  | is_running: Bool {
+  on_pace       | true
+  slow          | true   // Too slow for the slack, as a wait or a stall of the watch is.
+  catching_up   | true   // A jump straight after a slow lap, which makes up what the stall lost.
+  left_out_jump | false  // Any other jump.
+  pause         | false
+}
+
+// `laps` begins where the repeat does.
+pub fn kind_of(laps: [Lap], at: Size, repeat: Repeat, slack: Slack) -> Kind {
+  claim as_counted(laps[..at + 1], repeat, slack)
+    == as_counted(laps[..at], repeat, slack)
+      + [Lap { ..laps[at], is_paused: not result.is_running }]
+
+  lap = laps[at]
+  if lap.is_paused { return :pause }
+  if lap.is_on_pace(repeat.pace, slack) { return :on_pace }
+  if not lap.is_jump(repeat.pace) { return :slow }
+  if follows_stall(laps, at, repeat, slack) { :catching_up } else { :left_out_jump }
 }
 
 // A repeat's pace is worked out from this, so that a pause doesn't slow it or a jump quicken it.
@@ -73,8 +89,7 @@ pub fn running_total(effort: [Lap], repeat: Repeat, slack: Slack) -> Lap {
     invariant running.seconds == running_seconds(as_counted(effort[..at], repeat, slack))
     invariant running.centimeters == running_centimeters(as_counted(effort[..at], repeat, slack))
 
-    lap = counted_lap(effort, at, repeat, slack)
-    if not lap.is_paused { running = running.plus(lap) }
+    if kind_of(effort, at, repeat, slack).is_running { running = running.plus(effort[at]) }
   }
 
   running
@@ -123,22 +138,57 @@ fn Lap.pace_miss(self, target: Pace) -> Int {
   miss(F64(@seconds * centimeters_per_km) / F64(@centimeters), F64(target))
 }
 
-// How far the running is from the repeat, in length and in pace. `on_pace` is the part of it that's
-// within the slack and isn't a jump, and `slow` is the part that's too slow for the slack.
+// The totals of a repeat's laps, by their kinds. Each lap is in just one of them.
+data Tally {
+  on_pace: Lap = Lap {},
+  slow: Lap = Lap {},
+  catching_up: Lap = Lap {},
+  left_out_seconds: Size = 0,
+}
+
+fn Tally.add(edit self, lap: Lap, kind: Kind) {
+  match kind {
+    :on_pace => @on_pace = @on_pace.plus(lap)
+    :slow => @slow = @slow.plus(lap)
+    :catching_up => @catching_up = @catching_up.plus(lap)
+    :left_out_jump | :pause => @left_out_seconds += lap.seconds
+  }
+}
+
+fn Tally.running(self) -> Lap { @on_pace.plus(@slow).plus(@catching_up) }
+
+// Whether these are the totals that the rules speak of.
+spec fn Tally.is_of(self, laps: [Lap], repeat: Repeat, slack: Int) -> Bool {
+  counted = as_counted(laps, repeat, slack)
+  running_seconds(counted) == @on_pace.seconds + @slow.seconds + @catching_up.seconds
+    and running_centimeters(counted)
+      == @on_pace.centimeters + @slow.centimeters + @catching_up.centimeters
+    and elapsed_seconds(counted) == running_seconds(counted) + @left_out_seconds
+    and rules.slow_or_paused_seconds(counted, repeat, slack) == @slow.seconds + @left_out_seconds
+}
+
+// At most a quarter of the time may be slow or left out. So a wait at a road doesn't spoil a
+// repeat, but two halves with a recovery between them aren't one.
+fn Tally.is_mostly_fast(self) -> Bool {
+  (@slow.seconds + @left_out_seconds) * 4 <= @running().seconds + @left_out_seconds
+}
+
+// How far the running is from the repeat, in length and in pace.
 //
 // Slow running makes up for nothing. So its share of the length and the time that it loses are
 // added to the miss, and the rest has to be near the pace without it.
-fn Lap.miss_from(self, repeat: Repeat, on_pace: Lap, slow: Lap) -> Int {
-  (ran, planned) = @against(repeat.length)
-  (ran_slowly, _) = slow.against(repeat.length)
+fn Tally.miss_from(self, repeat: Repeat) -> Int {
+  running = @running()
+  (ran, planned) = running.against(repeat.length)
+  (ran_slowly, _) = @slow.against(repeat.length)
   length_miss = miss(F64(ran), F64(planned)) + (full_miss * ran_slowly).ceil_div(planned)
 
-  lost = slow.seconds * centimeters_per_km - slow.centimeters * repeat.pace
-  pace_miss =
-    on_pace.pace_miss(repeat.pace) + (full_miss * lost).ceil_div(@seconds * centimeters_per_km)
+  lost = @slow.seconds * centimeters_per_km - @slow.centimeters * repeat.pace
+  pace_miss = @on_pace.pace_miss(repeat.pace)
+    + (full_miss * lost).ceil_div(running.seconds * centimeters_per_km)
 
-  // A jump after a stall is in neither part, and only shows in the pace of the whole.
-  length_miss + max(pace_miss, @pace_miss(repeat.pace))
+  // Catching up only shows in the pace of the whole.
+  length_miss + max(pace_miss, running.pace_miss(repeat.pace))
 }
 
 // Laps that could be a repeat: those from `first` up to, but not including, `end`.
@@ -159,31 +209,22 @@ pub fn attempts_from(laps: [Lap], first: Size, repeat: Repeat, slack: Slack) -> 
     }
   }
 
-  if not laps[first].is_fast(repeat.pace, slack) or laps[first].is_jump(repeat.pace) { return [] }
+  if not laps[first].is_on_pace(repeat.pace, slack) { return [] }
 
-  var attempts = List<Attempt>(), running = Lap {}, elapsed = 0, fast_seconds = 0
-  var on_pace = Lap {}, slow = Lap {}
+  var attempts = List<Attempt>(), tally = Tally {}
   for at in first..laps.size {
-    // The totals so far are the ones that the rules speak of.
-    invariant elapsed == elapsed_seconds(as_counted(laps[first..at], repeat, slack))
-    invariant running.seconds == running_seconds(as_counted(laps[first..at], repeat, slack))
-    invariant running.centimeters == running_centimeters(as_counted(laps[first..at], repeat, slack))
-    invariant elapsed - fast_seconds
-      == rules.slow_or_paused_seconds(as_counted(laps[first..at], repeat, slack), repeat, slack)
-
+    invariant tally.is_of(laps[first..at], repeat, slack)
     invariant every end in first + 1..=at {
       if counts_as(laps[first..end], repeat, slack) {
         any attempt in attempts { attempt.end == end }
       }
     }
 
-    lap = counted_lap(laps[first..], at - first, repeat, slack)
-    elapsed += lap.seconds
-    if not lap.is_paused { running = running.plus(lap) }
+    kind = kind_of(laps[first..], at - first, repeat, slack)
+    tally.add(laps[at], kind)
+    prove tally.is_of(laps[first..at + 1], repeat, slack)
 
-    spec done = as_counted(laps[first..at + 1], repeat, slack)
-    prove running.seconds == running_seconds(done)
-      and running.centimeters == running_centimeters(done)
+    running = tally.running()
     if running.overruns(repeat.length) {
       // More laps would only make it longer.
       prove every end in at + 1..=laps.size { not counts_as(laps[first..end], repeat, slack) } by {
@@ -193,21 +234,13 @@ pub fn attempts_from(laps: [Lap], first: Size, repeat: Repeat, slack: Slack) -> 
       break
     }
 
-    if not lap.is_fast(repeat.pace, slack) {
-      if not lap.is_paused { slow = slow.plus(lap) }
-      continue
+    // Catching up counts as running, but it can't end the repeat, or double its speed.
+    if kind == :on_pace
+        and running.is_about(repeat.length)
+        and tally.is_mostly_fast()
+        and not running.is_jump(repeat.pace) {
+      attempts.push(Attempt { first, end: at + 1, miss: tally.miss_from(repeat) })
     }
-
-    if not lap.is_jump(repeat.pace) { on_pace = on_pace.plus(lap) }
-
-    // A wait at a road doesn't spoil a repeat, but two efforts with a recovery between aren't one.
-    fast_seconds += lap.seconds
-    if not running.is_about(repeat.length) or fast_seconds * 4 < elapsed * 3 { continue }
-
-    // Even a jump that counts as running can't end the repeat, or double its speed.
-    if lap.is_jump(repeat.pace) or running.is_jump(repeat.pace) { continue }
-
-    attempts.push(Attempt { first, end: at + 1, miss: running.miss_from(repeat, on_pace, slow) })
   }
 
   attempts

@@ -100,9 +100,7 @@ pub fn Timetable.new(
     run.centimeters += lap.centimeters
   }
 
-  could_begin_repeat = laps.map(lap => {
-    repeats.any(repeat => lap.is_fast(repeat.pace, slack) and not lap.is_jump(repeat.pace))
-  })
+  could_begin_repeat = laps.map(lap => repeats.any(repeat => lap.is_on_pace(repeat.pace, slack)))
 
   var slots = List<Slot>(), start = Amounts {}
   for repeat in repeats {

@@ -129,8 +129,8 @@ pub fn laps_for(wanted: Role, laps: [Lap], roles: [Role]) -> List<Lap> {
 // hidden that way, when the change of pace wasn't worth the penalty for a stretch of its own.
 pub fn may_hide(repeat: Repeat, laps: [Lap], roles: [Role], slack: Slack) -> Bool {
   for at, lap in laps {
-    if roles[at] is :effort(_) or lap.is_jump(repeat.pace) { continue }
-    if lap.is_fast(repeat.pace, slack) and lap.overruns(repeat.length) { return true }
+    if roles[at] is :effort(_) { continue }
+    if lap.is_on_pace(repeat.pace, slack) and lap.overruns(repeat.length) { return true }
   }
 
   false
