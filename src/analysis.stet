@@ -96,7 +96,7 @@ pub fn with_penalty(
   if shortest == 1 or asked.credits.is_empty() { return asked }
 
   plain = divide_and_line_up(run, repeats, slack, penalty, 1)
-  if not jumps.counts_a_jump(asked, plain, repeats, slack) { return asked }
+  if not jumps.counts_left_out_jump(asked, plain, repeats, slack) { return asked }
   Analysis { ..plain, dropped_shortest: true }
 }
 

@@ -5,7 +5,7 @@ import ./laps { Slack, follows_stall, kind_of }
 import ./lineup { Credit }
 import ./parts { Part }
 import ./plan { Repeat }
-import ./rules { counts_left_out_jump, counts_some_of }
+import ./rules { counts_some_of }
 
 // Whether each lap has its part, and each credit has its laps and its repeat.
 spec fn is_whole(analysis: Analysis, repeats: [Repeat]) -> Bool {
@@ -36,27 +36,46 @@ fn counts_any_of(
   false
 }
 
-pub fn counts_a_jump(analysis: Analysis, plain: Analysis, repeats: [Repeat], slack: Slack) -> Bool {
+// Whether the lap at `at` is a jump that `plain` leaves out, so that `repeat` mustn't count it.
+// `own` is the credit that it's in there, if any.
+fn is_left_out_jump(
+  at: Size,
+  own: Credit?,
+  plain: Analysis,
+  repeat: Repeat,
+  repeats: [Repeat],
+  slack: Slack,
+) -> Bool {
+  lap = plain.laps[at]
+  credit = own else return lap.is_jump(repeat.pace)
+
+  own_laps = plain.laps[credit.first..]
+  own_repeat = repeats[credit.repeat]
+  match kind_of(own_laps, at - credit.first, own_repeat, slack) {
+    // It stays left out, even if `repeat` is too fast to call it a jump.
+    :left_out_jump => true
+    :catching_up | :pause => false
+    // It's no jump for its own repeat, but may be one for a slower repeat.
+    :on_pace | :slow =>
+      lap.is_jump(repeat.pace) and not follows_stall(own_laps, at - credit.first, own_repeat, slack)
+  }
+}
+
+// Whether a credit of `analysis` counts as running any second of a jump that `plain` leaves out.
+pub fn counts_left_out_jump(
+  analysis: Analysis,
+  plain: Analysis,
+  repeats: [Repeat],
+  slack: Slack,
+) -> Bool {
   proved require is_whole(analysis, repeats) and is_whole(plain, repeats)
-  claim result == counts_left_out_jump(analysis, plain, repeats, slack)
+  claim result == rules.counts_left_out_jump(analysis, plain, repeats, slack)
 
-  for at, lap in plain.laps {
-    if lap.is_paused { continue }
-
-    // What follows a stall in a repeat is running. Any other jump in one is left out, and stays so
-    // even for a repeat that's too fast to call it a jump.
-    var is_left_out = false
-    if plain.credits.first_where(credit => credit.first <= at < credit.end) is some(own) {
-      if follows_stall(plain.laps[own.first..], at - own.first, repeats[own.repeat], slack) {
-        continue
-      }
-
-      is_left_out = lap.is_jump(repeats[own.repeat].pace)
-    }
-
+  for at, part in plain.comparison.optimal.parts {
+    own = plain.credits.first_where(credit => credit.first <= at < credit.end)
     for credit in analysis.credits {
-      if (is_left_out or lap.is_jump(repeats[credit.repeat].pace))
-          and counts_any_of(plain.comparison.optimal.parts[at], credit, analysis, repeats, slack) {
+      if is_left_out_jump(at, own, plain, repeats[credit.repeat], repeats, slack)
+          and counts_any_of(part, credit, analysis, repeats, slack) {
         return true
       }
     }
