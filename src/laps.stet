@@ -80,16 +80,16 @@ pub fn kind_of(laps: [Lap], at: Size, repeat: Repeat, slack: Slack) -> Kind {
 }
 
 // A repeat's pace is worked out from this, so that a pause doesn't slow it or a jump quicken it.
-pub fn running_total(effort: [Lap], repeat: Repeat, slack: Slack) -> Lap {
-  claim result.seconds == running_seconds(as_counted(effort, repeat, slack))
-  claim result.centimeters == running_centimeters(as_counted(effort, repeat, slack))
+pub fn running_total(laps: [Lap], repeat: Repeat, slack: Slack) -> Lap {
+  claim result.seconds == running_seconds(as_counted(laps, repeat, slack))
+  claim result.centimeters == running_centimeters(as_counted(laps, repeat, slack))
 
   var running = Lap {}
-  for at in 0..effort.size {
-    invariant running.seconds == running_seconds(as_counted(effort[..at], repeat, slack))
-    invariant running.centimeters == running_centimeters(as_counted(effort[..at], repeat, slack))
+  for at in 0..laps.size {
+    invariant running.seconds == running_seconds(as_counted(laps[..at], repeat, slack))
+    invariant running.centimeters == running_centimeters(as_counted(laps[..at], repeat, slack))
 
-    if kind_of(effort, at, repeat, slack).is_running { running = running.plus(effort[at]) }
+    if kind_of(laps, at, repeat, slack).is_running { running = running.plus(laps[at]) }
   }
 
   running
@@ -112,7 +112,7 @@ fn Lap.against(self, length: Length) -> (Int, Int) {
 }
 
 // Whether it's within a quarter of the length. A boundary can be a few seconds out however short
-// the effort is, so 5 seconds or 25 meters is always close enough.
+// the laps is, so 5 seconds or 25 meters is always close enough.
 pub fn Lap.is_about(self, length: Length) -> Bool {
   (ran, planned) = @against(length)
   leeway = if length is :seconds(_) { 5 } else { 2500 }

@@ -7,7 +7,7 @@ pub type Length = seconds(Amount) | centimeters(Amount)
 // In seconds for each kilometer.
 pub type Pace = Int where 1 <= it <= 3600
 
-// One effort, and the recovery that follows it.
+// A length to run at a target pace, and the recovery that follows it.
 pub data Repeat { length: Length, pace: Pace, recovery: Length? = none }
 
 type Count = Int where 1 <= it <= 999

@@ -107,16 +107,16 @@ fn table_of(rows: [List<Text>], number_columns: Size) -> Text {
   unicode.format_table(rows, List.filled(number_columns, unicode.Align.right))
 }
 
-fn effort_cells(effort: [Lap], repeat: Repeat, slack: Slack) -> List<Text> {
+fn running_cells(credited: [Lap], repeat: Repeat, slack: Slack) -> List<Text> {
   claim result.size == 4
-  claim result[0] == clock(running_total(effort, repeat, slack).seconds)
-  claim result[1] == meters(running_total(effort, repeat, slack).centimeters)
+  claim result[0] == clock(running_total(credited, repeat, slack).seconds)
+  claim result[1] == meters(running_total(credited, repeat, slack).centimeters)
   claim result[2] == pace(
-    running_total(effort, repeat, slack).seconds,
-    running_total(effort, repeat, slack).centimeters,
+    running_total(credited, repeat, slack).seconds,
+    running_total(credited, repeat, slack).centimeters,
   )
 
-  ran = running_total(effort, repeat, slack)
+  ran = running_total(credited, repeat, slack)
   behind = seconds_per_km(ran.seconds, ran.centimeters) - repeat.pace
   [
     clock(ran.seconds),
@@ -153,7 +153,7 @@ fn repeat_row(
     result.size >= 6 and any credit in analysis.credits {
       credit.repeat == index
         and credit.end <= analysis.laps.size
-        and result[2..6] == effort_cells(analysis.laps[credit.first..credit.end], repeat, slack)
+        and result[2..6] == running_cells(analysis.laps[credit.first..credit.end], repeat, slack)
     }
   }
 
@@ -161,9 +161,9 @@ fn repeat_row(
   credit =
     analysis.credits.first_where(credit => credit.repeat == index) else return planned + ["skipped"]
 
-  effort = analysis.laps[credit.first..credit.end]
+  credited = analysis.laps[credit.first..credit.end]
   recovery = laps_for(:recovery(index), analysis.laps, roles)
-  planned + effort_cells(effort, repeat, slack) + recovery_cells(recovery, repeat)
+  planned + running_cells(credited, repeat, slack) + recovery_cells(recovery, repeat)
 }
 
 fn repeat_rows(

@@ -4,12 +4,13 @@ import ./lineup { Credit }
 import ./plan { Repeat }
 import ./rules { is_lineup }
 
-// An effort or a recovery has its repeat's position in the plan.
-pub type Role = warm_up | effort(Size) | recovery(Size) | extra_effort | easy | cool_down
+// `repeat` and `recovery` hold the repeat's position in the plan. An extra effort is fast running
+// that no repeat is credited with.
+pub type Role = warm_up | repeat(Size) | recovery(Size) | extra_effort | easy | cool_down
 
 Role is Shown {
   fn text(self) -> Text {
-    claim if self is :effort(repeat) {
+    claim if self is :repeat(repeat) {
       result == "repeat {repeat + 1}"
     } else {
       not result.starts_with("repeat")
@@ -17,7 +18,7 @@ Role is Shown {
 
     match self {
       :warm_up => "warm-up"
-      :effort(repeat) => "repeat {repeat + 1}"
+      :repeat(repeat) => "repeat {repeat + 1}"
       :recovery(repeat) => "recovery {repeat + 1}"
       :extra_effort => "extra effort"
       :easy => "easy"
@@ -27,7 +28,7 @@ Role is Shown {
 }
 
 // With no planned length to go by, a lap has to be nearer the pace, or a warm-up might count.
-fn is_effort(lap: Lap, repeats: [Repeat], slack: Slack) -> Bool {
+fn could_be_extra_effort(lap: Lap, repeats: [Repeat], slack: Slack) -> Bool {
   repeats.any(repeat => lap.is_fast(repeat.pace, slack / 2))
     and not repeats.all(repeat => lap.is_jump(repeat.pace))
 }
@@ -64,14 +65,14 @@ fn recovery_end(roles: [Role], laps: [Lap], start: Size, repeat: Repeat) -> Size
 spec fn names_each_credit(roles: [Role], credits: [Credit]) -> Bool {
   every credit in credits {
     credit.end <= roles.size
-      and every at in credit.first..credit.end { roles[at] == :effort(credit.repeat) }
+      and every at in credit.first..credit.end { roles[at] == :repeat(credit.repeat) }
   }
 }
 
 // Whether every lap that's named as a repeat is credited to it.
 spec fn names_only_credits(roles: [Role], credits: [Credit]) -> Bool {
   every at, role in roles {
-    if role is :effort(repeat) {
+    if role is :repeat(repeat) {
       any credit in credits { credit.repeat == repeat and credit.first <= at < credit.end }
     }
   }
@@ -89,15 +90,17 @@ pub fn assign(laps: [Lap], repeats: [Repeat], credits: [Credit], slack: Slack) -
 
   var roles = List.filled(laps.size, Role.easy)
   for at, lap in laps {
-    invariant roles.size == laps.size and every role in roles { role is not :effort(_) }
+    invariant roles.size == laps.size and every role in roles { role is not :repeat(_) }
 
-    if is_effort(lap, repeats, slack) and not is_dip(laps, at) { roles[at] = :extra_effort }
+    if could_be_extra_effort(lap, repeats, slack) and not is_dip(laps, at) {
+      roles[at] = :extra_effort
+    }
   }
 
   for done, credit in credits {
     invariant names_each_credit(roles, credits[..done])
 
-    roles[credit.first..credit.end].fill(:effort(credit.repeat))
+    roles[credit.first..credit.end].fill(:repeat(credit.repeat))
   }
 
   for credit in credits {
@@ -129,7 +132,7 @@ pub fn laps_for(wanted: Role, laps: [Lap], roles: [Role]) -> List<Lap> {
 // hidden that way, when the change of pace wasn't worth the penalty for a stretch of its own.
 pub fn may_hide(repeat: Repeat, laps: [Lap], roles: [Role], slack: Slack) -> Bool {
   for at, lap in laps {
-    if roles[at] is :effort(_) { continue }
+    if roles[at] is :repeat(_) { continue }
     if lap.is_on_pace(repeat.pace, slack) and lap.overruns(repeat.length) { return true }
   }
 

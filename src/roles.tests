@@ -65,13 +65,13 @@ test "a repeat with no planned recovery is followed by none" {
   laps = [quarter, jog, quarter, jog]
   repeats = plan.parse("2 x 400m at 3:45")
   expect assign(laps, repeats, lineup.line_up(laps, repeats, 15), 15)
-    == [:effort(0), :easy, :effort(1), :cool_down]
+    == [:repeat(0), :easy, :repeat(1), :cool_down]
 }
 
 test "only an uncredited lap that's fast and too long may hide a repeat" {
   repeat = plan.parse("400m at 3:45")[0]
   expect may_hide(repeat, [ran(180, 800)], [:extra_effort], 15)
-  expect not may_hide(repeat, [ran(180, 800)], [:effort(1)], 15)
+  expect not may_hide(repeat, [ran(180, 800)], [:repeat(1)], 15)
   expect not may_hide(repeat, [each(ran(45, 200), ran(110, 500), ran(240, 800))], [:easy], 15)
 }
 
