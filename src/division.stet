@@ -59,6 +59,7 @@ spec fn is_long_or_whole(part: Part, sections: [Section], shortest: Int) -> Bool
     or any section in sections { section.start == part.start and section.end == part.end }
 }
 
+// `halved` is the old division, and `optimal` is the new one.
 pub data Comparison { penalty: Penalty, shortest: Shortest, halved: Division, optimal: Division }
 
 // Whether the comparison keeps every rule for dividing this run.
@@ -78,36 +79,41 @@ pub spec fn is_comparison_of(both: Comparison, run: Run) -> Bool {
     and both.optimal.score <= both.halved.score
 }
 
-// Three divisions of the same seconds. `tidy` does without short stretches. `blended` is the same,
-// but is blended with the old division in each section where it would score worse.
-type Drafts { halved: List<Part> = [], tidy: List<Part> = [], blended: List<Part> = [] }
+// Three divisions of the same seconds. `compare` takes one of the last two as the new division.
+type Drafts {
+  halved: List<Part> = [],
+  without_short: List<Part> = [],  // The best with no short stretch. It may lose to `halved`.
+  blended: List<Part> = [],        // The same, but mended in each section where it loses.
+}
 
-spec fn divides(parts: [Part], run: Run, start: Int, end: Int) -> Bool {
+spec fn is_division_of(parts: [Part], run: Run, start: Int, end: Int) -> Bool {
   covers(parts, start, end) and respects_pauses(parts, run)
 }
 
-spec fn Drafts.divide(self, run: Run, start: Int, end: Int) -> Bool {
-  divides(@halved, run, start, end)
-    and divides(@tidy, run, start, end)
-    and divides(@blended, run, start, end)
+spec fn Drafts.are_divisions_of(self, run: Run, start: Int, end: Int) -> Bool {
+  is_division_of(@halved, run, start, end)
+    and is_division_of(@without_short, run, start, end)
+    and is_division_of(@blended, run, start, end)
 }
 
-// The blend is no worse than the old division, and the pauses cost the same in `tidy` as there.
+// The blend is no worse than the old division, and the pauses cost the same in `without_short` as
+// there.
 spec fn Drafts.are_ranked(self, penalty: Penalty) -> Bool {
   cost(@blended, penalty) <= cost(@halved, penalty)
-    and cost(@tidy, penalty) - running_cost(@tidy, penalty)
+    and cost(@without_short, penalty) - running_cost(@without_short, penalty)
       == cost(@halved, penalty) - running_cost(@halved, penalty)
 }
 
 spec fn Drafts.avoid_short(self, sections: [Section], shortest: Int) -> Bool {
-  (every part in @tidy { is_long_or_whole(part, sections, shortest) }) and every part in @blended {
-    is_long_or_whole(part, sections, shortest) or @halved.has(part)
-  }
+  (every part in @without_short { is_long_or_whole(part, sections, shortest) })
+    and every part in @blended {
+      is_long_or_whole(part, sections, shortest) or @halved.has(part)
+    }
 }
 
 fn Drafts.append(edit self, next: Drafts) {
   @halved.extend(next.halved)
-  @tidy.extend(next.tidy)
+  @without_short.extend(next.without_short)
   @blended.extend(next.blended)
 }
 
@@ -118,7 +124,7 @@ fn draft_section(run: Run, section: Section, penalty: Penalty, shortest: Shortes
     avoids_pauses(run, section.start, section.end)
   }
 
-  claim if succeeds { result.divide(run, section.start, section.end) }
+  claim if succeeds { result.are_divisions_of(run, section.start, section.end) }
   claim if succeeds { result.are_ranked(penalty) }
   claim if succeeds { result.avoid_short([section], shortest) }
   claim if succeeds {
@@ -127,33 +133,36 @@ fn draft_section(run: Run, section: Section, penalty: Penalty, shortest: Shortes
   }
 
   claim if succeeds {
-    running_cost(result.tidy, penalty)
+    running_cost(result.without_short, penalty)
       == optimal.divide.calls.sum(call => running_cost(call.result else [], penalty))
   }
 
   if section.is_paused {
     pause = Part { start: section.start, end: section.end, score: 0, is_paused: true }
-    return Drafts { halved: [pause], tidy: [pause], blended: [pause] }
+    return Drafts { halved: [pause], without_short: [pause], blended: [pause] }
   }
 
   seconds = section.end - section.start
   scorer = Scorer.of(run.speeds(section.start, section.end))
   halved = halving.divide(scorer, seconds, penalty)
-  tidy = optimal.divide(scorer, seconds, penalty, shortest, halved)
-  blended = if costs_more(tidy, halved, penalty) {
-    optimal.blend(scorer, seconds, penalty, shortest, halved, tidy)
+  without_short = optimal.divide(scorer, seconds, penalty, shortest, halved)
+
+  // Only `compare` can tell whether the blend is needed, but it's made here, with this scorer.
+  section_loses = costs_more(without_short, halved, penalty)
+  blended = if section_loses {
+    optimal.blend(scorer, seconds, penalty, shortest, halved, without_short)
   } else {
-    copy tidy
+    copy without_short
   }
 
   // The stretches stay inside their section, which has no pause.
   proof parts_stay_within(halved, seconds)
-  proof parts_stay_within(tidy, seconds)
+  proof parts_stay_within(without_short, seconds)
   proof parts_stay_within(blended, seconds)
 
   drafts = Drafts {
     halved: shifted(halved, section.start),
-    tidy: shifted(tidy, section.start),
+    without_short: shifted(without_short, section.start),
     blended: shifted(blended, section.start),
   }
 
@@ -205,19 +214,21 @@ pub fn compare(run: Run, penalty: Penalty, shortest: Shortest) -> Comparison {
   sections = run.sections()
   var drafts = Drafts {}
   for at, section in sections {
-    invariant drafts.divide(run, 0, if at == 0 { 0 } else { sections[at - 1].end })
+    invariant drafts.are_divisions_of(run, 0, if at == 0 { 0 } else { sections[at - 1].end })
     invariant drafts.are_ranked(penalty)
     invariant drafts.avoid_short(sections, shortest)
     invariant running_cost(drafts.halved, penalty)
       == halving.divide.calls.sum(call => running_cost(call.result else [], penalty))
-    invariant running_cost(drafts.tidy, penalty)
+    invariant running_cost(drafts.without_short, penalty)
       == optimal.divide.calls.sum(call => running_cost(call.result else [], penalty))
 
     drafts.append(draft_section(run, section, penalty, shortest))
   }
 
-  Drafts { halved, tidy, blended } = take drafts
-  best = if costs_more(tidy, halved, penalty) { blended } else { tidy }
+  // Gains in other sections may pay for those that lose, and then no short stretch has to stay.
+  Drafts { halved, without_short, blended } = take drafts
+  whole_run_loses = costs_more(without_short, halved, penalty)
+  best = if whole_run_loses { blended } else { without_short }
   Comparison {
     penalty,
     shortest,

@@ -1,7 +1,7 @@
 import ./division_model { lowest_score, plain_score }
+import ./laps { Lap }
 import ./old_module { OldModule, Score }
 import ./workouts { paused, recorded, steady }
-import ./laps { Lap }
 
 test "the same pace on both sides of a pause makes two stretches, and neither is extra" {
   both = compare(recorded([steady(30, 300), paused(60), steady(20, 300), steady(10, 500)]), 1000, 1)

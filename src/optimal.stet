@@ -154,38 +154,38 @@ fn Search.division(self) -> List<Part> {
 }
 
 // Whether each stretch is long enough, or is all of the running.
-spec fn is_tidy(stretches: [Part], seconds: Int, shortest: Int) -> Bool {
+spec fn avoids_short(stretches: [Part], seconds: Int, shortest: Int) -> Bool {
   every part in stretches {
     part.end - part.start >= shortest or (part.start == 0 and part.end == seconds)
   }
 }
 
 // Returns the division with the lowest cost that has no short stretch, or just one stretch if all
-// the running is short. Each of the rival's stretches that's allowed is tried first where it ends.
-// So if they all are, the result is no worse than the rival even for a score that misleads the
-// search.
+// the running is short. `halved` is the old division. Each of its stretches that's allowed is tried
+// first where it ends. So if they all are, the result is no worse than the old division, even for a
+// score that misleads the search.
 pub fn divide(
   scorer: Scorer,
   seconds: Size,
   penalty: Penalty,
   shortest: Shortest,
-  rival: [Part],
+  halved: [Part],
 ) -> List<Part> {
-  proved require covers(rival, 0, seconds) and has_no_pause(rival)
+  proved require covers(halved, 0, seconds) and has_no_pause(halved)
   claim if succeeds { covers(result, 0, seconds) and has_no_pause(result) }
-  claim if succeeds and shortest == 1 { cost(result, penalty) <= cost(rival, penalty) }
-  claim if succeeds { is_tidy(result, seconds, shortest) }
+  claim if succeeds and shortest == 1 { cost(result, penalty) <= cost(halved, penalty) }
+  claim if succeeds { avoids_short(result, seconds, shortest) }
 
   if 0 < seconds < shortest {
     return [Part { start: 0, end: seconds, score: scorer.score(0, seconds) }]
   }
 
   var search = Search { penalty, shortest }
-  for at, stretch in rival {
-    invariant search.lasts.size == if at == 0 { 0 } else { rival[at - 1].end }
+  for at, stretch in halved {
+    invariant search.lasts.size == if at == 0 { 0 } else { halved[at - 1].end }
     invariant search.keeps_only([])
     invariant if shortest == 1 {
-      search.cost_to(search.lasts.size) <= cost(rival[..at], penalty)
+      search.cost_to(search.lasts.size) <= cost(halved[..at], penalty)
     }
 
     for _ in stretch.start + 1..stretch.end { search.extend(scorer) }
@@ -200,34 +200,38 @@ pub fn divide(
   search.division()
 }
 
-// Returns the best division whose boundaries come from `tidy` and `rival`, and which may keep the
-// rival's short stretches. The rival is one of those, so the result is no worse. Trying every
-// second again would double the time that a run takes.
+// Returns the best division whose boundaries come from `without_short` and `halved`, and which may
+// keep the old division's short stretches. The old division is one of those, so the result is no
+// worse. Trying every second again would double the time that a run takes.
 pub fn blend(
   scorer: Scorer,
   seconds: Size,
   penalty: Penalty,
   shortest: Shortest,
-  rival: [Part],
-  tidy: [Part],
+  halved: [Part],
+  without_short: [Part],
 ) -> List<Part> {
-  proved require covers(rival, 0, seconds) and has_no_pause(rival)
-  proved require has_no_pause(tidy) and is_tidy(tidy, seconds, shortest)
+  proved require covers(halved, 0, seconds) and has_no_pause(halved)
+  proved require has_no_pause(without_short) and avoids_short(without_short, seconds, shortest)
   claim if succeeds { covers(result, 0, seconds) and has_no_pause(result) }
-  claim if succeeds { cost(result, penalty) <= cost(rival, penalty) }
+  claim if succeeds { cost(result, penalty) <= cost(halved, penalty) }
   claim if succeeds {
-    every part in result { part.end - part.start >= shortest or rival.has(part) }
+    every part in result { part.end - part.start >= shortest or halved.has(part) }
   }
 
-  tidy_by_end = Map.of(tidy, part => (part.end, part))
+  stretches_by_end = Map.of(without_short, part => (part.end, part))
   var search = Search { penalty, shortest }
-  for at, stretch in rival {
-    invariant search.lasts.size == if at == 0 { 0 } else { rival[at - 1].end }
-    invariant search.keeps_only(rival)
-    invariant search.cost_to(search.lasts.size) <= cost(rival[..at], penalty)
+  for at, stretch in halved {
+    invariant search.lasts.size == if at == 0 { 0 } else { halved[at - 1].end }
+    invariant search.keeps_only(halved)
+    invariant search.cost_to(search.lasts.size) <= cost(halved[..at], penalty)
 
     for end in stretch.start + 1..stretch.end {
-      if tidy_by_end.get(end) is some(part) { search.advance(scorer, part) } else { search.skip() }
+      if stretches_by_end.get(end) is some(part) {
+        search.advance(scorer, part)
+      } else {
+        search.skip()
+      }
     }
 
     search.advance(scorer, stretch)
