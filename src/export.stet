@@ -1,7 +1,7 @@
 // Finds the points in a TCX or GPX export. Elements are known by their names without any prefix.
 import scan
 import time
-import ./run_file { parse_distance }
+import ./run { parse_distance }
 import ./sphere { Position }
 import ./track { Fix, Point, Problem }
 import ./xml_reader { Reader }

@@ -12,7 +12,7 @@ import ./parts { Shortest }
 import ./plan { Repeat }
 import ./report
 import ./run { PauseGap, Run }
-import ./run_file
+import ./run_csv
 import ./track
 import ./units { Points }
 
@@ -61,7 +61,7 @@ fn read_run(file: cli.File, pause_gap: PauseGap) -> Run {
   }
 
   text = read_text(file)
-  run_file.parse(text, pause_gap) catch e { fail Failure.bad_input("{file}: {e}") }
+  run_csv.parse(text, pause_gap) catch e { fail Failure.bad_input("{file}: {e}") }
 }
 
 fn read_plan(file: cli.File) -> List<Repeat> {

@@ -7,6 +7,11 @@ pub fn to_centimeters(meters: F64) -> Centimeters? {
   Centimeters.of(try (meters * 100.0).round().to_int())
 }
 
+// Reads a distance in meters, as a CSV or a TCX gives it.
+pub fn parse_distance(text: Str) -> Centimeters? { to_centimeters(try text.to_float()) }
+
+pub const bad_distance_message = "the distance has to be in meters, from 0 to 10000000"
+
 // The shortest gap between two readings that counts as a pause, in seconds.
 pub type PauseGap = Int where 2 <= it <= 3600, "has to be from 2 to 3600 seconds"
 

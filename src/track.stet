@@ -1,5 +1,7 @@
 // Makes a run of an export's points, and decides which of them are readings.
-import ./run { Centimeters, PauseGap, Reading, Run, avoids_pauses, to_centimeters }
+import ./run {
+  Centimeters, PauseGap, Reading, Run, avoids_pauses, bad_distance_message, to_centimeters,
+}
 import ./sphere { Position }
 
 // TCX gives the distance so far, and GPX a position.
@@ -11,7 +13,7 @@ pub data Fix { second: Int, place: Place, marks: Size }
 pub table Problem | message: Str {
   bad_time        | "the time has to be a timestamp such as 2027-01-07T18:30:00Z"
   time_fell       | "the time is earlier than the last reading's"
-  bad_distance    | "the distance has to be in meters, from 0 to 10000000"
+  bad_distance    | bad_distance_message
   distance_fell   | "the distance is less than the last reading's, but has to be the total so far"
   bad_latitude    | "the latitude has to be in degrees, from -90 to 90"
   bad_longitude   | "the longitude has to be in degrees, from -180 to 180"

@@ -14,22 +14,22 @@ test "timestamps may change their offset, as when the clocks go back" {
 
 test "a time that can't be read is refused" {
   cell = each("", "soon", "-1", "-0.5", "1e300", "NaN", "2027-01-07 18:30")
-  expect readings("time,distance\n0,0\n{cell},3\n") fails BadRun { line: 3, problem: :bad_time }
+  expect readings("time,distance\n0,0\n{cell},3\n") fails BadCsv { line: 3, problem: :bad_time }
 }
 
 test "a distance that can't be read is refused" {
   cell = each("", "far", "-1", "10000000.01", "inf", "NaN")
-  expect readings("time,distance\n0,0\n1,{cell}\n") fails BadRun { line: 3, problem: :bad_distance }
+  expect readings("time,distance\n0,0\n1,{cell}\n") fails BadCsv { line: 3, problem: :bad_distance }
 }
 
 test "readings that make no run are refused" {
-  expect readings("seconds,meters\n0,0\n1,3\n") fails BadRun { line: 1, problem: :no_columns }
-  expect readings("") fails BadRun { line: 1, problem: :no_columns }
-  expect readings("time,distance\n0,0\n") fails BadRun { problem: :too_short, .. }
-  expect readings("time,distance\n5,0\n5,3\n") fails BadRun { line: 3, problem: :time_not_later }
-  expect readings("time,distance\n5,0\n4,3\n") fails BadRun { line: 3, problem: :time_not_later }
-  expect readings("time,distance\n0,3\n1,2\n") fails BadRun { line: 3, problem: :distance_fell }
-  expect readings("time,distance\n0,0\n2027-01-07T18:30:00Z,3\n") fails BadRun {
+  expect readings("seconds,meters\n0,0\n1,3\n") fails BadCsv { line: 1, problem: :no_columns }
+  expect readings("") fails BadCsv { line: 1, problem: :no_columns }
+  expect readings("time,distance\n0,0\n") fails BadCsv { problem: :too_short, .. }
+  expect readings("time,distance\n5,0\n5,3\n") fails BadCsv { line: 3, problem: :time_not_later }
+  expect readings("time,distance\n5,0\n4,3\n") fails BadCsv { line: 3, problem: :time_not_later }
+  expect readings("time,distance\n0,3\n1,2\n") fails BadCsv { line: 3, problem: :distance_fell }
+  expect readings("time,distance\n0,0\n2027-01-07T18:30:00Z,3\n") fails BadCsv {
     line: 3,
     problem: :mixed_times,
   }
