@@ -8,7 +8,7 @@ import ./division
 import ./export
 import ./laps { Slack }
 import ./old_module { WrongAnswer }
-import ./parts { Shortest }
+import ./parts { Shortest, max_shortest, min_shortest }
 import ./plan { Repeat }
 import ./report
 import ./run { PauseGap, Run }
@@ -179,10 +179,12 @@ fn report_error(exit_code: u8, message: Str) -> u8 {
   io.report(exit_code, "intervals: {system.unquoted_line(message)}")
 }
 
-// By itself, cli leaves out the range if the number is too large for an Int.
-fn with_range(take error: cli.Error) -> cli.Error {
+// Gives one message for every --shortest that's out of range. cli's own has no unit, and has no
+// range either if the number is too large for an Int. A message on the type, as the other options
+// have, wouldn't cover that number, and would take the range out of the help.
+fn reword_bad_shortest(take error: cli.Error) -> cli.Error {
   if error.reason != :invalid or "{error.name}" != "--shortest" { return error }
-  cli.invalid("intervals", "--shortest: has to be from 1 to 3600 seconds")
+  cli.invalid("intervals", "--shortest: has to be from {min_shortest} to {max_shortest} seconds")
 }
 
 fn main() -> u8 {
@@ -195,7 +197,7 @@ fn main() -> u8 {
     cli.read<Options> failed _ or any analyze returned text { io.printed() == text }
   }
 
-  options = cli.read<Options>("intervals") catch e { return cli.report(with_range(e)) }
+  options = cli.read<Options>("intervals") catch e { return cli.report(reword_bad_shortest(e)) }
   print_analysis(options) catch failure {
     return match failure {
       :python_failed(message) => report_error(1, message)

@@ -6,8 +6,11 @@ pub data Part { start: Size, end: Size, score: Score, is_paused: Bool = false } 
 
 pub fn Part.seconds(self) -> Size { @end - @start }
 
+pub const min_shortest = 1
+pub const max_shortest = 3600
+
 // The fewest seconds that a stretch of the new division should have.
-pub type Shortest = Int where 1 <= it <= 3600
+pub type Shortest = Int where min_shortest <= it <= max_shortest
 
 // Whether the parts follow one another from `start` to `end`, with no gap and no overlap.
 pub spec fn covers(parts: [Part], start: Int, end: Int) -> Bool {
