@@ -239,6 +239,7 @@ pub fn attempts_from(laps: [Lap], first: Size, repeat: Repeat, slack: Slack) -> 
         and running.is_about(repeat.length)
         and tally.is_mostly_fast()
         and not running.is_jump(repeat.pace) {
+      prove counts_as(laps[first..at + 1], repeat, slack)
       attempts.push(Attempt { first, end: at + 1, miss: tally.miss_from(repeat) })
     }
   }
