@@ -110,6 +110,35 @@ test "a repeat that fades past the slack is only credited if the slack is raised
   })
 }
 
+test "a repeat that starts too slowly is only credited if the slack is raised" with scenarios {
+  laps = [steady(300, 280), steady(40, 330), steady(60, 450), steady(300, 280)]
+  with_tool(() => {
+    write_session(laps, "400m at 4:10")
+    expect credited(run_command("session.csv plan.txt").stdout) == 0
+    expect credited(run_command("session.csv plan.txt --slack 25").stdout) == 1
+  })
+}
+
+test "a repeat with a long loss of signal is only credited if --pause is raised" with scenarios {
+  no_signal = Lap { ..steady(30, 400), is_paused: true }
+  laps = [steady(300, 280), steady(35, 400), no_signal, steady(35, 400), steady(300, 280)]
+  with_tool(() => {
+    write_session(laps, "400m at 4:10")
+    expect credited(run_command("session.csv plan.txt").stdout) == 0
+    expect credited(run_command("session.csv plan.txt --pause 31").stdout) == 1
+  })
+}
+
+test "with a reading every 10 seconds, a repeat is only credited if --pause is raised"
+    with scenarios {
+  laps = [steady(300, 280), steady(100, 400), steady(300, 280)]
+  with_tool(() => {
+    write_session(laps, "400m at 4:10", reading_gap: 10)
+    expect credited(run_command("session.csv plan.txt").stdout) == 0
+    expect credited(run_command("session.csv plan.txt --pause 11").stdout) == 1
+  })
+}
+
 test "equal repeats that are run as one stretch are called skipped" with scenarios {
   with_tool(() => {
     laps = [steady(60, 250), steady(180, 445), steady(60, 250)]
