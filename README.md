@@ -1,11 +1,16 @@
 # intervals
 
-Finds the intervals in a run that was recorded without the lap button. It divides the run into stretches of steady pace, lines them up with the planned workout, and reports each repeat's pace and any that were skipped.
+This command is for a runner who did a speed session and forgot to press the lap button. It finds the intervals in the recording, lines them up with the planned workout, and reports the pace of each repeat and any that were skipped.
 
-The old Python module, python/steady.py, scores how steady a stretch is, and divides a run by repeated halving. The command calls that module for every score, but chooses all the boundaries together, by optimal partitioning. It shows how the two divisions compare.
+## Checking a run against a plan
+Export the run from your watch or phone as TCX, GPX or CSV, and write the workout in a text file. This one is example/plan.txt:
 
-## Running it
-Building needs Python 3.11 or later and a C compiler. Keep the folder tmp/main.foreign beside the program.
+```
+# Tuesday on the track
+6 x 400m at 3:45 recovery 90s
+```
+
+Then build the command, and give it the run and the plan. Building needs Stet, Python 3.11 or later and a C compiler. If you move the program, keep the folder tmp/main.foreign beside it.
 
     stet build
     tmp/main example/run.csv example/plan.txt
@@ -45,9 +50,49 @@ Repeat        Planned     Time  Distance     Pace  Off by  Recovery  Taken
 Ran 5 of 6 repeats. Skipped: 4.
 ```
 
-**The run** is an export if its name ends in `.tcx` or `.gpx`, capitals or not. Any other is a CSV file with the columns `time` and `distance`. Times are seconds, or timestamps such as `2027-01-07T18:30:00Z`. Distances are the meters covered so far. Two readings in one second are refused in a CSV.
+### Reading the report
+**The last table is the answer.** It has a row for each planned repeat. "Off by" is how many seconds per kilometer slower (+) or faster (-) than the target you ran, and "Taken" is the recovery that you took. This runner jogged through repeat 4.
 
-**An export** from a watch or a phone is read as it is:
+The middle table is the whole run, divided into stretches and pauses. A **stretch** is some running at a steady pace. A **pause** is a gap of 10 seconds or more between two readings, or a stop that the watch marked. Standing still with the watch running is a stretch like any other.
+
+The first table compares two ways to divide the run. The old division comes from the runner's Python module, which keeps splitting the run at the best single point. The new one, which the report uses, chooses all the boundaries together. A division's score adds up how unsteady its stretches are, plus a **penalty** for each split in the running, so that a wobble in pace isn't worth a stretch of its own.
+
+### Writing the plan
+Each line has a length and a target pace per kilometer, and may have a count and a recovery. Leave out the warm-up and the cool-down. If you give no plan, the command just divides the run.
+
+    # Lengths look like 400m, 1.2km, 1mi, 90s, 3min or 2:30.
+    6 x 400m at 3:45 recovery 90s
+    2 x 5min at 4:15 recovery 200m
+    1km at 4:00
+
+### What counts as a repeat
+The **slack** is how much slower than its target pace a repeat may be, which is 15% unless you change it. One stretch, or several in a row, can be credited as a repeat by these rules:
+
+- Their length is within a quarter of the plan's, or within 5 seconds or 25 meters if that's more.
+- The first and the last are no slower than the slack allows.
+- A stretch at twice the target speed or more is taken for a **jump** in the GPS position. It can't begin or end the repeat, and the whole repeat has to average less than that speed.
+- Pauses and jumps are left out of the repeat's time, distance and pace. But a jump counts in full if it comes straight after a stretch that's too slow for the slack, since that's taken for the watch catching up after a stall.
+- At most a quarter of the elapsed time is too slow or left out.
+- If a recovery was planned between one credited repeat and the next, there's a pause between them, or a stretch that's slower than the earlier one's last.
+
+The command credits as many repeats as these rules allow, and prefers the running that fits their lengths and paces best. Among equal repeats, the last are called skipped, unless an overlong recovery shows where the skip was. A recovery is overlong if it's more than one and a half times the plan's. Fast running that earns no credit is called an extra effort.
+
+## Options
+| Option | Default | Meaning |
+|-|-|-|
+| `--slack PERCENT` | 15 | How much slower than its target pace a repeat may be, from 0 to 100. |
+| `--pause SECONDS` | 10 | The shortest gap between readings that's a pause, from 2 to 3600. |
+| `--penalty POINTS` | 10, 5 or 2 | What each extra stretch adds to the score, from 0 to 1000000. Lower it to find gentler changes of pace, or raise it for a noisy recording. |
+| `--shortest SECONDS` | 1 | The new division avoids stretches that are shorter than this, from 1 to 3600. |
+
+If you type no penalty, it's 10 without a plan. With a plan, it's whichever of 10, 5 and 2 credits the most repeats, and a tie goes to the highest. The report has one more line if the penalty was lowered.
+
+`--shortest 10` gets rid of rows of a few seconds, without losing gentle repeats as a higher penalty would. Boundaries may move, and a short stretch may grow rather than vanish. The command goes without the option, and says so, if it would make a repeat count a jump that's otherwise left out.
+
+## The run's file
+A file whose name ends in `.tcx` or `.gpx`, in capitals or not, is read as an export. Any other is read as a CSV with the columns `time` and `distance`. Its times are seconds, or timestamps such as `2027-01-07T18:30:00Z`, and its distances are the meters covered so far.
+
+A stop that an export marks is a pause, however short it is. A point is left out if it lacks a value, or is in the same second as the last reading. This export has one of each:
 
     tmp/main example/stride.tcx
 
@@ -67,119 +112,75 @@ From    To  Time  Distance     Pace
 1:01  1:16  0:15      33 m  7:30/km
 ```
 
-| | TCX | GPX |
-|-|-|-|
-| A point | Each `Trackpoint` of the one `Activity`, with its `Time` and `DistanceMeters` | Each `trkpt`, with its `time`, `lat` and `lon` |
-| The distance | The watch's own | The great-circle steps between readings, on a sphere of radius 6,371,000 m, except across a stop |
-| The mark of a stop | A further `Track` in the same `Lap`, but not a new `Lap` | A new `trkseg` |
+## Limits
+The command has only been tried on simulated sessions, and never on one from a real watch.
 
-All else in the file is ignored, and a time with no zone is UTC. A point is left out if one of its values is missing or empty, or if it's in the same second as the last reading. A marked stop is a pause, however short, and whatever `--pause` says. An export is refused if its XML is broken or cut short, if it has several activities or fewer than two readings, or if a point is faulty. That point is named by its number, counting all points from 1.
+### A repeat that you ran can be missed
+- A slow start loses a repeat, as a fade does, whatever it averages, unless the rest of it is long enough. 250 m at 3:35 and then 150 m at 4:25 isn't 400 m at 3:45 until you raise `--slack`.
+- A long loss of signal is a pause, so it can lose a repeat too. 400 m at 4:10 with no readings for 30 seconds in the middle is called skipped, unless you give `--pause 31`.
+- Readings every 10 seconds make the whole run pauses, so they need `--pause 11` or more.
+- Noise can hide a gentle repeat. Even in a clean recording, a very short one, such as 10 seconds at 4:40 between jogs at 6:00, needs a penalty below 2.
+- The plan never splits a stretch, so equal repeats that you ran at one pace with no recovery are called skipped.
+- A repeat or a recovery that's shorter than `--shortest` may be missed. The option can also merge a jump into a longer stretch, and make all of that stretch a jump.
 
-All of a GPX's tracks are one run, even if they're days apart.
+### The wrong running can be credited
+- When several choices fit, what's credited is a guess. A recovery that's much shorter than a skipped repeat may not show the skip. With `4 x 2km at 4:10 recovery 60s`, one of three minutes doesn't.
+- An overlong recovery counts against the repeats on either side of it, even when nothing is skipped, so other running may be credited instead. Against `2 x 10min at 4:54 recovery 2min`, a recovery of over 3:00 can get a 10-minute warm-up at 5:33 credited.
+- A low penalty can take noise for a gentle repeat that you jogged through. If the penalty was lowered, `--penalty 10` shows the more cautious report.
+- Any pause or slower stretch passes for a recovery, even a GPS stall of two seconds, or noise that's slower by a hair. So one effort can earn two repeats.
+- Recoveries that are within the slack may be credited as repeats, if the recording is noisy, the plan has no recovery, or they fit better than your repeats do. Lower `--slack` until it leaves them out.
+- A penalty near 0 makes very short stretches. If your recoveries were within the slack, or none were planned, your fast running may then be shared among more repeats than you ran.
 
-Paces from positions are rougher than the watch's own, since every wobble of the GPS counts as distance. So if you have a run in both formats, give the TCX.
+### The rows can mislead
+- Paces from a GPX are rougher than the watch's own, since every wobble of the GPS counts as distance. Give the TCX if you have both. All of a GPX's tracks are one run, even if they're days apart.
+- A jump counts as running if the division doesn't set it apart. One that comes straight after the last repeat makes its recovery part of the cool-down. If the watch stalls at the very end of a repeat, the repeat ends before the stall.
+- `--shortest` keeps a short stretch if the pauses leave no choice, or if the run would otherwise score worse than the old division. A standing start or a jump can be enough, so the 3-second row in the first example stays with `--shortest 10`.
 
-**The plan** is optional. Each line has an effort and its target pace per kilometer, and may have a count and a recovery. Leave out the warm-up and the cool-down.
+## How long it takes
+These times were measured on one machine, where the same run can take up to three times as long if its calls to Python cross between cores.
 
-    # Lengths look like 400m, 1.2km, 1mi, 90s, 3min or 2:30.
-    6 x 400m at 3:45 recovery 90s
-    2 x 5min at 4:15 recovery 200m
-    1km at 4:00
+| Run | Time |
+|-|-|
+| An hour's session | 0.1 s, or 0.2 s with a repeat skipped |
+| 100 repeats, in five hours | 1 to 2 s, or 4 to 5 s with one skipped |
+| 480 repeats, in 24 hours | 3 minutes, or 10 with one skipped |
+| 24 hours, with no plan | 8 to 35 s, of which reading an export takes 0.2 s |
+| A smooth 24-hour fade, with `--shortest 10` | 1 to 2 minutes |
+| A distance that only changes every few seconds | 20 to 25 s for three hours, and over 15 minutes for 24 |
 
-| Option | Default | Meaning |
-|-|-|-|
-| `--penalty POINTS` | 10, 5 or 2 | What each extra stretch adds to the score. Lower it to find gentler changes of pace, or raise it for a noisy recording. |
-| `--shortest SECONDS` | 1 | The new division avoids stretches that are shorter than this. It's a whole number from 1 to 3600. |
-| `--pause SECONDS` | 10 | The shortest gap between readings that's a pause without a marked stop. |
-| `--slack PERCENT` | 15 | How much slower than its target pace a repeat may be. |
+A skipped repeat is slower because all three penalties are tried, which typing `--penalty` avoids. Except on a long fade, `--shortest` usually takes no longer, but with a plan the run is divided both with it and without. A distance that only changes every few seconds may need a higher `--penalty`.
 
-**The penalty** that you type is always used as it is. If you type none, it's 10 without a plan. With a plan, it's whichever of 10, 5 and 2 credits the most repeats, and a tie goes to the highest. These three have been tried only on simulated sessions. The report is the one that typing that penalty gives, and if it isn't 10, one more line says so:
+## What is proved and what is only tested
+### Proved
+These hold for every report that's printed, whatever Python answers. The proofs start from what was read from your files, so they can't tell a GPS error from what you ran. They don't show that a report is always printed, or how soon.
 
-    Ran 10 of 10 repeats.
-    The penalty was lowered to 5, because 10 finds 0 of the repeats.
+- The stretches and pauses cover every second from the first reading to the last exactly once. No stretch spans a pause or a marked stop, and every pause is a real gap between two readings that's long enough or marked.
+- Both divisions are made and scored with one penalty, and the new one never scores worse than the old. That penalty is the one that you typed, or else is chosen as "Options" says.
+- Every credited repeat keeps the six rules that are listed under "What counts as a repeat", by the times and distances of your readings. No other way to credit the new division's stretches by those rules credits more repeats.
+- Even with its pauses and jumps counted in its time, a credited repeat's pace is at most a third slower than the slack allows.
+- Repeats are credited in the plan's order. None is credited twice, and no stretch is credited to two.
+- If the report uses `--shortest`, a shorter stretch either has a pause or an end of the run on both sides, or is kept from the old division. None is kept unless the division that was found without them scores worse than the old one.
+- At each penalty, `--shortest` is dropped just when a repeat would otherwise count a jump that's left out without it. If the report went without it, its last line says so.
+- Every point that was found in an export is either a reading or left out by the rule above, and the report counts those that are left out. A reading has its point's time, and in TCX its distance.
+- Each stretch and pause has a row, which is named as a repeat just if it's credited to that repeat. A credited repeat's row has the time and distance that count for it. The line `Ran` counts the credited repeats, and all the others are called skipped.
+- When the command exits with 0, it has printed that report for your files and options, and nothing else, unless you asked for `--help`.
 
-A very noisy recording can't settle whether a gentle repeat was run, and a low penalty may then take noise for one. So if the penalty was lowered, a repeat that you jogged through may have been credited, and `--penalty 10` shows the more cautious report. Noise can hide a gentle repeat too. Even in a clean recording, a very short and gentle one, such as 10 seconds at 4:40 between jogs at 6:00, needs a penalty below 2.
+### Checked on every run
+There's no report unless the old module's division covers the run, and its scores are whole numbers that aren't negative and add up to 10^18 at most.
 
-A penalty near 0 cuts the run into very short stretches. If the recoveries were within the slack of the target pace, or none were planned, the fast running may then be shared among more repeats than you ran, each up to a quarter short.
+### Only tested
+- No other division that `--shortest` allows scores better, so a short stretch is only kept when it has to be. The tests try every division of short runs, and an unpruned search on longer ones. They also check which short stretches are kept, and that the option doesn't change the old division.
+- The division splits the run where a repeat or a jump begins and ends, so that your repeats can be credited and easy running isn't taken for one.
+- When several choices fit, the right stretches are credited and the right repeat is called skipped. A slow stretch counts against a repeat's fit, and a recovery that isn't overlong has no say.
+- The other stretches are rightly called warm-up, recovery, extra effort or cool-down, and the right recoveries are reported.
+- A chosen penalty gives the report that typing it would, and an export with no marked stop gives the report of a CSV of its readings, each apart from its one added line.
+- The Python module scores and halves correctly, is given the right speeds, and has its scores carried to the right stretches.
+- The files and the command line are read correctly, including an export's points and marks and the distances in a GPX, and the exit codes are right.
+- Each printed pace follows from its time and distance, and the rest of the report's numbers, wording and layout are right.
 
-**The shortest stretch** gets rid of rows of a few seconds, without losing gentle repeats as a higher penalty would. With `--shortest 10`, the new division is the best-scoring one whose stretches all last 10 seconds or more. So boundaries may move, and a short stretch may grow rather than vanish. It applies at each penalty that's tried. Pauses keep their rows, and the old division stays as it is. A short stretch still appears in two cases:
-
-- The running between two pauses, or a pause and an end of the run, is itself too short, or the whole run is.
-- Every division without short stretches scores worse, over the whole run, than the old one, which may use them. The new division never scores worse, so it then keeps short stretches of the old one. It does that only in unbroken running where it would lose, and takes the best mix of the two divisions' boundaries there. A standing start or a GPS jump can be enough: the 3-second row in the first example stays with `--shortest 10`.
-
-Repeats go by the stretches that are shown. So keep `--shortest` at or below your shortest repeat or recovery, or they may be missed. And a GPS jump that's merged into a longer stretch may make all of that stretch a jump.
-
-The option never makes a repeat count a jump that's left out without it. With a plan, the run is divided without the option too, at each penalty. If a credited repeat would count any second of one of that division's jumps as running, that penalty goes without the option. A jump that counts as running either way, after a stall, doesn't cause that. The penalty is then chosen as usual, and if the report went without the option, its last line is:
-
-    --shortest was not used, because it would count a GPS jump as running.
-
-**What's credited** is as many repeats as the rules allow, and then the running that fits their lengths and paces best. Among equal repeats, the last are called skipped. A repeat begins and ends where it fits best, unless that would credit fewer repeats, or the repeat before needs that running. A slow stretch inside it always counts against its fit.
-
-A recovery has no say in this if it's at most one and a half times its planned length, however short. Nor has an unplanned one, except that if you skipped a repeat, your shortest recovery after an equal one stands in for the plan's. A longer recovery counts against the credits on either side of it, unless skipped repeats explain it, and so it can show which you skipped. It can also get other running that fits credited instead, such as a brisk warm-up.
-
-What's credited is a guess when several choices fit. And a recovery that's much shorter than a skipped repeat may not show the skip: with `4 x 2km at 4:10 recovery 60s`, a recovery of three minutes doesn't.
-
-**A repeat** has to end within the slack, so one that fades past it gets no credit, whatever it averages, unless the part before the fade is long enough by itself. 250 m at 3:35 and then 150 m at 4:25 isn't 400 m at 3:45 until you raise `--slack`. The plan never splits a stretch, so equal repeats that you ran at one pace with no recovery are one long stretch, and are called skipped.
-
-**An extra effort** is an uncredited stretch that's within half the slack of a planned pace, or faster. The half is rounded down to a whole percent, so it's 7% for a slack of 15.
-
-**A planned recovery** takes a pause, or a stretch that's slower than the last one of the repeat before it. A noisy recording can fool this rule at any penalty, since one stretch that's slower by a hair will do. Recoveries within the slack may then be credited as repeats, as they may if the plan has no recovery, or if they fit the repeat better than your efforts do. Lower `--slack` until it leaves them out.
-
-**A jump** in the GPS position is a stretch at twice a repeat's target speed or more. It can't begin or end the repeat. Inside one, it's named as the repeat, but like a pause it adds nothing to the repeat's time, distance or pace. A jump does still count if the division doesn't set it apart. So does one that comes straight after slow running inside a repeat, since that's taken for the watch catching up after a stall. Catching up can't end a repeat, so if the watch stalls at the very end, the repeat ends before the stall. A jump straight after the last repeat hides that repeat's recovery, which is then called the cool-down.
-
-A stretch's unsteadiness is the sum, over its seconds, of the squared difference from its average speed in m/s. A division's score is its stretches' unsteadiness plus the penalties. You can change the score in python/steady.py and build again, as long as it gives whole numbers that never fall when a stretch is made longer. None may be negative, and a division's may add up to 10^18 at most. With `--shortest` above 1, the search also takes it that a stretch scores at least as much as its two parts do together. Today's score does. With one that doesn't, the new division may not be the best, but it's still no worse than the old.
-
+## For programmers
 The exit code is 1 if the Python module fails or gives a wrong answer, 2 for bad input or a missing main.foreign, and 3 if the output can't be written. It's 141 if the output is a pipe that was closed, and 101 if Python's process dies.
 
-An hour's session takes about 0.1 s, and a 24-hour run 10 to 25 s, of which reading an export takes about 0.2 s. With `--shortest 10` it usually takes about as long, and often much less, but with a plan it may take the time of both divisions. A long, smooth fade is slow with `--shortest`: 24 hours of one take five to eight times as long as without. A distance that only changes every few seconds is slow too, and may need a higher `--penalty`: three hours of that take about 15 s, and 24 hours over five minutes. A hundred repeats take a second or two, but 480 take three minutes. If you type no penalty and 10 doesn't credit every repeat, the lower ones are tried too, which takes three or four times as long. A skipped repeat can double the time again, if her recoveries weren't planned or ran long.
+Every score comes from python/steady.py. A stretch's unsteadiness is the sum, over its seconds, of the squared difference from its average speed in m/s. You can change that and build again, as long as a score never falls when its stretch grows, which the command only sometimes catches. `--shortest` also takes it that a stretch scores at least as much as its two parts do together. Otherwise the new division may not be the best, though it's still no worse than the old.
 
-## How sure it is
-**Proved** of every report that's printed, whatever Python answers. The proofs start from what was read from your files: a CSV's readings, an export's points and marks, and the plan's repeats. So they're about the recording, and can't tell a GPS error from what you ran.
-
-The division:
-- The stretches and pauses cover every second from the first reading to the last exactly once.
-- No stretch spans a pause, or a stop whose mark was found in the export.
-- Every pause is a real gap between two readings, which is either long enough or marked as a stop.
-- Both divisions are made and scored with one penalty, and the new one never scores worse than the stretches that the old module chose.
-- Unless the report goes without `--shortest`, a new stretch is shorter than that in only two cases. Either it has a pause or an end of the run on both sides, or it's kept from the old division. None is kept unless the division that was found without them scores worse than the old one.
-
-The repeats:
-- They're looked for in the new division's stretches and pauses, with the times and distances that your readings give them.
-- No planned repeat is credited twice, and no stretch is credited to two repeats. Repeats are credited in the plan's order.
-- A credited repeat is within a quarter of its planned length, or within 5 seconds or 25 meters if that's more.
-- Its first and last stretches are no slower than the slack allows, and aren't jumps.
-- A jump that's a stretch of its own is left out of the repeat's time, distance and pace. But it counts in full if it comes straight after a stretch that's too slow for the slack.
-- At most a quarter of a repeat's time is slow, paused or in jumps that are left out. So even with that time counted in, its pace is at most a third slower than the slack allows. It also averages less than twice its target speed.
-- Where a recovery was planned between one credited repeat and the next, there's a pause between them, or a stretch that's slower than the earlier one's last. It may be of any length, so a GPS stall of two seconds can pass for a recovery.
-- No other way to credit those stretches by these rules credits more repeats. The rules are in src/rules.stet.
-- If the report uses `--shortest`, no repeat counts as running any second of a jump from the division without it, at the same penalty. The exception is a jump that's straight after a stall, in a repeat that's credited without the option.
-
-The report:
-- The table of stretches has a row for each stretch and pause of the new division. A row is named as a repeat if it's credited to that repeat, and only then.
-- The line `Ran` gives the number of credited repeats. All the others are called skipped, there and in their rows.
-- A credited repeat's row gives the time and distance of its stretches, without their pauses or the jumps that are left out.
-- Every point that was found in an export is either a reading or counted as left out, by the rule above. A reading has its point's time, and in TCX its distance. If any were left out, the line after `Run:` says how many.
-- A typed penalty is used as it is. If you type none, it's 10 without a plan. With a plan, it's whichever of 10, 5 and 2 credits the most repeats, and a tie goes to the highest. The divisions and the repeats all come from that one penalty.
-- A penalty only goes without `--shortest` if a repeat would otherwise count such a jump. If the report went without it, its last line says so.
-- When the command exits with 0, it has printed that report, for your files and options, and nothing else. `--help` is the exception.
-
-The proofs don't show that a report is always printed, or how long it takes.
-
-**Checked on every run:** that the old module's division covers the run, and that its scores are whole numbers, aren't negative and add up to 10^18 at most. If a check fails, there's no report. A score that falls as its stretch grows is only sometimes caught, so check that yourself if you change the score.
-
-**Only tested:**
-- That no other division scores better, among those that `--shortest` allows, and so that short stretches are kept only when they have to be. The tests try every division of short runs, and an unpruned search on longer ones.
-- Which of the old division's short stretches are kept, and that `--shortest` doesn't change the old division.
-- That the division splits the run where a repeat or a jump begins and ends, so that the repeats you ran can be credited and easy running isn't taken for one.
-- Which repeat gets the credit when your running fits several, and so which is called skipped. That includes that a short or slightly long recovery never costs your best-fitting running its credit.
-- Which stretches a repeat is given, when several choices fit it, and that a slow stretch counts against its fit.
-- Which of the other stretches are called warm-up, recovery, extra effort or cool-down, and the recoveries that are reported.
-- That the report for a chosen penalty is the same as for that one typed, which takes Python to give the same answers each time.
-- The Python module, the speeds that it's given, and that each stretch carries the score which it gave.
-- The times at which the old division is said to split.
-- Reading the files and the command line, and the exit codes. That includes finding an export's points and marks in its XML, and the distances in GPX.
-- That an export with no marked stop gives the same report as a CSV of its readings, apart from the line `Left out`.
-- Working out each printed pace from its time and distance, for repeats as well as stretches.
-- The rest of the report: how times, distances and lists of numbers are written, the layout of the tables, each stretch's Time and Distance, "Planned", "Off by", the summary, the comparison of scores, and the other lines after `Ran`.
-
-The test sessions are simulated, and none comes from a real watch.
+NOTES.md has the finer rules. Start reading the code at src/analysis.stet, which divides the run by division.stet and credits the repeats by lineup.stet. The claims take their rules from src/rules.stet, and src/command/ has the tests of the whole command, by subject. `sh .ci/run` runs all the proofs and tests.

@@ -4,9 +4,15 @@
 set -eu
 project=$(dirname "$0")/..
 
-"$PROGRAM" "$project/example/run.csv" "$project/example/plan.txt" > out
-"$PROGRAM" "$project/example/stride.tcx" >> out
-sed -n '/^Run: /,/^```/p' "$project/README.md" | grep -v '^```' | diff - out
+# Prints the fenced blocks of README.md that begin with this text.
+shown() { sed -n "/^$1/,"'/^```/p' "$project/README.md" | grep -v '^```'; }
+
+shown '# Tuesday' | diff - "$project/example/plan.txt"
+
+sed -n 's|^    tmp/main ||p' "$project/README.md" | while read -r arguments; do
+  (cd "$project" && "$PROGRAM" $arguments)
+done > out
+shown 'Run: ' | diff - out
 
 code=0
 "$PROGRAM" missing.csv 2> err || code=$?
