@@ -1,4 +1,4 @@
-// A slow, plain version of the rules in NOTES.md for crediting repeats. It calls none of the code
+// A slow, plain version of the rules in README.md for crediting repeats. It calls none of the code
 // that it checks.
 import ./laps { Lap }
 import ./lineup { Credit }

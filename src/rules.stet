@@ -1,5 +1,6 @@
-// The rules in NOTES.md for crediting repeats, as the claims state them. They call none of the code
-// that they judge and share none of its constants, so that one slip can't change both.
+// The rules in README.md and NOTES.md for crediting repeats, as the claims state them. They call
+// none of the code that they judge and share none of its constants, so that one slip can't change
+// both.
 import ./analysis { Analysis }
 import ./laps { Lap }
 import ./lineup { Credit }
