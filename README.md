@@ -75,7 +75,7 @@ The **slack** is how much slower than its target pace a repeat may be, which is 
 - At most a quarter of the elapsed time is too slow or left out.
 - If a recovery was planned between one credited repeat and the next, there's a pause between them, or a stretch that's slower than the earlier one's last.
 
-The command credits as many repeats as these rules allow, and prefers the running that fits their lengths and paces best. Among equal repeats, the last are called skipped, unless an overlong recovery shows where the skip was. A recovery is overlong if it's more than one and a half times the plan's. Fast running that earns no credit is called an extra effort.
+The command credits as many repeats as these rules allow, and prefers the running that fits their lengths and paces best. Among equal repeats, the last are called skipped, unless an overlong recovery shows where the skip was. A recovery is overlong if it's more than one and a half times the plan's, or your own shortest if none was planned. Fast running that earns no credit is called an extra effort.
 
 ## Options
 | Option | Default | Meaning |
@@ -137,7 +137,7 @@ The command has only been tried on simulated sessions, and never on one from a r
 - `--shortest` keeps a short stretch if the pauses leave no choice, or if the run would otherwise score worse than the old division. A standing start or a jump can be enough, so the 3-second row in the first example stays with `--shortest 10`.
 
 ## How long it takes
-These times were measured on one machine, where the same run can take up to three times as long if its calls to Python cross between cores.
+These times were measured on one machine, where the same run can take several times as long if its calls to Python cross between cores.
 
 | Run | Time |
 |-|-|

@@ -11,8 +11,8 @@ import ./rules { is_earned, is_fullest, is_lineup, may_follow, precedes }
 
 // The best lineup that ends with `credit`. `previous` is the position of the one that it extends.
 // A compromise is a credit that doesn't end where it would fit its repeat best, or that looks like
-// the repeat's recovery. `miss` is the total for its credits and their gaps, and `tie_break` for
-// just the gaps.
+// the repeat's recovery. `miss` adds up those of its attempts and of its gaps' costs, and
+// `tie_break` adds up the rest of those costs.
 data Chain {
   credit: Credit,
   previous: Size? = none,
